@@ -1,0 +1,32 @@
+fn hours(text: Str) -> Hours { Hours.read(text) else panic("the test's hours are valid") }
+
+test "hours are printed in their shortest form" {
+  expect "{hours("fri, Mon - Wed 9:00 - 12:15")}" == "Mon-Wed,Fri 09:00-12:15"
+  expect "{hours("Tue 11:00-13:00; Tue 09:00-11:00;")}" == "Tue 09:00-13:00"
+  expect "{hours("Sat 22:00-24:00; Sun 00:00-01:00")}" == "Sat 22:00-24:00; Sun 00:00-01:00"
+  expect hours(" ").is_empty()
+}
+
+test "hours that could be misread are refused" {
+  bad_days = each("", "Mo", "Fri-Mon", "Mon,", "Mon Tue", "Mön")
+  expect Hours.read("{bad_days} 09:00-12:00") is none
+
+  bad_times = each("", "9-12", "09:00", "12:00-09:00", "09:00-09:00", "09:60-12:00", "9:00-24:01")
+  expect Hours.read("Mon {bad_times}") is none
+  expect Hours.read("Mon 09:00-12:00, Tue 09:00-12:00") is none
+}
+
+test "hours that only touch don't overlap, but do cover a class together" {
+  expect not hours("Mon 09:00-12:00").overlaps(hours("Mon 12:00-13:00"))
+  expect hours("Mon 09:00-12:01").overlaps(hours("Mon 12:00-13:00"))
+  expect hours("Mon 09:00-11:00; Mon 11:00-13:00").covers(hours("Mon 10:00-12:00"))
+  expect not hours("Mon 09:00-11:00; Mon 11:01-13:00").covers(hours("Mon 10:00-12:00"))
+  expect not hours("Mon-Wed 09:00-12:00").covers(hours("Mon-Thu 09:00-12:00"))
+}
+
+test "printed hours read back the same" (spans: List<Span>) {
+  written = Hours.of(spans)
+  expect Hours.read("{written}") == written
+}
+
+test "no text makes the reader panic" (text: Text) { _ = Hours.read(text) }
