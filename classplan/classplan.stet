@@ -1,12 +1,17 @@
-// Write the library here. Stet code can use whatever it marks `pub`, and other languages each
-// `export fn`. If only other languages will call it, remove the line `pub module`.
-
+// Decides which language classes can open and who gets a place.
 pub module
 
+import ./center
 import ./hours
 
-pub type Minute = hours.Minute
-
-pub type Span = hours.Span
+// What staff enter.
+pub type Center = center.Center
+pub type Class = center.Class
+pub type Learner = center.Learner
+pub type Name = center.Name
+pub type PositiveCount = center.PositiveCount
+pub type Mistake = center.Mistake
 
 pub type Hours = hours.Hours
+pub type Span = hours.Span
+pub type Minute = hours.Minute

@@ -1,4 +1,4 @@
-fn hours(text: Str) -> Hours { Hours.read(text) else panic("the test's hours are valid") }
+import ./samples { hours }
 
 test "hours are printed in their shortest form" {
   expect "{hours("fri, Mon - Wed 9:00 - 12:15")}" == "Mon-Wed,Fri 09:00-12:15"

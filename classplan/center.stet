@@ -1,0 +1,74 @@
+// What staff enter: the center's possible classes and its waiting list.
+import json { Json }
+import time
+import unicode
+import ./hours { Hours }
+
+// A name identifies a class or a person in the plan.
+pub type Name = Text where not it.is_blank(), "can't be blank"
+pub type PositiveCount = Int where it >= 1
+
+pub data Class {
+  name: Name,
+  level: Name,
+  hours: Hours,
+  min_size: PositiveCount,
+  max_size: PositiveCount,
+} where min_size <= max_size, "min_size is above max_size"
+
+pub data Learner { name: Name, level: Name, hours: Hours, waiting_since: time.Date }
+
+pub data Center { levels: List<Name>, classes: List<Class>, learners: List<Learner> }
+
+pub Center is Json
+
+pub fn Class.suits(self, learner: Learner) -> Bool {
+  claim result
+    == (@level == learner.level and every minute: Int {
+      if @hours.has(minute) { learner.hours.has(minute) }
+    })
+
+  @level == learner.level and learner.hours.covers(@hours)
+}
+
+// Something in a Center that staff have to correct before it can be planned.
+pub type Mistake =
+  | repeated_name(name: Text)
+  | unknown_level(owner: Text, level: Text)
+  | class_without_hours(class: Text)
+
+pub Mistake is Shown {
+  fn text(self) -> Text {
+    match self {
+      :repeated_name(name) => "\"{name}\" is listed twice: remove one, or add a number to the name"
+      :unknown_level(owner, level) => "\"{owner}\" has the level \"{level}\", which isn't in levels"
+      :class_without_hours(class) => "the class \"{class}\" has no hours"
+    }
+  }
+}
+
+pub fn Center.validate(self) fails Mistake {
+  refuse_repeats(@levels)
+  refuse_repeats(@classes.map(class => class.name))
+  refuse_repeats(@learners.map(learner => learner.name))
+
+  for class in @classes {
+    @refuse_unknown_level(class.name, class.level)
+    if class.hours.is_empty() { fail :class_without_hours(class.name) }
+  }
+
+  for learner in @learners { @refuse_unknown_level(learner.name, learner.level) }
+}
+
+// A mistyped level would otherwise leave someone waiting forever.
+fn Center.refuse_unknown_level(self, owner: Name, level: Name) fails Mistake {
+  if not @levels.has(level) { fail :unknown_level(owner, level) }
+}
+
+// Someone who was entered twice would otherwise take two places.
+fn refuse_repeats(names: [Name]) fails Mistake {
+  var seen = Set<Text>()
+  for name in names {
+    if not seen.add(unicode.name_key(name)) { fail :repeated_name(name) }
+  }
+}

@@ -1,0 +1,42 @@
+import ./samples { any_time, center_of, class, evening, learner, morning }
+
+test "a class suits those at its level who can attend all of it" {
+  early = class("early", morning, 1, 9)
+  expect early.suits(learner("Amal", any_time, 0))
+  expect not early.suits(learner("Amal", any_time, 0, "A2"))
+  expect not early.suits(learner("Amal", "Mon-Thu 09:00-11:59", 0))
+}
+
+test "someone who was entered twice is refused, however the name was typed" {
+  learners = [learner("Amal Said", morning, 0), learner("amal said ", evening, 1)]
+  expect center_of([], learners).validate() fails :repeated_name("amal said ")
+
+  classes = [class("early", morning, 1, 9), class("early", evening, 1, 9)]
+  expect center_of(classes, []).validate() fails :repeated_name("early")
+}
+
+test "a mistyped level is refused" {
+  expect center_of([], [learner("Amal", morning, 0, "a1")]).validate() fails :unknown_level(
+    "Amal",
+    "a1",
+  )
+  expect center_of([class("early", morning, 1, 9, "C1")], []).validate() fails :unknown_level(
+    "early",
+    "C1",
+  )
+}
+
+test "a class needs hours, but a learner may have none for now" {
+  expect center_of([class("never", "", 1, 9)], []).validate() fails :class_without_hours("never")
+  center_of([], [learner("Amal", "", 0)]).validate()
+}
+
+test "a class is read from JSON only if its sizes make sense" {
+  early =
+    `{"name": "early", "level": "A1", "hours": "Mon-Thu 9:00-12:00", "min_size": 2, "max_size": 9}`
+  text = `{"levels": ["A1"], "learners": [], "classes": [` + early + "]}"
+  expect json.decode_strict<Center>(text).classes == [class("early", morning, 2, 9)]
+
+  bad_size = each("0", "-1", "10")
+  expect json.decode_strict<Center>(text.replace(" 2,", " {bad_size},")) fails json.Error { .. }
+}
