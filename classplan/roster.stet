@@ -1,0 +1,62 @@
+// Who sits in which class. A Roster keeps the upper limits, but its classes may be too small.
+import ./term { ClassId, LearnerId, Term }
+
+pub type Roster {
+  pub readonly term: read Term,
+  pub readonly offered: List<ClassId>,
+  pub readonly is_offered: List<Bool>,
+  pub readonly class_of: List<ClassId?>,
+  pub readonly members: List<List<LearnerId>>,
+}
+
+// Returns a roster in which nobody is seated yet.
+pub fn Roster.new(term: Term, offered: [ClassId]) -> Roster {
+  from term
+
+  var roster = Roster {
+    term,
+    offered: [],
+    is_offered: List.filled(term.classes.size, false),
+    class_of: List<ClassId?>.filled(term.queue.size, none),
+    members: List.filled(term.classes.size, List<LearnerId>()),
+  }
+
+  for class in offered { roster.offer(class) }
+  roster
+}
+
+pub fn Roster.offer(edit self, class: ClassId) {
+  require not @is_offered[class]
+
+  @offered.push(class)
+  @is_offered[class] = true
+}
+
+pub fn Roster.is_waiting(self, learner: LearnerId) -> Bool { @class_of[learner] is none }
+
+pub fn Roster.is_full(self, class: ClassId) -> Bool {
+  @members[class].size >= @term.classes[class].max_size
+}
+
+// Seats a waiting learner in a class that suits them, or returns false and changes nothing.
+pub fn Roster.try_seat(edit self, learner: LearnerId, class: ClassId) -> Bool {
+  require @is_waiting(learner)
+
+  if not @is_offered[class] or @is_full(class) { return false }
+  @class_of[learner] = class
+  @members[class].push(learner)
+  true
+}
+
+// Sends a learner back to wait, and returns the class that they were in.
+pub fn Roster.unseat(edit self, learner: LearnerId) -> ClassId {
+  class = @class_of[learner].take() else panic("only a seated learner is unseated")
+  at = @members[class].find(learner) else panic("a seated learner is among the members")
+  _ = @members[class].swap_remove(at)
+  class
+}
+
+// Undoes `unseat`, once every change since then has been undone.
+pub fn Roster.put_back(edit self, learner: LearnerId, class: ClassId) {
+  if not @try_seat(learner, class) { panic("the place that a learner left is still free") }
+}

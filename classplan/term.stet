@@ -1,0 +1,29 @@
+// A center in the form that the search needs. Learners and classes are known by their positions.
+import ./center { Center, Class, Learner }
+
+// A learner's position in the queue, where 0 has waited longest.
+pub type LearnerId = Size
+pub type ClassId = Size
+
+pub data Term {
+  classes: List<Class>,
+  queue: List<Learner>,
+  options: List<List<ClassId>>,       // For each learner, the classes that suit them.
+  candidates: List<List<LearnerId>>,  // For each class, the learners that it suits.
+}
+
+pub fn Term.new(center: Center) -> Term {
+  // The sort is stable, so among equal dates the one who was entered first is ahead.
+  queue = center.learners.sorted_by(learner => learner.waiting_since)
+  var options = List.filled(queue.size, List<ClassId>())
+  var candidates = List.filled(center.classes.size, List<LearnerId>())
+  for learner_id, learner in queue {
+    for class_id, class in center.classes {
+      if not class.suits(learner) { continue }
+      options[learner_id].push(class_id)
+      candidates[class_id].push(learner_id)
+    }
+  }
+
+  Term { classes: center.classes, queue, options, candidates }
+}
