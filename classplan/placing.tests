@@ -1,12 +1,10 @@
 import ./center { Center }
-import ./samples { any_time, center_of, class, evening, learner, morning }
-import ./term { Term }
+import ./samples { any_time, center_of, class, evening, learner, morning, noon }
 
 // Offers every class, and describes the outcome, as in "early: Amal Bilal; late: Chaya".
 fn outcome(center: Center) -> Text {
   term = Term.new(center)
-  var roster = Roster.new(term, List.filled_by(term.classes.size, class => class))
-  seat_by_priority(edit roster)
+  roster = settle(term, List.filled_by(term.classes.size, class => class))
   lists = roster.offered.map(class => {
     names = roster.members[class].sorted().map(learner => term.queue[learner].name)
     "{term.classes[class].name}: {names.join(" ")}"
@@ -36,7 +34,6 @@ test "a free seat isn't given to the wrong level or the wrong hours" {
 }
 
 test "flexible learners are moved along to make room" {
-  noon = "Mon-Thu 13:00-16:00"
   classes = [class("early", morning, 1, 1), class("noon", noon, 1, 1), class("late", evening, 1, 1)]
   learners = [
     learner("Amal", "{morning}; {noon}", 0),
@@ -46,4 +43,36 @@ test "flexible learners are moved along to make room" {
   ]
 
   expect outcome(center_of(classes, learners)) == "early: Chaya; noon: Amal; late: Bilal"
+}
+
+test "a class that's short is topped up from one with learners to spare" {
+  classes = [class("early", morning, 2, 3), class("late", evening, 2, 3)]
+  learners = ["Amal", "Bilal", "Chaya", "Dara"].map(name => learner(name, any_time, 0))
+  expect outcome(center_of(classes, learners)) == "early: Bilal Chaya; late: Amal Dara"
+}
+
+test "a spare learner can be passed along a chain of classes" {
+  classes = [class("early", morning, 1, 2), class("noon", noon, 1, 2), class("late", evening, 1, 2)]
+  learners = [
+    learner("Amal", morning, 0),
+    learner("Bilal", "{morning}; {noon}", 1),
+    learner("Chaya", "{noon}; {evening}", 2),
+  ]
+
+  expect outcome(center_of(classes, learners)) == "early: Amal; noon: Bilal; late: Chaya"
+}
+
+test "the learners of a withdrawn class get their alternative, which then opens" {
+  classes = [class("early", morning, 4, 9), class("late", evening, 2, 9)]
+  learners = [
+    learner("Amal", morning, 0),
+    learner("Bilal", any_time, 1),
+    learner("Chaya", evening, 2),
+  ]
+  expect outcome(center_of(classes, learners)) == "late: Bilal Chaya"
+}
+
+test "a class is withdrawn and not filled from another level" {
+  learners = [learner("Amal", morning, 0), learner("Bilal", morning, 1, "A2")]
+  expect outcome(center_of([class("early", morning, 2, 9)], learners)) == ""
 }

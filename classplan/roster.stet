@@ -38,6 +38,13 @@ pub fn Roster.is_full(self, class: ClassId) -> Bool {
   @members[class].size >= @term.classes[class].max_size
 }
 
+// How many more learners the class needs. It's negative if the class has some to spare.
+pub fn Roster.shortfall(self, class: ClassId) -> Int {
+  @term.classes[class].min_size - @members[class].size
+}
+
+pub fn Roster.can_spare(self, class: ClassId) -> Bool { @shortfall(class) < 0 }
+
 // Seats a waiting learner in a class that suits them, or returns false and changes nothing.
 pub fn Roster.try_seat(edit self, learner: LearnerId, class: ClassId) -> Bool {
   require @is_waiting(learner)
@@ -59,4 +66,12 @@ pub fn Roster.unseat(edit self, learner: LearnerId) -> ClassId {
 // Undoes `unseat`, once every change since then has been undone.
 pub fn Roster.put_back(edit self, learner: LearnerId, class: ClassId) {
   if not @try_seat(learner, class) { panic("the place that a learner left is still free") }
+}
+
+// Moves a seated learner to another class that suits them, or returns false and changes nothing.
+pub fn Roster.try_move(edit self, learner: LearnerId, class: ClassId) -> Bool {
+  left = @unseat(learner)
+  if @try_seat(learner, class) { return true }
+  @put_back(learner, left)
+  false
 }

@@ -4,6 +4,7 @@ import ./center { Center, Class, Learner }
 import ./hours { Hours }
 
 pub const morning = "Mon-Thu 09:00-12:00"
+pub const noon = "Mon-Thu 13:00-16:00"
 pub const evening = "Mon-Thu 17:00-20:00"
 pub const any_time = "Mon-Sun 00:00-24:00"
 
