@@ -18,7 +18,15 @@ pub data Class {
 
 pub data Learner { name: Name, level: Name, hours: Hours, waiting_since: time.Date }
 
-pub data Center { levels: List<Name>, classes: List<Class>, learners: List<Learner> }
+// A teacher takes at most one class in each shift, and teaches any level if none are listed.
+pub data Teacher { name: Name, shifts: List<Hours>, levels: List<Name> = [] }
+
+pub data Center {
+  levels: List<Name>,
+  classes: List<Class>,
+  teachers: List<Teacher>,
+  learners: List<Learner>,
+}
 
 pub Center is Json
 
@@ -31,11 +39,14 @@ pub fn Class.suits(self, learner: Learner) -> Bool {
   @level == learner.level and learner.hours.covers(@hours)
 }
 
+pub fn Teacher.teaches(self, level: Name) -> Bool { @levels.is_empty() or @levels.has(level) }
+
 // Something in a Center that staff have to correct before it can be planned.
 pub type Mistake =
   | repeated_name(name: Text)
   | unknown_level(owner: Text, level: Text)
   | class_without_hours(class: Text)
+  | overlapping_shifts(teacher: Text)
 
 pub Mistake is Shown {
   fn text(self) -> Text {
@@ -43,6 +54,7 @@ pub Mistake is Shown {
       :repeated_name(name) => "\"{name}\" is listed twice: remove one, or add a number to the name"
       :unknown_level(owner, level) => "\"{owner}\" has the level \"{level}\", which isn't in levels"
       :class_without_hours(class) => "the class \"{class}\" has no hours"
+      :overlapping_shifts(teacher) => "the teacher \"{teacher}\" has shifts that overlap"
     }
   }
 }
@@ -50,11 +62,21 @@ pub Mistake is Shown {
 pub fn Center.validate(self) fails Mistake {
   refuse_repeats(@levels)
   refuse_repeats(@classes.map(class => class.name))
+  refuse_repeats(@teachers.map(teacher => teacher.name))
   refuse_repeats(@learners.map(learner => learner.name))
 
   for class in @classes {
     @refuse_unknown_level(class.name, class.level)
     if class.hours.is_empty() { fail :class_without_hours(class.name) }
+  }
+
+  for teacher in @teachers {
+    for level in teacher.levels { @refuse_unknown_level(teacher.name, level) }
+    for at, shift in teacher.shifts {
+      if teacher.shifts[..at].any(earlier => earlier.overlaps(shift)) {
+        fail :overlapping_shifts(teacher.name)
+      }
+    }
   }
 
   for learner in @learners { @refuse_unknown_level(learner.name, learner.level) }

@@ -1,4 +1,4 @@
-import ./samples { any_time, center_of, class, evening, learner, morning }
+import ./samples { any_time, center_of, class, evening, learner, morning, teacher }
 
 test "a class suits those at its level who can attend all of it" {
   early = class("early", morning, 1, 9)
@@ -34,9 +34,18 @@ test "a class needs hours, but a learner may have none for now" {
 test "a class is read from JSON only if its sizes make sense" {
   early =
     `{"name": "early", "level": "A1", "hours": "Mon-Thu 9:00-12:00", "min_size": 2, "max_size": 9}`
-  text = `{"levels": ["A1"], "learners": [], "classes": [` + early + "]}"
+  text = `{"levels": ["A1"], "teachers": [], "learners": [], "classes": [` + early + "]}"
   expect json.decode_strict<Center>(text).classes == [class("early", morning, 2, 9)]
 
   bad_size = each("0", "-1", "10")
   expect json.decode_strict<Center>(text.replace(" 2,", " {bad_size},")) fails json.Error { .. }
+}
+
+test "a teacher's shifts can't overlap, and their levels have to exist" {
+  var center = center_of([], [])
+  center.teachers = [teacher("Weber", [morning, evening, "Thu 11:00-13:00"])]
+  expect center.validate() fails :overlapping_shifts("Weber")
+
+  center.teachers = [teacher("Weber", [morning, evening], ["C1"])]
+  expect center.validate() fails :unknown_level("Weber", "C1")
 }

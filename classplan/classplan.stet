@@ -8,6 +8,7 @@ import ./hours
 pub type Center = center.Center
 pub type Class = center.Class
 pub type Learner = center.Learner
+pub type Teacher = center.Teacher
 pub type Name = center.Name
 pub type PositiveCount = center.PositiveCount
 pub type Mistake = center.Mistake

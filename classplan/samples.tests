@@ -1,6 +1,6 @@
 // Short ways for tests to describe a center.
 import time
-import ./center { Center, Class, Learner }
+import ./center { Center, Class, Learner, Name, Teacher }
 import ./hours { Hours }
 
 pub const morning = "Mon-Thu 09:00-12:00"
@@ -23,6 +23,12 @@ pub fn learner(name: Str, free: Str, since: Int, level: Str = "A1") -> Learner {
   Learner { name, level, hours: hours(free), waiting_since: day(since) }
 }
 
+pub fn teacher(name: Str, shifts: [Str], take levels: List<Name> = []) -> Teacher {
+  Teacher { name, shifts: shifts.map(shift => hours(shift)), levels }
+}
+
+// Returns a center that has a teacher for every class.
 pub fn center_of(take classes: List<Class>, take learners: List<Learner>) -> Center {
-  Center { levels: ["A1", "A2", "B1"], classes, learners }
+  teachers = List.filled_by(classes.size, number => teacher("teacher {number}", [any_time]))
+  Center { levels: ["A1", "A2", "B1"], classes, teachers, learners }
 }
