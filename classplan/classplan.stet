@@ -3,6 +3,8 @@ pub module
 
 import ./center
 import ./hours
+import ./plan
+import ./planner
 
 // What staff enter.
 pub type Center = center.Center
@@ -13,6 +15,16 @@ pub type Name = center.Name
 pub type PositiveCount = center.PositiveCount
 pub type Mistake = center.Mistake
 
+// What they get back.
+pub type Plan = plan.Plan
+pub type ClassList = plan.ClassList
+
 pub type Hours = hours.Hours
 pub type Span = hours.Span
 pub type Minute = hours.Minute
+
+// Decides which classes open and who gets a place. The same center always gets the same plan.
+pub fn make_plan(entered: Center) -> Plan fails Mistake {
+  entered.validate()
+  planner.propose(entered)
+}

@@ -1,0 +1,69 @@
+// Chooses which classes open. There are too many combinations to try them all, so this improves one
+// step at a time, until no small change is better.
+import ./placing
+import ./roster { Roster }
+import ./staffing { Staffing }
+import ./term { ClassId, Term }
+
+// Returns a roster whose classes all have their minimum, and can all be taught.
+pub fn choose_classes(term: Term, staffing: Staffing) -> Roster {
+  from term
+
+  promising = promising_classes(term, staffing)
+  var first_offer = List<ClassId>()
+  for class in promising {
+    if staffing.can_teach(first_offer + [class]) { first_offer.push(class) }
+  }
+
+  // The best roster only gets better, so an offer that lost once would lose again.
+  var best = placing.settle(term, first_offer.sorted()), tried = Set<List<ClassId>>()
+  loop {
+    var has_improved = false
+    for class in promising {
+      for offer in offers_around(best, class) {
+        if not tried.add(offer) or not staffing.can_teach(offer) { continue }
+        roster = placing.settle(term, offer)
+        if is_better(roster, best) {
+          best = roster
+          has_improved = true
+          break
+        }
+      }
+    }
+
+    if not has_improved { return best }
+  }
+}
+
+// Returns the classes that have a teacher and enough candidates, those with the longest wait first.
+fn promising_classes(term: Term, staffing: Staffing) -> List<ClassId> {
+  var classes = List<ClassId>()
+  for id, class in term.classes {
+    if term.candidates[id].size >= class.min_size and staffing.can_teach([id]) { classes.push(id) }
+  }
+
+  classes.sorted_by(id => term.candidates[id][0])
+}
+
+// Returns the sets of classes that close this one if it's open, or else that open it, either beside
+// the open ones or in place of one of them.
+fn offers_around(roster: Roster, class: ClassId) -> List<List<ClassId>> {
+  if roster.is_offered[class] { return [roster.offered.filter(other => other != class)] }
+
+  widened = (roster.offered + [class]).sorted()
+  [widened] + roster.offered.map(closed => widened.filter(other => other != closed))
+}
+
+// The better roster places more of those with the earliest waiting date, then more of those with
+// the next date, and so on. If that's a tie, it's the one that needs fewer teachers.
+fn is_better(roster: Roster, other: Roster) -> Bool {
+  queue = roster.term.queue
+  var lead = 0
+  for id, learner in queue {
+    if lead != 0 and learner.waiting_since != queue[id - 1].waiting_since { break }
+    if not roster.is_waiting(id) { lead += 1 }
+    if not other.is_waiting(id) { lead -= 1 }
+  }
+
+  lead > 0 or (lead == 0 and roster.offered.size < other.offered.size)
+}

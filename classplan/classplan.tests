@@ -1,0 +1,72 @@
+import ./samples { any_time, center_of, class, evening, learner, morning, teacher }
+
+// Describes the open classes, as in "early: Amal Bilal; late: Chaya".
+fn outcome(entered: Center) -> Text {
+  lists = make_plan(entered).open.map(list => {
+    "{list.class.name}: {list.learners.map(each => each.name).join(" ")}"
+  })
+
+  lists.join("; ")
+}
+
+fn with_one_teacher(take classes: List<Class>, take learners: List<Learner>) -> Center {
+  Center { ..center_of(classes, learners), teachers: [teacher("Weber", [any_time])] }
+}
+
+test "an empty center has an empty plan" { expect outcome(center_of([], [])) == "" }
+
+test "a center with a mistake isn't planned" {
+  expect make_plan(center_of([], [learner("Amal", morning, 0, "C1")])) fails :unknown_level(_, _)
+}
+
+test "the only teacher goes to the longest wait, and not to the largest class" {
+  classes = [class("early", morning, 1, 9), class("late", evening, 1, 9)]
+  learners = [
+    learner("Amal", evening, 0),
+    learner("Bilal", morning, 1),
+    learner("Chaya", morning, 1),
+  ]
+  expect outcome(with_one_teacher(classes, learners)) == "late: Amal"
+}
+
+test "among equal waits, the teacher goes where more are placed" {
+  classes = [class("late", evening, 1, 9), class("early", morning, 1, 9)]
+  learners = [
+    learner("Amal", evening, 0),
+    learner("Bilal", morning, 0),
+    learner("Chaya", morning, 0),
+  ]
+  expect outcome(with_one_teacher(classes, learners)) == "early: Bilal Chaya"
+}
+
+test "a flexible learner's class is chosen with the next learners in mind" {
+  classes = [class("early", morning, 1, 9), class("late", evening, 1, 9)]
+  learners = [
+    learner("Amal", any_time, 0),
+    learner("Bilal", evening, 1),
+    learner("Chaya", morning, 2),
+  ]
+  expect outcome(with_one_teacher(classes, learners)) == "late: Amal Bilal"
+}
+
+test "a withdrawn class's teacher is free for another" {
+  classes = [
+    class("first", morning, 2, 9),
+    class("second", morning, 2, 9),
+    class("B1", morning, 1, 9, "B1"),
+  ]
+  learners = [
+    learner("Amal", morning, 0),
+    learner("Bilal", morning, 1),
+    learner("Chaya", morning, 2, "B1"),
+  ]
+  teachers = [teacher("Weber", [morning]), teacher("Kaya", [morning])]
+  expect outcome(Center { ..center_of(classes, learners), teachers })
+    == "first: Amal Bilal; B1: Chaya"
+}
+
+test "two classes aren't opened where one places everybody" {
+  classes = [class("early", morning, 1, 9), class("late", evening, 1, 9)]
+  learners = [learner("Amal", morning, 0), learner("Bilal", any_time, 1)]
+  expect outcome(center_of(classes, learners)) == "early: Amal Bilal"
+}
