@@ -6,6 +6,7 @@ import ./hours { Hours }
 
 // A name identifies a class or a person in the plan.
 pub type Name = Text where not it.is_blank(), "can't be blank"
+pub type Count = Int where it >= 0
 pub type PositiveCount = Int where it >= 1
 
 pub data Class {
@@ -16,15 +17,34 @@ pub data Class {
   max_size: PositiveCount,
 } where min_size <= max_size, "min_size is above max_size"
 
-pub data Learner { name: Name, level: Name, hours: Hours, waiting_since: time.Date }
+// The age is in whole years.
+pub data Child { name: Name, age: Count }
+
+pub data Learner {
+  name: Name,
+  level: Name,
+  hours: Hours,
+  waiting_since: time.Date,
+  children: List<Child> = [],  // Only those who need care.
+}
 
 // A teacher takes at most one class in each shift, and teaches any level if none are listed.
 pub data Teacher { name: Name, shifts: List<Hours>, levels: List<Name> = [] }
+
+pub data Caregiver { name: Name, hours: Hours }
+
+// Both ages are included.
+pub data Ratio { min_age: Count, max_age: Count, children_per_caregiver: PositiveCount }
+  where min_age <= max_age, "min_age is above max_age"
+
+// `places` is how many children the rooms hold at one time, however many caregivers there are.
+pub data Childcare { places: Count, ratios: List<Ratio>, caregivers: List<Caregiver> }
 
 pub data Center {
   levels: List<Name>,
   classes: List<Class>,
   teachers: List<Teacher>,
+  childcare: Childcare = Childcare { places: 0, ratios: [], caregivers: [] },
   learners: List<Learner>,
 }
 
@@ -41,12 +61,20 @@ pub fn Class.suits(self, learner: Learner) -> Bool {
 
 pub fn Teacher.teaches(self, level: Name) -> Bool { @levels.is_empty() or @levels.has(level) }
 
+// Returns the size of the largest group that this child may be in, which is 0 if no ratio covers
+// their age.
+pub fn Childcare.group_limit(self, child: Child) -> Count {
+  ratio = @ratios.first_where(each => each.min_age <= child.age <= each.max_age) else return 0
+  ratio.children_per_caregiver
+}
+
 // Something in a Center that staff have to correct before it can be planned.
 pub type Mistake =
   | repeated_name(name: Text)
   | unknown_level(owner: Text, level: Text)
   | class_without_hours(class: Text)
   | overlapping_shifts(teacher: Text)
+  | overlapping_ratios(age: Int)
 
 pub Mistake is Shown {
   fn text(self) -> Text {
@@ -55,6 +83,7 @@ pub Mistake is Shown {
       :unknown_level(owner, level) => "\"{owner}\" has the level \"{level}\", which isn't in levels"
       :class_without_hours(class) => "the class \"{class}\" has no hours"
       :overlapping_shifts(teacher) => "the teacher \"{teacher}\" has shifts that overlap"
+      :overlapping_ratios(age) => "two caregiver ratios cover the age {age}"
     }
   }
 }
@@ -63,6 +92,7 @@ pub fn Center.validate(self) fails Mistake {
   refuse_repeats(@levels)
   refuse_repeats(@classes.map(class => class.name))
   refuse_repeats(@teachers.map(teacher => teacher.name))
+  refuse_repeats(@childcare.caregivers.map(caregiver => caregiver.name))
   refuse_repeats(@learners.map(learner => learner.name))
 
   for class in @classes {
@@ -79,7 +109,17 @@ pub fn Center.validate(self) fails Mistake {
     }
   }
 
-  for learner in @learners { @refuse_unknown_level(learner.name, learner.level) }
+  for at, ratio in @childcare.ratios {
+    for earlier in @childcare.ratios[..at] {
+      age = max(ratio.min_age, earlier.min_age)
+      if age <= min(ratio.max_age, earlier.max_age) { fail :overlapping_ratios(age) }
+    }
+  }
+
+  for learner in @learners {
+    @refuse_unknown_level(learner.name, learner.level)
+    refuse_repeats(learner.children.map(child => child.name))
+  }
 }
 
 // A mistyped level would otherwise leave someone waiting forever.

@@ -1,4 +1,4 @@
-import ./samples { any_time, center_of, class, evening, learner, morning, teacher }
+import ./samples { any_time, center_of, class, evening, learner, morning, parent, teacher }
 
 test "a class suits those at its level who can attend all of it" {
   early = class("early", morning, 1, 9)
@@ -48,4 +48,22 @@ test "a teacher's shifts can't overlap, and their levels have to exist" {
 
   center.teachers = [teacher("Weber", [morning, evening], ["C1"])]
   expect center.validate() fails :unknown_level("Weber", "C1")
+}
+
+test "an age can have only one ratio" {
+  var center = center_of([], [])
+  center.childcare.ratios = [
+    Ratio { min_age: 3, max_age: 6, children_per_caregiver: 8 },
+    Ratio { min_age: 0, max_age: 3, children_per_caregiver: 4 },
+  ]
+
+  expect center.validate() fails :overlapping_ratios(3)
+}
+
+test "children's names only have to differ within a family" {
+  var center = center_of([], [parent("Amal", morning, 0, [2]), parent("Bilal", morning, 0, [2])])
+  center.validate()
+
+  center.learners[0].children.push(Child { name: "a", age: 4 })
+  expect center.validate() fails :repeated_name("a")
 }

@@ -11,7 +11,12 @@ pub type Center = center.Center
 pub type Class = center.Class
 pub type Learner = center.Learner
 pub type Teacher = center.Teacher
+pub type Child = center.Child
+pub type Childcare = center.Childcare
+pub type Caregiver = center.Caregiver
+pub type Ratio = center.Ratio
 pub type Name = center.Name
+pub type Count = center.Count
 pub type PositiveCount = center.PositiveCount
 pub type Mistake = center.Mistake
 

@@ -1,6 +1,6 @@
 // Short ways for tests to describe a center.
 import time
-import ./center { Center, Class, Learner, Name, Teacher }
+import ./center { Caregiver, Center, Child, Childcare, Class, Learner, Name, Ratio, Teacher }
 import ./hours { Hours }
 
 pub const morning = "Mon-Thu 09:00-12:00"
@@ -21,6 +21,27 @@ pub fn class(name: Str, meets: Str, min_size: Int, max_size: Int, level: Str = "
 
 pub fn learner(name: Str, free: Str, since: Int, level: Str = "A1") -> Learner {
   Learner { name, level, hours: hours(free), waiting_since: day(since) }
+}
+
+// The children are called a, b, c and so on.
+pub fn parent(name: Str, free: Str, since: Int, ages: [Int], level: Str = "A1") -> Learner {
+  children = List.filled_by(ages.size, at => Child { name: "abcdefgh"[at..at + 1], age: ages[at] })
+  Learner { ..learner(name, free, since, level), children }
+}
+
+// A caregiver takes 2 children under three, or 4 of three to six. There's one for each of `shifts`.
+pub fn childcare(places: Int, shifts: [Str]) -> Childcare {
+  ratios: List<Ratio> = [
+    Ratio { min_age: 0, max_age: 2, children_per_caregiver: 2 },
+    Ratio { min_age: 3, max_age: 6, children_per_caregiver: 4 },
+  ]
+
+  caregivers = List.filled_by(shifts.size, at => Caregiver {
+    name: "caregiver {at}",
+    hours: hours(shifts[at]),
+  })
+
+  Childcare { places, ratios, caregivers }
 }
 
 pub fn teacher(name: Str, shifts: [Str], take levels: List<Name> = []) -> Teacher {
