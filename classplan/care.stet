@@ -34,6 +34,10 @@ pub fn Timetable.new(center: Center) -> Timetable {
   Timetable { places: center.childcare.places, periods, periods_of_class }
 }
 
+pub fn Timetable.meet_together(self, class: ClassId, other: ClassId) -> Bool {
+  @periods_of_class[class].any(period => @periods[period].classes.has(other))
+}
+
 fn positions_where<T>(items: [T], is_wanted: fn(T) -> Bool) -> List<Size> {
   var positions = List<Size>()
   for at, item in items {
@@ -59,8 +63,10 @@ pub fn group_sizes(limits: [Count]) -> List<Size> {
   sizes
 }
 
-// The children who are in care in each period. Here a child is just their group limit, and a family
-// is a list of those.
+// What a learner needs of the childcare: each child's group limit, in rising order.
+pub type Family = List<Count>
+
+// The group limits of the children who are in care in each period, in rising order.
 pub type Load { timetable: read Timetable, limits_by_period: List<List<Count>> }
 
 pub fn Load.new(timetable: Timetable) -> Load {

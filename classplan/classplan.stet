@@ -23,6 +23,9 @@ pub type Mistake = center.Mistake
 // What they get back.
 pub type Plan = plan.Plan
 pub type ClassList = plan.ClassList
+pub type CareList = plan.CareList
+pub type CareGroup = plan.CareGroup
+pub type CarePlace = plan.CarePlace
 
 pub type Hours = hours.Hours
 pub type Span = hours.Span

@@ -1,4 +1,6 @@
-import ./samples { any_time, center_of, class, evening, learner, morning, teacher }
+import ./samples {
+  any_time, center_of, childcare, class, evening, learner, morning, parent, teacher,
+}
 
 // Describes the open classes, as in "early: Amal Bilal; late: Chaya".
 fn outcome(entered: Center) -> Text {
@@ -69,4 +71,20 @@ test "two classes aren't opened where one places everybody" {
   classes = [class("early", morning, 1, 9), class("late", evening, 1, 9)]
   learners = [learner("Amal", morning, 0), learner("Bilal", any_time, 1)]
   expect outcome(center_of(classes, learners)) == "early: Amal Bilal"
+}
+
+test "the childcare lists say who is with whom, and when" {
+  classes = [class("early", morning, 1, 9), class("B1", "Mon 11:00-13:00", 1, 9, "B1")]
+  learners = [parent("Amal", morning, 0, [5, 1]), parent("Bilal", any_time, 1, [4], "B1")]
+  entered = Center { ..center_of(classes, learners), childcare: childcare(3, [any_time, any_time]) }
+  lists = make_plan(entered).care.map(list => {
+    groups = list.groups.map(group => group.places.map(each => "{each.parent}/{each.child.age}"))
+    "{list.hours}: {groups.map(group => group.join(" ")).join(" | ")}"
+  })
+
+  expect lists == [
+    "Mon 09:00-11:00; Tue-Thu 09:00-12:00: Amal/1 Amal/5",
+    "Mon 11:00-12:00: Amal/1 Amal/5 | Bilal/4",
+    "Mon 12:00-13:00: Bilal/4",
+  ]
 }

@@ -1,4 +1,5 @@
 // Places learners in a given set of classes.
+import ./care { Family }
 import ./roster { Roster }
 import ./term { ClassId, LearnerId, Term }
 
@@ -22,8 +23,8 @@ pub fn settle(term: Term, offered: [ClassId]) -> Roster {
 // Gives each waiting learner a place if there is one, in the order of the queue. Someone who has a
 // place may be moved to another class that suits them, but never loses it.
 fn seat_by_priority(edit roster: Roster) {
-  // A class in which no room could be made stays that way until the roster changes.
-  var tried = Set<ClassId>()
+  // Where no room could be made for one family, there's none for its like until the roster changes.
+  var tried = Set<(ClassId, Family)>()
   for learner in 0..roster.term.queue.size {
     if roster.is_waiting(learner) and make_room(edit roster, learner, edit tried) { tried.clear() }
   }
@@ -40,13 +41,13 @@ fn seat_anywhere(edit roster: Roster, learner: LearnerId) -> Bool {
 
 // Seats a learner, if need be by a chain of moves in which each takes the next one's place. If that
 // fails, everyone is back where they were.
-fn make_room(edit roster: Roster, learner: LearnerId, edit tried: Set<ClassId>) -> Bool {
+fn make_room(edit roster: Roster, learner: LearnerId, edit tried: Set<(ClassId, Family)>) -> Bool {
   if seat_anywhere(edit roster, learner) { return true }
 
   term = roster.term
   for class in term.options[learner] {
-    if not roster.is_offered[class] or not tried.add(class) { continue }
-    for rival in roster.members[class].sorted().reversed() {
+    if not roster.is_offered[class] or not tried.add((class, term.families[learner])) { continue }
+    for rival in roster.rivals(learner, class) {
       left = roster.unseat(rival)
       if roster.try_seat(learner, class) {
         if make_room(edit roster, rival, edit tried) { return true }

@@ -1,5 +1,5 @@
-import ./center { Center }
-import ./samples { any_time, center_of, class, evening, learner, morning, noon }
+import ./center { Center, Class, Learner }
+import ./samples { any_time, center_of, childcare, class, evening, learner, morning, noon, parent }
 
 // Offers every class, and describes the outcome, as in "early: Amal Bilal; late: Chaya".
 fn outcome(center: Center) -> Text {
@@ -75,4 +75,42 @@ test "the learners of a withdrawn class get their alternative, which then opens"
 test "a class is withdrawn and not filled from another level" {
   learners = [learner("Amal", morning, 0), learner("Bilal", morning, 1, "A2")]
   expect outcome(center_of([class("early", morning, 2, 9)], learners)) == ""
+}
+
+fn with_care(places: Int, take classes: List<Class>, take learners: List<Learner>) -> Center {
+  Center { ..center_of(classes, learners), childcare: childcare(places, [any_time]) }
+}
+
+test "a parent waits unless all their children fit, and the next in line goes ahead" {
+  learners = [
+    parent("Amal", morning, 0, [3, 4, 5]),
+    parent("Bilal", morning, 1, [3, 9]),
+    parent("Chaya", morning, 2, [3, 4]),
+    learner("Dara", morning, 3),
+  ]
+
+  expect outcome(with_care(2, [class("early", morning, 1, 9)], learners)) == "early: Chaya Dara"
+}
+
+test "a flexible parent is moved to free childcare for another level" {
+  classes = [
+    class("early", morning, 1, 9),
+    class("late", evening, 1, 9),
+    class("B1", morning, 1, 9, "B1"),
+  ]
+  learners = [
+    parent("Amal", any_time, 0, [3]),
+    parent("Bilal", morning, 1, [3], "B1"),
+    parent("Chaya", morning, 2, [3]),
+    learner("Dara", morning, 3),
+    learner("Emre", evening, 4),
+  ]
+
+  expect outcome(with_care(1, classes, learners)) == "early: Dara; late: Amal Emre; B1: Bilal"
+}
+
+test "a withdrawn class gives its childcare back" {
+  classes = [class("early", morning, 3, 9), class("B1", morning, 1, 9, "B1")]
+  learners = [parent("Amal", morning, 0, [3]), parent("Bilal", morning, 1, [3], "B1")]
+  expect outcome(with_care(1, classes, learners)) == "B1: Bilal"
 }

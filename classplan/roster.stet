@@ -1,4 +1,6 @@
-// Who sits in which class. A Roster keeps the upper limits, but its classes may be too small.
+// Who sits in which class. A Roster never overfills a class or the childcare, but its classes may
+// be too small.
+import ./care { Load }
 import ./term { ClassId, LearnerId, Term }
 
 pub type Roster {
@@ -7,6 +9,7 @@ pub type Roster {
   pub readonly is_offered: List<Bool>,
   pub readonly class_of: List<ClassId?>,
   pub readonly members: List<List<LearnerId>>,
+  load: Load,
 }
 
 // Returns a roster in which nobody is seated yet.
@@ -19,6 +22,7 @@ pub fn Roster.new(term: Term, offered: [ClassId]) -> Roster {
     is_offered: List.filled(term.classes.size, false),
     class_of: List<ClassId?>.filled(term.queue.size, none),
     members: List.filled(term.classes.size, List<LearnerId>()),
+    load: Load.new(term.timetable),
   }
 
   for class in offered { roster.offer(class) }
@@ -45,11 +49,24 @@ pub fn Roster.shortfall(self, class: ClassId) -> Int {
 
 pub fn Roster.can_spare(self, class: ClassId) -> Bool { @shortfall(class) < 0 }
 
-// Seats a waiting learner in a class that suits them, or returns false and changes nothing.
+// Returns those who hold a seat or childcare that a learner would need for this class, with the
+// latest arrival first.
+pub fn Roster.rivals(self, learner: LearnerId, class: ClassId) -> List<LearnerId> {
+  // In a full class, only a classmate's leaving can help.
+  if @is_full(class) or not @term.is_parent(learner) { return @members[class].sorted().reversed() }
+
+  overlapping = @offered.filter(other => @term.timetable.meet_together(class, other))
+  parents = overlapping.flat_map(other => @members[other].filter(each => @term.is_parent(each)))
+  parents.sorted().reversed()
+}
+
+// Seats a waiting learner in a class that suits them, and takes their children into care, or
+// returns false and changes nothing.
 pub fn Roster.try_seat(edit self, learner: LearnerId, class: ClassId) -> Bool {
   require @is_waiting(learner)
 
   if not @is_offered[class] or @is_full(class) { return false }
+  if not @load.try_add(@term.families[learner], class) { return false }
   @class_of[learner] = class
   @members[class].push(learner)
   true
@@ -60,6 +77,7 @@ pub fn Roster.unseat(edit self, learner: LearnerId) -> ClassId {
   class = @class_of[learner].take() else panic("only a seated learner is unseated")
   at = @members[class].find(learner) else panic("a seated learner is among the members")
   _ = @members[class].swap_remove(at)
+  @load.remove(@term.families[learner], class)
   class
 }
 

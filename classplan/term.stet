@@ -1,4 +1,5 @@
 // A center in the form that the search needs. Learners and classes are known by their positions.
+import ./care { Family, Timetable }
 import ./center { Center, Class, Learner }
 
 // A learner's position in the queue, where 0 has waited longest.
@@ -7,7 +8,9 @@ pub type ClassId = Size
 
 pub data Term {
   classes: List<Class>,
+  timetable: Timetable,
   queue: List<Learner>,
+  families: List<Family>,
   options: List<List<ClassId>>,       // For each learner, the classes that suit them.
   candidates: List<List<LearnerId>>,  // For each class, the learners that it suits.
 }
@@ -25,5 +28,12 @@ pub fn Term.new(center: Center) -> Term {
     }
   }
 
-  Term { classes: center.classes, queue, options, candidates }
+  families = queue.map(learner => {
+    learner.children.map(child => center.childcare.group_limit(child)).sorted()
+  })
+
+  timetable = Timetable.new(center)
+  Term { classes: center.classes, timetable, queue, families, options, candidates }
 }
+
+pub fn Term.is_parent(self, learner: LearnerId) -> Bool { not @families[learner].is_empty() }
