@@ -28,7 +28,7 @@ pub fn Timetable.new(center: Center) -> Timetable {
   })
 
   periods_of_class = List.filled_by(center.classes.size, class => {
-    positions_where(periods, period => period.classes.has(class))
+    positions_where(periods, period => period.classes.has(ClassId(class)))
   })
 
   Timetable { places: center.childcare.places, periods, periods_of_class }

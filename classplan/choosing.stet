@@ -12,7 +12,8 @@ pub fn choose_classes(term: Term, staffing: Staffing) -> Roster {
   promising = promising_classes(term, staffing)
   var first_offer = List<ClassId>()
   for class in promising {
-    if staffing.can_teach(first_offer + [class]) { first_offer.push(class) }
+    first_offer.push(class)
+    if not staffing.can_teach(first_offer) { _ = first_offer.pop() }
   }
 
   // The best roster only gets better, so an offer that lost once would lose again.

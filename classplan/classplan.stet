@@ -5,6 +5,7 @@ import ./center
 import ./hours
 import ./plan
 import ./planner
+import ./rules
 
 // What staff enter.
 pub type Center = center.Center
@@ -33,6 +34,18 @@ pub type Minute = hours.Minute
 
 // Decides which classes open and who gets a place. The same center always gets the same plan.
 pub fn make_plan(entered: Center) -> Plan fails Mistake {
+  claim if succeeds { rules.sizes_are_kept(entered, result) }
+  claim if succeeds { rules.classes_suit_their_learners(entered, result) }
+  claim if succeeds { rules.nobody_is_placed_twice(result) }
+  claim if succeeds { rules.every_child_has_care(result) }
+  claim if succeeds { rules.care_is_never_overfull(entered.childcare, result) }
+  claim if succeeds { rules.every_class_has_a_teacher(entered, result) }
+
   entered.validate()
-  planner.propose(entered)
+  proposed = planner.propose(entered)
+  if rules.broken_rule(entered, proposed) is some(rule) {
+    panic("the search broke the rule {rule}")
+  }
+
+  proposed
 }

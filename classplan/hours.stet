@@ -54,6 +54,8 @@ spec fn any_has(spans: [Span], minute: Int) -> Bool {
   any span in spans { span.start <= minute < span.end }
 }
 
+pub fn Hours.union(self, other: Hours) -> Hours { Hours.of(@spans + other.spans) }
+
 pub fn Hours.is_empty(self) -> Bool { @spans.is_empty() }
 
 pub fn Hours.has(self, minute: Int) -> Bool { @spans.any(span => span.start <= minute < span.end) }

@@ -2,7 +2,6 @@
 import ./care { Period }
 import ./center { Center }
 import ./choosing
-import ./hours { Hours }
 import ./plan { CareGroup, CareList, CarePlace, ClassList, Plan }
 import ./roster { Roster }
 import ./staffing { Staffing }
@@ -32,7 +31,7 @@ fn care_lists(center: Center, roster: Roster) -> List<CareList> {
     groups = care_groups(center, roster, period)
     if groups.is_empty() { continue }
     if lists.find_where(list => list.groups == groups) is some(at) {
-      lists[at].hours = Hours.of(lists[at].hours.spans + period.hours.spans)
+      lists[at].hours = lists[at].hours.union(period.hours)
     } else {
       lists.push(CareList { hours: period.hours, groups })
     }

@@ -1,0 +1,189 @@
+// The rules that a plan has to keep, and a check of them. This shares nothing with the search: it
+// only compares the finished plan with what staff entered.
+import ./center { Center, Child, Childcare, Learner }
+import ./hours { Hours }
+import ./plan { CareGroup, CareList, Plan }
+
+pub spec fn sizes_are_kept(center: Center, plan: Plan) -> Bool {
+  every list in plan.open {
+    center.classes.has(list.class)
+      and list.class.min_size <= list.learners.size <= list.class.max_size
+  }
+}
+
+pub spec fn classes_suit_their_learners(center: Center, plan: Plan) -> Bool {
+  every list in plan.open {
+    every learner in list.learners {
+      center.learners.has(learner)
+        and learner.level == list.class.level
+        and lies_within(list.class.hours, learner.hours)
+    }
+  }
+}
+
+pub spec fn nobody_is_placed_twice(plan: Plan) -> Bool {
+  every list in plan.open {
+    every learner in list.learners {
+      plan.open.sum(other => other.learners.count(each => each.name == learner.name)) == 1
+    }
+  }
+}
+
+pub spec fn every_child_has_care(plan: Plan) -> Bool {
+  every list in plan.open {
+    every parent in list.learners {
+      every child in parent.children { has_care_throughout(plan, parent, child, list.class.hours) }
+    }
+  }
+}
+
+spec fn has_care_throughout(plan: Plan, parent: Learner, child: Child, hours: Hours) -> Bool {
+  every minute: Int {
+    if hours.has(minute) {
+      any list in plan.care { list.hours.has(minute) and is_listed(list, parent, child) }
+    }
+  }
+}
+
+// Since no two lists overlap, the limits on each list hold for the whole childcare at every minute.
+pub spec fn care_is_never_overfull(childcare: Childcare, plan: Plan) -> Bool {
+  every i, list in plan.care {
+    list.groups.sum(group => group.places.size) <= childcare.places
+      and (every earlier in plan.care[..i] { are_apart(earlier.hours, list.hours) })
+      and every j, group in list.groups {
+        childcare.caregivers.has(group.caregiver)
+          and lies_within(list.hours, group.caregiver.hours)
+          and (every earlier in list.groups[..j] { earlier.caregiver.name != group.caregiver.name })
+          and every place in group.places {
+            any ratio in childcare.ratios {
+              ratio.min_age <= place.child.age <= ratio.max_age
+                and group.places.size <= ratio.children_per_caregiver
+            }
+          }
+      }
+  }
+}
+
+pub spec fn every_class_has_a_teacher(center: Center, plan: Plan) -> Bool {
+  every i, list in plan.open {
+    center.teachers.has(list.teacher)
+      and (list.teacher.levels.is_empty() or list.teacher.levels.has(list.class.level))
+      and (any shift in list.teacher.shifts { lies_within(list.class.hours, shift) })
+      and every earlier in plan.open[..i] {
+        earlier.teacher.name != list.teacher.name
+          or are_apart(earlier.class.hours, list.class.hours)
+      }
+  }
+}
+
+spec fn lies_within(inner: Hours, outer: Hours) -> Bool {
+  every minute: Int {
+    if inner.has(minute) { outer.has(minute) }
+  }
+}
+
+spec fn are_apart(hours: Hours, other: Hours) -> Bool {
+  every minute: Int { not (hours.has(minute) and other.has(minute)) }
+}
+
+fn is_listed(list: CareList, parent: Learner, child: Child) -> Bool {
+  list.groups.any(
+    group => group.places.any(place => place.parent == parent.name and place.child == child)
+  )
+}
+
+pub type Rule = class_size | suitable_class | one_place_each | care_for_all | care_limits | teacher
+
+// Returns the first rule that the plan breaks, if any.
+pub fn broken_rule(center: Center, plan: Plan) -> Rule? {
+  claim if result is none {
+    sizes_are_kept(center, plan)
+      and classes_suit_their_learners(center, plan)
+      and nobody_is_placed_twice(plan)
+      and every_child_has_care(plan)
+      and care_is_never_overfull(center.childcare, plan)
+      and every_class_has_a_teacher(center, plan)
+  }
+
+  if not check_sizes(center, plan) { return :class_size }
+  if not check_learners(center, plan) { return :suitable_class }
+  if not check_repeats(plan) { return :one_place_each }
+  if not check_children(plan) { return :care_for_all }
+  if not check_care_limits(center.childcare, plan) { return :care_limits }
+  if not check_teachers(center, plan) { return :teacher }
+  none
+}
+
+fn check_sizes(center: Center, plan: Plan) -> Bool {
+  claim if result { sizes_are_kept(center, plan) }
+
+  plan.open.all(list => {
+    center.classes.has(list.class)
+      and list.class.min_size <= list.learners.size <= list.class.max_size
+  })
+}
+
+fn check_learners(center: Center, plan: Plan) -> Bool {
+  claim if result { classes_suit_their_learners(center, plan) }
+
+  plan.open.all(
+    list => list.learners.all(each => center.learners.has(each) and list.class.suits(each))
+  )
+}
+
+fn check_repeats(plan: Plan) -> Bool {
+  claim if result { nobody_is_placed_twice(plan) }
+
+  plan.open.all(list => list.learners.all(learner => seats_held(plan, learner) == 1))
+}
+
+fn seats_held(plan: Plan, learner: Learner) -> Int {
+  plan.open.sum(list => list.learners.count(each => each.name == learner.name))
+}
+
+fn check_children(plan: Plan) -> Bool {
+  claim if result { every_child_has_care(plan) }
+
+  plan.open.all(list => list.learners.all(parent => {
+    parent.children.all(child => check_child(plan, parent, child, list.class.hours))
+  }))
+}
+
+fn check_child(plan: Plan, parent: Learner, child: Child, hours: Hours) -> Bool {
+  claim if result { has_care_throughout(plan, parent, child, hours) }
+
+  lists = plan.care.filter(list => is_listed(list, parent, child))
+  Hours.of(lists.flat_map(list => list.hours.spans)).covers(hours)
+}
+
+fn check_care_limits(childcare: Childcare, plan: Plan) -> Bool {
+  claim if result { care_is_never_overfull(childcare, plan) }
+
+  every i, list in plan.care {
+    list.groups.sum(group => group.places.size) <= childcare.places
+      and not plan.care[..i].any(earlier => earlier.hours.overlaps(list.hours))
+      and every j, group in list.groups {
+        check_group(childcare, group, list.hours)
+          and not list.groups[..j].any(earlier => earlier.caregiver.name == group.caregiver.name)
+      }
+  }
+}
+
+fn check_group(childcare: Childcare, group: CareGroup, hours: Hours) -> Bool {
+  childcare.caregivers.has(group.caregiver)
+    and group.caregiver.hours.covers(hours)
+    and group.places.all(place => group.places.size <= childcare.group_limit(place.child))
+}
+
+fn check_teachers(center: Center, plan: Plan) -> Bool {
+  claim if result { every_class_has_a_teacher(center, plan) }
+
+  every i, list in plan.open {
+    center.teachers.has(list.teacher)
+      and list.teacher.teaches(list.class.level)
+      and list.teacher.shifts.any(shift => shift.covers(list.class.hours))
+      and not plan.open[..i].any(earlier => {
+        earlier.teacher.name == list.teacher.name and earlier.class.hours.overlaps(list.class.hours)
+      })
+  }
+}

@@ -1,0 +1,66 @@
+// The search isn't expected to break a rule, so these tests spoil a good plan by hand.
+import ./planner
+import ./samples { any_time, center_of, childcare, class, evening, hours, learner, morning, parent }
+
+fn sample() -> Center {
+  classes = [class("A1", morning, 2, 2), class("B1", morning, 1, 3, "B1")]
+  learners = [
+    parent("Amal", morning, 0, [1, 4, 5]),
+    learner("Bilal", morning, 1),
+    learner("Chaya", morning, 2, "B1"),
+    learner("Dara", morning, 3),
+    learner("Emre", evening, 4, "B1"),
+  ]
+
+  Center { ..center_of(classes, learners), childcare: childcare(3, [morning, any_time]) }
+}
+
+fn verdict_after(spoil: fn(edit Plan, Center)) -> Rule? {
+  center = sample()
+  var plan = planner.propose(center)
+  spoil(edit plan, center)
+  broken_rule(center, plan)
+}
+
+expect verdict_after((_, _) => {}) is none
+
+test "a class that's too small or too large is caught" {
+  expect verdict_after((plan, _) => plan.open[0].learners.truncate(1)) == :class_size
+  expect verdict_after((plan, center) => plan.open[0].learners.push(center.learners[3]))
+    == :class_size
+}
+
+test "a learner at the wrong level or hours is caught" {
+  misfit = each(3, 4)
+  expect verdict_after((plan, center) => plan.open[1].learners.push(center.learners[misfit]))
+    == :suitable_class
+}
+
+test "a learner who's counted twice is caught" {
+  expect verdict_after((plan, center) => plan.open[1].learners.push(center.learners[2]))
+    == :one_place_each
+}
+
+test "a sibling without a place, or care that ends a minute early, is caught" {
+  expect verdict_after((plan, _) => plan.care[0].groups.truncate(1)) == :care_for_all
+  expect verdict_after((plan, _) => plan.care[0].hours = hours("Mon-Thu 09:00-11:59"))
+    == :care_for_all
+}
+
+test "childcare beyond its places, ratios or caregivers is caught" {
+  expect verdict_after(
+    (plan, _) => plan.care[0].groups[1].places.push(plan.care[0].groups[0].places[1])
+  ) == :care_limits
+  expect verdict_after(
+    (plan, _) => plan.care[0].groups[0].places.append(plan.care[0].groups[1].places.split_off(0))
+  ) == :care_limits
+  expect verdict_after(
+    (plan, center) => plan.care[0].groups[1].caregiver = center.childcare.caregivers[0]
+  ) == :care_limits
+  expect verdict_after((plan, _) => plan.care[0].hours = hours(any_time)) == :care_limits
+  expect verdict_after((plan, _) => plan.care.push(plan.care[0])) == :care_limits
+}
+
+test "a teacher who's in two classes at once is caught" {
+  expect verdict_after((plan, _) => plan.open[1].teacher = plan.open[0].teacher) == :teacher
+}
