@@ -88,3 +88,16 @@ test "the childcare lists say who is with whom, and when" {
     "Mon 12:00-13:00: Bilal/4",
   ]
 }
+
+test "the last childcare place goes to the longest wait, even if another class then can't open" {
+  classes = [class("A1", morning, 1, 9), class("B1", morning, 2, 9, "B1")]
+  learners = [
+    learner("Amal", morning, 0),
+    parent("Bilal", morning, 1, [3]),
+    learner("Chaya", morning, 2, "B1"),
+    parent("Dara", morning, 3, [3], "B1"),
+  ]
+
+  expect outcome(Center { ..center_of(classes, learners), childcare: childcare(1, [morning]) })
+    == "A1: Amal Bilal"
+}

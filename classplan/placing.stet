@@ -10,14 +10,42 @@ pub fn settle(term: Term, offered: [ClassId]) -> Roster {
 
   var left = copy offered
   loop {
-    var roster = Roster.new(term, left)
-    seat_by_priority(edit roster)
-    for class in left { top_up(edit roster, class) }
+    var roster = fill(term, left)
+    weakest =
+      left.filter(class => roster.shortfall(class) > 0).max_by(class => roster.shortfall(class))
+    if weakest is none {
+      restore_priority(edit roster)
+      return roster
+    }
 
-    weakest = left.find_max_by(class => roster.shortfall(class)) else return roster
-    if roster.shortfall(left[weakest]) <= 0 { return roster }
-    _ = left.remove(weakest)
+    left.retain(class => class != weakest)
   }
+}
+
+// Places learners in all of these classes, some of which may stay below their minimum.
+fn fill(term: Term, offered: [ClassId]) -> Roster {
+  from term
+
+  var by_priority = Roster.new(term, offered)
+  seat_by_priority(edit by_priority)
+  top_up_all(edit by_priority)
+  if not offered.any(class => is_short_of_childcare(by_priority, class)) { return by_priority }
+
+  // One large family can take the childcare that a class needs in order to open at all, and then
+  // nobody has a place. So try again, with the minimums met first.
+  var minimums_first = Roster.new(term, offered)
+  top_up_all(edit minimums_first)
+  seat_by_priority(edit minimums_first)
+  top_up_all(edit minimums_first)
+  if offered.all(class => minimums_first.shortfall(class) <= 0) {
+    minimums_first
+  } else {
+    by_priority
+  }
+}
+
+fn is_short_of_childcare(roster: Roster, class: ClassId) -> Bool {
+  roster.shortfall(class) > 0 and roster.term.candidates[class].any(each => roster.is_waiting(each))
 }
 
 // Gives each waiting learner a place if there is one, in the order of the queue. Someone who has a
@@ -61,6 +89,10 @@ fn make_room(edit roster: Roster, learner: LearnerId, edit tried: Set<(ClassId, 
   false
 }
 
+fn top_up_all(edit roster: Roster) {
+  for class in copy roster.offered { top_up(edit roster, class) }
+}
+
 // Brings a class as near to its minimum as it can, without taking another below its own.
 pub fn top_up(edit roster: Roster, class: ClassId) {
   while roster.shortfall(class) > 0 {
@@ -74,16 +106,51 @@ pub fn top_up(edit roster: Roster, class: ClassId) {
 fn recruit(edit roster: Roster, class: ClassId, edit tried: Set<ClassId>) -> Bool {
   _ = tried.add(class)
   term = roster.term
-  for learner in term.candidates[class] {
+  for learner in term.smallest_families_first[class] {
     if roster.is_waiting(learner) and roster.try_seat(learner, class) { return true }
   }
 
-  for learner in term.candidates[class] {
+  for learner in term.smallest_families_first[class] {
     source = roster.class_of[learner] else continue
     if tried.has(source) or not roster.try_move(learner, class) { continue }
     if roster.shortfall(source) <= 0 or recruit(edit roster, source, edit tried) { return true }
     _ = roster.unseat(learner)
     roster.put_back(learner, source)
+  }
+
+  false
+}
+
+// Meeting minimums and moving parents can leave a place empty, or with someone who came later. This
+// hands such places on until there are none, and keeps every minimum. It ends because each change
+// is for someone earlier in the queue than the one who loses by it.
+pub fn restore_priority(edit roster: Roster) {
+  loop {
+    var has_changed = false
+    for learner in 0..roster.term.queue.size {
+      if not roster.is_waiting(learner) { continue }
+      if seat_anywhere(edit roster, learner) or replace_later_arrival(edit roster, learner) {
+        has_changed = true
+      }
+    }
+
+    if not has_changed { return }
+  }
+}
+
+fn replace_later_arrival(edit roster: Roster, learner: LearnerId) -> Bool {
+  term = roster.term
+  for class in term.options[learner] {
+    if not roster.is_offered[class] { continue }
+    for rival in roster.rivals(learner, class) {
+      if rival < learner { break }
+      left = roster.unseat(rival)
+      if (left == class or roster.shortfall(left) <= 0) and roster.try_seat(learner, class) {
+        return true
+      }
+
+      roster.put_back(rival, left)
+    }
   }
 
   false

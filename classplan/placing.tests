@@ -114,3 +114,25 @@ test "a withdrawn class gives its childcare back" {
   learners = [parent("Amal", morning, 0, [3]), parent("Bilal", morning, 1, [3], "B1")]
   expect outcome(with_care(1, classes, learners)) == "B1: Bilal"
 }
+
+test "a large family doesn't close a class that it couldn't have attended" {
+  learners = [
+    parent("Amal", morning, 0, [3, 4]),
+    parent("Bilal", morning, 1, [3]),
+    parent("Chaya", morning, 2, [3]),
+  ]
+
+  expect outcome(with_care(2, [class("early", morning, 2, 9)], learners)) == "early: Bilal Chaya"
+  expect outcome(with_care(2, [class("early", morning, 1, 9)], learners)) == "early: Amal"
+}
+
+test "after the minimum is met, the longest waits still get the seats" {
+  learners = [
+    parent("Amal", morning, 0, [3, 4, 5]),
+    parent("Bilal", morning, 1, [3, 4]),
+    parent("Chaya", morning, 2, [3]),
+    parent("Dara", morning, 3, [3]),
+  ]
+
+  expect outcome(with_care(3, [class("early", morning, 2, 2)], learners)) == "early: Bilal Chaya"
+}

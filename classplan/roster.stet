@@ -47,8 +47,6 @@ pub fn Roster.shortfall(self, class: ClassId) -> Int {
   @term.classes[class].min_size - @members[class].size
 }
 
-pub fn Roster.can_spare(self, class: ClassId) -> Bool { @shortfall(class) < 0 }
-
 // Returns those who hold a seat or childcare that a learner would need for this class, with the
 // latest arrival first.
 pub fn Roster.rivals(self, learner: LearnerId, class: ClassId) -> List<LearnerId> {

@@ -11,8 +11,9 @@ pub data Term {
   timetable: Timetable,
   queue: List<Learner>,
   families: List<Family>,
-  options: List<List<ClassId>>,       // For each learner, the classes that suit them.
-  candidates: List<List<LearnerId>>,  // For each class, the learners that it suits.
+  options: List<List<ClassId>>,                    // For each learner, the classes that suit them.
+  candidates: List<List<LearnerId>>,               // For each class, the learners that it suits.
+  smallest_families_first: List<List<LearnerId>>,  // The same learners, in that order.
 }
 
 pub fn Term.new(center: Center) -> Term {
@@ -32,8 +33,21 @@ pub fn Term.new(center: Center) -> Term {
     learner.children.map(child => center.childcare.group_limit(child)).sorted()
   })
 
+  // Between families of one size, the one whose children may be in larger groups is easier to fit.
+  smallest_families_first = candidates.map(learners => {
+    learners.sorted_by(id => (families[id].size, families[id].map(limit => -limit)))
+  })
+
   timetable = Timetable.new(center)
-  Term { classes: center.classes, timetable, queue, families, options, candidates }
+  Term {
+    classes: center.classes,
+    timetable,
+    queue,
+    families,
+    options,
+    candidates,
+    smallest_families_first,
+  }
 }
 
 pub fn Term.is_parent(self, learner: LearnerId) -> Bool { not @families[learner].is_empty() }
