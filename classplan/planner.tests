@@ -1,0 +1,56 @@
+import ./model { Seats, best_merit, can_attend, is_allowed, merit, random_center, seats_in }
+import ./rules
+
+// Fails if someone who waits could take an empty place, or that of someone who came later.
+fn expect_fair(center: Center, seats: Seats) {
+  for waiting, learner in center.learners {
+    if seats[waiting] is not none { continue }
+    for at, class in center.classes {
+      if not seats.has(at) or not can_attend(learner, class) { continue }
+      var changed = copy seats
+      changed[waiting] = at
+      expect not is_allowed(center, changed)
+
+      for later, other in center.learners {
+        if (other.waiting_since, later) <= (learner.waiting_since, waiting) { continue }
+        left = changed[later].take() else continue
+        expect not (changed.has(left) and is_allowed(center, changed))
+        changed[later] = left
+      }
+    }
+  }
+}
+
+test "a plan keeps the rules, and nobody is passed over" (seed: Int) {
+  center = random_center(seed, class_count: 6, learner_count: 16)
+  plan = propose(center)
+  seats = seats_in(center, plan)
+  expect rules.broken_rule(center, plan) is none
+  expect is_allowed(center, seats)
+  expect_fair(center, seats)
+}
+
+test "without children, no seating in the open classes is better" (seed: Int) {
+  var center = random_center(seed, class_count: 4, learner_count: 7)
+  for edit learner in center.learners { learner.children.clear() }
+  plan = propose(center)
+  center.classes = plan.open.map(list => list.class)
+
+  var seats = Seats()
+  expect best_merit(center, edit seats) == merit(center, seats_in(center, plan))
+}
+
+// The search isn't exhaustive, so this measures it. A change shouldn't add to the misses.
+test "the best of all plans is found for nearly every small center" {
+  set_time_limit(120s)
+  var misses = 0
+  for seed in 0..1000 {
+    center = random_center(seed, class_count: 5, learner_count: 8)
+    var seats = Seats()
+    if best_merit(center, edit seats) != merit(center, seats_in(center, propose(center))) {
+      misses += 1
+    }
+  }
+
+  expect misses <= 9
+}
