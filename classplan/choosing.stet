@@ -47,12 +47,28 @@ fn promising_classes(term: Term, staffing: Staffing) -> List<ClassId> {
 }
 
 // Returns the sets of classes that close this one if it's open, or else that open it, either beside
-// the open ones or in place of one of them.
+// the open ones or in place of one of them, perhaps along with a second.
 fn offers_around(roster: Roster, class: ClassId) -> List<List<ClassId>> {
   if roster.is_offered[class] { return [roster.offered.filter(other => other != class)] }
 
   widened = (roster.offered + [class]).sorted()
-  [widened] + roster.offered.map(closed => widened.filter(other => other != closed))
+  swaps = roster.offered.map(closed => widened.filter(other => other != closed))
+  [widened] + swaps + splits(roster, class)
+}
+
+// Returns the sets that open this class and a second one in place of an open class of their level.
+// Two can place more than the one did, even where neither has enough learners while it's open.
+fn splits(roster: Roster, class: ClassId) -> List<List<ClassId>> {
+  classes = roster.term.classes
+  rivals = roster.offered.filter(open => classes[open].level == classes[class].level)
+  var offers = List<List<ClassId>>()
+  for second in class + 1..classes.size {
+    if roster.is_offered[second] or classes[second].level != classes[class].level { continue }
+    widened = (roster.offered + [class, second]).sorted()
+    for closed in rivals { offers.push(widened.filter(other => other != closed)) }
+  }
+
+  offers
 }
 
 // The better roster places more of those with the earliest waiting date, then more of those with

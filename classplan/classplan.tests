@@ -1,5 +1,5 @@
 import ./samples {
-  any_time, center_of, childcare, class, evening, learner, morning, parent, teacher,
+  any_time, center_of, childcare, class, evening, learner, morning, noon, parent, teacher,
 }
 
 // Describes the open classes, as in "early: Amal Bilal; late: Chaya".
@@ -100,4 +100,16 @@ test "the last childcare place goes to the longest wait, even if another class t
 
   expect outcome(Center { ..center_of(classes, learners), childcare: childcare(1, [morning]) })
     == "A1: Amal Bilal"
+}
+
+test "one class gives way to two that place more" {
+  classes = [class("noon", noon, 2, 2), class("early", morning, 2, 2), class("late", evening, 2, 2)]
+  learners = [
+    learner("Amal", "{noon}; {morning}", 0),
+    learner("Bilal", "{noon}; {evening}", 1),
+    learner("Chaya", morning, 2),
+    learner("Dara", evening, 3),
+  ]
+
+  expect outcome(center_of(classes, learners)) == "early: Amal Chaya; late: Bilal Dara"
 }

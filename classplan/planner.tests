@@ -52,5 +52,5 @@ test "the best of all plans is found for nearly every small center" {
     }
   }
 
-  expect misses <= 9
+  expect misses <= 3
 }
