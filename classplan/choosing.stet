@@ -32,8 +32,27 @@ pub fn choose_classes(term: Term, staffing: Staffing) -> Roster {
       }
     }
 
-    if not has_improved { return best }
+    if not has_improved and not open_one_more(edit best, promising, staffing) { return best }
   }
+}
+
+// Looks for a class that can open with what's left over. Placing everyone afresh can miss one, and
+// no class should be reported as closed when it has all that it needs and someone is waiting for
+// it.
+fn open_one_more(edit roster: Roster, classes: [ClassId], staffing: Staffing) -> Bool {
+  for class in classes {
+    if roster.is_offered[class] or not staffing.can_teach(roster.offered + [class]) { continue }
+    var trial = copy roster
+    placing.add_class(edit trial, class)
+    if trial.shortfall(class) > 0 { continue }
+    placing.restore_priority(edit trial)
+    if is_better(trial, roster) {
+      roster = trial
+      return true
+    }
+  }
+
+  false
 }
 
 // Returns the classes that have a teacher and enough candidates, those with the longest wait first.

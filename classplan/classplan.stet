@@ -27,6 +27,7 @@ pub type ClassList = plan.ClassList
 pub type CareList = plan.CareList
 pub type CareGroup = plan.CareGroup
 pub type CarePlace = plan.CarePlace
+pub type ClosedClass = plan.ClosedClass
 
 pub type Hours = hours.Hours
 pub type Span = hours.Span

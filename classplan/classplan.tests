@@ -2,13 +2,11 @@ import ./samples {
   any_time, center_of, childcare, class, evening, learner, morning, noon, parent, teacher,
 }
 
+fn names(learners: [Learner]) -> Text { learners.map(each => each.name).join(" ") }
+
 // Describes the open classes, as in "early: Amal Bilal; late: Chaya".
 fn outcome(entered: Center) -> Text {
-  lists = make_plan(entered).open.map(list => {
-    "{list.class.name}: {list.learners.map(each => each.name).join(" ")}"
-  })
-
-  lists.join("; ")
+  make_plan(entered).open.map(list => "{list.class.name}: {names(list.learners)}").join("; ")
 }
 
 fn with_one_teacher(take classes: List<Class>, take learners: List<Learner>) -> Center {
@@ -112,4 +110,46 @@ test "one class gives way to two that place more" {
   ]
 
   expect outcome(center_of(classes, learners)) == "early: Amal Chaya; late: Bilal Dara"
+}
+
+test "babies don't close a class that older children's parents could open" {
+  learners = [
+    parent("Amal", morning, 0, [0]),
+    parent("Bilal", morning, 1, [3, 4]),
+    parent("Chaya", morning, 2, [3, 4]),
+  ]
+
+  entered = Center {
+    ..center_of([class("early", morning, 2, 9)], learners),
+    childcare: childcare(9, [morning]),
+  }
+
+  expect outcome(entered) == "early: Bilal Chaya"
+}
+
+test "closed classes come nearest first, and say what they lack" {
+  classes = [
+    class("early", morning, 1, 9),
+    class("far", evening, 5, 9, "B1"),
+    class("near", evening, 4, 9),
+    class("untaught", evening, 1, 9, "A2"),
+    class("unwanted", morning, 1, 9),
+  ]
+
+  learners = [
+    learner("Amal", morning, 0),
+    learner("Bilal", any_time, 1),
+    learner("Chaya", evening, 2),
+    parent("Dara", evening, 3, [3]),
+    learner("Emre", evening, 4, "B1"),
+    learner("Farid", evening, 5, "A2"),
+  ]
+
+  teachers = [teacher("Weber", [morning, evening], ["A1", "B1"])]
+  closed = make_plan(Center { ..center_of(classes, learners), teachers }).closed
+  expect closed.map(each => "{each.class.name} {each.short_by} {each.has_teacher}")
+    == ["untaught 0 false", "near 2 true", "far 4 true", "unwanted 0 false"]
+  expect names(closed[1].ready) == "Chaya"
+  expect names(closed[1].movable) == "Bilal"
+  expect names(closed[1].without_care) == "Dara"
 }

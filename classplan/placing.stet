@@ -94,7 +94,7 @@ fn top_up_all(edit roster: Roster) {
 }
 
 // Brings a class as near to its minimum as it can, without taking another below its own.
-pub fn top_up(edit roster: Roster, class: ClassId) {
+fn top_up(edit roster: Roster, class: ClassId) {
   while roster.shortfall(class) > 0 {
     var tried = Set<ClassId>()
     if not recruit(edit roster, class, edit tried) { return }
@@ -119,6 +119,34 @@ fn recruit(edit roster: Roster, class: ClassId, edit tried: Set<ClassId>) -> Boo
   }
 
   false
+}
+
+// Offers one more class, and fills it as far as it can without anybody losing their place. The
+// class may stay below its minimum.
+pub fn add_class(edit roster: Roster, class: ClassId) {
+  // One baby can shrink a group by more than a family of older children would, so this also tries
+  // putting off those with the strictest ratio, then the next strictest as well, and so on.
+  term = roster.term
+  limits = Set.of(term.candidates[class].flat_map(learner => term.families[learner])).keys()
+  best_limit = limits.sorted().min_by(limit => {
+    var trial = copy roster
+    add_class_putting_off(edit trial, class, limit)
+    max(trial.shortfall(class), 0)
+  })
+
+  add_class_putting_off(edit roster, class, best_limit else 0)
+}
+
+// Families with a child whose group limit is below `lowest_limit` get their turn last.
+fn add_class_putting_off(edit roster: Roster, class: ClassId, lowest_limit: Int) {
+  term = roster.term
+  roster.offer(class)
+  waiting = term.smallest_families_first[class].filter(learner => roster.is_waiting(learner))
+  for learner in waiting.sorted_by(each => term.families[each].any(limit => limit < lowest_limit)) {
+    _ = roster.try_seat(learner, class)
+  }
+
+  top_up(edit roster, class)
 }
 
 // Meeting minimums and moving parents can leave a place empty, or with someone who came later. This

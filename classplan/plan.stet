@@ -1,5 +1,5 @@
 // What the library answers.
-import ./center { Caregiver, Child, Class, Learner, Name, Teacher }
+import ./center { Caregiver, Child, Class, Count, Learner, Name, Teacher }
 import ./hours { Hours }
 
 // The learners are in order of priority.
@@ -11,4 +11,18 @@ pub data CareGroup { caregiver: Caregiver, places: List<CarePlace> }
 // Everyone who's in the childcare during these hours. No two lists overlap.
 pub data CareList { hours: Hours, groups: List<CareGroup> }
 
-pub data Plan { open: List<ClassList>, care: List<CareList> }
+// A class that stays closed, and how near it came, given that nobody who has a place loses it.
+pub data ClosedClass {
+  class: Class,
+  short_by: Count,              // How far `ready` and `movable` together are below its minimum.
+  has_teacher: Bool,            // Whether it could be taught along with all the open classes.
+  ready: List<Learner>,         // They're waiting, and could all join, with their children.
+  movable: List<Learner>,       // They have a place, but could join without closing another class.
+  without_care: List<Learner>,  // They're waiting, and could join if there were more childcare.
+}
+
+pub data Plan {
+  open: List<ClassList>,
+  care: List<CareList>,
+  closed: List<ClosedClass>,  // Nearest to opening first.
+}

@@ -1,17 +1,22 @@
 // Runs the search, and turns the roster that it chose into a Plan.
 import ./care { Period }
-import ./center { Center }
+import ./center { Center, Learner }
 import ./choosing
-import ./plan { CareGroup, CareList, CarePlace, ClassList, Plan }
+import ./placing
+import ./plan { CareGroup, CareList, CarePlace, ClassList, ClosedClass, Plan }
 import ./roster { Roster }
 import ./staffing { Staffing }
-import ./term { Term }
+import ./term { ClassId, LearnerId, Term }
 
 pub fn propose(center: Center) -> Plan {
   term = Term.new(center)
   staffing = Staffing.new(center)
   roster = choosing.choose_classes(term, staffing)
-  Plan { open: class_lists(center, roster, staffing), care: care_lists(center, roster) }
+  Plan {
+    open: class_lists(center, roster, staffing),
+    care: care_lists(center, roster),
+    closed: closed_classes(roster, staffing),
+  }
 }
 
 fn class_lists(center: Center, roster: Roster, staffing: Staffing) -> List<ClassList> {
@@ -20,8 +25,12 @@ fn class_lists(center: Center, roster: Roster, staffing: Staffing) -> List<Class
   List.filled_by(classes.size, at => ClassList {
     class: center.classes[classes[at]],
     teacher: center.teachers[teachers[at]],
-    learners: roster.members[classes[at]].sorted().map(id => roster.term.queue[id]),
+    learners: learners_of(roster, roster.members[classes[at]]),
   })
+}
+
+fn learners_of(roster: Roster, ids: [LearnerId]) -> List<Learner> {
+  ids.sorted().map(id => roster.term.queue[id])
 }
 
 // Periods with the same groups share one list.
@@ -58,4 +67,30 @@ fn care_groups(center: Center, roster: Roster, period: Period) -> List<CareGroup
   }
 
   groups
+}
+
+fn closed_classes(roster: Roster, staffing: Staffing) -> List<ClosedClass> {
+  var closed = List<ClosedClass>()
+  for class in 0..roster.term.classes.size {
+    if not roster.is_offered[class] { closed.push(closed_class(roster, staffing, class)) }
+  }
+
+  closed.sorted_by(each => {
+    demand = each.ready.size + each.without_care.size
+    (demand == 0, each.short_by, not each.has_teacher, -demand)
+  })
+}
+
+fn closed_class(roster: Roster, staffing: Staffing, class: ClassId) -> ClosedClass {
+  var trial = copy roster
+  placing.add_class(edit trial, class)
+  left_out = roster.term.candidates[class].filter(id => trial.is_waiting(id))
+  ClosedClass {
+    class: roster.term.classes[class],
+    short_by: max(trial.shortfall(class), 0),
+    has_teacher: staffing.can_teach(trial.offered),
+    ready: learners_of(roster, trial.members[class].filter(id => roster.is_waiting(id))),
+    movable: learners_of(roster, trial.members[class].filter(id => not roster.is_waiting(id))),
+    without_care: if trial.is_full(class) { [] } else { learners_of(roster, left_out) },
+  }
 }

@@ -30,6 +30,33 @@ test "a plan keeps the rules, and nobody is passed over" (seed: Int) {
   expect_fair(center, seats)
 }
 
+test "no closed class could open with those who wait and what's left over" (seed: Int) {
+  center = random_center(seed, class_count: 6, learner_count: 10)
+  plan = propose(center)
+  seats = seats_in(center, plan)
+  expect plan.open.size + plan.closed.size == center.classes.size
+
+  for closed in plan.closed {
+    expect closed.short_by > 0 or not closed.has_teacher or closed.ready.is_empty()
+    expect closed.short_by
+      == max(closed.class.min_size - closed.ready.size - closed.movable.size, 0)
+
+    at = try center.classes.find(closed.class)
+    waiting = List.filled_by(seats.size, id => id).filter(id => {
+      seats[id] is none and can_attend(center.learners[id], closed.class)
+    })
+
+    for subset in 1..1 << waiting.size {
+      var changed = copy seats
+      for bit, id in waiting {
+        if (subset >> bit) % 2 == 1 { changed[id] = at }
+      }
+
+      expect not is_allowed(center, changed)
+    }
+  }
+}
+
 test "without children, no seating in the open classes is better" (seed: Int) {
   var center = random_center(seed, class_count: 4, learner_count: 7)
   for edit learner in center.learners { learner.children.clear() }
