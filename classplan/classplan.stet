@@ -28,6 +28,8 @@ pub type CareList = plan.CareList
 pub type CareGroup = plan.CareGroup
 pub type CarePlace = plan.CarePlace
 pub type ClosedClass = plan.ClosedClass
+pub type Waiting = plan.Waiting
+pub type Obstacle = plan.Obstacle
 
 pub type Hours = hours.Hours
 pub type Span = hours.Span

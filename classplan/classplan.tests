@@ -153,3 +153,25 @@ test "closed classes come nearest first, and say what they lack" {
   expect names(closed[1].movable) == "Bilal"
   expect names(closed[1].without_care) == "Dara"
 }
+
+test "everyone without a place is listed, with the reason" {
+  classes = [class("early", morning, 1, 1), class("noon", noon, 1, 9), class("late", evening, 2, 9)]
+  learners = [
+    learner("Amal", morning, 0),
+    learner("Bilal", noon, 1),
+    learner("Chaya", morning, 6),
+    learner("Dara", evening, 5),
+    parent("Emre", "{morning}; {noon}", 4, [3]),
+    parent("Farid", noon, 3, [3, 7]),
+    learner("Gul", any_time, 2, "B1"),
+  ]
+
+  entered = Center { ..center_of(classes, learners), childcare: childcare(9, [morning]) }
+  expect make_plan(entered).waiting.map(each => "{each.learner.name} {each.obstacle}") == [
+    "Gul no_suitable_class",
+    "Farid no_care_for_age",
+    "Emre no_childcare",
+    "Dara classes_closed",
+    "Chaya classes_full",
+  ]
+}

@@ -21,8 +21,19 @@ pub data ClosedClass {
   without_care: List<Learner>,  // They're waiting, and could join if there were more childcare.
 }
 
+// What stands between a learner and a place. The first of these that applies is the one given.
+pub type Obstacle =
+  | no_suitable_class  // No possible class is at their level and within their hours.
+  | no_care_for_age  // No ratio covers the age of one of their children.
+  | no_childcare  // An open class has a seat for them, but not all their children would have care.
+  | classes_full
+  | classes_closed
+
+pub data Waiting { learner: Learner, obstacle: Obstacle }
+
 pub data Plan {
   open: List<ClassList>,
   care: List<CareList>,
   closed: List<ClosedClass>,  // Nearest to opening first.
+  waiting: List<Waiting>,     // In order of priority.
 }

@@ -3,7 +3,7 @@ import ./care { Period }
 import ./center { Center, Learner }
 import ./choosing
 import ./placing
-import ./plan { CareGroup, CareList, CarePlace, ClassList, ClosedClass, Plan }
+import ./plan { CareGroup, CareList, CarePlace, ClassList, ClosedClass, Obstacle, Plan, Waiting }
 import ./roster { Roster }
 import ./staffing { Staffing }
 import ./term { ClassId, LearnerId, Term }
@@ -16,6 +16,7 @@ pub fn propose(center: Center) -> Plan {
     open: class_lists(center, roster, staffing),
     care: care_lists(center, roster),
     closed: closed_classes(roster, staffing),
+    waiting: waiting_list(roster),
   }
 }
 
@@ -93,4 +94,25 @@ fn closed_class(roster: Roster, staffing: Staffing, class: ClassId) -> ClosedCla
     movable: learners_of(roster, trial.members[class].filter(id => not roster.is_waiting(id))),
     without_care: if trial.is_full(class) { [] } else { learners_of(roster, left_out) },
   }
+}
+
+fn waiting_list(roster: Roster) -> List<Waiting> {
+  var waiting = List<Waiting>()
+  for id, learner in roster.term.queue {
+    if roster.is_waiting(id) {
+      waiting.push(Waiting { learner, obstacle: obstacle(roster, id) })
+    }
+  }
+
+  waiting
+}
+
+fn obstacle(roster: Roster, learner: LearnerId) -> Obstacle {
+  options = roster.term.options[learner]
+  if options.is_empty() { return :no_suitable_class }
+  if roster.term.families[learner].has(0) { return :no_care_for_age }
+
+  open = options.filter(class => roster.is_offered[class])
+  if open.any(class => not roster.is_full(class)) { return :no_childcare }
+  if open.is_empty() { :classes_closed } else { :classes_full }
 }

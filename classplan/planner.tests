@@ -28,6 +28,19 @@ test "a plan keeps the rules, and nobody is passed over" (seed: Int) {
   expect rules.broken_rule(center, plan) is none
   expect is_allowed(center, seats)
   expect_fair(center, seats)
+
+  for at, learner in center.learners {
+    expect plan.waiting.count(each => each.learner == learner) == Int(seats[at] is none)
+  }
+
+  // No child is listed while their parent isn't in class.
+  for list in plan.care {
+    for place in list.groups.flat_map(group => group.places) {
+      attended =
+        try plan.open.first_where(open => open.learners.any(each => each.name == place.parent))
+      expect attended.class.hours.covers(list.hours)
+    }
+  }
 }
 
 test "no closed class could open with those who wait and what's left over" (seed: Int) {
