@@ -41,7 +41,7 @@ pub fn choose_classes(term: Term, staffing: Staffing) -> Roster {
 // it.
 fn open_one_more(edit roster: Roster, classes: [ClassId], staffing: Staffing) -> Bool {
   for class in classes {
-    if roster.is_offered[class] or not staffing.can_teach(roster.offered + [class]) { continue }
+    if roster.is_offered[class] or not staffing.can_teach(roster.offered_with([class])) { continue }
     var trial = copy roster
     placing.add_class(edit trial, class)
     if trial.shortfall(class) > 0 { continue }
@@ -70,7 +70,7 @@ fn promising_classes(term: Term, staffing: Staffing) -> List<ClassId> {
 fn offers_around(roster: Roster, class: ClassId) -> List<List<ClassId>> {
   if roster.is_offered[class] { return [roster.offered.filter(other => other != class)] }
 
-  widened = (roster.offered + [class]).sorted()
+  widened = roster.offered_with([class])
   swaps = roster.offered.map(closed => widened.filter(other => other != closed))
   [widened] + swaps + splits(roster, class)
 }
@@ -83,7 +83,7 @@ fn splits(roster: Roster, class: ClassId) -> List<List<ClassId>> {
   var offers = List<List<ClassId>>()
   for second in class + 1..classes.size {
     if roster.is_offered[second] or classes[second].level != classes[class].level { continue }
-    widened = (roster.offered + [class, second]).sorted()
+    widened = roster.offered_with([class, second])
     for closed in rivals { offers.push(widened.filter(other => other != closed)) }
   }
 

@@ -36,6 +36,8 @@ pub fn Roster.offer(edit self, class: ClassId) {
   @is_offered[class] = true
 }
 
+pub fn Roster.offered_with(self, more: [ClassId]) -> List<ClassId> { (@offered + more).sorted() }
+
 pub fn Roster.is_waiting(self, learner: LearnerId) -> Bool { @class_of[learner] is none }
 
 pub fn Roster.is_full(self, class: ClassId) -> Bool {

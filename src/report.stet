@@ -1,0 +1,122 @@
+// Writes a plan as text for staff.
+import classplan { CareList, Class, ClassList, ClosedClass, Learner, Obstacle, Plan, Waiting }
+import printf
+import unicode
+
+// Only the `nearest` closed classes are described.
+pub fn text(plan: Plan, nearest: Int) -> Text {
+  placed = plan.open.sum(list => list.learners.size)
+  summary = "Classes open: {plan.open.size} of {plan.open.size + plan.closed.size}. "
+    + "Learners placed: {placed} of {placed + plan.waiting.size}.\n"
+
+  var closed = plan.closed.first_items(nearest).map(each => closed_class(each))
+  if plan.closed.size > nearest {
+    closed.push("Not shown: {plan.closed.size - nearest}. Raise --nearest to see them.\n")
+  }
+
+  sections = [
+    summary,
+    section("CLASS LISTS", plan.open.map(list => class_list(list))),
+    section("CHILDCARE LISTS", plan.care.map(list => care_list(list))),
+    section("CLOSED CLASSES, NEAREST TO OPENING FIRST", closed),
+    section(
+      "STILL WAITING",
+      if plan.waiting.is_empty() { [] } else { [waiting_list(plan.waiting)] },
+    ),
+  ]
+
+  sections.join("\n")
+}
+
+fn section(title: Str, entries: [Text]) -> Text {
+  if entries.is_empty() { "{title}\nNone.\n" } else { "{title}\n{entries.join("\n")}" }
+}
+
+// A name can't break a line or control the terminal. Tables see to that themselves.
+fn line(content: Str) -> Text { "{printf.replace_control_chars(content)}\n" }
+
+fn indented_table(rows: [List<Text>]) -> Text {
+  unicode.format_table(rows, []).lines().map(row => "  {row}\n").join("")
+}
+
+fn heading(class: Class) -> Text { line("{class.name} ({class.level}, {class.hours})") }
+
+fn class_list(list: ClassList) -> Text {
+  rows = list.learners.map(learner => {
+    var row: List<Text> = [learner.name, "since {learner.waiting_since}"]
+    if not learner.children.is_empty() {
+      row.push("with {learner.children.size.with_noun("child", "children")}")
+    }
+
+    row
+  })
+
+  heading(list.class)
+    + line(
+      "  Taught by {list.teacher.name}. Seats taken: {list.learners.size} of {list.class.max_size}."
+    )
+    + indented_table(rows)
+}
+
+fn care_list(list: CareList) -> Text {
+  var rows = List<List<Text>>()
+  for group in list.groups {
+    for place in group.places {
+      rows.push([
+        place.child.name,
+        "age {place.child.age}",
+        "child of {place.parent}",
+        "with {group.caregiver.name}",
+      ])
+    }
+  }
+
+  line("{list.hours}") + indented_table(rows)
+}
+
+fn closed_class(closed: ClosedClass) -> Text {
+  heading(closed.class)
+    + line("  {verdict(closed)}")
+    + named("Ready to join", closed.ready)
+    + named("Could move from another class", closed.movable)
+    + named("Could join with more childcare", closed.without_care)
+}
+
+fn verdict(closed: ClosedClass) -> Text {
+  shortage = "{closed.short_by.with_noun("learner", "learners")} short of its minimum of {closed.class.min_size}"
+  if closed.short_by > 0 {
+    return if closed.has_teacher { "{shortage}." } else { "{shortage}, and no teacher is free." }
+  }
+
+  if closed.has_teacher {
+    "It could open, but would place nobody new."
+  } else {
+    "It has enough learners, but no teacher is free."
+  }
+}
+
+fn named(label: Str, learners: [Learner]) -> Text {
+  if learners.is_empty() { return "" }
+  line("  {label}: {learners.map(learner => learner.name).join(", ")}")
+}
+
+fn waiting_list(waiting: [Waiting]) -> Text {
+  indented_table(waiting.map(each => {
+    learner = each.learner
+    row: List<Text> = [
+      learner.name,
+      learner.level,
+      "since {learner.waiting_since}",
+      explanation(each.obstacle),
+    ]
+    row
+  }))
+}
+
+table explanation(obstacle: Obstacle) -> Str {
+  :no_suitable_class => "no class at their level fits their hours"
+  :no_care_for_age   => "the childcare doesn't take a child of that age"
+  :no_childcare      => "there's a seat, but not enough childcare"
+  :classes_full      => "the open classes that suit them are full"
+  :classes_closed    => "the classes that suit them are closed"
+}
