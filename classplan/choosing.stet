@@ -3,7 +3,7 @@
 import ./placing
 import ./roster { Roster }
 import ./staffing { Staffing }
-import ./term { ClassId, Term }
+import ./term { ClassId, LearnerId, Term }
 
 // Returns a roster whose classes all have their minimum, and can all be taught.
 pub fn choose_classes(term: Term, staffing: Staffing) -> Roster {
@@ -23,6 +23,7 @@ pub fn choose_classes(term: Term, staffing: Staffing) -> Roster {
     for class in promising {
       for offer in offers_around(best, class) {
         if not tried.add(offer) or not staffing.can_teach(offer) { continue }
+        if not might_beat(offer, best) { continue }
         roster = placing.settle(term, offer)
         if is_better(roster, best) {
           best = roster
@@ -90,16 +91,35 @@ fn splits(roster: Roster, class: ClassId) -> List<List<ClassId>> {
   offers
 }
 
+// Rules out most offers cheaply, by placing learners only until the first date on which the two
+// differ. Meeting the minimums would seldom help an offer that's behind by then.
+fn might_beat(offer: [ClassId], best: Roster) -> Bool {
+  var trial = Roster.new(best.term, offer), dead_ends = placing.DeadEnds()
+  lead = first_lead(best, learner => {
+    placing.admit(edit trial, learner, edit dead_ends)
+    not trial.is_waiting(learner)
+  })
+
+  lead > 0 or (lead == 0 and offer.size < best.offered.size)
+}
+
 // The better roster places more of those with the earliest waiting date, then more of those with
 // the next date, and so on. If that's a tie, it's the one that needs fewer teachers.
 fn is_better(roster: Roster, other: Roster) -> Bool {
-  queue = roster.term.queue
+  lead = first_lead(other, learner => not roster.is_waiting(learner))
+  lead > 0 or (lead == 0 and roster.offered.size < other.offered.size)
+}
+
+// Returns how many more learners have a place than in `other`, on the first waiting date where the
+// numbers differ, or else 0. It asks about the learners in the order of the queue.
+fn first_lead(other: Roster, has_place: fn(LearnerId) -> Bool) -> Int {
+  queue = other.term.queue
   var lead = 0
   for id, learner in queue {
     if lead != 0 and learner.waiting_since != queue[id - 1].waiting_since { break }
-    if not roster.is_waiting(id) { lead += 1 }
+    if has_place(id) { lead += 1 }
     if not other.is_waiting(id) { lead -= 1 }
   }
 
-  lead > 0 or (lead == 0 and roster.offered.size < other.offered.size)
+  lead
 }

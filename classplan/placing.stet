@@ -1,7 +1,6 @@
 // Places learners in a given set of classes.
-import ./care { Family }
 import ./roster { Roster }
-import ./term { ClassId, LearnerId, Term }
+import ./term { ClassId, FamilyKind, LearnerId, Term }
 
 // Places the learners, and withdraws classes until each one that's left has its minimum. They're
 // withdrawn one at a time, since the learners of one may be what another needs.
@@ -48,37 +47,55 @@ fn is_short_of_childcare(roster: Roster, class: ClassId) -> Bool {
   roster.shortfall(class) > 0 and roster.term.candidates[class].any(each => roster.is_waiting(each))
 }
 
-// Gives each waiting learner a place if there is one, in the order of the queue. Someone who has a
-// place may be moved to another class that suits them, but never loses it.
+// Gives each waiting learner a place if there is one, in the order of the queue.
 fn seat_by_priority(edit roster: Roster) {
-  // Where no room could be made for one family, there's none for its like until the roster changes.
-  var tried = Set<(ClassId, Family)>()
+  var dead_ends = DeadEnds()
   for learner in 0..roster.term.queue.size {
-    if roster.is_waiting(learner) and make_room(edit roster, learner, edit tried) { tried.clear() }
+    if roster.is_waiting(learner) { admit(edit roster, learner, edit dead_ends) }
   }
 }
 
-fn seat_anywhere(edit roster: Roster, learner: LearnerId) -> Bool {
-  term = roster.term
-  for class in term.options[learner] {
-    if roster.try_seat(learner, class) { return true }
-  }
+// The classes in which no room could be made for a family like this one. Seating more learners
+// hardly ever makes room, so they aren't searched again.
+pub type DeadEnds = Set<(ClassId, FamilyKind)>
 
-  false
+// Gives a waiting learner a place if there is one. Someone who has a place may be moved to another
+// class that suits them, but never loses it.
+pub fn admit(edit roster: Roster, learner: LearnerId, edit dead_ends: DeadEnds) {
+  var tried = DeadEnds()
+  if not make_room(edit roster, learner, dead_ends, edit tried) { dead_ends.add_all(tried) }
 }
 
 // Seats a learner, if need be by a chain of moves in which each takes the next one's place. If that
 // fails, everyone is back where they were.
-fn make_room(edit roster: Roster, learner: LearnerId, edit tried: Set<(ClassId, Family)>) -> Bool {
-  if seat_anywhere(edit roster, learner) { return true }
-
+fn make_room(
+  edit roster: Roster,
+  learner: LearnerId,
+  dead_ends: DeadEnds,
+  edit tried: DeadEnds,
+) -> Bool {
   term = roster.term
+  kind = term.family_kinds[learner]
   for class in term.options[learner] {
-    if not roster.is_offered[class] or not tried.add((class, term.families[learner])) { continue }
+    if roster.is_offered[class]
+        and not dead_ends.has((class, kind))
+        and roster.try_seat(learner, class) {
+      return true
+    }
+  }
+
+  for class in term.options[learner] {
+    if not roster.is_offered[class]
+        or dead_ends.has((class, kind))
+        or not tried.add((class, kind)) {
+      continue
+    }
+
     for rival in roster.rivals(learner, class) {
+      if not has_way_out(roster, rival, dead_ends) { continue }
       left = roster.unseat(rival)
       if roster.try_seat(learner, class) {
-        if make_room(edit roster, rival, edit tried) { return true }
+        if make_room(edit roster, rival, dead_ends, edit tried) { return true }
         _ = roster.unseat(learner)
       }
 
@@ -87,6 +104,14 @@ fn make_room(edit roster: Roster, learner: LearnerId, edit tried: Set<(ClassId, 
   }
 
   false
+}
+
+fn has_way_out(roster: Roster, learner: LearnerId, dead_ends: DeadEnds) -> Bool {
+  roster.term.options[learner].any(class => {
+    roster.is_offered[class]
+      and roster.class_of[learner] != class
+      and not dead_ends.has((class, roster.term.family_kinds[learner]))
+  })
 }
 
 fn top_up_all(edit roster: Roster) {
@@ -164,6 +189,15 @@ pub fn restore_priority(edit roster: Roster) {
 
     if not has_changed { return }
   }
+}
+
+fn seat_anywhere(edit roster: Roster, learner: LearnerId) -> Bool {
+  term = roster.term
+  for class in term.options[learner] {
+    if roster.try_seat(learner, class) { return true }
+  }
+
+  false
 }
 
 fn replace_later_arrival(edit roster: Roster, learner: LearnerId) -> Bool {

@@ -6,11 +6,15 @@ import ./center { Center, Class, Learner }
 pub type LearnerId = Size
 pub type ClassId = Size
 
+// Families that need the same of the childcare have the same kind.
+pub type FamilyKind = Size
+
 pub data Term {
   classes: List<Class>,
   timetable: Timetable,
   queue: List<Learner>,
   families: List<Family>,
+  family_kinds: List<FamilyKind>,
   options: List<List<ClassId>>,                    // For each learner, the classes that suit them.
   candidates: List<List<LearnerId>>,               // For each class, the learners that it suits.
   smallest_families_first: List<List<LearnerId>>,  // The same learners, in that order.
@@ -33,6 +37,10 @@ pub fn Term.new(center: Center) -> Term {
     learner.children.map(child => center.childcare.group_limit(child)).sorted()
   })
 
+  kinds = Set.of(families).keys()
+  family_kinds: List<FamilyKind> =
+    families.map(family => kinds.find(family) else panic("every family has a kind"))
+
   // Between families of one size, the one whose children may be in larger groups is easier to fit.
   smallest_families_first = candidates.map(learners => {
     learners.sorted_by(id => (families[id].size, families[id].map(limit => -limit)))
@@ -44,6 +52,7 @@ pub fn Term.new(center: Center) -> Term {
     timetable,
     queue,
     families,
+    family_kinds,
     options,
     candidates,
     smallest_families_first,
