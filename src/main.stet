@@ -26,7 +26,7 @@ fn main() -> u8 {
   center = json.decode_strict<Center>(input) catch e { return stop(1, "{e}") }
   plan = classplan.make_plan(center) catch e { return stop(1, "{e}") }
 
-  io.write_stdout(report.text(plan, options.nearest)) catch e {
+  io.with_stdout(print => print(report.text(plan, options.nearest))) catch e {
     return stop(3, "the output is incomplete: {e}")
   }
 

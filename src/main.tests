@@ -1,5 +1,5 @@
 // These tests run the real main on a simulated machine.
-import server/scenarios { CommandResult, run_command }
+import server/scenarios { CommandResult, run_command, start_command }
 
 const example: Str = embed "../examples/center.json"
 const example_plan: Str = embed "../examples/plan.txt"
@@ -75,5 +75,13 @@ test "the largest numbers don't overflow" with scenarios {
     each(`"places": 3`, `"max_size": 4`, `"children_per_caregiver": 8`, `"age": 1`, `"max_age": 6`)
   with_tool(() => {
     expect run_changed(field, "{field.cut(':').0}: {Int.max_value()}").exit_code == 0
+  })
+}
+
+test "a reader that goes away ends the command quietly" with scenarios {
+  with_tool(() => {
+    process = start_command("center.json")
+    process.close_output()
+    expect process.wait_for_exit(1m) == 141
   })
 }
