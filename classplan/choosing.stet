@@ -18,10 +18,12 @@ pub fn choose_classes(term: Term, staffing: Staffing) -> Roster {
 
   // The best roster only gets better, so an offer that lost once would lose again.
   var best = placing.settle(term, first_offer.sorted()), tried = Set<List<ClassId>>()
+  var tries_splits = false  // There are many splits, so they wait until nothing simpler helps.
   loop {
     var has_improved = false
     for class in promising {
-      for offer in offers_around(best, class) {
+      offers = if tries_splits { splits(best, class) } else { offers_around(best, class) }
+      for offer in offers {
         if not tried.add(offer) or not staffing.can_teach(offer) { continue }
         if not might_beat(offer, best) { continue }
         roster = placing.settle(term, offer)
@@ -33,7 +35,9 @@ pub fn choose_classes(term: Term, staffing: Staffing) -> Roster {
       }
     }
 
-    if not has_improved and not open_one_more(edit best, promising, staffing) { return best }
+    is_stuck = tries_splits and not has_improved
+    if is_stuck and not open_one_more(edit best, promising, staffing) { return best }
+    tries_splits = not tries_splits and not has_improved
   }
 }
 
@@ -67,18 +71,19 @@ fn promising_classes(term: Term, staffing: Staffing) -> List<ClassId> {
 }
 
 // Returns the sets of classes that close this one if it's open, or else that open it, either beside
-// the open ones or in place of one of them, perhaps along with a second.
+// the open ones or in place of one of them.
 fn offers_around(roster: Roster, class: ClassId) -> List<List<ClassId>> {
   if roster.is_offered[class] { return [roster.offered.filter(other => other != class)] }
 
   widened = roster.offered_with([class])
-  swaps = roster.offered.map(closed => widened.filter(other => other != closed))
-  [widened] + swaps + splits(roster, class)
+  [widened] + roster.offered.map(closed => widened.filter(other => other != closed))
 }
 
 // Returns the sets that open this class and a second one in place of an open class of their level.
 // Two can place more than the one did, even where neither has enough learners while it's open.
 fn splits(roster: Roster, class: ClassId) -> List<List<ClassId>> {
+  if roster.is_offered[class] { return [] }
+
   classes = roster.term.classes
   rivals = roster.offered.filter(open => classes[open].level == classes[class].level)
   var offers = List<List<ClassId>>()
