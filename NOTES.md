@@ -2,6 +2,7 @@
 
 ## Open questions about the spec
 - **Does waiting longest outweigh a larger class?** Here it does. The better plan is the one that places more of the learners with the earliest waiting date, then more of those with the next date, and so on. So the last teacher or childcare place goes to whoever has waited longest, even if another use of it would place more people.
+- **Is a learner's alternative their own choice?** Staff enter hours and no preferences, so every class at a learner's level and within their hours counts as equally good, and the plan puts them in one.
 - **May children of different ages share a caregiver?** Here they may, and the strictest ratio in the group applies to all of it.
 - **What if both parents of a child are learners?** Nothing links two learners, so the child is listed under each and takes two places while both are in class. That's safe, but can waste a place.
 
@@ -11,4 +12,14 @@
 3. A parent is placed only when all their children have care for every minute of the class.
 4. Childcare never has more children than it has places, or than a caregiver may look after.
 5. Every open class has a teacher, who is never in two classes at once.
-6. Nobody waits while a place that they could take is empty, or is held by someone who came later.
+6. Nobody waits while a place that they could take is empty, or while one learner who came later could make way for them without a class closing.
+
+## Other rules
+- Between learners with the same waiting date, a seat goes to the one who was entered first.
+- A family that doesn't fit is passed over, and those behind it go ahead. A family may also be passed over for smaller ones if its class couldn't otherwise reach its minimum.
+- If two plans place learners equally well, the one with fewer open classes wins, even if a teacher is then idle.
+- A child whose age no ratio covers has no childcare, so their parent waits.
+- Childcare is planned for exactly the hours of the class, with no time for drop-off. A child's caregiver may change during a class.
+- Closed classes are ordered by how many learners they lack, then with a free teacher first, then by how many are waiting for them. Those that nobody is waiting for come last.
+- Names that differ only in case, or in spaces at either end, count as the same name. A level has to be spelled exactly as in `levels`.
+- Each run plans from scratch, so a small change to the input can change many places.

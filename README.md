@@ -1,3 +1,63 @@
 # classplan
 
-Decides which German classes can open and who gets a place. SPEC.md describes it.
+Decides which German classes can open and who gets a place, when classes need a minimum enrollment, teachers are few, and parents need scarce childcare. It's a library, in classplan/, and a small command, in src/.
+
+It places learners in order of their waiting dates, withdraws classes that can't reach their minimum, and places those learners in other classes that suit them. The plan has class lists, childcare lists, the closed classes with the nearest to opening first, and who is still waiting and why.
+
+## The command
+
+    stet build
+    tmp/main examples/center.json
+    tmp/main --nearest 2 - < examples/center.json
+
+The first run prints [examples/plan.txt](examples/plan.txt). `--nearest` says how many closed classes to describe, and is 5 by default. The exit code is 1 for a mistake in the center, 2 for a wrong option or a file that can't be read, and 3 if the output couldn't be written.
+
+Start your own file from [examples/center.json](examples/center.json).
+
+| Field | What it holds |
+|-|-|
+| `levels` | The levels' names. |
+| `classes` | Each possible class's `name`, `level`, `hours`, `min_size` and `max_size`. |
+| `teachers` | Each one's `name` and `shifts`, and their `levels` if they don't teach all. A teacher takes at most one class in each shift, and their shifts can't overlap. |
+| `childcare` | `places`, the most children at one time. `ratios`, each with `min_age`, `max_age` and `children_per_caregiver`. `caregivers`, each with a `name` and `hours`. Leave it out if there's none. |
+| `learners` | Each one's `name`, `level`, `hours` and `waiting_since`, and any `children` who need care, with a `name` and an `age` in whole years. |
+
+Hours repeat each week, and look like `Mon-Wed,Fri 09:00-12:15; Sat 10:00-13:00`. Names have to be unique within a list.
+
+## The library
+
+Copy the folder classplan/ into your project, and add the line `folder classplan restricted` to its package.stet. Build a `Center` in code or read one from JSON, and pass it to `make_plan`, which fails with a `Mistake` if the center contradicts itself. [classplan/plan.stet](classplan/plan.stet) describes the answer.
+
+```stet
+import classplan { Center }
+import io
+import json
+
+fn main() {
+  center = json.decode_strict<Center>(io.read("center.json"))
+  plan = classplan.make_plan(center)
+  for list in plan.open { Console.print("{list.class.name}: {list.learners.size} learners") }
+  for closed in plan.closed { Console.print("{closed.class.name}: {closed.short_by} short") }
+}
+```
+
+## How sure it is
+
+**Checked on every call.** The search itself isn't proved. `make_plan` checks the finished plan, and panics if it breaks a rule. It's proved that any plan that gets past this check keeps these rules:
+- Every open class is within its minimum and maximum size.
+- Everyone who's placed is at the class's level, is free for all of its hours, and has just one seat.
+- Each child of a placed parent is on a childcare list for every minute of the parent's class.
+- The childcare never has more children than places. Each group has its own caregiver, who is on duty, and is within the ratio for every child in it.
+- Every open class has a teacher who teaches its level, has a shift that covers it, and has no other class at that time.
+
+**Proved.** Whether one set of hours covers or overlaps another is right to the minute.
+
+**Only tested.** A plan that opened nothing would pass the check, so the rest is tested, on examples and against a brute-force model of small random centers:
+- Nobody waits while they could take an empty place, or that of one learner who came later.
+- No class stays closed if it could open with those who are waiting and the teachers and childcare that are left.
+- A teacher takes one class in each shift.
+- The reports of closed classes and waiting learners, reading the input, and printing the plan.
+
+**Not guaranteed.** The plan may not be the best one possible, as NOTES.md defines that, since the search stops when no small change improves it. It found the best for 997 of 1,000 small random centers. Large ones can't be measured that way.
+
+A center with 1,000 learners and 100 possible classes in five levels takes a few seconds at most. One with 3,000 learners and 200 classes, or with 100 classes all at one level, takes about two minutes.

@@ -54,6 +54,11 @@ test "no closed class could open with those who wait and what's left over" (seed
     expect closed.short_by
       == max(closed.class.min_size - closed.ready.size - closed.movable.size, 0)
 
+    expect (closed.ready + closed.movable + closed.without_care).all(
+      each => can_attend(each, closed.class)
+    )
+    expect closed.without_care.all(each => not each.children.is_empty())
+
     at = try center.classes.find(closed.class)
     waiting = List.filled_by(seats.size, id => id).filter(id => {
       seats[id] is none and can_attend(center.learners[id], closed.class)
