@@ -26,7 +26,7 @@ Hours repeat each week, and look like `Mon-Wed,Fri 09:00-12:15; Sat 10:00-13:00`
 
 ## The library
 
-Copy the folder classplan/ into your project, and add the line `folder classplan restricted` to its package.stet. Build a `Center` in code or read one from JSON, and pass it to `make_plan`, which fails with a `Mistake` if the center contradicts itself. [classplan/plan.stet](classplan/plan.stet) describes the answer.
+Copy the folder classplan/ into your project, and add the line `folder classplan restricted` to its package.stet. Build a `Center` in code or read one from JSON, and pass it to `make_plan`, which fails with a `Mistake` if the center contradicts itself. [classplan/plan.stet](classplan/plan.stet) describes the answer. This program also needs `may read center.json` in its limits.
 
 ```stet
 import classplan { Center }
