@@ -1,5 +1,6 @@
 // The rules that a plan has to keep, and a check of them. This shares nothing with the search: it
-// only compares the finished plan with what staff entered.
+// only compares the finished plan with what staff entered. The rules call none of the check's
+// helpers, since a slip in one would then change both.
 import ./center { Center, Child, Childcare, Learner }
 import ./hours { Hours }
 import ./plan { CareGroup, CareList, Plan }
@@ -40,8 +41,15 @@ pub spec fn every_child_has_care(plan: Plan) -> Bool {
 spec fn has_care_throughout(plan: Plan, parent: Learner, child: Child, hours: Hours) -> Bool {
   every minute: Int {
     if hours.has(minute) {
-      any list in plan.care { list.hours.has(minute) and is_listed(list, parent, child) }
+      any list in plan.care { list.hours.has(minute) and has_place_in(list, parent, child) }
     }
+  }
+}
+
+// Children of different families may have the same name and age, so the parent has to match too.
+spec fn has_place_in(list: CareList, parent: Learner, child: Child) -> Bool {
+  any group in list.groups {
+    any place in group.places { place.parent == parent.name and place.child == child }
   }
 }
 
@@ -84,12 +92,6 @@ spec fn lies_within(inner: Hours, outer: Hours) -> Bool {
 
 spec fn are_apart(hours: Hours, other: Hours) -> Bool {
   every minute: Int { not (hours.has(minute) and other.has(minute)) }
-}
-
-fn is_listed(list: CareList, parent: Learner, child: Child) -> Bool {
-  list.groups.any(
-    group => group.places.any(place => place.parent == parent.name and place.child == child)
-  )
 }
 
 pub type Rule = class_size | suitable_class | one_place_each | care_for_all | care_limits | teacher
@@ -154,6 +156,14 @@ fn check_child(plan: Plan, parent: Learner, child: Child, hours: Hours) -> Bool 
 
   lists = plan.care.filter(list => is_listed(list, parent, child))
   Hours.of(lists.flat_map(list => list.hours.spans)).covers(hours)
+}
+
+fn is_listed(list: CareList, parent: Learner, child: Child) -> Bool {
+  claim result == has_place_in(list, parent, child)
+
+  list.groups.any(
+    group => group.places.any(place => place.parent == parent.name and place.child == child)
+  )
 }
 
 fn check_care_limits(childcare: Childcare, plan: Plan) -> Bool {

@@ -47,6 +47,19 @@ test "a sibling without a place, or care that ends a minute early, is caught" {
     == :care_for_all
 }
 
+test "another family's child of the same name and age can't stand in" {
+  learners = [parent("Amal", morning, 0, [4]), parent("Bilal", morning, 1, [4])]
+  center = Center {
+    ..center_of([class("early", morning, 1, 9)], learners),
+    childcare: childcare(2, [morning]),
+  }
+
+  var plan = planner.propose(center)
+  expect broken_rule(center, plan) is none
+  plan.care[0].groups[0].places.truncate(1)
+  expect broken_rule(center, plan) == :care_for_all
+}
+
 test "childcare beyond its places, ratios or caregivers is caught" {
   expect verdict_after(
     (plan, _) => plan.care[0].groups[1].places.push(plan.care[0].groups[0].places[1])
