@@ -30,6 +30,21 @@ pub spec fn nobody_is_placed_twice(plan: Plan) -> Bool {
   }
 }
 
+pub spec fn each_learner_is_placed_or_waiting(center: Center, plan: Plan) -> Bool {
+  (every learner in center.learners {
+    plan.open.sum(list => list.learners.count(each => each == learner))
+        + plan.waiting.count(each => each.learner == learner)
+      == 1
+  }) and every each in plan.waiting { center.learners.has(each.learner) }
+}
+
+pub spec fn each_class_is_open_or_closed(center: Center, plan: Plan) -> Bool {
+  (every class in center.classes {
+    plan.open.count(each => each.class == class) + plan.closed.count(each => each.class == class)
+      == 1
+  }) and every each in plan.closed { center.classes.has(each.class) }
+}
+
 pub spec fn every_child_has_care(plan: Plan) -> Bool {
   every list in plan.open {
     every parent in list.learners {
@@ -94,7 +109,15 @@ spec fn are_apart(hours: Hours, other: Hours) -> Bool {
   every minute: Int { not (hours.has(minute) and other.has(minute)) }
 }
 
-pub type Rule = class_size | suitable_class | one_place_each | care_for_all | care_limits | teacher
+pub type Rule =
+  | class_size
+  | suitable_class
+  | one_place_each
+  | care_for_all
+  | care_limits
+  | teacher
+  | placed_or_waiting
+  | open_or_closed
 
 // Returns the first rule that the plan breaks, if any.
 pub fn broken_rule(center: Center, plan: Plan) -> Rule? {
@@ -105,6 +128,8 @@ pub fn broken_rule(center: Center, plan: Plan) -> Rule? {
       and every_child_has_care(plan)
       and care_is_never_overfull(center.childcare, plan)
       and every_class_has_a_teacher(center, plan)
+      and each_learner_is_placed_or_waiting(center, plan)
+      and each_class_is_open_or_closed(center, plan)
   }
 
   if not check_sizes(center, plan) { return :class_size }
@@ -113,6 +138,8 @@ pub fn broken_rule(center: Center, plan: Plan) -> Rule? {
   if not check_children(plan) { return :care_for_all }
   if not check_care_limits(center.childcare, plan) { return :care_limits }
   if not check_teachers(center, plan) { return :teacher }
+  if not check_all_learners(center, plan) { return :placed_or_waiting }
+  if not check_all_classes(center, plan) { return :open_or_closed }
   none
 }
 
@@ -196,4 +223,22 @@ fn check_teachers(center: Center, plan: Plan) -> Bool {
         earlier.teacher.name == list.teacher.name and earlier.class.hours.overlaps(list.class.hours)
       })
   }
+}
+
+fn check_all_learners(center: Center, plan: Plan) -> Bool {
+  claim if result { each_learner_is_placed_or_waiting(center, plan) }
+
+  plan.waiting.all(each => center.learners.has(each.learner)) and center.learners.all(learner => {
+    seats = plan.open.sum(list => list.learners.count(each => each == learner))
+    seats + plan.waiting.count(each => each.learner == learner) == 1
+  })
+}
+
+fn check_all_classes(center: Center, plan: Plan) -> Bool {
+  claim if result { each_class_is_open_or_closed(center, plan) }
+
+  plan.closed.all(each => center.classes.has(each.class)) and center.classes.all(class => {
+    open = plan.open.count(each => each.class == class)
+    open + plan.closed.count(each => each.class == class) == 1
+  })
 }

@@ -1,9 +1,15 @@
 // The search isn't expected to break a rule, so these tests spoil a good plan by hand.
+import ./plan { ClosedClass, Waiting }
 import ./planner
 import ./samples { any_time, center_of, childcare, class, evening, hours, learner, morning, parent }
 
 fn sample() -> Center {
-  classes = [class("A1", morning, 2, 2), class("B1", morning, 1, 3, "B1")]
+  classes = [
+    class("A1", morning, 2, 2),
+    class("B1", morning, 1, 3, "B1"),
+    class("B1 late", evening, 2, 3, "B1"),
+  ]
+
   learners = [
     parent("Amal", morning, 0, [1, 4, 5]),
     learner("Bilal", morning, 1),
@@ -76,4 +82,25 @@ test "childcare beyond its places, ratios or caregivers is caught" {
 
 test "a teacher who's in two classes at once is caught" {
   expect verdict_after((plan, _) => plan.open[1].teacher = plan.open[0].teacher) == :teacher
+}
+
+fn waiting(take who: Learner) -> Waiting { Waiting { learner: who, obstacle: :classes_closed } }
+
+test "a learner who's lost, listed twice or made up is caught" {
+  expect verdict_after((plan, _) => plan.waiting.truncate(1)) == :placed_or_waiting
+  expect verdict_after((plan, _) => plan.waiting.push(plan.waiting[1])) == :placed_or_waiting
+  expect verdict_after((plan, _) => plan.waiting.push(waiting(plan.open[1].learners[0])))
+    == :placed_or_waiting
+  expect verdict_after((plan, _) => plan.waiting.push(waiting(learner("Nobody", evening, 9))))
+    == :placed_or_waiting
+}
+
+test "a class that's lost, listed twice or made up is caught" {
+  expect verdict_after((plan, _) => plan.closed.clear()) == :open_or_closed
+
+  extra = each(sample().classes[0], sample().classes[2], class("C1", evening, 1, 9))
+  expect verdict_after((plan, _) => plan.closed.push(ClosedClass {
+    ..plan.closed[0],
+    class: extra,
+  })) == :open_or_closed
 }
