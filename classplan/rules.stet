@@ -3,7 +3,7 @@
 // helpers, since a slip in one would then change both.
 import ./center { Center, Child, Childcare, Learner }
 import ./hours { Hours }
-import ./plan { CareGroup, CareList, Plan }
+import ./plan { CareGroup, CareList, CarePlace, Plan }
 
 pub spec fn sizes_are_kept(center: Center, plan: Plan) -> Bool {
   every list in plan.open {
@@ -68,6 +68,26 @@ spec fn has_place_in(list: CareList, parent: Learner, child: Child) -> Bool {
   }
 }
 
+// A place that's kept for anyone else, or twice for one child, is one that another family lacks.
+pub spec fn care_is_only_for_parents_in_class(plan: Plan) -> Bool {
+  every list in plan.care {
+    every group in list.groups {
+      every place in group.places {
+        parent_is_in_class(plan, place, list.hours)
+          and list.groups.sum(other => other.places.count(each => each == place)) == 1
+      }
+    }
+  }
+}
+
+spec fn parent_is_in_class(plan: Plan, place: CarePlace, hours: Hours) -> Bool {
+  any list in plan.open {
+    lies_within(hours, list.class.hours) and any parent in list.learners {
+      parent.name == place.parent and parent.children.has(place.child)
+    }
+  }
+}
+
 // Since no two lists overlap, the limits on each list hold for the whole childcare at every minute.
 pub spec fn care_is_never_overfull(childcare: Childcare, plan: Plan) -> Bool {
   every i, list in plan.care {
@@ -115,6 +135,7 @@ pub type Rule =
   | one_place_each
   | care_for_all
   | care_limits
+  | no_spare_care
   | teacher
   | placed_or_waiting
   | open_or_closed
@@ -127,6 +148,7 @@ pub fn broken_rule(center: Center, plan: Plan) -> Rule? {
       and nobody_is_placed_twice(plan)
       and every_child_has_care(plan)
       and care_is_never_overfull(center.childcare, plan)
+      and care_is_only_for_parents_in_class(plan)
       and every_class_has_a_teacher(center, plan)
       and each_learner_is_placed_or_waiting(center, plan)
       and each_class_is_open_or_closed(center, plan)
@@ -137,6 +159,7 @@ pub fn broken_rule(center: Center, plan: Plan) -> Rule? {
   if not check_repeats(plan) { return :one_place_each }
   if not check_children(plan) { return :care_for_all }
   if not check_care_limits(center.childcare, plan) { return :care_limits }
+  if not check_places(plan) { return :no_spare_care }
   if not check_teachers(center, plan) { return :teacher }
   if not check_all_learners(center, plan) { return :placed_or_waiting }
   if not check_all_classes(center, plan) { return :open_or_closed }
@@ -210,6 +233,24 @@ fn check_group(childcare: Childcare, group: CareGroup, hours: Hours) -> Bool {
   childcare.caregivers.has(group.caregiver)
     and group.caregiver.hours.covers(hours)
     and group.places.all(place => group.places.size <= childcare.group_limit(place.child))
+}
+
+fn check_places(plan: Plan) -> Bool {
+  claim if result { care_is_only_for_parents_in_class(plan) }
+
+  plan.care.all(list => list.groups.all(group => group.places.all(place => {
+    check_parent(plan, place, list.hours)
+      and list.groups.sum(other => other.places.count(each => each == place)) == 1
+  })))
+}
+
+fn check_parent(plan: Plan, place: CarePlace, hours: Hours) -> Bool {
+  claim if result { parent_is_in_class(plan, place, hours) }
+
+  plan.open.any(list => {
+    list.class.hours.covers(hours)
+      and list.learners.any(each => each.name == place.parent and each.children.has(place.child))
+  })
 }
 
 fn check_teachers(center: Center, plan: Plan) -> Bool {

@@ -80,6 +80,35 @@ test "childcare beyond its places, ratios or caregivers is caught" {
   expect verdict_after((plan, _) => plan.care.push(plan.care[0])) == :care_limits
 }
 
+test "a place for a child who doesn't need it is caught" {
+  learners = [parent("Amal", morning, 0, [4]), parent("Bilal", morning, 1, [5])]
+  center = Center {
+    ..center_of([class("early", morning, 1, 1)], learners),
+    childcare: childcare(9, [any_time, any_time]),
+  }
+
+  var plan = planner.propose(center)
+  expect broken_rule(center, plan) is none
+
+  needed = plan.care[0].groups[0].places[0]
+  spare = each(
+    needed,
+    CarePlace { child: learners[1].children[0], parent: "Bilal" },
+    CarePlace { child: learners[1].children[0], parent: "Amal" },
+    CarePlace { ..needed, parent: "Bilal" },
+  )
+
+  plan.care[0].groups.push(CareGroup { caregiver: center.childcare.caregivers[1], places: [spare] })
+  expect broken_rule(center, plan) == :no_spare_care
+}
+
+test "care that goes on after the parent's class is caught" {
+  expect verdict_after((plan, _) => {
+    late = CareGroup { ..plan.care[0].groups[1], places: copy plan.care[0].groups[1].places[..1] }
+    plan.care.push(CareList { hours: hours("Mon 12:00-12:01"), groups: [late] })
+  }) == :no_spare_care
+}
+
 test "a teacher who's in two classes at once is caught" {
   expect verdict_after((plan, _) => plan.open[1].teacher = plan.open[0].teacher) == :teacher
 }
