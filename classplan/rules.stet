@@ -119,6 +119,16 @@ pub spec fn every_class_has_a_teacher(center: Center, plan: Plan) -> Bool {
   }
 }
 
+pub spec fn no_shift_has_two_classes(plan: Plan) -> Bool {
+  every i, list in plan.open {
+    every earlier in plan.open[..i] {
+      earlier.teacher.name != list.teacher.name or every shift in list.teacher.shifts {
+        not (lies_within(earlier.class.hours, shift) and lies_within(list.class.hours, shift))
+      }
+    }
+  }
+}
+
 spec fn lies_within(inner: Hours, outer: Hours) -> Bool {
   every minute: Int {
     if inner.has(minute) { outer.has(minute) }
@@ -137,6 +147,7 @@ pub type Rule =
   | care_limits
   | no_spare_care
   | teacher
+  | one_class_per_shift
   | placed_or_waiting
   | open_or_closed
 
@@ -150,6 +161,7 @@ pub fn broken_rule(center: Center, plan: Plan) -> Rule? {
       and care_is_never_overfull(center.childcare, plan)
       and care_is_only_for_parents_in_class(plan)
       and every_class_has_a_teacher(center, plan)
+      and no_shift_has_two_classes(plan)
       and each_learner_is_placed_or_waiting(center, plan)
       and each_class_is_open_or_closed(center, plan)
   }
@@ -161,6 +173,7 @@ pub fn broken_rule(center: Center, plan: Plan) -> Rule? {
   if not check_care_limits(center.childcare, plan) { return :care_limits }
   if not check_places(plan) { return :no_spare_care }
   if not check_teachers(center, plan) { return :teacher }
+  if not check_shifts(plan) { return :one_class_per_shift }
   if not check_all_learners(center, plan) { return :placed_or_waiting }
   if not check_all_classes(center, plan) { return :open_or_closed }
   none
@@ -263,6 +276,19 @@ fn check_teachers(center: Center, plan: Plan) -> Bool {
       and not plan.open[..i].any(earlier => {
         earlier.teacher.name == list.teacher.name and earlier.class.hours.overlaps(list.class.hours)
       })
+  }
+}
+
+fn check_shifts(plan: Plan) -> Bool {
+  claim if result { no_shift_has_two_classes(plan) }
+
+  every i, list in plan.open {
+    not plan.open[..i].any(earlier => {
+      earlier.teacher.name == list.teacher.name
+        and list.teacher.shifts.any(
+          shift => shift.covers(earlier.class.hours) and shift.covers(list.class.hours)
+        )
+    })
   }
 }
 

@@ -1,7 +1,9 @@
 // The search isn't expected to break a rule, so these tests spoil a good plan by hand.
 import ./plan { ClosedClass, Waiting }
 import ./planner
-import ./samples { any_time, center_of, childcare, class, evening, hours, learner, morning, parent }
+import ./samples {
+  any_time, center_of, childcare, class, evening, hours, learner, morning, parent, teacher,
+}
 
 fn sample() -> Center {
   classes = [
@@ -111,6 +113,20 @@ test "care that goes on after the parent's class is caught" {
 
 test "a teacher who's in two classes at once is caught" {
   expect verdict_after((plan, _) => plan.open[1].teacher = plan.open[0].teacher) == :teacher
+}
+
+test "two classes in one shift are caught, even at different times" {
+  classes = [class("early", morning, 1, 9), class("late", evening, 1, 9)]
+  learners = [learner("Amal", morning, 0), learner("Bilal", evening, 1)]
+  teachers = [teacher("Weber", [morning, evening]), teacher("Kaya", [any_time])]
+  center = Center { ..center_of(classes, learners), teachers }
+  var plan = planner.propose(center)
+
+  for edit list in plan.open { list.teacher = teachers[0] }
+  expect broken_rule(center, plan) is none
+
+  for edit list in plan.open { list.teacher = teachers[1] }
+  expect broken_rule(center, plan) == :one_class_per_shift
 }
 
 fn waiting(take who: Learner) -> Waiting { Waiting { learner: who, obstacle: :classes_closed } }
