@@ -1,5 +1,12 @@
-import ./model { Seats, best_merit, can_attend, is_allowed, merit, random_center, seats_in }
+import ./model { Seats, best_merit, can_attend, is_allowed, merit, seats_in }
+import ./random_centers { random_center, varied_center }
 import ./rules
+import ./samples { range_of }
+
+fn small_center(seed: Int, class_count: Int, learner_count: Int, is_varied: Bool) -> Center {
+  if is_varied { return varied_center(seed, class_count, learner_count) }
+  random_center(seed, class_count, learner_count)
+}
 
 // Fails if someone who waits could take an empty place, or that of someone who came later.
 fn expect_fair(center: Center, seats: Seats) {
@@ -21,8 +28,8 @@ fn expect_fair(center: Center, seats: Seats) {
   }
 }
 
-test "a plan keeps the rules, and nobody is passed over" (seed: Int) {
-  center = random_center(seed, class_count: 6, learner_count: 16)
+test "a plan keeps the rules, and nobody is passed over" (seed: Int, is_varied: Bool) {
+  center = small_center(seed, class_count: 6, learner_count: 16, is_varied)
   plan = propose(center)
   seats = seats_in(center, plan)
   expect rules.broken_rule(center, plan) is none
@@ -43,8 +50,11 @@ test "a plan keeps the rules, and nobody is passed over" (seed: Int) {
   }
 }
 
-test "no closed class could open with those who wait and what's left over" (seed: Int) {
-  center = random_center(seed, class_count: 6, learner_count: 10)
+test "no closed class could open with those who wait and what's left over" (
+  seed: Int,
+  is_varied: Bool,
+) {
+  center = small_center(seed, class_count: 6, learner_count: 10, is_varied)
   plan = propose(center)
   seats = seats_in(center, plan)
   expect plan.open.size + plan.closed.size == center.classes.size
@@ -75,8 +85,8 @@ test "no closed class could open with those who wait and what's left over" (seed
   }
 }
 
-test "without children, no seating in the open classes is better" (seed: Int) {
-  var center = random_center(seed, class_count: 4, learner_count: 7)
+test "without children, no seating in the open classes is better" (seed: Int, is_varied: Bool) {
+  var center = small_center(seed, class_count: 4, learner_count: 7, is_varied)
   for edit learner in center.learners { learner.children.clear() }
   plan = propose(center)
   center.classes = plan.open.map(list => list.class)
@@ -98,4 +108,13 @@ test "the best of all plans is found for nearly every small center" {
   }
 
   expect misses <= 3
+}
+
+test "varied centers often open two classes with one teacher" {
+  busy = range_of(100).count(seed => {
+    plan = propose(varied_center(seed, class_count: 6, learner_count: 16))
+    Set.of(plan.open.map(list => list.teacher.name)).size < plan.open.size
+  })
+
+  expect busy >= 20
 }

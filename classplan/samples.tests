@@ -8,6 +8,8 @@ pub const noon = "Mon-Thu 13:00-16:00"
 pub const evening = "Mon-Thu 17:00-20:00"
 pub const any_time = "Mon-Sun 00:00-24:00"
 
+pub fn range_of(size: Int) -> List<Int> { List.filled_by(size, at => at) }
+
 pub fn hours(text: Str) -> Hours { Hours.read(text) else panic("the test's hours are valid") }
 
 // Returns the date that many days into 2026.
