@@ -76,15 +76,19 @@ pub fn Load.new(timetable: Timetable) -> Load {
 // Takes in a whole family for the whole of a class, or returns false and changes nothing.
 pub fn Load.try_add(edit self, family: [Count], class: ClassId) -> Bool {
   if family.is_empty() { return true }
+  if not @fits(family, class) { return false }
 
-  periods = @timetable.periods_of_class[class]
-  if family.has(0) or not periods.all(period => @has_room(family, period)) { return false }
-  for period in periods {
+  timetable = @timetable
+  for period in timetable.periods_of_class[class] {
     @limits_by_period[period].extend(family)
     @limits_by_period[period].sort()
   }
 
   true
+}
+
+fn Load.fits(self, family: [Count], class: ClassId) -> Bool {
+  not family.has(0) and @timetable.periods_of_class[class].all(period => @has_room(family, period))
 }
 
 fn Load.has_room(self, family: [Count], period: Size) -> Bool {
@@ -101,4 +105,41 @@ pub fn Load.remove(edit self, family: [Count], class: ClassId) {
       _ = present.remove(present.find(limit) else panic("only a family in care is removed"))
     }
   }
+}
+
+// Some families, by their positions, and what they need together.
+data Party { members: List<Size>, needs: Family }
+
+// Returns the positions of the largest number of these families that fit together. No one order of
+// trying them always finds it, so this keeps every party that no other of its size is easier than.
+pub fn Load.most_that_fit(self, families: [Family], class: ClassId) -> List<Size> {
+  var parties_by_size: List<List<Party>> = [[Party { members: [], needs: [] }]]
+  var unhelpful = List<Family>()  // If a family improved no party, a harder one won't either.
+  for at, family in families {
+    if unhelpful.any(easier => is_as_easy(easier, family)) { continue }
+
+    var has_helped = false
+    for size in reverse 0..parties_by_size.size {
+      for smaller in copy parties_by_size[size] {
+        needs = (smaller.needs + family).sorted()
+        if not @fits(needs, class) { continue }
+
+        parties_by_size.grow_to(size + 2, [])
+        edit parties = parties_by_size[size + 1]
+        if parties.any(party => is_as_easy(party.needs, needs)) { continue }
+        parties.retain(party => not is_as_easy(needs, party.needs))
+        parties.push(Party { members: smaller.members + [at], needs })
+        has_helped = true
+      }
+    }
+
+    if not has_helped { unhelpful.push(family) }
+  }
+
+  parties_by_size[parties_by_size.size - 1][0].members
+}
+
+// Says whether each of these children could take the place of a different one of the others.
+fn is_as_easy(limits: [Count], others: [Count]) -> Bool {
+  limits.size <= others.size and every at, limit in limits { limit >= others[at] }
 }

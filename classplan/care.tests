@@ -1,5 +1,6 @@
+import random
 import ./center { Childcare }
-import ./samples { any_time, center_of, childcare, class, evening, morning }
+import ./samples { any_time, center_of, childcare, class, evening, morning, range_of }
 
 const early = 0
 const overlapping = 1
@@ -66,4 +67,33 @@ test "no sharing needs fewer caregivers" (drawn: [SmallLimit; 5]) {
   limits: List<Count> = drawn.sorted().map(limit => Count(limit))
   needed = group_sizes(limits).size
   expect can_be_shared(limits, needed) and not can_be_shared(limits, needed - 1)
+}
+
+test "no choice of families fits more of them" (seed: Int) {
+  var rng = random.new(seed)
+  shifts = List<Str>.filled(rng.between(1, 3), any_time)
+  timetable = timetable_with(childcare(rng.between(4, 16), shifts))
+  var load = Load.new(timetable)
+  if rng.chance(0.3) { expect load.try_add([rng.between(1, 8)], overlapping) }
+
+  limits: [Count; 6] = [1, 2, 4, 8, 8, 8]
+  families = List<Family>.filled_by(8, _ => {
+    List.filled_by(rng.between(1, 3), _ => limits[rng.below(limits.size)]).sorted()
+  })
+
+  most = load.most_that_fit(families, early)
+  expect Set.of(most).size == most.size and all_fit(load, most.map(at => families[at]))
+  for subset in 0..1 << families.size {
+    chosen = range_of(families.size).filter(at => (subset >> at) % 2 == 1)
+    expect chosen.size <= most.size or not all_fit(load, chosen.map(at => families[at]))
+  }
+}
+
+fn all_fit(load: Load, families: [Family]) -> Bool {
+  var trial = copy load
+  for family in families {
+    if not trial.try_add(family, early) { return false }
+  }
+
+  true
 }

@@ -127,6 +127,24 @@ test "babies don't close a class that older children's parents could open" {
   expect outcome(entered) == "early: Bilal Chaya"
 }
 
+test "a class opens if only a mix of babies and older children is enough" {
+  learners = [
+    parent("Amal", morning, 0, [0]),
+    parent("Bilal", morning, 1, [0]),
+    parent("Chaya", morning, 2, [0]),
+    parent("Dara", morning, 3, [3, 4]),
+    parent("Emre", morning, 4, [3, 4]),
+    parent("Farid", morning, 5, [3, 4]),
+    parent("Gul", morning, 6, [3, 4]),
+    parent("Hodan", morning, 7, [3, 4, 5, 6]),
+  ]
+
+  var entered = center_of([class("early", morning, 6, 9)], learners)
+  entered.childcare = childcare(20, [morning, morning])
+  entered.childcare.ratios[1].children_per_caregiver = 8
+  expect outcome(entered) == "early: Amal Bilal Dara Emre Farid Gul"
+}
+
 test "closed classes come nearest first, and say what they lack" {
   classes = [
     class("early", morning, 1, 9),

@@ -147,30 +147,38 @@ fn recruit(edit roster: Roster, class: ClassId, edit tried: Set<ClassId>) -> Boo
 }
 
 // Offers one more class, and fills it as far as it can without anybody losing their place. The
-// class may stay below its minimum.
+// class may stay below its minimum, but not if enough of those who wait could join it.
 pub fn add_class(edit roster: Roster, class: ClassId) {
-  // One baby can shrink a group by more than a family of older children would, so this also tries
-  // putting off those with the strictest ratio, then the next strictest as well, and so on.
-  term = roster.term
-  limits = Set.of(term.candidates[class].flat_map(learner => term.families[learner])).keys()
-  best_limit = limits.sorted().min_by(limit => {
-    var trial = copy roster
-    add_class_putting_off(edit trial, class, limit)
-    max(trial.shortfall(class), 0)
-  })
-
-  add_class_putting_off(edit roster, class, best_limit else 0)
-}
-
-// Families with a child whose group limit is below `lowest_limit` get their turn last.
-fn add_class_putting_off(edit roster: Roster, class: ClassId, lowest_limit: Int) {
   term = roster.term
   roster.offer(class)
   waiting = term.smallest_families_first[class].filter(learner => roster.is_waiting(learner))
-  for learner in waiting.sorted_by(each => term.families[each].any(limit => limit < lowest_limit)) {
-    _ = roster.try_seat(learner, class)
+
+  // One baby can shrink a group by more than a family of older children would, so this also tries
+  // putting off those with the strictest ratio, then the next strictest as well, and so on.
+  limits = Set.of(term.candidates[class].flat_map(learner => term.families[learner])).keys()
+  var orders = limits.sorted().map(lowest => {
+    waiting.sorted_by(each => term.families[each].any(limit => limit < lowest))
+  })
+
+  // Those orders are quick, but each of them can miss a mix of families that would be enough.
+  if orders.all(order => shortfall_after(roster, class, order) > 0) {
+    most = roster.most_with_care(waiting, class)
+    orders.push(waiting.sorted_by(each => not most.has(each)))
   }
 
+  best = orders.min_by(order => shortfall_after(roster, class, order))
+    else panic("there's always an order")
+  fill_in_order(edit roster, class, best)
+}
+
+fn shortfall_after(roster: Roster, class: ClassId, order: [LearnerId]) -> Int {
+  var trial = copy roster
+  fill_in_order(edit trial, class, order)
+  max(trial.shortfall(class), 0)
+}
+
+fn fill_in_order(edit roster: Roster, class: ClassId, waiting: [LearnerId]) {
+  for learner in waiting { _ = roster.try_seat(learner, class) }
   top_up(edit roster, class)
 }
 

@@ -60,6 +60,11 @@ pub fn Roster.rivals(self, learner: LearnerId, class: ClassId) -> List<LearnerId
   parents.sorted().reversed()
 }
 
+// Returns as many of these waiting learners as the childcare has room for during the class.
+pub fn Roster.most_with_care(self, learners: [LearnerId], class: ClassId) -> List<LearnerId> {
+  @load.most_that_fit(learners.map(each => @term.families[each]), class).map(at => learners[at])
+}
+
 // Seats a waiting learner in a class that suits them, and takes their children into care, or
 // returns false and changes nothing.
 pub fn Roster.try_seat(edit self, learner: LearnerId, class: ClassId) -> Bool {
