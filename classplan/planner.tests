@@ -1,5 +1,5 @@
 import ./model { Seats, best_merit, can_attend, is_allowed, merit, seats_in }
-import ./random_centers { random_center, varied_center }
+import ./random_centers { Kind, center_of_kind, ordinary_center, random_center, varied_center }
 import ./rules
 import ./samples { range_of }
 
@@ -28,8 +28,16 @@ fn expect_fair(center: Center, seats: Seats) {
   }
 }
 
-test "a plan keeps the rules, and nobody is passed over" (seed: Int, is_varied: Bool) {
-  center = small_center(seed, class_count: 6, learner_count: 16, is_varied)
+test "a plan keeps the rules, and nobody is passed over" (seed: Int, kind: Kind) {
+  expect_sound_plan(center_of_kind(kind, seed))
+}
+
+test "the same holds for 200 ordinary centers" {
+  set_time_limit(120s)
+  for seed in 0..200 { expect_sound_plan(ordinary_center(seed)) }
+}
+
+fn expect_sound_plan(center: Center) {
   plan = propose(center)
   seats = seats_in(center, plan)
   expect rules.broken_rule(center, plan) is none
@@ -43,9 +51,8 @@ test "a plan keeps the rules, and nobody is passed over" (seed: Int, is_varied: 
   // No child is listed while their parent isn't in class.
   for list in plan.care {
     for place in list.groups.flat_map(group => group.places) {
-      attended =
-        try plan.open.first_where(open => open.learners.any(each => each.name == place.parent))
-      expect attended.class.hours.covers(list.hours)
+      attended = plan.open.first_where(open => open.learners.any(each => each.name == place.parent))
+      expect attended is some(open) and open.class.hours.covers(list.hours)
     }
   }
 }
@@ -117,4 +124,13 @@ test "varied centers often open two classes with one teacher" {
   })
 
   expect busy >= 20
+}
+
+// Centers in which nothing was scarce, or nothing opened, would pass the tests above too easily.
+test "in ordinary centers most learners get a place, and others wait for each reason" {
+  plans = range_of(20).map(seed => propose(ordinary_center(seed)))
+  expect plans.all(plan => plan.open.size >= 4 and plan.waiting.size < 100)
+  for reason in [Obstacle.no_care_for_age, :no_childcare, :classes_full, :classes_closed] {
+    expect plans.count(plan => plan.waiting.any(each => each.obstacle == reason)) >= 10
+  }
 }

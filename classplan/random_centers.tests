@@ -1,10 +1,10 @@
 // Draws centers for tests. The same seed always gives the same one.
 import random
-import ./center { Caregiver, Center, Child, Childcare, Class, Learner, Ratio, Teacher }
+import ./center { Caregiver, Center, Child, Childcare, Class, Learner, Name, Ratio, Teacher }
 import ./hours { Hours, Span }
 import ./samples { day, range_of }
 
-// A random center only uses the first few hours of the week, and only whole ones.
+// A small center only uses the first few hours of the week, and only whole ones.
 const hour_count = 4
 
 fn whole_hours(chosen: [Int]) -> Hours {
@@ -117,4 +117,81 @@ pub fn varied_center(seed: Int, class_count: Int, learner_count: Int) -> Center 
   }
 
   center
+}
+
+const ordinary_levels: List<Name> = ["A1", "A2", "B1", "B2"]
+
+const ordinary_times: List<Text> = [
+  "Mon-Thu 08:30-11:30",
+  "Mon-Thu 11:00-14:00",
+  "Mon-Thu 14:30-17:30",
+  "Mon,Wed 18:00-21:00",
+]
+
+// A center of a usual size: 160 learners, a third of them parents, 16 classes (four levels at four
+// times, most of 12 to 20), six teachers' shifts and 12 childcare places.
+pub fn ordinary_center(seed: Int) -> Center {
+  var rng = random.new(seed), classes = List<Class>()
+  for level in ordinary_levels {
+    for at, meets in ordinary_times {
+      (min_size, max_size) = if rng.chance(0.8) { (12, 20) } else { (8, 14) }
+      classes.push(samples.class("{level} at time {at}", meets, min_size, max_size, level))
+    }
+  }
+
+  // Each teacher has a shift for one of the first two times, and one for one of the last two.
+  teachers = List.filled_by(3, number => {
+    early = if rng.chance(0.5) { "Mon-Fri 08:00-14:00" } else { "{ordinary_times[rng.below(2)]}" }
+    late = if rng.chance(0.5) {
+      "Mon-Fri 14:00-21:00"
+    } else {
+      "{ordinary_times[2 + rng.below(2)]}"
+    }
+
+    levels = if rng.chance(0.2) { copy ordinary_levels[..2] } else { [] }
+    samples.teacher("teacher {number}", [early[..], late[..]], levels)
+  })
+
+  ratios: List<Ratio> = [
+    Ratio { min_age: 0, max_age: 0, children_per_caregiver: 3 },
+    Ratio { min_age: 1, max_age: 2, children_per_caregiver: 4 },
+    Ratio { min_age: 3, max_age: 6, children_per_caregiver: 8 },
+  ]
+
+  caregivers = List.filled_by(rng.between(2, 3), number => Caregiver {
+    name: "caregiver {number}",
+    hours: samples.hours(
+      if rng.chance(0.6) { "Mon-Fri 08:00-18:00" } else { "Mon-Fri 08:00-13:00" }
+    ),
+  })
+
+  Center {
+    levels: ordinary_levels,
+    classes,
+    teachers,
+    childcare: Childcare { places: 12, ratios, caregivers },
+    learners: List.filled_by(160, number => ordinary_learner(edit rng, number)),
+  }
+}
+
+fn ordinary_learner(edit rng: random.Rng, number: Int) -> Learner {
+  child_count = if rng.chance(0.33) { rng.between(1, 3) } else { 0 }
+  Learner {
+    name: "learner {number}",
+    level: ordinary_levels[rng.below(ordinary_levels.size)],
+    hours: samples.hours(rng.sample(ordinary_times, rng.between(1, 3)).join("; ")),
+    waiting_since: day(rng.below(300)),
+    children: List.filled_by(child_count, at => Child { name: "child {at}", age: rng.below(8) }),
+  }
+}
+
+// The tests that can afford to are run on each kind.
+pub type Kind = plain | varied | ordinary
+
+pub fn center_of_kind(kind: Kind, seed: Int) -> Center {
+  match kind {
+    :plain => random_center(seed, class_count: 6, learner_count: 16)
+    :varied => varied_center(seed, class_count: 6, learner_count: 16)
+    :ordinary => ordinary_center(seed)
+  }
 }
