@@ -1,4 +1,4 @@
-import ./model { Seats, best_merit, can_attend, is_allowed, merit, seats_in }
+import ./model { Seats, best_merit, can_attend, can_teach, has_care, is_allowed, merit, seats_in }
 import ./random_centers { Kind, center_of_kind, ordinary_center, random_center, varied_center }
 import ./rules
 import ./samples { range_of }
@@ -90,6 +90,79 @@ test "no closed class could open with those who wait and what's left over" (
       expect not is_allowed(center, changed)
     }
   }
+}
+
+// Returns the seats that the planner has in mind when it reports on a closed class.
+fn seats_if_opened(center: Center, roster: Roster, class: ClassId) -> Seats {
+  var trial = copy roster
+  placing.add_class(edit trial, class)
+  center.learners.map(learner => Int(try trial.class_of[try roster.term.queue.find(learner)]))
+}
+
+// Returns the learners at the positions that are wanted, in order of priority.
+fn learners_where(center: Center, is_wanted: fn(Int) -> Bool) -> List<Learner> {
+  ids = range_of(center.learners.size).filter(id => is_wanted(id))
+  ids.sorted_by(id => (center.learners[id].waiting_since, id)).map(id => center.learners[id])
+}
+
+// The planner only supplies the seats. It's the model that says whether they're possible.
+fn expect_true_reports(center: Center) {
+  term = Term.new(center)
+  roster = choosing.choose_classes(term, Staffing.new(center))
+  plan = propose(center)
+  before = seats_in(center, plan)
+  for closed in plan.closed {
+    at = center.classes.find(closed.class) else panic("a closed class is one of the center's")
+    after = seats_if_opened(center, roster, at)
+    expect closed.ready == learners_where(center, id => after[id] == at and before[id] is none)
+    expect closed.movable
+      == learners_where(center, id => after[id] == at and before[id] is not none)
+
+    // They could all join: nobody loses a place, no class closes, and the childcare copes.
+    expect has_care(center, after)
+    for id, learner in center.learners {
+      expect if after[id] is some(class) {
+        can_attend(learner, center.classes[class])
+      } else {
+        before[id] is none
+      }
+    }
+
+    joined = closed.ready.size + closed.movable.size
+    for id, class in center.classes {
+      size = after.count(seat => seat == id)
+      expect if before.has(id) { class.min_size <= size } else { id == at or size == 0 }
+      expect size <= class.max_size
+    }
+
+    expect closed.short_by == max(closed.class.min_size - joined, 0)
+    expect closed.has_teacher
+      == can_teach(plan.open.map(list => list.class) + [closed.class], center.teachers)
+
+    // Childcare is what keeps out the rest, unless there would be no seat for them anyway.
+    expect closed.without_care == learners_where(center, id => {
+      joined < closed.class.max_size
+        and after[id] is none
+        and can_attend(center.learners[id], closed.class)
+    })
+
+    for id, learner in center.learners {
+      if not closed.without_care.has(learner) { continue }
+      var with_them = copy after
+      with_them[id] = at
+      expect not has_care(center, with_them)
+    }
+  }
+}
+
+test "what's said of a closed class is true" (seed: Int, kind: Kind) {
+  expect_true_reports(center_of_kind(kind, seed))
+}
+
+test "what's said of a closed class is true in thousands of small centers" {
+  set_time_limit(120s)
+  kind = each(Kind.plain, :varied)
+  for seed in 0..2000 { expect_true_reports(center_of_kind(kind, seed)) }
 }
 
 test "without children, no seating in the open classes is better" (seed: Int, is_varied: Bool) {
