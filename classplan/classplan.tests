@@ -172,6 +172,34 @@ test "closed classes come nearest first, and say what they lack" {
   expect names(closed[1].without_care) == "Dara"
 }
 
+test "a parent isn't said to lack childcare that the moves for a closed class would free" {
+  friday = "Mon,Fri 09:00-12:00"
+  classes = [
+    class("early", morning, 1, 2),
+    class("late", evening, 1, 1),
+    class("untaught", friday, 1, 9),
+  ]
+
+  learners = [
+    learner("Amal", morning, 0),
+    learner("Bilal", "{evening}; {friday}", 1),
+    parent("Chaya", "{morning}; {evening}", 2, [3]),
+    parent("Dara", friday, 3, [3]),
+  ]
+
+  entered = Center {
+    ..center_of(classes, learners),
+    teachers: [teacher("Weber", [morning, evening])],
+    childcare: childcare(1, [any_time]),
+  }
+
+  // If Bilal moves, Chaya has to take his seat in the evening, and that frees Monday's childcare.
+  expect outcome(entered) == "early: Amal Chaya; late: Bilal"
+  closed = make_plan(entered).closed[0]
+  expect [closed.ready, closed.movable, closed.without_care].map(each => names(each))
+    == ["Dara", "Bilal", ""]
+}
+
 test "everyone without a place is listed, with the reason" {
   classes = [class("early", morning, 1, 1), class("noon", noon, 1, 9), class("late", evening, 2, 9)]
   learners = [

@@ -180,6 +180,11 @@ fn shortfall_after(roster: Roster, class: ClassId, order: [LearnerId]) -> Int {
 fn fill_in_order(edit roster: Roster, class: ClassId, waiting: [LearnerId]) {
   for learner in waiting { _ = roster.try_seat(learner, class) }
   top_up(edit roster, class)
+
+  // Topping up can move a parent to other hours, which frees childcare.
+  for learner in waiting {
+    if roster.is_waiting(learner) { _ = roster.try_seat(learner, class) }
+  }
 }
 
 // Meeting minimums and moving parents can leave a place empty, or with someone who came later. This
