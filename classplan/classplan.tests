@@ -172,6 +172,46 @@ test "closed classes come nearest first, and say what they lack" {
   expect names(closed[1].without_care) == "Dara"
 }
 
+test "among classes that are equally short, a free teacher counts before the number who wait" {
+  classes = [
+    class("untaught", morning, 4, 9, "A2"),
+    class("quiet", morning, 2, 9),
+    class("busy", evening, 3, 9),
+  ]
+
+  learners = [
+    learner("Amal", morning, 0, "A2"),
+    learner("Bilal", morning, 1, "A2"),
+    learner("Chaya", morning, 2, "A2"),
+    learner("Dara", morning, 3),
+    learner("Emre", evening, 4),
+    learner("Farid", evening, 5),
+  ]
+
+  teachers = [teacher("Weber", [morning, evening], ["A1"])]
+  closed = make_plan(Center { ..center_of(classes, learners), teachers }).closed
+  expect closed.map(each => "{each.class.name} {each.short_by}")
+    == ["busy 1", "quiet 1", "untaught 1"]
+}
+
+test "everyone who waits for a closed class counts, even if it would be full" {
+  classes = [class("roomy", evening, 1, 9), class("small", morning, 1, 1)]
+  learners = [
+    learner("Amal", evening, 0),
+    learner("Bilal", evening, 1),
+    learner("Chaya", morning, 2),
+    learner("Dara", morning, 3),
+    parent("Emre", morning, 4, [3]),
+  ]
+
+  closed = make_plan(Center { ..center_of(classes, learners), teachers: [] }).closed
+  expect closed.map(each => "{each.class.name}: {names(each.ready)}")
+    == ["small: Chaya", "roomy: Amal Bilal"]
+
+  // More childcare wouldn't get Emre a seat.
+  expect closed[0].without_care.is_empty()
+}
+
 test "a parent isn't said to lack childcare that the moves for a closed class would free" {
   friday = "Mon,Fri 09:00-12:00"
   classes = [

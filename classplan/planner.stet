@@ -5,18 +5,22 @@ import ./choosing
 import ./placing
 import ./plan { CareGroup, CareList, CarePlace, ClassList, ClosedClass, Obstacle, Plan, Waiting }
 import ./roster { Roster }
+import ./rules
 import ./staffing { Staffing }
 import ./term { ClassId, LearnerId, Term }
 
 pub fn propose(center: Center) -> Plan {
+  claim rules.closed_classes_are_in_order(result.closed, result.waiting)
+
   term = Term.new(center)
   staffing = Staffing.new(center)
   roster = choosing.choose_classes(term, staffing)
+  waiting = waiting_list(roster)
   Plan {
     open: class_lists(center, roster, staffing),
     care: care_lists(center, roster),
-    closed: closed_classes(roster, staffing),
-    waiting: waiting_list(roster),
+    closed: closed_classes(roster, staffing, waiting),
+    waiting,
   }
 }
 
@@ -70,14 +74,16 @@ fn care_groups(center: Center, roster: Roster, period: Period) -> List<CareGroup
   groups
 }
 
-fn closed_classes(roster: Roster, staffing: Staffing) -> List<ClosedClass> {
+fn closed_classes(roster: Roster, staffing: Staffing, waiting: [Waiting]) -> List<ClosedClass> {
+  claim rules.closed_classes_are_in_order(result, waiting)
+
   var closed = List<ClosedClass>()
   for class in 0..roster.term.classes.size {
     if not roster.is_offered[class] { closed.push(closed_class(roster, staffing, class)) }
   }
 
   closed.sorted_by(each => {
-    demand = each.ready.size + each.without_care.size
+    demand = waiting.count(other => each.class.suits(other.learner))
     (demand == 0, each.short_by, not each.has_teacher, -demand)
   })
 }

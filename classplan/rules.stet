@@ -3,7 +3,7 @@
 // helpers, since a slip in one would then change both.
 import ./center { Center, Child, Childcare, Learner }
 import ./hours { Hours }
-import ./plan { CareGroup, CareList, CarePlace, Plan }
+import ./plan { CareGroup, CareList, CarePlace, ClosedClass, Plan, Waiting }
 
 pub spec fn sizes_are_kept(center: Center, plan: Plan) -> Bool {
   every list in plan.open {
@@ -127,6 +127,25 @@ pub spec fn no_shift_has_two_classes(plan: Plan) -> Bool {
       }
     }
   }
+}
+
+// This one isn't in the check, since it's proved of the planner itself.
+pub spec fn closed_classes_are_in_order(closed: [ClosedClass], waiting: [Waiting]) -> Bool {
+  every i, early in closed {
+    every j, late in closed {
+      if i < j { not is_nearer(late, early, waiting) }
+    }
+  }
+}
+
+spec fn is_nearer(closed: ClosedClass, other: ClosedClass, waiting: [Waiting]) -> Bool {
+  demand = waiting.count(each => closed.class.suits(each.learner))
+  other_demand = waiting.count(each => other.class.suits(each.learner))
+  if demand == 0 and other_demand > 0 { return false }
+  if demand > 0 and other_demand == 0 { return true }
+  if closed.short_by != other.short_by { return closed.short_by < other.short_by }
+  if closed.has_teacher != other.has_teacher { return closed.has_teacher }
+  demand > other_demand
 }
 
 spec fn lies_within(inner: Hours, outer: Hours) -> Bool {

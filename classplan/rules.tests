@@ -1,5 +1,4 @@
 // The search isn't expected to break a rule, so these tests spoil a good plan by hand.
-import ./plan { ClosedClass, Waiting }
 import ./planner
 import ./samples {
   any_time, center_of, childcare, class, evening, hours, learner, morning, parent, teacher,
