@@ -64,6 +64,12 @@ pub fn Teacher.teaches(self, level: Name) -> Bool { @levels.is_empty() or @level
 // Returns the size of the largest group that this child may be in, which is 0 if no ratio covers
 // their age.
 pub fn Childcare.group_limit(self, child: Child) -> Count {
+  claim (result == 0)
+    == every each in @ratios { child.age < each.min_age or child.age > each.max_age }
+  claim result == 0 or any each in @ratios {
+    each.min_age <= child.age <= each.max_age and result == each.children_per_caregiver
+  }
+
   ratio = @ratios.first_where(each => each.min_age <= child.age <= each.max_age) else return 0
   ratio.children_per_caregiver
 }

@@ -2,6 +2,7 @@
 pub module
 
 import ./center
+import ./fairness
 import ./hours
 import ./plan
 import ./planner
@@ -47,6 +48,7 @@ pub fn make_plan(entered: Center) -> Plan fails Mistake {
   claim if succeeds { rules.no_shift_has_two_classes(result) }
   claim if succeeds { rules.each_learner_is_placed_or_waiting(entered, result) }
   claim if succeeds { rules.each_class_is_open_or_closed(entered, result) }
+  claim if succeeds { fairness.nobody_is_passed_over(entered, result) }
   claim if succeeds {
     rules.closed_classes_are_in_order(result.closed, result.waiting)
   }

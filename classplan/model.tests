@@ -92,6 +92,28 @@ pub fn can_teach(classes: [Class], teachers: [Teacher]) -> Bool {
   false
 }
 
+// Says that nobody who waits could take an empty place, or that of someone who came later.
+pub fn is_fair(center: Center, seats: Seats) -> Bool {
+  for waiting, learner in center.learners {
+    if seats[waiting] is not none { continue }
+    for at, class in center.classes {
+      if not seats.has(at) or not can_attend(learner, class) { continue }
+      var changed = copy seats
+      changed[waiting] = at
+      if is_allowed(center, changed) { return false }
+
+      for later, other in center.learners {
+        if (other.waiting_since, later) <= (learner.waiting_since, waiting) { continue }
+        left = changed[later].take() else continue
+        if changed.has(left) and is_allowed(center, changed) { return false }
+        changed[later] = left
+      }
+    }
+  }
+
+  true
+}
+
 // Returns the waiting dates of those who have a seat, as a list that's smaller for a better plan.
 pub fn merit(center: Center, seats: Seats) -> List<Int> {
   days = List.filled_by(seats.size, at => {

@@ -1,4 +1,6 @@
-import ./model { Seats, best_merit, can_attend, can_teach, has_care, is_allowed, merit, seats_in }
+import ./model {
+  Seats, best_merit, can_attend, can_teach, has_care, is_allowed, is_fair, merit, seats_in,
+}
 import ./random_centers { Kind, center_of_kind, ordinary_center, random_center, varied_center }
 import ./rules
 import ./samples { range_of }
@@ -6,26 +8,6 @@ import ./samples { range_of }
 fn small_center(seed: Int, class_count: Int, learner_count: Int, is_varied: Bool) -> Center {
   if is_varied { return varied_center(seed, class_count, learner_count) }
   random_center(seed, class_count, learner_count)
-}
-
-// Fails if someone who waits could take an empty place, or that of someone who came later.
-fn expect_fair(center: Center, seats: Seats) {
-  for waiting, learner in center.learners {
-    if seats[waiting] is not none { continue }
-    for at, class in center.classes {
-      if not seats.has(at) or not can_attend(learner, class) { continue }
-      var changed = copy seats
-      changed[waiting] = at
-      expect not is_allowed(center, changed)
-
-      for later, other in center.learners {
-        if (other.waiting_since, later) <= (learner.waiting_since, waiting) { continue }
-        left = changed[later].take() else continue
-        expect not (changed.has(left) and is_allowed(center, changed))
-        changed[later] = left
-      }
-    }
-  }
 }
 
 test "a plan keeps the rules, and nobody is passed over" (seed: Int, kind: Kind) {
@@ -42,7 +24,7 @@ fn expect_sound_plan(center: Center) {
   seats = seats_in(center, plan)
   expect rules.broken_rule(center, plan) is none
   expect is_allowed(center, seats)
-  expect_fair(center, seats)
+  expect is_fair(center, seats)
 
   for at, learner in center.learners {
     expect plan.waiting.count(each => each.learner == learner) == Int(seats[at] is none)

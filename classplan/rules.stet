@@ -2,6 +2,7 @@
 // only compares the finished plan with what staff entered. The rules call none of the check's
 // helpers, since a slip in one would then change both.
 import ./center { Center, Child, Childcare, Learner }
+import ./fairness
 import ./hours { Hours }
 import ./plan { CareGroup, CareList, CarePlace, ClosedClass, Plan, Waiting }
 
@@ -169,6 +170,7 @@ pub type Rule =
   | one_class_per_shift
   | placed_or_waiting
   | open_or_closed
+  | fairness
 
 // Returns the first rule that the plan breaks, if any.
 pub fn broken_rule(center: Center, plan: Plan) -> Rule? {
@@ -183,6 +185,7 @@ pub fn broken_rule(center: Center, plan: Plan) -> Rule? {
       and no_shift_has_two_classes(plan)
       and each_learner_is_placed_or_waiting(center, plan)
       and each_class_is_open_or_closed(center, plan)
+      and fairness.nobody_is_passed_over(center, plan)
   }
 
   if not check_sizes(center, plan) { return :class_size }
@@ -195,6 +198,7 @@ pub fn broken_rule(center: Center, plan: Plan) -> Rule? {
   if not check_shifts(plan) { return :one_class_per_shift }
   if not check_all_learners(center, plan) { return :placed_or_waiting }
   if not check_all_classes(center, plan) { return :open_or_closed }
+  if not fairness.check_fairness(center, plan) { return :fairness }
   none
 }
 

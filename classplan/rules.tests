@@ -148,3 +148,14 @@ test "a class that's lost, listed twice or made up is caught" {
     class: extra,
   })) == :open_or_closed
 }
+
+test "an empty seat, or one that went to a later arrival, is caught" {
+  learners = [learner("Amal", morning, 1), learner("Bilal", morning, each(1, 2))]
+  center = center_of([class("early", morning, 1, each(1, 2))], learners)
+  var plan = planner.propose(center)
+  expect broken_rule(center, plan) is none
+
+  plan.open[0].learners = [learners[1]]
+  plan.waiting = [waiting(learners[0])]
+  expect broken_rule(center, plan) == :fairness
+}

@@ -1,0 +1,183 @@
+// The rule that nobody is passed over, and a check of it. Like the other rules, it shares nothing
+// with the search, and is stated without the check's helpers.
+import ./center { Center, Childcare, Count, Learner, Name }
+import ./hours { Minute }
+import ./plan { ClassList, Plan }
+
+pub spec fn nobody_is_passed_over(center: Center, plan: Plan) -> Bool {
+  every each in plan.waiting { waits_fairly(center, plan, each.learner) }
+}
+
+spec fn waits_fairly(center: Center, plan: Plan, learner: Learner) -> Bool {
+  every at, list in plan.open {
+    if list.class.suits(learner) { is_rightly_left_out(center, plan, learner, at) }
+  }
+}
+
+// A classmate who makes way frees a seat, and perhaps childcare. Anyone else only frees childcare,
+// and their class has to keep its minimum.
+spec fn is_rightly_left_out(center: Center, plan: Plan, learner: Learner, at: Size) -> Bool {
+  opaque
+
+  list = plan.open.get(at) else return false
+  has_seat = list.learners.size < list.class.max_size
+  not (has_seat and would_have_care(center, plan, learner, list, none))
+    and every left_at, left in plan.open {
+      if left_at == at or (has_seat and left.learners.size > left.class.min_size) {
+        every other in left.learners {
+          leaving: Name? = if other.children.is_empty() { none } else { other.name }
+          not would_have_care(center, plan, learner, list, leaving)
+            or is_ahead(center, other, learner)
+        }
+      }
+    }
+}
+
+spec fn is_ahead(center: Center, learner: Learner, other: Learner) -> Bool {
+  learner.waiting_since < other.waiting_since
+    or (learner.waiting_since == other.waiting_since
+      and center.learners.find(learner) is some(at)
+      and center.learners.find(other) is some(other_at)
+      and at < other_at)
+}
+
+// Says whether the learner's children would fit, once those of the parent who's leaving have gone.
+spec fn would_have_care(
+  center: Center,
+  plan: Plan,
+  learner: Learner,
+  list: ClassList,
+  leaving: Name?,
+) -> Bool {
+  learner.children.is_empty() or every minute: Int {
+    if list.class.hours.has(minute) { has_room(center.childcare, plan, learner, leaving, minute) }
+  }
+}
+
+spec fn has_room(
+  care: Childcare,
+  plan: Plan,
+  parent: Learner,
+  leaving: Name?,
+  minute: Int,
+) -> Bool {
+  groups = plan.care.filter(list => list.hours.has(minute)).flat_map(list => list.groups)
+  staying = groups.flat_map(group => group.places).filter(place => place.parent != leaving)
+  children = staying.map(place => place.child) + parent.children
+  if children.size > Size.max_items() { return false }  // No real list is that long.
+
+  limits = children.map(child => care.group_limit(child)).sorted()
+  children.size <= care.places
+    and can_be_grouped(limits, care.caregivers.count(each => each.hours.has(minute)))
+}
+
+// The limits are in rising order, and each caregiver in turn takes all that the first child allows.
+// That no other way needs fewer caregivers is only tested.
+spec fn can_be_grouped(limits: [Count], caregivers: Int) -> Bool {
+  decreases caregivers
+
+  if limits.size == 0 { return true }
+  caregivers > 0 and can_be_grouped(limits[min(limits[0], limits.size)..], caregivers - 1)
+}
+
+pub fn check_fairness(center: Center, plan: Plan) -> Bool {
+  claim if result { nobody_is_passed_over(center, plan) }
+
+  minutes = tightest_minutes(center)
+  plan.waiting.all(each => check_learner(center, plan, each.learner, minutes))
+}
+
+fn check_learner(center: Center, plan: Plan, learner: Learner, minutes: [Minute]) -> Bool {
+  claim if result { waits_fairly(center, plan, learner) }
+
+  every at, list in plan.open {
+    not list.class.suits(learner) or check_left_out(center, plan, learner, at, minutes)
+  }
+}
+
+fn check_left_out(
+  center: Center,
+  plan: Plan,
+  learner: Learner,
+  at: Size,
+  minutes: [Minute],
+) -> Bool {
+  claim if result { is_rightly_left_out(center, plan, learner, at) }
+
+  list = plan.open[at]
+  has_seat = list.learners.size < list.class.max_size
+  lacks_care_now = lacks_care(center, plan, learner, list, none, minutes)
+  if has_seat and not lacks_care_now { return false }
+
+  every left_at, left in plan.open {
+    can_make_way = left_at == at or (has_seat and left.learners.size > left.class.min_size)
+    not can_make_way or left.learners.all(other => {
+      (lacks_care_now and other.children.is_empty())
+        or check_ahead(center, other, learner)
+        or (not other.children.is_empty()
+          and lacks_care(center, plan, learner, list, other.name, minutes))
+    })
+  }
+}
+
+fn check_ahead(center: Center, learner: Learner, other: Learner) -> Bool {
+  claim if result { is_ahead(center, learner, other) }
+
+  if learner.waiting_since != other.waiting_since {
+    return learner.waiting_since < other.waiting_since
+  }
+
+  at = center.learners.find(learner) else return false
+  other_at = center.learners.find(other) else return false
+  at < other_at
+}
+
+fn lacks_care(
+  center: Center,
+  plan: Plan,
+  learner: Learner,
+  list: ClassList,
+  leaving: Name?,
+  minutes: [Minute],
+) -> Bool {
+  claim if result { not would_have_care(center, plan, learner, list, leaving) }
+
+  not learner.children.is_empty() and minutes.any(minute => {
+    list.class.hours.has(minute)
+      and not check_room(center.childcare, plan, learner, leaving, minute)
+  })
+}
+
+fn check_room(care: Childcare, plan: Plan, parent: Learner, leaving: Name?, minute: Int) -> Bool {
+  claim result == has_room(care, plan, parent, leaving, minute)
+
+  groups = plan.care.filter(list => list.hours.has(minute)).flat_map(list => list.groups)
+  staying = groups.flat_map(group => group.places).filter(place => place.parent != leaving)
+  children = staying.map(place => place.child) + parent.children
+  limits = children.map(child => care.group_limit(child)).sorted()
+  children.size <= care.places
+    and check_groups(limits, care.caregivers.count(each => each.hours.has(minute)))
+}
+
+fn check_groups(limits: [Count], caregivers: Size) -> Bool {
+  claim result == can_be_grouped(limits, caregivers)
+
+  var grouped = 0
+  for used in 0..caregivers {
+    invariant 0 <= grouped <= limits.size
+    invariant can_be_grouped(limits, caregivers)
+      == can_be_grouped(limits[grouped..], caregivers - used)
+
+    if grouped < limits.size { grouped += min(limits[grouped], limits.size - grouped) }
+  }
+
+  grouped == limits.size
+}
+
+// Childcare only gets tighter when a class begins or a caregiver leaves. The proof doesn't rely on
+// that: leaving a minute out could only make the check refuse a fair plan.
+fn tightest_minutes(center: Center) -> List<Minute> {
+  starts = center.classes.flat_map(class => class.hours.spans).map(span => span.start)
+  ends = center.childcare.caregivers.flat_map(each => each.hours.spans).map(span => span.end)
+  Set.of(starts + ends).keys()
+}
