@@ -94,7 +94,47 @@ pub Mistake is Shown {
   }
 }
 
+// What a center has to be like to be planned.
+pub spec fn is_consistent(center: Center) -> Bool {
+  are_distinct(center.levels)
+    and are_distinct(center.classes.map(class => class.name))
+    and are_distinct(center.teachers.map(teacher => teacher.name))
+    and are_distinct(center.childcare.caregivers.map(caregiver => caregiver.name))
+    and are_distinct(center.learners.map(learner => learner.name))
+    and (every class in center.classes {
+      center.levels.has(class.level) and class.hours.spans.size > 0
+    })
+    and (every teacher in center.teachers { teacher_is_consistent(center, teacher) })
+    and ratios_are_apart(center.childcare.ratios)
+    and every learner in center.learners {
+      center.levels.has(learner.level) and are_distinct(learner.children.map(child => child.name))
+    }
+}
+
+spec fn are_distinct(names: [Name]) -> Bool {
+  every at, name in names {
+    every earlier in names[..at] { unicode.name_key(earlier) != unicode.name_key(name) }
+  }
+}
+
+spec fn teacher_is_consistent(center: Center, teacher: Teacher) -> Bool {
+  (every level in teacher.levels { center.levels.has(level) })
+    and every at, shift in teacher.shifts {
+      every earlier in teacher.shifts[..at] { not earlier.overlaps(shift) }
+    }
+}
+
+spec fn ratios_are_apart(ratios: [Ratio]) -> Bool {
+  every at, ratio in ratios {
+    every earlier in ratios[..at] {
+      earlier.max_age < ratio.min_age or ratio.max_age < earlier.min_age
+    }
+  }
+}
+
 pub fn Center.validate(self) fails Mistake {
+  claim succeeds == is_consistent(self)
+
   refuse_repeats(@levels)
   refuse_repeats(@classes.map(class => class.name))
   refuse_repeats(@teachers.map(teacher => teacher.name))
@@ -106,25 +146,34 @@ pub fn Center.validate(self) fails Mistake {
     if class.hours.is_empty() { fail :class_without_hours(class.name) }
   }
 
-  for teacher in @teachers {
-    for level in teacher.levels { @refuse_unknown_level(teacher.name, level) }
-    for at, shift in teacher.shifts {
-      if teacher.shifts[..at].any(earlier => earlier.overlaps(shift)) {
-        fail :overlapping_shifts(teacher.name)
-      }
-    }
-  }
-
-  for at, ratio in @childcare.ratios {
-    for earlier in @childcare.ratios[..at] {
-      age = max(ratio.min_age, earlier.min_age)
-      if age <= min(ratio.max_age, earlier.max_age) { fail :overlapping_ratios(age) }
-    }
-  }
+  for teacher in @teachers { @validate_teacher(teacher) }
+  refuse_overlaps(@childcare.ratios)
 
   for learner in @learners {
     @refuse_unknown_level(learner.name, learner.level)
     refuse_repeats(learner.children.map(child => child.name))
+  }
+}
+
+fn Center.validate_teacher(self, teacher: Teacher) fails Mistake {
+  claim succeeds == teacher_is_consistent(self, teacher)
+
+  for level in teacher.levels { @refuse_unknown_level(teacher.name, level) }
+  for at, shift in teacher.shifts {
+    if teacher.shifts[..at].any(earlier => earlier.overlaps(shift)) {
+      fail :overlapping_shifts(teacher.name)
+    }
+  }
+}
+
+fn refuse_overlaps(ratios: [Ratio]) fails Mistake {
+  claim succeeds == ratios_are_apart(ratios)
+
+  for at, ratio in ratios {
+    for earlier in ratios[..at] {
+      age = max(ratio.min_age, earlier.min_age)
+      if age <= min(ratio.max_age, earlier.max_age) { fail :overlapping_ratios(age) }
+    }
   }
 }
 
@@ -135,6 +184,8 @@ fn Center.refuse_unknown_level(self, owner: Name, level: Name) fails Mistake {
 
 // Someone who was entered twice would otherwise take two places.
 fn refuse_repeats(names: [Name]) fails Mistake {
+  claim succeeds == are_distinct(names)
+
   var seen = Set<Text>()
   for name in names {
     if not seen.add(unicode.name_key(name)) { fail :repeated_name(name) }

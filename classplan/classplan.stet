@@ -38,6 +38,7 @@ pub type Minute = hours.Minute
 
 // Decides which classes open and who gets a place. The same center always gets the same plan.
 pub fn make_plan(entered: Center) -> Plan fails Mistake {
+  claim succeeds == center.is_consistent(entered)
   claim if succeeds { rules.sizes_are_kept(entered, result) }
   claim if succeeds { rules.classes_suit_their_learners(entered, result) }
   claim if succeeds { rules.nobody_is_placed_twice(result) }
