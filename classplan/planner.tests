@@ -160,16 +160,17 @@ test "without children, no seating in the open classes is better" (seed: Int, is
 // The search isn't exhaustive, so this measures it. A change shouldn't add to the misses.
 test "the best of all plans is found for nearly every small center" {
   set_time_limit(120s)
+  (is_varied, most_misses) = each((false, 3), (true, 4))
   var misses = 0
   for seed in 0..1000 {
-    center = random_center(seed, class_count: 5, learner_count: 8)
+    center = small_center(seed, class_count: 5, learner_count: 8, is_varied)
     var seats = Seats()
     if best_merit(center, edit seats) != merit(center, seats_in(center, propose(center))) {
       misses += 1
     }
   }
 
-  expect misses <= 3
+  expect misses <= most_misses
 }
 
 test "varied centers often open two classes with one teacher" {
