@@ -147,6 +147,33 @@ test "what's said of a closed class is true in thousands of small centers" {
   for seed in 0..2000 { expect_true_reports(center_of_kind(kind, seed)) }
 }
 
+test "the lists are in order of priority, and each reason for waiting is true" (
+  seed: Int,
+  kind: Kind,
+) {
+  center = center_of_kind(kind, seed)
+  plan = propose(center)
+  seats = seats_in(center, plan)
+  for list in plan.open {
+    at = center.classes.find(list.class) else panic("an open class is one of the center's")
+    expect list.learners == learners_where(center, id => seats[id] == at)
+  }
+
+  expect plan.waiting.map(each => each.learner) == learners_where(center, id => seats[id] is none)
+  for each in plan.waiting {
+    open = plan.open.filter(list => can_attend(each.learner, list.class))
+    reasons: [(Obstacle, Bool); 5] = [
+      (:no_suitable_class, not center.classes.any(class => can_attend(each.learner, class))),
+      (:no_care_for_age, each.learner.children.any(child => child.age > 6)),
+      (:no_childcare, open.any(list => list.learners.size < list.class.max_size)),
+      (:classes_full, not open.is_empty()),
+      (:classes_closed, true),
+    ]
+
+    expect reasons.first_where(reason => reason.1) == (each.obstacle, true)
+  }
+}
+
 test "without children, no seating in the open classes is better" (seed: Int, is_varied: Bool) {
   var center = small_center(seed, class_count: 4, learner_count: 7, is_varied)
   for edit learner in center.learners { learner.children.clear() }
