@@ -12,7 +12,8 @@ import sys
 import time
 
 LEVELS = ["Alpha", "A1", "A2", "B1", "B2"]
-DAYS = {"Mon-Fri": range(5), "Mon-Thu": range(4), "Mon,Wed": [0, 2], "Tue,Thu": [1, 3]}
+WEEK = ["Mon", "Tue", "Wed", "Thu", "Fri"]
+DAYS = ["Mon-Fri", "Mon-Thu", "Mon,Wed", "Tue,Thu"]
 PARTS_OF_DAY = [(8, 13), (13, 17), (17, 22)]
 RATIOS = [(0, 0, 3), (1, 2, 4), (3, 6, 8)]
 
@@ -22,11 +23,12 @@ def hours_text(days, start, end):
 
 
 def hour_set(text):
-    """Returns the (day, hour) pairs in a text that's made of `hours_text`s."""
+    """Returns the (day, hour) pairs in a text of whole hours, as it's entered or printed."""
     return {
         (day, hour)
-        for days, start, end in re.findall(r"(\S+) (\d\d):00-(\d\d):00", text)
-        for day in DAYS[days]
+        for days, start, end in re.findall(r"([A-Za-z,-]+) (\d\d):00-(\d\d):00", text)
+        for run in days.split(",")
+        for day in range(WEEK.index(run[:3]), WEEK.index(run[-3:]) + 1)
         for hour in range(int(start), int(end))
     }
 
@@ -42,7 +44,7 @@ def make_center(learners, classes, teachers, places):
         return {
             "name": f"class{number}",
             "level": rng.choice(LEVELS),
-            "hours": hours_text(rng.choice(list(DAYS)), start, start + 3),
+            "hours": hours_text(rng.choice(DAYS), start, start + 3),
             "min_size": rng.randint(8, 14),
             "max_size": rng.randint(16, 25),
         }
@@ -76,28 +78,61 @@ def make_center(learners, classes, teachers, places):
     }
 
 
-def check(center, output):
-    classes = {each["name"]: each for each in center["classes"]}
-    learners = {each["name"]: each for each in center["learners"]}
-    class_lists, rest = output.split("CLASS LISTS\n")[1].split("CHILDCARE LISTS\n")
-    waiting = re.findall(r"learner\d+", rest.split("STILL WAITING\n")[1])
+def by_name(items):
+    return {each["name"]: each for each in items}
 
-    placed, children_by_hour = [], {}
+
+def check_classes(center, class_lists):
+    """Returns who is placed, and the (hour, parent, child, age) that each child needs care for."""
+    classes, learners, teachers = (by_name(center[key]) for key in ["classes", "learners", "teachers"])
+    placed, needed, used_shifts = [], [], set()
     for block in class_lists.strip().split("\n\n"):
         opened = classes[block.split()[0]]
+        hours = hour_set(opened["hours"])
+        assert hour_set(block.splitlines()[0]) == hours, block
+
+        teacher = re.search(r"teacher\d+", block)[0]
+        [shift] = [each for each in teachers[teacher]["shifts"] if hours <= hour_set(each)]
+        assert (teacher, shift) not in used_shifts, block
+        used_shifts.add((teacher, shift))
+
         names = re.findall(r"learner\d+", block)
         assert opened["min_size"] <= len(names) <= opened["max_size"], block
         placed += names
         for learner in map(learners.get, names):
             assert learner["level"] == opened["level"], learner
-            assert hour_set(opened["hours"]) <= hour_set(learner["hours"]), learner
+            assert hours <= hour_set(learner["hours"]), learner
             for child in learner["children"]:
-                assert re.search(rf"{child['name']} .* child of {learner['name']} ", rest), learner
-                for hour in hour_set(opened["hours"]):
-                    children_by_hour[hour] = children_by_hour.get(hour, 0) + 1
+                needed += [(hour, learner["name"], child["name"], child["age"]) for hour in hours]
 
-    assert sorted(placed + waiting) == sorted(learners)
-    assert 0 < max(children_by_hour.values()) <= center["childcare"]["places"]
+    return placed, needed
+
+
+def check_childcare(childcare, care_lists):
+    """Returns the (hour, parent, child, age) that each child has care for."""
+    caregivers = by_name(childcare["caregivers"])
+    given, listed_hours = [], set()
+    for block in care_lists.strip().split("\n\n"):
+        hours = hour_set(block.splitlines()[0])
+        assert not hours & listed_hours, block
+        listed_hours |= hours
+
+        rows = re.findall(r"(child\d+) +age (\d+) +child of (\w+) +with (\w+)", block)
+        assert 0 < len(rows) <= childcare["places"], block
+        for child, age, parent, caregiver in rows:
+            [limit] = [limit for low, high, limit in RATIOS if low <= int(age) <= high]
+            assert sum(row[3] == caregiver for row in rows) <= limit, block
+            assert hours <= hour_set(caregivers[caregiver]["hours"]), block
+            given += [(hour, parent, child, int(age)) for hour in hours]
+
+    return given
+
+
+def check(center, output):
+    _, class_lists, care_lists, _, waiting = re.split(r"^[A-Z]{5}[A-Z ,]+\n", output, flags=re.M)
+    placed, needed = check_classes(center, class_lists)
+    assert sorted(placed + re.findall(r"learner\d+", waiting)) == sorted(by_name(center["learners"]))
+    assert sorted(check_childcare(center["childcare"], care_lists)) == sorted(needed)
 
 
 center = make_center(*([int(size) for size in sys.argv[1:]] or [1000, 100, 20, 16]))
