@@ -1,8 +1,19 @@
-// Measures the choice of classes at an ordinary size. There are far too many seatings to try them
-// all, but not too many sets of classes.
 import ./center { Center }
 import ./model { Seats, is_allowed, merit }
 import ./random_centers { ordinary_center }
+import ./samples { any_time, center_of, class, evening, learner, morning }
+
+test "a seat that's left for a class that opens last goes to someone who waits" {
+  center = center_of(
+    [class("early", morning, 1, 2), class("late", evening, 1, 2)],
+    [learner("Amal", any_time, 0), learner("Bilal", morning, 1), learner("Chaya", morning, 2)],
+  )
+
+  term = Term.new(center)
+  var roster = placing.settle(term, [0])
+  expect open_one_more(edit roster, [1], Staffing.new(center))
+  expect seats_of(roster) == [1, 0, 0]
+}
 
 fn subsets(class_count: Size, most: Size) -> List<List<ClassId>> {
   var found: List<List<ClassId>> = [[]]
@@ -40,7 +51,8 @@ fn can_be_bettered(entered: Center, offers: [List<ClassId>]) -> Bool {
   false
 }
 
-// README.md gives this figure. A change shouldn't raise it, and one that lowers it should say so
+// At this size there are far too many seatings to try them all, but not too many sets of classes.
+// README.md gives the figure. A change shouldn't raise it, and one that lowers it should say so
 // there.
 test "other classes would give a better plan in 59 of 200 ordinary centers" {
   set_time_limit(300s)

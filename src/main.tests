@@ -33,6 +33,20 @@ test "--nearest limits the closed classes, and says how many it left out" with s
   })
 }
 
+test "five closed classes are described by default" with scenarios {
+  classes = List.filled_by(6, number => {
+    `{"name":"N","level":"A1","hours":"Mon 9:00-10:00","min_size":1,"max_size":1}`.replace(
+      "N",
+      "{number}",
+    )
+  })
+
+  center = `{"levels":["A1"],"teachers":[],"learners":[],"classes":[` + classes.join(",") + "]}"
+  with_tool(() => {
+    expect run_command("-", input: center).stdout.contains("Not shown: 1.")
+  })
+}
+
 test "an empty center" with scenarios {
   with_tool(() => {
     output =
