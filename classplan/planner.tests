@@ -118,6 +118,7 @@ fn expect_true_reports(center: Center) {
     }
 
     expect closed.short_by == max(closed.class.min_size - joined, 0)
+    expect closed.short_by > 0 or not closed.has_teacher or closed.ready.is_empty()
     expect closed.has_teacher
       == can_teach(plan.open.map(list => list.class) + [closed.class], center.teachers)
 
