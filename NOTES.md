@@ -5,14 +5,16 @@
 - **Is a learner's alternative their own choice?** Staff enter hours and no preferences, so every class at a learner's level and within their hours counts as equally good, and the plan puts them in one.
 - **May children of different ages share a caregiver?** Here they may, and the strictest ratio in the group applies to all of it.
 - **What if both parents of a child are learners?** Nothing links two learners, so the child is listed under each and takes two places while both are in class. That's safe, but can waste a place.
+- **Is a good plan enough, or does it have to be the best?** Here a good one is. In an ordinary center, other classes would often place someone who has waited longer, and README.md has the figure.
 
 ## Rules that always hold
 1. Every open class is within its minimum and maximum size.
 2. Nobody is put in the wrong level, in hours that they can't attend, or in two classes.
-3. A parent is placed only when all their children have care for every minute of the class.
+3. A parent is placed only when all their children have care for every minute of the class. No child has a place at any other time.
 4. Childcare never has more children than it has places, or than a caregiver may look after.
-5. Every open class has a teacher, who is never in two classes at once.
+5. Every open class has a teacher, who is never in two classes at once, or in two in one shift.
 6. Nobody waits while a place that they could take is empty, or while one learner who came later could make way for them without a class closing.
+7. Each learner is either placed or waiting, and each class is either open or closed.
 
 ## Other rules
 - Between learners with the same waiting date, a seat goes to the one who was entered first.
@@ -20,6 +22,8 @@
 - If two plans place learners equally well, the one with fewer open classes wins, even if a teacher is then idle.
 - A child whose age no ratio covers has no childcare, so their parent waits.
 - Childcare is planned for exactly the hours of the class, with no time for drop-off. A child's caregiver may change during a class.
-- Closed classes are ordered by how many learners they lack, then with a free teacher first, then by how many are waiting for them. Those that nobody is waiting for come last.
+- Closed classes are ordered by how many learners they lack, then with a free teacher first, then by how many are waiting for them. Those that nobody is waiting for come last. Every waiting learner whom a class suits counts, even if it would have no seat or childcare for them.
+- Those who are named for a closed class could join it all at once. That may take other moves, which aren't listed, to keep the classes that they leave at their minimum.
+- A closed class lists who could join with more childcare only if it would have a seat left. That includes a parent whose child's age no ratio covers.
 - Names that differ only in case, or in spaces at either end, count as the same name. A level has to be spelled exactly as in `levels`.
 - Each run plans from scratch, so a small change to the input can change many places.

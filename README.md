@@ -46,18 +46,34 @@ fn main() {
 **Checked on every call.** The search itself isn't proved. `make_plan` checks the finished plan, and panics if it breaks a rule. It's proved that any plan that gets past this check keeps these rules:
 - Every open class is within its minimum and maximum size.
 - Everyone who's placed is at the class's level, is free for all of its hours, and has just one seat.
-- Each child of a placed parent is on a childcare list for every minute of the parent's class.
+- Each learner is either placed or waiting, and each class is either open or closed. None is listed twice or made up.
+- Each child of a placed parent is on a childcare list, under that parent's name, for every minute of the parent's class. They're on it once, at no other time, and no other child is on one.
 - The childcare never has more children than places. Each group has its own caregiver, who is on duty, and is within the ratio for every child in it.
-- Every open class has a teacher who teaches its level, has a shift that covers it, and has no other class at that time.
+- Every open class has a teacher who teaches its level, has a shift that covers it, and has no other class at that time or in that shift.
+- Nobody waits while they could take an empty seat in an open class, or could take a seat if one learner who came later gave up their place and no class closed. For a parent, this counts caregivers by grouping the children with the strictest ratios first. That no other grouping needs fewer is only tested.
 
-**Proved.** Whether one set of hours covers or overlaps another is right to the minute.
+**Proved.** These hold for every call that returns. It isn't proved that a call ends, or that it doesn't panic.
+- A center is refused exactly when it has a repeated name, an unknown level, a class without hours, or shifts or ratios that overlap. The message is only tested.
+- The closed classes are in the order that NOTES.md gives. How many learners each one lacks, and whether it has a teacher, are only tested.
+- Whether one set of hours covers or overlaps another is right to the minute.
 
-**Only tested.** A plan that opened nothing would pass the check, so the rest is tested, on examples and against a brute-force model of small random centers:
-- Nobody waits while they could take an empty place, or that of one learner who came later.
-- No class stays closed if it could open with those who are waiting and the teachers and childcare that are left.
-- A teacher takes one class in each shift.
-- The reports of closed classes and waiting learners, reading the input, and printing the plan.
+The proofs begin at a `Center` and end at a `Plan`, so they don't cover reading the file or printing.
 
-**Not guaranteed.** The plan may not be the best one possible, as NOTES.md defines that, since the search stops when no small change improves it. It found the best for 997 of 1,000 small random centers. Large ones can't be measured that way.
+**Only tested.** A plan that opened nothing would pass the check, so the rest is tested. The tests use examples, and a separate model on random centers, both small ones and ordinary ones. An ordinary center has 160 learners, 16 classes (four levels at four times, most of 12 to 20), six teachers' shifts and 12 childcare places.
+- The search's plans pass the check, so `make_plan` doesn't panic.
+- No class stays closed if it could open with those who are waiting and the teachers and childcare that are left. Every choice of learners is tried only for centers of 10.
+- Those who are named for a closed class could all join it at once, and childcare is what keeps out those who are said to lack it.
+- The reasons for waiting, and the order of the class lists and the waiting list.
+- Reading the input and printing the plan. A script also checks the printed class and childcare lists for 1,000 learners.
 
-A center with 1,000 learners and 100 possible classes in five levels takes a few seconds at most. One with 3,000 learners and 200 classes, or with 100 classes all at one level, takes about two minutes.
+**Not guaranteed.** The plan often isn't the best one possible, as NOTES.md defines that, since the search stops when no small change improves it.
+
+| Random centers | Compared with | A better plan exists for |
+|-|-|-|
+| 8 learners and 5 classes | Every possible plan | 3 of 1,000 |
+| The same, with two shifts for a teacher and more varied childcare | Every possible plan | 4 of 1,000 |
+| Ordinary | Every other set of classes, filled in the program's own way | At least 59 of 200 |
+
+So in an ordinary center, there's about a 30% chance that opening other classes would place someone who has waited longer. Larger centers haven't been measured. A closed class may also be nearer to opening than its report says, since not every way of moving placed learners is tried.
+
+A center with 1,000 learners and 100 possible classes in five levels takes about a second with 20 teachers, and half a minute with 60. One with 3,000 learners and 200 classes, or with 100 classes all at one level, takes two to four minutes. A class that needs some 60 parents to open, with 100 childcare places and seven ratios, can add minutes too.
