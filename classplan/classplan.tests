@@ -145,6 +145,22 @@ test "a class opens if only a mix of babies and older children is enough" {
   expect outcome(entered) == "early: Amal Bilal Dara Emre Farid Gul"
 }
 
+test "a family isn't passed over for two later ones that the class doesn't need" {
+  learners = [
+    parent("Amal", morning, 0, [3, 4, 5, 6, 6]),
+    parent("Bilal", morning, 1, [3, 4, 5]),
+    parent("Chaya", morning, 2, [3]),
+    parent("Dara", morning, 3, [3]),
+    parent("Emre", morning, 4, [3]),
+    parent("Farid", morning, 5, [3]),
+  ]
+
+  // The class can't open with Amal's five children, but it can with Bilal's three.
+  var entered = center_of([class("early", morning, 3, 9)], learners)
+  entered.childcare = childcare(5, [morning, morning])
+  expect outcome(entered) == "early: Bilal Chaya Dara"
+}
+
 test "closed classes come nearest first, and say what they lack" {
   classes = [
     class("early", morning, 1, 9),
