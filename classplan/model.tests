@@ -2,6 +2,7 @@
 import ./center { Center, Child, Childcare, Class, Learner, Teacher }
 import ./hours { Hours }
 import ./plan { Plan }
+import ./samples { range_of }
 
 // For each learner in the order that they were entered, the position of their class.
 pub type Seats = List<Int?>
@@ -112,6 +113,44 @@ pub fn is_fair(center: Center, seats: Seats) -> Bool {
   }
 
   true
+}
+
+// Says whether a parent waits although any number of families with later dates could make way for
+// them, without a class closing.
+pub fn passes_over_a_family(center: Center, seats: Seats) -> Bool {
+  for waiting, learner in center.learners {
+    if seats[waiting] is not none or learner.children.is_empty() { continue }
+    later = range_of(seats.size).filter(id => {
+      other = center.learners[id]
+      seats[id] is not none
+        and not other.children.is_empty()
+        and other.waiting_since > learner.waiting_since
+    })
+
+    for at, class in center.classes {
+      if not seats.has(at) or not can_attend(learner, class) { continue }
+      var changed = copy seats
+      changed[waiting] = at
+      if can_make_way(center, changed, later) { return true }
+    }
+  }
+
+  false
+}
+
+// Tries every choice of these learners to give up their seats.
+fn can_make_way(center: Center, seats: Seats, learners: [Int]) -> Bool {
+  first = learners.first() else return is_allowed(center, seats)
+
+  var without_all = copy seats
+  for id in learners { without_all[id] = none }
+  if not has_care(center, without_all) { return false }
+
+  var without_first = copy seats
+  left = without_first[first].take() else panic("only those with a seat make way")
+  is_spare = without_first.count(seat => seat == left) >= center.classes[left].min_size
+  (is_spare and can_make_way(center, without_first, learners[1..]))
+    or can_make_way(center, seats, learners[1..])
 }
 
 // Returns the waiting dates of those who have a seat, as a list that's smaller for a better plan.

@@ -1,5 +1,6 @@
 import ./model {
-  Seats, best_merit, can_attend, can_teach, has_care, is_allowed, is_fair, merit, seats_in,
+  Seats, best_merit, can_attend, can_teach, has_care, is_allowed, is_fair, merit,
+  passes_over_a_family, seats_in,
 }
 import ./random_centers { Kind, center_of_kind, ordinary_center, random_center, varied_center }
 import ./rules
@@ -37,6 +38,17 @@ fn expect_sound_plan(center: Center) {
       expect attended is some(open) and open.class.hours.covers(list.hours)
     }
   }
+}
+
+test "no family waits while several later ones could make way" {
+  set_time_limit(300s)
+  kind = each(Kind.all)
+  misses = range_of(1000).count(seed => {
+    center = center_of_kind(kind, seed)
+    passes_over_a_family(center, seats_in(center, propose(center)))
+  })
+
+  expect misses == 0
 }
 
 test "no closed class could open with those who wait and what's left over" (
