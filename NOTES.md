@@ -13,12 +13,12 @@
 3. A parent is placed only when all their children have care for every minute of the class. No child has a place at any other time.
 4. Childcare never has more children than it has places, or than a caregiver may look after.
 5. Every open class has a teacher, who is never in two classes at once, or in two in one shift.
-6. Nobody waits while a place that they could take is empty, or while one learner who came later could make way for them without a class closing.
+6. Nobody waits while a place that they could take is empty, or while one learner who came later, or any number with later dates, could make way for them without a class closing.
 7. Each learner is either placed or waiting, and each class is either open or closed.
 
 ## Other rules
 - Between learners with the same waiting date, a seat goes to the one who was entered first.
-- A family that doesn't fit is passed over, and those behind it go ahead. A family may also be passed over for smaller ones if its class couldn't otherwise reach its minimum.
+- A family that doesn't fit is passed over, and those behind it go ahead. A family may also be passed over for smaller ones if an open class couldn't otherwise reach its minimum.
 - If two plans place learners equally well, the one with fewer open classes wins, even if a teacher is then idle.
 - A child whose age no ratio covers has no childcare, so their parent waits.
 - Childcare is planned for exactly the hours of the class, with no time for drop-off. A child's caregiver may change during a class.

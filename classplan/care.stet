@@ -140,6 +140,6 @@ pub fn Load.most_that_fit(self, families: [Family], class: ClassId) -> List<Size
 }
 
 // Says whether each of these children could take the place of a different one of the others.
-fn is_as_easy(limits: [Count], others: [Count]) -> Bool {
+pub fn is_as_easy(limits: [Count], others: [Count]) -> Bool {
   limits.size <= others.size and every at, limit in limits { limit >= others[at] }
 }

@@ -1,5 +1,6 @@
 // Places learners in a given set of classes.
-import ./roster { Roster }
+import ./care { is_as_easy }
+import ./roster { Roster, Seat }
 import ./term { ClassId, FamilyKind, LearnerId, Term }
 
 // Places the learners, and withdraws classes until each one that's left has its minimum. They're
@@ -36,11 +37,7 @@ fn fill(term: Term, offered: [ClassId]) -> Roster {
   top_up_all(edit minimums_first)
   seat_by_priority(edit minimums_first)
   top_up_all(edit minimums_first)
-  if offered.all(class => minimums_first.shortfall(class) <= 0) {
-    minimums_first
-  } else {
-    by_priority
-  }
+  if minimums_first.has_every_minimum() { minimums_first } else { by_priority }
 }
 
 fn is_short_of_childcare(roster: Roster, class: ClassId) -> Bool {
@@ -200,7 +197,7 @@ pub fn restore_priority(edit roster: Roster) {
       }
     }
 
-    if not has_changed { return }
+    if not has_changed and not replace_later_families(edit roster) { return }
   }
 }
 
@@ -229,4 +226,71 @@ fn replace_later_arrival(edit roster: Roster, learner: LearnerId) -> Bool {
   }
 
   false
+}
+
+// Seats the first waiting parent for whom families with later dates can make way, however many of
+// them it takes.
+fn replace_later_families(edit roster: Roster) -> Bool {
+  term = roster.term
+
+  // This holds those who have a seat, as far as the end of the date that the loop has reached.
+  var ahead = Roster.new(term, roster.offered), first_later = 0
+  var tried = DeadEnds()  // What failed for one family would fail for a later one like it.
+  for id, learner in term.queue {
+    while term.queue.get(first_later)?.waiting_since == learner.waiting_since {
+      if roster.class_of[first_later] is some(class) { ahead.put_back(first_later, class) }
+      first_later += 1
+    }
+
+    if not roster.is_waiting(id) or not term.is_parent(id) { continue }
+    for class in term.options[id] {
+      if not tried.add((class, term.family_kinds[id])) or not ahead.try_seat(id, class) { continue }
+      var trial = copy ahead
+      _ = ahead.unseat(id)
+      if regain_minimums(edit trial, roster.seats_from(first_later), class) {
+        roster = trial
+        return true
+      }
+    }
+  }
+
+  false
+}
+
+// Gives back the seats that need no childcare during the class `joined`, and then seats as many
+// more as the minimums need. Returns whether they're all met.
+fn regain_minimums(edit roster: Roster, seats: [Seat], joined: ClassId) -> Bool {
+  term = roster.term
+  var contested = List<Seat>()
+  for seat in seats {
+    if term.is_parent(seat.learner) and term.timetable.meet_together(joined, seat.class) {
+      contested.push(seat)
+    } else {
+      _ = roster.try_seat(seat.learner, seat.class)
+    }
+  }
+
+  contested.sort_by(seat => term.families[seat.learner].size)
+  if not give_back_enough(edit roster, contested) { top_up_all(edit roster) }
+  roster.has_every_minimum()
+}
+
+// Gives back some choice of these seats that meets every minimum, or returns false and changes
+// nothing if there's none.
+fn give_back_enough(edit roster: Roster, seats: [Seat]) -> Bool {
+  seat = seats.first() else return roster.has_every_minimum()
+  if roster.shortfall(seat.class) <= 0 { return give_back_enough(edit roster, seats[1..]) }
+  if roster.try_seat(seat.learner, seat.class) {
+    if give_back_enough(edit roster, seats[1..]) { return true }
+    _ = roster.unseat(seat.learner)
+  }
+
+  // No choice works with this family, so none works with a harder one from its class.
+  families = roster.term.families
+  rest = seats[1..].filter(other => {
+    other.class != seat.class or not is_as_easy(families[seat.learner], families[other.learner])
+  })
+
+  rest.count(other => other.class == seat.class) >= roster.shortfall(seat.class)
+    and give_back_enough(edit roster, rest)
 }

@@ -3,6 +3,8 @@
 import ./care { Load }
 import ./term { ClassId, LearnerId, Term }
 
+pub data Seat { learner: LearnerId, class: ClassId }
+
 pub type Roster {
   pub readonly term: read Term,
   pub readonly offered: List<ClassId>,
@@ -49,6 +51,18 @@ pub fn Roster.shortfall(self, class: ClassId) -> Int {
   @term.classes[class].min_size - @members[class].size
 }
 
+pub fn Roster.has_every_minimum(self) -> Bool { @offered.all(class => @shortfall(class) <= 0) }
+
+// Returns the seats of this learner and of those behind them, in the order of the queue.
+pub fn Roster.seats_from(self, first: LearnerId) -> List<Seat> {
+  var seats = List<Seat>()
+  for learner in first..@class_of.size {
+    if @class_of[learner] is some(class) { seats.push(Seat { learner, class }) }
+  }
+
+  seats
+}
+
 // Returns those who hold a seat or childcare that a learner would need for this class, with the
 // latest arrival first.
 pub fn Roster.rivals(self, learner: LearnerId, class: ClassId) -> List<LearnerId> {
@@ -86,7 +100,7 @@ pub fn Roster.unseat(edit self, learner: LearnerId) -> ClassId {
   class
 }
 
-// Undoes `unseat`, once every change since then has been undone.
+// Seats a learner where they're known to fit, as when `unseat` is undone.
 pub fn Roster.put_back(edit self, learner: LearnerId, class: ClassId) {
   if not @try_seat(learner, class) { panic("the place that a learner left is still free") }
 }
