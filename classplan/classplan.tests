@@ -161,6 +161,20 @@ test "a family isn't passed over for two later ones that the class doesn't need"
   expect outcome(entered) == "early: Bilal Chaya Dara"
 }
 
+test "a parent gets the childcare that another can free by changing class" {
+  learners = [
+    parent("Amal", any_time, 0, [3]),
+    parent("Bilal", any_time, 1, [3]),
+    parent("Chaya", morning, 2, [3]),
+    learner("Dara", evening, 3),
+    parent("Emre", morning, 4, [3, 4, 5]),
+  ]
+
+  var entered = center_of([class("early", morning, 1, 9), class("late", evening, 2, 9)], learners)
+  entered.childcare = childcare(4, [any_time])
+  expect outcome(entered) == "early: Chaya Emre; late: Amal Bilal Dara"
+}
+
 test "closed classes come nearest first, and say what they lack" {
   classes = [
     class("early", morning, 1, 9),
