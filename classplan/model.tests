@@ -115,6 +115,32 @@ pub fn is_fair(center: Center, seats: Seats) -> Bool {
   true
 }
 
+// Says whether someone waits who could be placed if one other learner changed to another open
+// class.
+pub fn misses_a_move(center: Center, seats: Seats) -> Bool {
+  open = range_of(center.classes.size).filter(at => seats.has(at))
+  var joins = List<(Int, Int)>(), moves = List<(Int, Int)>()
+  for id, learner in center.learners {
+    for at in open {
+      if seats[id] == at or not can_attend(learner, center.classes[at]) { continue }
+      if seats[id] is none { joins.push((id, at)) } else { moves.push((id, at)) }
+    }
+  }
+
+  for (mover, moves_to) in moves {
+    var changed = copy seats
+    changed[mover] = moves_to
+    if not has_care(center, changed) { continue }
+    for (waiting, joined) in joins {
+      changed[waiting] = joined
+      if open.all(at => changed.has(at)) and is_allowed(center, changed) { return true }
+      changed[waiting] = none
+    }
+  }
+
+  false
+}
+
 // Says whether a parent waits although any number of families with later dates could make way for
 // them, without a class closing.
 pub fn passes_over_a_family(center: Center, seats: Seats) -> Bool {

@@ -1,5 +1,5 @@
 import ./model {
-  Seats, best_merit, can_attend, can_teach, has_care, is_allowed, is_fair, merit,
+  Seats, best_merit, can_attend, can_teach, has_care, is_allowed, is_fair, merit, misses_a_move,
   passes_over_a_family, seats_in,
 }
 import ./random_centers { Kind, center_of_kind, ordinary_center, random_center, varied_center }
@@ -46,6 +46,17 @@ test "no family waits while several later ones could make way" {
   misses = range_of(1000).count(seed => {
     center = center_of_kind(kind, seed)
     passes_over_a_family(center, seats_in(center, propose(center)))
+  })
+
+  expect misses == 0
+}
+
+test "nobody waits while one learner could make room by changing class" {
+  set_time_limit(300s)
+  kind = each(Kind.all)
+  misses = range_of(1000).count(seed => {
+    center = center_of_kind(kind, seed)
+    misses_a_move(center, seats_in(center, propose(center)))
   })
 
   expect misses == 0
