@@ -13,7 +13,7 @@
 3. A parent is placed only when all their children have care for every minute of the class. No child has a place at any other time.
 4. Childcare never has more children than it has places, or than a caregiver may look after.
 5. Every open class has a teacher, who is never in two classes at once, or in two in one shift.
-6. Nobody waits while a place that they could take is empty, or while one learner who came later, or any number with later dates, could make way for them without a class closing.
+6. Nobody waits while a place that they could take is empty, or while one learner who came later, or any number with later dates, could make way for them without a class closing. Nor does anybody wait while one learner could make room by changing to another open class.
 7. Each learner is either placed or waiting, and each class is either open or closed.
 
 ## Other rules

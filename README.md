@@ -62,6 +62,7 @@ The proofs begin at a `Center` and end at a `Plan`, so they don't cover reading 
 **Only tested.** A plan that opened nothing would pass the check, so the rest is tested. The tests use examples, and a separate model on random centers, both small ones and ordinary ones. An ordinary center has 160 learners, 16 classes (four levels at four times, most of 12 to 20), six teachers' shifts and 12 childcare places.
 - The search's plans pass the check, so `make_plan` doesn't panic.
 - No parent waits while several families with later dates could make way for them, with no class closing.
+- Nobody waits while one learner could make room by changing to another open class.
 - No class stays closed if it could open with those who are waiting and the teachers and childcare that are left. Every choice of learners is tried only for centers of 10.
 - Those who are named for a closed class could all join it at once, and childcare is what keeps out those who are said to lack it.
 - The reasons for waiting, and the order of the class lists and the waiting list.
@@ -73,7 +74,7 @@ The proofs begin at a `Center` and end at a `Plan`, so they don't cover reading 
 |-|-|-|
 | 8 learners and 5 classes | Every possible plan | 3 of 1,000 |
 | The same, with two shifts for a teacher and more varied childcare | Every possible plan | 4 of 1,000 |
-| Ordinary | Every other set of classes, filled in the program's own way | At least 54 of 200 |
+| Ordinary | Every other set of classes, filled in the program's own way | At least 53 of 200 |
 
 So in an ordinary center, there's about a 30% chance that opening other classes would place someone who has waited longer. Larger centers haven't been measured. A closed class may also be nearer to opening than its report says, since not every way of moving placed learners is tried.
 

@@ -54,7 +54,7 @@ fn can_be_bettered(entered: Center, offers: [List<ClassId>]) -> Bool {
 // At this size there are far too many seatings to try them all, but not too many sets of classes.
 // README.md gives the figure. A change shouldn't raise it, and one that lowers it should say so
 // there.
-test "other classes would give a better plan in 54 of 200 ordinary centers" {
+test "other classes would give a better plan in 53 of 200 ordinary centers" {
   set_time_limit(300s)
   offers = subsets(class_count: 16, most: 6)
   var misses = 0
@@ -62,5 +62,5 @@ test "other classes would give a better plan in 54 of 200 ordinary centers" {
     if can_be_bettered(ordinary_center(seed), offers) { misses += 1 }
   }
 
-  expect misses == 54
+  expect misses == 53
 }

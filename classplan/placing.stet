@@ -184,16 +184,18 @@ fn fill_in_order(edit roster: Roster, class: ClassId, waiting: [LearnerId]) {
   }
 }
 
-// Meeting minimums and moving parents can leave a place empty, or with someone who came later. This
-// hands such places on until there are none, and keeps every minimum. It ends because each change
-// is for someone earlier in the queue than the one who loses by it.
+// Meeting minimums and moving parents can leave a place empty, or with someone who came later or
+// could go elsewhere. This hands such places on until there are none, and keeps every minimum. It
+// ends because each change is for someone earlier in the queue than all who lose by it.
 pub fn restore_priority(edit roster: Roster) {
   loop {
-    var has_changed = false
+    // Until something changes, what failed for one family would fail for a later one like it.
+    var has_changed = false, tried = DeadEnds()
     for learner in 0..roster.term.queue.size {
       if not roster.is_waiting(learner) { continue }
-      if seat_anywhere(edit roster, learner) or replace_later_arrival(edit roster, learner) {
+      if seat_anywhere(edit roster, learner) or replace_anywhere(edit roster, learner, edit tried) {
         has_changed = true
+        tried.clear()
       }
     }
 
@@ -210,19 +212,33 @@ fn seat_anywhere(edit roster: Roster, learner: LearnerId) -> Bool {
   false
 }
 
-fn replace_later_arrival(edit roster: Roster, learner: LearnerId) -> Bool {
+fn replace_anywhere(edit roster: Roster, learner: LearnerId, edit tried: DeadEnds) -> Bool {
   term = roster.term
+  kind = term.family_kinds[learner]
   for class in term.options[learner] {
-    if not roster.is_offered[class] { continue }
-    for rival in roster.rivals(learner, class) {
-      if rival < learner { break }
-      left = roster.unseat(rival)
-      if (left == class or roster.shortfall(left) <= 0) and roster.try_seat(learner, class) {
-        return true
-      }
+    if not roster.is_offered[class] or not tried.add((class, kind)) { continue }
+    if replace_one(edit roster, learner, class, roster.rivals(learner, class)) { return true }
+  }
 
-      roster.put_back(rival, left)
+  false
+}
+
+// Seats a learner in place of the first of these rivals who came later, or who has another class to
+// go to. If there's none, it changes nothing.
+fn replace_one(
+  edit roster: Roster,
+  learner: LearnerId,
+  class: ClassId,
+  rivals: [LearnerId],
+) -> Bool {
+  for rival in rivals {
+    left = roster.unseat(rival)
+    if (left == class or roster.shortfall(left) <= 0) and roster.try_seat(learner, class) {
+      if rival > learner or seat_anywhere(edit roster, rival) { return true }
+      _ = roster.unseat(learner)
     }
+
+    roster.put_back(rival, left)
   }
 
   false
