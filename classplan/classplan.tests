@@ -242,6 +242,25 @@ test "everyone who waits for a closed class counts, even if it would be full" {
   expect closed[0].without_care.is_empty()
 }
 
+test "a closed class names those who would get its seats and childcare" {
+  learners = [
+    parent("Amal", morning, 0, [3, 4]),
+    parent("Bilal", morning, 1, [3]),
+    parent("Chaya", morning, 2, [3]),
+    learner("Dara", morning, 3),
+  ]
+
+  (max_size, ready, without_care) = each((1, "Amal", ""), (9, "Amal Dara", "Bilal Chaya"))
+  var entered = center_of([class("early", morning, 1, max_size)], learners)
+  entered.childcare = childcare(2, [morning])
+  expect outcome(entered) == "early: {ready}"
+
+  entered.teachers.clear()
+  closed = make_plan(entered).closed[0]
+  expect names(closed.ready) == ready
+  expect names(closed.without_care) == without_care
+}
+
 test "a parent isn't said to lack childcare that the moves for a closed class would free" {
   friday = "Mon,Fri 09:00-12:00"
   classes = [
