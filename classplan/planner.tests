@@ -158,7 +158,37 @@ fn expect_true_reports(center: Center) {
       with_them[id] = at
       expect not has_care(center, with_them)
     }
+
+    expect_named_by_priority(center, at, before, after)
   }
+}
+
+fn expect_named_by_priority(center: Center, at: Int, before: Seats, after: Seats) {
+  class = center.classes[at]
+  queue = range_of(before.size)
+    .filter(id => before[id] is none and can_attend(center.learners[id], class))
+    .sorted_by(id => center.learners[id].waiting_since)
+
+  // Nobody is left out who could have the place of someone behind them.
+  for position, id in queue {
+    if after[id] is not none { continue }
+    for later in queue[position..].filter(each => after[each] == at) {
+      var swapped = copy after
+      swapped.swap(id, later)
+      expect not has_care(center, swapped)
+    }
+  }
+
+  // If going down the waiting list fills the class, there's no reason to name anyone else.
+  var in_turn = copy before
+  for id in queue {
+    in_turn[id] = at
+    if in_turn.count(seat => seat == at) > class.max_size or not has_care(center, in_turn) {
+      in_turn[id] = none
+    }
+  }
+
+  if in_turn.count(seat => seat == at) >= class.min_size { expect after == in_turn }
 }
 
 test "what's said of a closed class is true" (seed: Int, kind: Kind) {
