@@ -23,7 +23,7 @@
 - A child whose age no ratio covers has no childcare, so their parent waits.
 - Childcare is planned for exactly the hours of the class, with no time for drop-off. A child's caregiver may change during a class.
 - Closed classes are ordered by how many learners they lack, then with a free teacher first, then by how many are waiting for them. Those that nobody is waiting for come last. Every waiting learner whom a class suits counts, even if it would have no seat or childcare for them.
-- Those who are named for a closed class could join it all at once. That may take other moves, which aren't listed, to keep the classes that they leave at their minimum.
+- Those who are named for a closed class could join it all at once. Those who are ready are chosen by priority, unless smaller families would bring it nearer to its minimum. Opening it may take other moves, which aren't listed, to keep the classes that learners leave at their minimum.
 - A closed class lists who could join with more childcare only if it would have a seat left. That includes a parent whose child's age no ratio covers.
 - Names that differ only in case, or in spaces at either end, count as the same name. A level has to be spelled exactly as in `levels`.
 - Each run plans from scratch, so a small change to the input can change many places.

@@ -64,7 +64,7 @@ The proofs begin at a `Center` and end at a `Plan`, so they don't cover reading 
 - No parent waits while several families with later dates could make way for them, with no class closing.
 - Nobody waits while one learner could make room by changing to another open class.
 - No class stays closed if it could open with those who are waiting and the teachers and childcare that are left. Every choice of learners is tried only for centers of 10.
-- Those who are named for a closed class could all join it at once, and childcare is what keeps out those who are said to lack it.
+- Those who are named for a closed class could all join it at once, nobody who waits is left out for one learner behind them, and childcare is what keeps out those who are said to lack it.
 - The reasons for waiting, and the order of the class lists and the waiting list.
 - Reading the input and printing the plan. A script also checks the printed class and childcare lists for 1,000 learners.
 

@@ -150,10 +150,13 @@ pub fn add_class(edit roster: Roster, class: ClassId) {
   roster.offer(class)
   waiting = term.smallest_families_first[class].filter(learner => roster.is_waiting(learner))
 
-  // One baby can shrink a group by more than a family of older children would, so this also tries
-  // putting off those with the strictest ratio, then the next strictest as well, and so on.
+  // The queue's own order comes first, so that it wins unless small families get the class nearer
+  // to its minimum. One baby can shrink a group by more than a family of older children would, so
+  // this also tries putting off those with the strictest ratio, then the next strictest as well,
+  // and so on.
+  in_turn = waiting.sorted()
   limits = Set.of(term.candidates[class].flat_map(learner => term.families[learner])).keys()
-  var orders = limits.sorted().map(lowest => {
+  var orders = [in_turn] + limits.sorted().map(lowest => {
     waiting.sorted_by(each => term.families[each].any(limit => limit < lowest))
   })
 
@@ -166,6 +169,21 @@ pub fn add_class(edit roster: Roster, class: ClassId) {
   best = orders.min_by(order => shortfall_after(roster, class, order))
     else panic("there's always an order")
   fill_in_order(edit roster, class, best)
+  while hand_on_a_seat(edit roster, class, in_turn) {}
+}
+
+// Seats the first of these newcomers who is still waiting and fits in the class, if need be in
+// place of a later one. Those who already had a place are left alone.
+fn hand_on_a_seat(edit roster: Roster, class: ClassId, newcomers: [LearnerId]) -> Bool {
+  for at, learner in newcomers {
+    if not roster.is_waiting(learner) { continue }
+    later = newcomers[at..].filter(each => roster.class_of[each] == class).reversed()
+    if roster.try_seat(learner, class) or replace_one(edit roster, learner, class, later) {
+      return true
+    }
+  }
+
+  false
 }
 
 fn shortfall_after(roster: Roster, class: ClassId, order: [LearnerId]) -> Int {
