@@ -206,19 +206,26 @@ fn fill_in_order(edit roster: Roster, class: ClassId, waiting: [LearnerId]) {
 // could go elsewhere. This hands such places on until there are none, and keeps every minimum. It
 // ends because each change is for someone earlier in the queue than all who lose by it.
 pub fn restore_priority(edit roster: Roster) {
-  loop {
-    // Until something changes, what failed for one family would fail for a later one like it.
-    var has_changed = false, tried = DeadEnds()
-    for learner in 0..roster.term.queue.size {
-      if not roster.is_waiting(learner) { continue }
-      if seat_anywhere(edit roster, learner) or replace_anywhere(edit roster, learner, edit tried) {
-        has_changed = true
-        tried.clear()
-      }
-    }
+  // Looking for a move costs the most and seldom helps, so it waits until nothing else does.
+  while hand_on_places(edit roster, tries_moves: false)
+    or replace_later_families(edit roster)
+    or hand_on_places(edit roster, tries_moves: true) {}
+}
 
-    if not has_changed and not replace_later_families(edit roster) { return }
+// Goes down the queue once, and returns whether it seated anybody.
+fn hand_on_places(edit roster: Roster, tries_moves: Bool) -> Bool {
+  // Until something changes, what failed for one family would fail for a later one like it.
+  var has_changed = false, tried = DeadEnds()
+  for learner in 0..roster.term.queue.size {
+    if not roster.is_waiting(learner) { continue }
+    if seat_anywhere(edit roster, learner)
+        or replace_anywhere(edit roster, learner, tries_moves, edit tried) {
+      has_changed = true
+      tried.clear()
+    }
   }
+
+  has_changed
 }
 
 fn seat_anywhere(edit roster: Roster, learner: LearnerId) -> Bool {
@@ -230,12 +237,18 @@ fn seat_anywhere(edit roster: Roster, learner: LearnerId) -> Bool {
   false
 }
 
-fn replace_anywhere(edit roster: Roster, learner: LearnerId, edit tried: DeadEnds) -> Bool {
+fn replace_anywhere(
+  edit roster: Roster,
+  learner: LearnerId,
+  tries_moves: Bool,
+  edit tried: DeadEnds,
+) -> Bool {
   term = roster.term
   kind = term.family_kinds[learner]
   for class in term.options[learner] {
     if not roster.is_offered[class] or not tried.add((class, kind)) { continue }
-    if replace_one(edit roster, learner, class, roster.rivals(learner, class)) { return true }
+    rivals = roster.rivals(learner, class).filter(rival => tries_moves or rival > learner)
+    if replace_one(edit roster, learner, class, rivals) { return true }
   }
 
   false
@@ -300,7 +313,7 @@ fn regain_minimums(edit roster: Roster, seats: [Seat], joined: ClassId) -> Bool 
     if term.is_parent(seat.learner) and term.timetable.meet_together(joined, seat.class) {
       contested.push(seat)
     } else {
-      _ = roster.try_seat(seat.learner, seat.class)
+      _ = roster.try_seat(seat.learner, seat.class)  // The newcomer may have had the last seat.
     }
   }
 
