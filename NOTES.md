@@ -5,7 +5,9 @@
 - **Is a learner's alternative their own choice?** Staff enter hours and no preferences, so every class at a learner's level and within their hours counts as equally good, and the plan puts them in one.
 - **May children of different ages share a caregiver?** Here they may, and the strictest ratio in the group applies to all of it.
 - **What if both parents of a child are learners?** Nothing links two learners, so the child is listed under each and takes two places while both are in class. That's safe, but can waste a place.
-- **Is a good plan enough, or does it have to be the best?** Here a good one is. In an ordinary center, other classes would often place someone who has waited longer, and README.md has the figure.
+- **Is a good plan enough, or does it have to be the best?** Here a good one is. In an ordinary center, other classes would often place someone who has waited longer, and README.md has the figure. Trying every set of classes would close that gap for up to about 16 classes, but can take half a minute. In 400 trial centers it changed 113 plans, each time at the cost of someone who has a place now, and 43 of them then placed fewer people. So it's only worth having if the answer to the first question is yes.
+- **Can one person be a caregiver and also a teacher or a learner?** Here the lists aren't compared, since two people may share a name. So someone who's in two of them can be given children to look after while they're in class. The alternative is to refuse a name that's in two lists with hours that overlap.
+- **Should a closed class list every move that opening it takes?** Here it names only those who would join it. Where some would come from another class, that takes further moves about four times in ten, so staff should enter what has changed and plan again, and not work from that list.
 
 ## Rules that always hold
 1. Every open class is within its minimum and maximum size.
@@ -18,12 +20,12 @@
 
 ## Other rules
 - Between learners with the same waiting date, a seat goes to the one who was entered first.
-- A family that doesn't fit is passed over, and those behind it go ahead. A family may also be passed over for smaller ones if an open class couldn't otherwise reach its minimum.
+- A family that doesn't fit is passed over, and those behind it go ahead. A family may also be passed over for smaller ones if an open class couldn't otherwise reach its minimum, or for several that have the same waiting date.
 - If two plans place learners equally well, the one with fewer open classes wins, even if a teacher is then idle.
 - A child whose age no ratio covers has no childcare, so their parent waits.
 - Childcare is planned for exactly the hours of the class, with no time for drop-off. A child's caregiver may change during a class.
 - Closed classes are ordered by how many learners they lack, then with a free teacher first, then by how many are waiting for them. Those that nobody is waiting for come last. Every waiting learner whom a class suits counts, even if it would have no seat or childcare for them.
 - Those who are named for a closed class could join it all at once. Those who are ready are chosen by priority, unless smaller families would bring it nearer to its minimum. Opening it may take other moves, which aren't listed, to keep the classes that learners leave at their minimum.
 - A closed class lists who could join with more childcare only if it would have a seat left. That includes a parent whose child's age no ratio covers.
-- Names that differ only in case, or in spaces at either end, count as the same name. A level has to be spelled exactly as in `levels`.
+- Names that differ only in case, or in spaces at either end, count as the same name. A doubled space inside a name makes it a different one. A level has to be spelled exactly as in `levels`.
 - Each run plans from scratch, so a small change to the input can change many places.

@@ -76,6 +76,6 @@ The proofs begin at a `Center` and end at a `Plan`, so they don't cover reading 
 | The same, with two shifts for a teacher and more varied childcare | Every possible plan | 4 of 1,000 |
 | Ordinary | Every other set of classes, filled in the program's own way | At least 53 of 200 |
 
-So in an ordinary center, there's about a 30% chance that opening other classes would place someone who has waited longer. Larger centers haven't been measured. A closed class may also be nearer to opening than its report says, since not every way of moving placed learners is tried.
+So in an ordinary center, there's about a one in four chance that opening other classes would place someone who has waited longer. Larger centers haven't been measured. A closed class may also be nearer to opening than its report says, since not every way of moving placed learners is tried. For the same reason, one that "would place nobody new" very rarely could.
 
-A center with 1,000 learners and 100 possible classes in five levels takes about a second with 20 teachers, and half a minute with 60. One with 3,000 learners and 200 classes, or with 100 classes all at one level, takes two to four minutes. A class that needs some 60 parents to open, with 100 childcare places and seven ratios, can add minutes too.
+A center with 1,000 learners and 100 possible classes in five levels takes about a second with 20 teachers, and half a minute with 60. One with 3,000 learners and 200 classes, or with 100 classes all at one level, takes two to four minutes. One with 500 learners, most of them parents, and 100 childcare places takes from several seconds to over a minute. A class that needs some 60 parents to open, with 100 childcare places and seven ratios, can add minutes too.
