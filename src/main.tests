@@ -99,3 +99,67 @@ test "a reader that goes away ends the command quietly" with scenarios {
     expect process.wait_for_exit(1m) == 141
   })
 }
+
+// The small centers below meet on Mondays, and have one teacher and one childcare place.
+const morning = "Mon 09:00-12:00"
+
+// The name gives the level, as in "A1 morning".
+fn class(name: Str, hours: Str, min_size: Int = 2, max_size: Int = 2) -> Text {
+  """
+    \{"name": "{name}", "level": "{name[..2]}", "hours": "{hours}",
+      "min_size": {min_size}, "max_size": {max_size}}
+    """
+}
+
+// `since` is a day in January.
+fn learner(name: Str, level: Str, hours: [Str], since: Int, has_child: Bool = false) -> Text {
+  children = if has_child { `{"name": "Sami", "age": 3}` } else { "" }
+  """
+    \{"name": "{name}", "level": "{level}", "hours": "{hours.join("; ")}",
+      "waiting_since": "2026-01-{since.zero_pad(2)}", "children": [{children}]}
+    """
+}
+
+fn run_small_center(
+  classes: [Text],
+  shifts: [Str],
+  learners: [Text],
+  caregivers: [(Str, Str)] = [("Frau Lorenz", morning)],
+) -> CommandResult {
+  carers = caregivers.map(((name, hours)) => "\{\"name\": \"{name}\", \"hours\": \"{hours}\"}")
+  input = """
+    \{"levels": ["A1", "A2"], "classes": [{classes.join(",")}], "learners": [{learners.join(",")}],
+      "teachers": [\{"name": "Frau Weber", "shifts": ["{shifts.join(`", "`)}"]}],
+      "childcare": \{"places": 1, "caregivers": [{carers.join(",")}],
+        "ratios": [\{"min_age": 0, "max_age": 6, "children_per_caregiver": 4}]}}
+    """
+
+  run_command("-", input)
+}
+
+// Ali brings a child to the one class, and Bea doesn't.
+fn run_with_caregivers(caregivers: [(Str, Str)]) -> CommandResult {
+  learners = [
+    learner("Ali", "A1", [morning], 1, has_child: true),
+    learner("Bea", "A1", [morning], 2),
+  ]
+  run_small_center([class("A1 morning", morning)], [morning], learners, caregivers)
+}
+
+test "a caregiver who would be in class is refused" with scenarios {
+  advice = "with hours that overlap: separate the hours, or add a number to the name"
+  with_tool(() => {
+    expect run_with_caregivers([("frau weber", morning)])
+      == refusal("\"Frau Weber\" is both a teacher and a caregiver, {advice}")
+    expect run_with_caregivers([("Frau Lorenz", morning), ("Bea", "Mon 11:59-16:00")])
+      == refusal("\"Bea\" is both a learner and a caregiver, {advice}")
+  })
+}
+
+test "a learner may help in the childcare at other hours" with scenarios {
+  with_tool(() => {
+    output = run_with_caregivers([("Frau Lorenz", morning), ("Bea", "Mon 12:00-16:00")]).stdout
+    expect output.contains("  Ali  since 2026-01-01  with 1 child\n  Bea  since 2026-01-02\n")
+    expect output.contains("  Sami  age 3  child of Ali  with Frau Lorenz\n")
+  })
+}
