@@ -47,6 +47,7 @@ pub fn make_plan(entered: Center) -> Plan fails Mistake {
   claim if succeeds { rules.care_is_only_for_parents_in_class(result) }
   claim if succeeds { rules.every_class_has_a_teacher(entered, result) }
   claim if succeeds { rules.no_shift_has_two_classes(result) }
+  claim if succeeds { rules.nobody_has_two_roles(result) }
   claim if succeeds { rules.each_learner_is_placed_or_waiting(entered, result) }
   claim if succeeds { rules.each_class_is_open_or_closed(entered, result) }
   claim if succeeds { fairness.nobody_is_passed_over(entered, result) }

@@ -1,7 +1,8 @@
 // The rules that a plan has to keep, and a check of them. This shares nothing with the search: it
 // only compares the finished plan with what staff entered. The rules call none of the check's
 // helpers, since a slip in one would then change both.
-import ./center { Center, Child, Childcare, Learner }
+import unicode
+import ./center { Center, Child, Childcare, Learner, Name }
 import ./fairness
 import ./hours { Hours }
 import ./plan { CareGroup, CareList, CarePlace, ClosedClass, Plan, Waiting }
@@ -126,6 +127,32 @@ pub spec fn no_shift_has_two_classes(plan: Plan) -> Bool {
       earlier.teacher.name != list.teacher.name or every shift in list.teacher.shifts {
         not (lies_within(earlier.class.hours, shift) and lies_within(list.class.hours, shift))
       }
+    }
+  }
+}
+
+// This one isn't in the check, since it follows from the rules above for a consistent center.
+pub spec fn nobody_has_two_roles(plan: Plan) -> Bool {
+  every list in plan.open {
+    is_not_minding(plan, list.teacher.name, list.class.hours)
+      and is_not_learning(plan, list.teacher.name, list.class.hours)
+      and every learner in list.learners { is_not_minding(plan, learner.name, list.class.hours) }
+  }
+}
+
+spec fn is_not_minding(plan: Plan, name: Name, hours: Hours) -> Bool {
+  every list in plan.care {
+    every group in list.groups {
+      unicode.name_key(group.caregiver.name) != unicode.name_key(name)
+        or are_apart(list.hours, hours)
+    }
+  }
+}
+
+spec fn is_not_learning(plan: Plan, name: Name, hours: Hours) -> Bool {
+  every list in plan.open {
+    every learner in list.learners {
+      unicode.name_key(learner.name) != unicode.name_key(name) or are_apart(list.class.hours, hours)
     }
   }
 }
