@@ -74,6 +74,8 @@ pub fn Childcare.group_limit(self, child: Child) -> Count {
   ratio.children_per_caregiver
 }
 
+pub type Role = teacher | learner | caregiver
+
 // Something in a Center that staff have to correct before it can be planned.
 pub type Mistake =
   | repeated_name(name: Text)
@@ -81,6 +83,7 @@ pub type Mistake =
   | class_without_hours(class: Text)
   | overlapping_shifts(teacher: Text)
   | overlapping_ratios(age: Int)
+  | two_roles(name: Text, role: Role, other_role: Role)
 
 pub Mistake is Shown {
   fn text(self) -> Text {
@@ -90,6 +93,9 @@ pub Mistake is Shown {
       :class_without_hours(class) => "the class \"{class}\" has no hours"
       :overlapping_shifts(teacher) => "the teacher \"{teacher}\" has shifts that overlap"
       :overlapping_ratios(age) => "two caregiver ratios cover the age {age}"
+      :two_roles(name, role, other_role) =>
+        "\"{name}\" is both a {role.name} and a {other_role.name}, with hours that overlap: "
+          + "separate the hours, or add a number to the name"
     }
   }
 }
@@ -106,6 +112,7 @@ pub spec fn is_consistent(center: Center) -> Bool {
     })
     and (every teacher in center.teachers { teacher_is_consistent(center, teacher) })
     and ratios_are_apart(center.childcare.ratios)
+    and roles_are_apart(center)
     and every learner in center.learners {
       center.levels.has(learner.level) and are_distinct(learner.children.map(child => child.name))
     }
@@ -132,6 +139,27 @@ spec fn ratios_are_apart(ratios: [Ratio]) -> Bool {
   }
 }
 
+pub spec fn roles_are_apart(center: Center) -> Bool {
+  caregivers = center.childcare.caregivers
+  (every teacher in center.teachers {
+    every shift in teacher.shifts {
+      (every each in caregivers { not clashes(teacher.name, shift, each.name, each.hours) })
+        and every each in center.learners {
+          not clashes(teacher.name, shift, each.name, each.hours)
+        }
+    }
+  })
+    and every learner in center.learners {
+      every each in caregivers {
+        not clashes(learner.name, learner.hours, each.name, each.hours)
+      }
+    }
+}
+
+spec fn clashes(name: Name, hours: Hours, other_name: Name, other_hours: Hours) -> Bool {
+  unicode.name_key(name) == unicode.name_key(other_name) and hours.overlaps(other_hours)
+}
+
 pub fn Center.validate(self) fails Mistake {
   claim succeeds == is_consistent(self)
 
@@ -152,6 +180,48 @@ pub fn Center.validate(self) fails Mistake {
   for learner in @learners {
     @refuse_unknown_level(learner.name, learner.level)
     refuse_repeats(learner.children.map(child => child.name))
+  }
+
+  @refuse_two_roles()
+}
+
+// Hours in which someone may be needed in a role. `key` stands for their name.
+data Duty { key: Text, role: Role, hours: Hours }
+
+// A child would otherwise be left with someone who is in class.
+fn Center.refuse_two_roles(self) fails Mistake {
+  claim succeeds == roles_are_apart(self)
+
+  learning = @learners.map(each => Duty {
+    key: unicode.name_key(each.name),
+    role: :learner,
+    hours: each.hours,
+  })
+
+  minding = @childcare.caregivers.map(each => Duty {
+    key: unicode.name_key(each.name),
+    role: :caregiver,
+    hours: each.hours,
+  })
+
+  for teacher in @teachers {
+    for shift in teacher.shifts {
+      refuse_clash(teacher.name, :teacher, shift, minding)
+      refuse_clash(teacher.name, :teacher, shift, learning)
+    }
+  }
+
+  for learner in @learners { refuse_clash(learner.name, :learner, learner.hours, minding) }
+}
+
+fn refuse_clash(name: Name, role: Role, hours: Hours, duties: [Duty]) fails Mistake {
+  claim fails == any duty in duties {
+    duty.key == unicode.name_key(name) and hours.overlaps(duty.hours)
+  }
+
+  key = unicode.name_key(name)
+  for duty in duties {
+    if duty.key == key and hours.overlaps(duty.hours) { fail :two_roles(name, role, duty.role) }
   }
 }
 

@@ -1,4 +1,4 @@
-import ./samples { any_time, center_of, class, evening, learner, morning, parent, teacher }
+import ./samples { any_time, center_of, class, evening, hours, learner, morning, parent, teacher }
 
 test "a class suits those at its level who can attend all of it" {
   early = class("early", morning, 1, 9)
@@ -66,4 +66,26 @@ test "children's names only have to differ within a family" {
 
   center.learners[0].children.push(Child { name: "a", age: 4 })
   expect center.validate() fails :repeated_name("a")
+}
+
+test "a teacher can't be a learner or a caregiver in any of their shifts" {
+  var center = center_of([], [learner("weber", "Thu 19:59-21:00", 0)])
+  center.teachers = [teacher("Weber", [morning, evening])]
+  expect center.validate() fails :two_roles("Weber", :teacher, :learner)
+
+  center.learners[0].hours = hours("Thu 20:00-21:00")
+  center.validate()
+
+  center.childcare.caregivers = [Caregiver { name: "WEBER", hours: hours("Thu 12:00-17:01") }]
+  expect center.validate() fails :two_roles("Weber", :teacher, :caregiver)
+
+  center.childcare.caregivers[0].hours = hours("Thu 12:00-17:00")
+  center.validate()
+}
+
+test "a child may have the name of a teacher, a learner or a caregiver" {
+  var center = center_of([], [parent("a", morning, 0, [2, 3, 4])])
+  center.teachers = [teacher("b", [morning])]
+  center.childcare.caregivers = [Caregiver { name: "c", hours: hours(morning) }]
+  center.validate()
 }

@@ -21,6 +21,7 @@ pub type Name = center.Name
 pub type Count = center.Count
 pub type PositiveCount = center.PositiveCount
 pub type Mistake = center.Mistake
+pub type Role = center.Role
 
 // What they get back.
 pub type Plan = plan.Plan
