@@ -163,3 +163,15 @@ test "a learner may help in the childcare at other hours" with scenarios {
     expect output.contains("  Sami  age 3  child of Ali  with Frau Lorenz\n")
   })
 }
+
+test "a doubled space doesn't get someone a second seat" with scenarios {
+  learners = [
+    learner("Ali Hassan", "A1", [morning], 1, has_child: true),
+    learner("Ali  Hassan", "A1", [morning], 2),
+  ]
+
+  with_tool(() => {
+    expect run_small_center([class("A1 morning", morning)], [morning], learners)
+      == refusal(`"Ali  Hassan" is listed twice: remove one, or add a number to the name`)
+  })
+}
