@@ -89,3 +89,61 @@ test "a child may have the name of a teacher, a learner or a caregiver" {
   center.childcare.caregivers = [Caregiver { name: "c", hours: hours(morning) }]
   center.validate()
 }
+
+// Some of the white space that a keyboard, a spreadsheet or a web page can leave in a name.
+table Space   | typed: Str {
+  plain       | " "
+  tab         | "\t"
+  line_feed   | "\n"
+  no_break    | "\u{a0}"
+  thin        | "\u{2009}"
+  ideographic | "\u{3000}"
+}
+
+type Gap = List<Space> where it.size > 0
+
+// Returns a center for each way in which two names are compared.
+fn centers_with(name: Str, other: Str) -> List<Center> {
+  empty = center_of([], [])
+  caregivers = [name, other].map(each => Caregiver { name: each, hours: hours(morning) })
+  one_caregiver = Childcare { ..empty.childcare, caregivers: [caregivers[1]] }
+  children = [name, other].map(each => Child { name: each, age: 3 })
+  [
+    Center { ..empty, levels: [name, other] },
+    center_of([class(name, morning, 1, 9), class(other, evening, 1, 9)], []),
+    center_of([], [learner(name, morning, 0), learner(other, evening, 1)]),
+    center_of([], [Learner { ..learner("Amal", morning, 0), children }]),
+    Center { ..empty, teachers: [teacher(name, [morning]), teacher(other, [evening])] },
+    Center { ..empty, childcare: Childcare { ..empty.childcare, caregivers } },
+    Center {
+      ..empty,
+      teachers: [teacher(name, [morning])],
+      learners: [learner(other, morning, 0)],
+    },
+    Center { ..empty, teachers: [teacher(name, [morning])], childcare: one_caregiver },
+    Center { ..empty, learners: [learner(name, morning, 0)], childcare: one_caregiver },
+  ]
+}
+
+test "any run of white space in a name counts as one space, wherever names are compared" (
+  first_gap: Gap,
+  second_gap: Gap,
+) {
+  first = first_gap.map(space => space.typed).join("")
+  second = second_gap.map(space => space.typed).join("")
+  for center in centers_with("Ali{first}al Hassan", "ali al{second}hassan") {
+    expect center.validate() fails :repeated_name(_) | :two_roles(_, _, _)
+  }
+
+  // A space still differs from none.
+  for center in centers_with("Ali{first}al Hassan", "Alial{second}Hassan") { center.validate() }
+}
+
+test "a level has to be spelled exactly, spaces and all" {
+  center = Center {
+    ..center_of([], [learner("Amal", morning, 0, "A1  plus")]),
+    levels: ["A1 plus"],
+  }
+
+  expect center.validate() fails :unknown_level("Amal", "A1  plus")
+}
