@@ -27,6 +27,6 @@
 - Closed classes are ordered by how many learners they lack, then with a free teacher first, then by how many are waiting for them. Those that nobody is waiting for come last. Every waiting learner whom a class suits counts, even if it would have no seat or childcare for them.
 - Those who are named for a closed class could join it all at once. Those who are ready are chosen by priority, unless smaller families would bring it nearer to its minimum. Opening it may take other moves, which aren't listed, to keep the classes that learners leave at their minimum.
 - A closed class lists who could join with more childcare only if it would have a seat left. That includes a parent whose child's age no ratio covers.
-- Names that differ only in case, or in spaces at either end, count as the same name. A doubled space inside a name makes it a different one. A level has to be spelled exactly as in `levels`.
+- Names that differ only in case, or in white space at either end, count as the same name. Any run of white space inside a name counts as one space. A level has to be spelled exactly as in `levels`.
 - The same name among teachers, caregivers and learners is the same person. A center is refused if a name is in two of those lists with hours that share a minute, even if no class meets then. A teacher's hours are all their shifts. Children's names aren't compared with those lists.
 - Each run plans from scratch, so a small change to the input can change many places.

@@ -9,6 +9,10 @@ pub type Name = Text where not it.is_blank(), "can't be blank"
 pub type Count = Int where it >= 0
 pub type PositiveCount = Int where it >= 1
 
+// Two names are the same if their keys are. Case doesn't count, and nor does white space at either
+// end. Any run of it inside a name counts as one space.
+pub fn name_key(name: Name) -> Text { unicode.name_key(unicode.words(name).join(" ")) }
+
 pub data Class {
   name: Name,
   level: Name,
@@ -120,7 +124,7 @@ pub spec fn is_consistent(center: Center) -> Bool {
 
 spec fn are_distinct(names: [Name]) -> Bool {
   every at, name in names {
-    every earlier in names[..at] { unicode.name_key(earlier) != unicode.name_key(name) }
+    every earlier in names[..at] { name_key(earlier) != name_key(name) }
   }
 }
 
@@ -157,7 +161,7 @@ pub spec fn roles_are_apart(center: Center) -> Bool {
 }
 
 spec fn clashes(name: Name, hours: Hours, other_name: Name, other_hours: Hours) -> Bool {
-  unicode.name_key(name) == unicode.name_key(other_name) and hours.overlaps(other_hours)
+  name_key(name) == name_key(other_name) and hours.overlaps(other_hours)
 }
 
 pub fn Center.validate(self) fails Mistake {
@@ -192,14 +196,11 @@ data Duty { key: Text, role: Role, hours: Hours }
 fn Center.refuse_two_roles(self) fails Mistake {
   claim succeeds == roles_are_apart(self)
 
-  learning = @learners.map(each => Duty {
-    key: unicode.name_key(each.name),
-    role: :learner,
-    hours: each.hours,
-  })
+  learning =
+    @learners.map(each => Duty { key: name_key(each.name), role: :learner, hours: each.hours })
 
   minding = @childcare.caregivers.map(each => Duty {
-    key: unicode.name_key(each.name),
+    key: name_key(each.name),
     role: :caregiver,
     hours: each.hours,
   })
@@ -215,11 +216,9 @@ fn Center.refuse_two_roles(self) fails Mistake {
 }
 
 fn refuse_clash(name: Name, role: Role, hours: Hours, duties: [Duty]) fails Mistake {
-  claim fails == any duty in duties {
-    duty.key == unicode.name_key(name) and hours.overlaps(duty.hours)
-  }
+  claim fails == any duty in duties { duty.key == name_key(name) and hours.overlaps(duty.hours) }
 
-  key = unicode.name_key(name)
+  key = name_key(name)
   for duty in duties {
     if duty.key == key and hours.overlaps(duty.hours) { fail :two_roles(name, role, duty.role) }
   }
@@ -258,6 +257,6 @@ fn refuse_repeats(names: [Name]) fails Mistake {
 
   var seen = Set<Text>()
   for name in names {
-    if not seen.add(unicode.name_key(name)) { fail :repeated_name(name) }
+    if not seen.add(name_key(name)) { fail :repeated_name(name) }
   }
 }

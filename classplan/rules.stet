@@ -1,8 +1,7 @@
 // The rules that a plan has to keep, and a check of them. This shares nothing with the search: it
 // only compares the finished plan with what staff entered. The rules call none of the check's
 // helpers, since a slip in one would then change both.
-import unicode
-import ./center { Center, Child, Childcare, Learner, Name }
+import ./center { Center, Child, Childcare, Learner, Name, name_key }
 import ./fairness
 import ./hours { Hours }
 import ./plan { CareGroup, CareList, CarePlace, ClosedClass, Plan, Waiting }
@@ -143,8 +142,7 @@ pub spec fn nobody_has_two_roles(plan: Plan) -> Bool {
 spec fn is_not_minding(plan: Plan, name: Name, hours: Hours) -> Bool {
   every list in plan.care {
     every group in list.groups {
-      unicode.name_key(group.caregiver.name) != unicode.name_key(name)
-        or are_apart(list.hours, hours)
+      name_key(group.caregiver.name) != name_key(name) or are_apart(list.hours, hours)
     }
   }
 }
@@ -152,7 +150,7 @@ spec fn is_not_minding(plan: Plan, name: Name, hours: Hours) -> Bool {
 spec fn is_not_learning(plan: Plan, name: Name, hours: Hours) -> Bool {
   every list in plan.open {
     every learner in list.learners {
-      unicode.name_key(learner.name) != unicode.name_key(name) or are_apart(list.class.hours, hours)
+      name_key(learner.name) != name_key(name) or are_apart(list.class.hours, hours)
     }
   }
 }
