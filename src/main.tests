@@ -102,6 +102,8 @@ test "a reader that goes away ends the command quietly" with scenarios {
 
 // The small centers below meet on Mondays, and have one teacher and one childcare place.
 const morning = "Mon 09:00-12:00"
+const afternoon = "Mon 13:00-16:00"
+const evening = "Mon 18:00-21:00"
 
 // The name gives the level, as in "A1 morning".
 fn class(name: Str, hours: Str, min_size: Int = 2, max_size: Int = 2) -> Text {
@@ -175,3 +177,72 @@ test "a doubled space doesn't get someone a second seat" with scenarios {
       == refusal(`"Ali  Hassan" is listed twice: remove one, or add a number to the name`)
   })
 }
+
+test "a closed class names who takes the seat that's left, by priority" with scenarios {
+  classes = [class("A1 morning", morning), class("A1 evening", evening)]
+  learners = [
+    learner("Ali", "A1", [morning, evening], 1),
+    learner("Bea", "A1", [morning], 2),
+    learner("Cem", "A1", [morning], 3, has_child: true),
+    learner("Dua", "A1", [morning], 4),
+    learner("Eli", "A1", [evening], 5),
+  ]
+
+  with_tool(() => {
+    output = run_small_center(classes, [morning], learners).stdout
+    expect class_lists(output) == "A1 morning: Ali Bea"
+    expect closed_classes(output) == """
+      A1 evening (A1, Mon 18:00-21:00)
+        It has enough learners, but no teacher is free.
+        Ready to join: Eli
+        Could move from another class: Ali
+        Other moves needed: Cem to A1 morning
+      """
+  })
+}
+
+test "a closed class names a whole chain of moves" with scenarios {
+  classes = [
+    class("A1 morning", morning),
+    class("A1 afternoon", afternoon),
+    class("A1 evening", evening),
+  ]
+  learners = [
+    learner("Ali", "A1", [morning, evening], 1),
+    learner("Bea", "A1", [morning], 2),
+    learner("Cem", "A1", [morning, afternoon], 3),
+    learner("Dua", "A1", [afternoon], 4),
+    learner("Eli", "A1", [afternoon], 5),
+    learner("Fay", "A1", [evening], 6),
+  ]
+
+  with_tool(() => {
+    output = run_small_center(classes, [morning, afternoon], learners).stdout
+    expect class_lists(output) == "A1 morning: Ali Bea; A1 afternoon: Cem Dua"
+    expect closed_classes(output) == """
+      A1 evening (A1, Mon 18:00-21:00)
+        It has enough learners, but no teacher is free.
+        Ready to join: Fay
+        Could move from another class: Ali
+        Other moves needed: Cem to A1 morning, Eli to A1 afternoon
+      """
+  })
+}
+
+fn between(output: Str, title: Str, next_title: Str) -> Text {
+  (_, some(rest)) = output.cut_text("{title}\n") else panic("the plan has that section")
+  rest.cut_text("\n\n{next_title}").0
+}
+
+// Describes the open classes, as in "A1 morning: Ali Bea; A1 evening: Cem".
+fn class_lists(output: Str) -> Text {
+  section = between(output, "CLASS LISTS", "CHILDCARE LISTS")
+  lists = section.split_text("\n\n").map(list => {
+    names = list.lines()[2..].map(row => row.trim().cut(' ').0)
+    "{list.cut_text(" (").0}: {names.join(" ")}"
+  })
+
+  lists.join("; ")
+}
+
+fn closed_classes(output: Str) -> Text { between(output, "OPENING FIRST", "STILL WAITING") }
