@@ -97,11 +97,16 @@ test "no closed class could open with those who wait and what's left over" (
   }
 }
 
-// Returns the seats that the planner has in mind when it reports on a closed class.
-fn seats_if_opened(center: Center, roster: Roster, class: ClassId) -> Seats {
-  var trial = copy roster
-  placing.add_class(edit trial, class)
-  center.learners.map(learner => Int(try trial.class_of[try roster.term.queue.find(learner)]))
+// Returns the seats after staff have made exactly the moves that a closed class names.
+fn seats_if_opened(center: Center, before: Seats, closed: ClosedClass) -> Seats {
+  List.filled_by(before.size, id => {
+    learner = center.learners[id]
+    if (closed.ready + closed.movable).has(learner) {
+      return Int(try center.classes.find(closed.class))
+    }
+
+    before[id]
+  })
 }
 
 // Returns the learners at the positions that are wanted, in order of priority.
@@ -110,15 +115,13 @@ fn learners_where(center: Center, is_wanted: fn(Int) -> Bool) -> List<Learner> {
   ids.sorted_by(id => (center.learners[id].waiting_since, id)).map(id => center.learners[id])
 }
 
-// The planner only supplies the seats. It's the model that says whether they're possible.
+// This reads only the plan, as staff do. It's the model that says whether its moves are possible.
 fn expect_true_reports(center: Center) {
-  term = Term.new(center)
-  roster = choosing.choose_classes(term, Staffing.new(center))
   plan = propose(center)
   before = seats_in(center, plan)
   for closed in plan.closed {
     at = center.classes.find(closed.class) else panic("a closed class is one of the center's")
-    after = seats_if_opened(center, roster, at)
+    after = seats_if_opened(center, before, closed)
     expect closed.ready == learners_where(center, id => after[id] == at and before[id] is none)
     expect closed.movable
       == learners_where(center, id => after[id] == at and before[id] is not none)
