@@ -6,7 +6,6 @@
 - **May children of different ages share a caregiver?** Here they may, and the strictest ratio in the group applies to all of it.
 - **What if both parents of a child are learners?** Nothing links two learners, so the child is listed under each and takes two places while both are in class. That's safe, but can waste a place.
 - **Is a good plan enough, or does it have to be the best?** Here a good one is. In an ordinary center, other classes would often place someone who has waited longer, and README.md has the figure. Trying every set of classes would close that gap for up to about 16 classes, but can take half a minute. In 400 trial centers it changed 113 plans, each time at the cost of someone who has a place now, and 43 of them then placed fewer people. So it's only worth having if the answer to the first question is yes.
-- **Should a closed class list every move that opening it takes?** Here it names only those who would join it. Where some would come from another class, that takes further moves about four times in ten, so staff should enter what has changed and plan again, and not work from that list.
 
 ## Rules that always hold
 1. Every open class is within its minimum and maximum size.
@@ -17,6 +16,7 @@
 6. Nobody waits while a place that they could take is empty, or while one learner who came later, or any number with later dates, could make way for them without a class closing. Nor does anybody wait while one learner could make room by changing to another open class.
 7. Each learner is either placed or waiting, and each class is either open or closed.
 8. No plan has one person in two roles at the same time.
+9. If staff make exactly the moves that one closed class names, nobody loses a place, every open class stays within its sizes, everyone's level and hours suit, and every child has care.
 
 ## Other rules
 - Between learners with the same waiting date, a seat goes to the one who was entered first.
@@ -25,7 +25,8 @@
 - A child whose age no ratio covers has no childcare, so their parent waits.
 - Childcare is planned for exactly the hours of the class, with no time for drop-off. A child's caregiver may change during a class.
 - Closed classes are ordered by how many learners they lack, then with a free teacher first, then by how many are waiting for them. Those that nobody is waiting for come last. Every waiting learner whom a class suits counts, even if it would have no seat or childcare for them.
-- Those who are named for a closed class could join it all at once. Those who are ready are chosen by priority, unless smaller families would bring it nearer to its minimum. Opening it may take other moves, which aren't listed, to keep the classes that learners leave at their minimum.
+- Those who are named for a closed class could join it all at once. Those who are ready are chosen by priority, unless smaller families would bring it nearer to its minimum.
+- "Other moves needed" names everyone else who would have to take a seat in an open class or change class, to keep the classes that learners leave at their minimum. Each is named once, with the class where they end up, in order of priority. Waiting learners are chosen for it as those who are ready are, but nobody else has to change class just to let a longer wait in.
 - A closed class lists who could join with more childcare only if it would have a seat left. That includes a parent whose child's age no ratio covers.
 - Names that differ only in case, or in white space at either end, count as the same name. Any run of white space inside a name counts as one space. A level has to be spelled exactly as in `levels`.
 - The same name among teachers, caregivers and learners is the same person. A center is refused if a name is in two of those lists with hours that share a minute, even if no class meets then. A teacher's hours are all their shifts. Children's names aren't compared with those lists.

@@ -30,6 +30,7 @@ pub type CareList = plan.CareList
 pub type CareGroup = plan.CareGroup
 pub type CarePlace = plan.CarePlace
 pub type ClosedClass = plan.ClosedClass
+pub type Move = plan.Move
 pub type Waiting = plan.Waiting
 pub type Obstacle = plan.Obstacle
 

@@ -289,6 +289,46 @@ test "a parent isn't said to lack childcare that the moves for a closed class wo
     == ["Dara", "Bilal", ""]
 }
 
+// Describes the nearest closed class's other moves, as in "Amal to early, Bilal to late".
+fn other_moves(entered: Center) -> Text {
+  moves = make_plan(entered).closed[0].other_moves
+  moves.map(move => "{move.learner.name} to {move.class.name}").join(", ")
+}
+
+test "seats that are left in two classes go to the two longest waits that can fill them" {
+  classes = [class("early", morning, 1, 1), class("noon", noon, 1, 1), class("late", evening, 2, 2)]
+  learners = [
+    learner("Amal", "{morning}; {evening}", 0),
+    learner("Bilal", "{noon}; {evening}", 1),
+    learner("Chaya", "{morning}; {noon}", 2),
+    learner("Dara", morning, 3),
+    learner("Emre", noon, 4),
+  ]
+
+  entered = Center { ..center_of(classes, learners), teachers: [teacher("Weber", [morning, noon])] }
+  expect other_moves(entered) == "Chaya to noon, Dara to early"
+}
+
+test "a family gets a seat that's left, unless it would keep the closed class from its minimum" {
+  classes = [class("early", morning, 2, 2), class("late", evening, 2, 2)]
+  learners = [
+    learner("Amal", any_time, 0),
+    learner("Bilal", any_time, 1),
+    parent("Chaya", morning, 2, [3, 4]),
+    parent("Dara", morning, 3, [3]),
+    parent("Emre", morning, 4, [3]),
+  ]
+
+  (places, named) = each((2, "Dara to early, Emre to early"), (3, "Chaya to early, Dara to early"))
+  entered = Center {
+    ..center_of(classes, learners),
+    teachers: [teacher("Weber", [morning])],
+    childcare: childcare(places, [morning]),
+  }
+
+  expect other_moves(entered) == named
+}
+
 test "everyone without a place is listed, with the reason" {
   classes = [class("early", morning, 1, 1), class("noon", noon, 1, 9), class("late", evening, 2, 9)]
   learners = [

@@ -1,5 +1,6 @@
 // Places learners in a given set of classes.
 import ./care { is_as_easy }
+import ./moving
 import ./roster { Roster, Seat }
 import ./term { ClassId, FamilyKind, LearnerId, Term }
 
@@ -147,6 +148,7 @@ fn recruit(edit roster: Roster, class: ClassId, edit tried: Set<ClassId>) -> Boo
 // class may stay below its minimum, but not if enough of those who wait could join it.
 pub fn add_class(edit roster: Roster, class: ClassId) {
   term = roster.term
+  before = copy roster.class_of
   roster.offer(class)
   waiting = term.smallest_families_first[class].filter(learner => roster.is_waiting(learner))
 
@@ -169,7 +171,8 @@ pub fn add_class(edit roster: Roster, class: ClassId) {
   best = orders.min_by(order => shortfall_after(roster, class, order))
     else panic("there's always an order")
   fill_in_order(edit roster, class, best)
-  while hand_on_a_seat(edit roster, class, in_turn) {}
+  while hand_on_a_seat(edit roster, class, in_turn)
+    or moving.prefer_a_longer_wait(edit roster, before, class) {}
 }
 
 // Seats the first of these newcomers who is still waiting and fits in the class, if need be in

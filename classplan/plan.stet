@@ -11,6 +11,9 @@ pub data CareGroup { caregiver: Caregiver, places: List<CarePlace> }
 // Everyone who's in the childcare during these hours. No two lists overlap.
 pub data CareList { hours: Hours, groups: List<CareGroup> }
 
+// A learner who has to take a seat in an open class, whether they're waiting or in another one.
+pub data Move { learner: Learner, class: Class }
+
 // A class that stays closed, and how near it came, given that nobody who has a place loses it.
 pub data ClosedClass {
   class: Class,
@@ -18,6 +21,7 @@ pub data ClosedClass {
   has_teacher: Bool,            // Whether it could be taught along with all the open classes.
   ready: List<Learner>,         // They're waiting, and could all join, with their children.
   movable: List<Learner>,       // They have a place, but could join without closing another class.
+  other_moves: List<Move>,      // What else it takes for `movable` to leave, in order of priority.
   without_care: List<Learner>,  // They're waiting, and could join if there were more childcare.
 }
 

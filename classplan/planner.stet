@@ -2,8 +2,11 @@
 import ./care { Period }
 import ./center { Center, Learner }
 import ./choosing
+import ./moving
 import ./placing
-import ./plan { CareGroup, CareList, CarePlace, ClassList, ClosedClass, Obstacle, Plan, Waiting }
+import ./plan {
+  CareGroup, CareList, CarePlace, ClassList, ClosedClass, Move, Obstacle, Plan, Waiting,
+}
 import ./roster { Roster }
 import ./rules
 import ./staffing { Staffing }
@@ -98,6 +101,10 @@ fn closed_class(roster: Roster, staffing: Staffing, class: ClassId) -> ClosedCla
     has_teacher: staffing.can_teach(trial.offered),
     ready: learners_of(roster, trial.members[class].filter(id => roster.is_waiting(id))),
     movable: learners_of(roster, trial.members[class].filter(id => not roster.is_waiting(id))),
+    other_moves: moving.other_moves(trial, roster.class_of, class).map(seat => Move {
+      learner: roster.term.queue[seat.learner],
+      class: roster.term.classes[seat.class],
+    }),
     without_care: if trial.is_full(class) { [] } else { learners_of(roster, left_out) },
   }
 }

@@ -105,7 +105,8 @@ fn seats_if_opened(center: Center, before: Seats, closed: ClosedClass) -> Seats 
       return Int(try center.classes.find(closed.class))
     }
 
-    before[id]
+    move = closed.other_moves.first_where(each => each.learner == learner) else return before[id]
+    Int(try center.classes.find(move.class))
   })
 }
 
@@ -125,6 +126,9 @@ fn expect_true_reports(center: Center) {
     expect closed.ready == learners_where(center, id => after[id] == at and before[id] is none)
     expect closed.movable
       == learners_where(center, id => after[id] == at and before[id] is not none)
+
+    expect closed.other_moves.map(move => move.learner)
+      == learners_where(center, id => after[id] != at and after[id] != before[id])
 
     // They could all join: nobody loses a place, no class closes, and the childcare copes.
     expect has_care(center, after)
@@ -163,6 +167,7 @@ fn expect_true_reports(center: Center) {
     }
 
     expect_named_by_priority(center, at, before, after)
+    expect_other_moves_by_priority(center, at, before, after)
   }
 }
 
@@ -192,6 +197,32 @@ fn expect_named_by_priority(center: Center, at: Int, before: Seats, after: Seats
   }
 
   if in_turn.count(seat => seat == at) >= class.min_size { expect after == in_turn }
+}
+
+// Nobody is left waiting who could have a later newcomer's seat in an open class, or that of
+// another mover who could have it.
+fn expect_other_moves_by_priority(center: Center, at: Int, before: Seats, after: Seats) {
+  queue = range_of(before.size).sorted_by(id => center.learners[id].waiting_since)
+  movers = queue.filter(id => after[id] != at and after[id] != before[id])
+  for position, later in queue {
+    if before[later] is not none or not movers.has(later) { continue }
+    for id in queue[..position].filter(each => after[each] is none) {
+      for mover in movers {
+        var changed = copy after
+        changed.swap(id, mover)
+        changed.swap(mover, later)
+        expect not (suit(center, changed, [id, mover]) and has_care(center, changed))
+      }
+    }
+  }
+}
+
+// Says whether those of these learners who have a seat can attend its class.
+fn suit(center: Center, seats: Seats, learners: [Int]) -> Bool {
+  learners.all(id => {
+    class = seats[id] else return true
+    can_attend(center.learners[id], center.classes[class])
+  })
 }
 
 test "what's said of a closed class is true" (seed: Int, kind: Kind) {

@@ -1,5 +1,5 @@
 // Writes a plan as text for staff.
-import classplan { CareList, Class, ClassList, ClosedClass, Learner, Obstacle, Plan, Waiting }
+import classplan { CareList, Class, ClassList, ClosedClass, Learner, Move, Obstacle, Plan, Waiting }
 import printf
 import unicode
 
@@ -79,6 +79,7 @@ fn closed_class(closed: ClosedClass) -> Text {
     + line("  {verdict(closed)}")
     + named("Ready to join", closed.ready)
     + named("Could move from another class", closed.movable)
+    + other_moves(closed.other_moves)
     + named("Could join with more childcare", closed.without_care)
 }
 
@@ -96,8 +97,15 @@ fn verdict(closed: ClosedClass) -> Text {
 }
 
 fn named(label: Str, learners: [Learner]) -> Text {
-  if learners.is_empty() { return "" }
-  line("  {label}: {learners.map(learner => learner.name).join(", ")}")
+  listed(label, learners.map(learner => learner.name))
+}
+
+fn other_moves(moves: [Move]) -> Text {
+  listed("Other moves needed", moves.map(move => "{move.learner.name} to {move.class.name}"))
+}
+
+fn listed(label: Str, entries: [Text]) -> Text {
+  if entries.is_empty() { "" } else { line("  {label}: {entries.join(", ")}") }
 }
 
 fn waiting_list(waiting: [Waiting]) -> Text {
