@@ -329,6 +329,29 @@ test "a family gets a seat that's left, unless it would keep the closed class fr
   expect other_moves(entered) == named
 }
 
+test "nobody is told to change class if someone who has to move anyway could go instead" {
+  friday = "Fri 09:00-12:00"
+  classes = [
+    class("early", morning, 1, 1),
+    class("noon", noon, 1, 1),
+    class("late", evening, 1, 2),
+    class("untaught", friday, 2, 2),
+  ]
+
+  learners = [
+    learner("Amal", "{morning}; {friday}", 0),
+    learner("Bilal", "{morning}; {noon}", 1),
+    learner("Chaya", "{morning}; {noon}; {evening}", 2),
+    learner("Dara", evening, 3),
+    learner("Emre", friday, 4),
+  ]
+
+  teachers = [teacher("Weber", [morning, noon, evening])]
+  entered = Center { ..center_of(classes, learners), teachers }
+  expect outcome(entered) == "early: Amal; noon: Bilal; late: Chaya Dara"
+  expect other_moves(entered) == "Chaya to early"
+}
+
 test "everyone without a place is listed, with the reason" {
   classes = [class("early", morning, 1, 1), class("noon", noon, 1, 9), class("late", evening, 2, 9)]
   learners = [

@@ -25,6 +25,18 @@ pub fn prefer_a_longer_wait(edit roster: Roster, before: [ClassId?], added: Clas
   false
 }
 
+// Sends the first mover back to their own class whose new seat the other movers can fill.
+pub fn spare_a_move(edit roster: Roster, before: [ClassId?], added: ClassId) -> Bool {
+  movers = other_moves(roster, before, added).map(seat => seat.learner)
+  for mover in movers {
+    own_class = before[mover] else continue
+    others = movers.filter(each => each != mover)
+    if give_way(edit roster, mover, mover, [own_class], others) { return true }
+  }
+
+  false
+}
+
 // Takes a mover's seat away, and has it filled by seating a learner in one of these classes. If
 // that fails, it changes nothing.
 fn give_way(

@@ -172,7 +172,8 @@ pub fn add_class(edit roster: Roster, class: ClassId) {
     else panic("there's always an order")
   fill_in_order(edit roster, class, best)
   while hand_on_a_seat(edit roster, class, in_turn)
-    or moving.prefer_a_longer_wait(edit roster, before, class) {}
+    or moving.prefer_a_longer_wait(edit roster, before, class)
+    or moving.spare_a_move(edit roster, before, class) {}
 }
 
 // Seats the first of these newcomers who is still waiting and fits in the class, if need be in

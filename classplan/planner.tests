@@ -168,6 +168,7 @@ fn expect_true_reports(center: Center) {
 
     expect_named_by_priority(center, at, before, after)
     expect_other_moves_by_priority(center, at, before, after)
+    expect_other_moves_are_needed(center, at, before, after)
   }
 }
 
@@ -213,6 +214,22 @@ fn expect_other_moves_by_priority(center: Center, at: Int, before: Seats, after:
         changed.swap(mover, later)
         expect not (suit(center, changed, [id, mover]) and has_care(center, changed))
       }
+    }
+  }
+}
+
+// Each one fills a seat that a class needs, and nobody changes class who could stay if another
+// mover went in their place.
+fn expect_other_moves_are_needed(center: Center, at: Int, before: Seats, after: Seats) {
+  movers = range_of(before.size).filter(id => after[id] != at and after[id] != before[id])
+  for id in movers {
+    class = after[id] else panic("nobody loses a place")
+    expect after.count(seat => seat == class) == center.classes[class].min_size
+
+    for other in movers.filter(each => after[each] == before[id]) {
+      var changed = copy after
+      changed.swap(id, other)
+      expect not (suit(center, changed, [other]) and has_care(center, changed))
     }
   }
 }
