@@ -229,6 +229,42 @@ test "a closed class names a whole chain of moves" with scenarios {
   })
 }
 
+fn three_classes(min_size: Int, max_size: Int) -> List<Text> {
+  [
+    class("A1 morning", morning, min_size, max_size),
+    class("A1 evening", evening, min_size, max_size),
+    class("A2 morning", morning, min_size, max_size),
+  ]
+}
+
+test "nobody waits while other classes would place everyone" with scenarios {
+  learners = [
+    learner("Ali", "A1", [morning, evening], 1),
+    learner("Bea", "A1", [morning, evening], 2),
+    learner("Cem", "A2", [morning], 3),
+    learner("Dua", "A2", [morning], 4),
+  ]
+
+  with_tool(() => {
+    output = run_small_center(three_classes(2, 2), [morning, evening], learners).stdout
+    expect class_lists(output) == "A1 evening: Ali Bea; A2 morning: Cem Dua"
+  })
+}
+
+test "other classes open for a longer wait, even if fewer are placed" with scenarios {
+  learners = [
+    learner("Ali", "A1", [morning, evening], 1),
+    learner("Bea", "A2", [morning], 2),
+    learner("Cem", "A1", [morning], 3),
+    learner("Dua", "A1", [morning], 4),
+  ]
+
+  with_tool(() => {
+    output = run_small_center(three_classes(1, 3), [morning, evening], learners).stdout
+    expect class_lists(output) == "A1 evening: Ali; A2 morning: Bea"
+  })
+}
+
 fn between(output: Str, title: Str, next_title: Str) -> Text {
   (_, some(rest)) = output.cut_text("{title}\n") else panic("the plan has that section")
   rest.cut_text("\n\n{next_title}").0
