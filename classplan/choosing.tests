@@ -1,7 +1,8 @@
 import ./center { Center }
-import ./model { Seats, is_allowed, merit }
-import ./random_centers { ordinary_center }
-import ./samples { any_time, center_of, class, evening, learner, morning }
+import ./model { Seats, is_allowed, merit, seats_in }
+import ./planner
+import ./random_centers { Kind, center_of_kind, ordinary_center }
+import ./samples { any_time, center_of, class, evening, learner, morning, range_of }
 
 test "a seat that's left for a class that opens last goes to someone who waits" {
   center = center_of(
@@ -52,15 +53,44 @@ fn can_be_bettered(entered: Center, offers: [List<ClassId>]) -> Bool {
 }
 
 // At this size there are far too many seatings to try them all, but not too many sets of classes.
-// README.md gives the figure. A change shouldn't raise it, and one that lowers it should say so
-// there.
-test "other classes would give a better plan in 53 of 200 ordinary centers" {
+test "no other classes give a better plan in 200 ordinary centers" {
   set_time_limit(300s)
   offers = subsets(class_count: 16, most: 6)
-  var misses = 0
-  for seed in 0..200 {
-    if can_be_bettered(ordinary_center(seed), offers) { misses += 1 }
-  }
+  misses = range_of(200).count(seed => can_be_bettered(ordinary_center(seed), offers))
+  expect misses == 0
+}
 
-  expect misses == 53
+test "nor do they in the largest center that's promised the best classes" {
+  set_time_limit(120s)
+  offers = subsets(class_count: 16, most: 6)
+  misses = range_of(20).count(seed => can_be_bettered(ordinary_center(seed, 200), offers))
+  expect misses == 0
+}
+
+test "nor do they in thousands of small centers" {
+  set_time_limit(120s)
+  kind = each(Kind.plain, :varied)
+  offers = subsets(class_count: 6, most: 6)
+  expect range_of(2000).count(seed => can_be_bettered(center_of_kind(kind, seed), offers)) == 0
+}
+
+// Returns a value that's smaller for a better plan.
+fn rank(center: Center) -> (List<Int>, Int) {
+  plan = planner.propose(center)
+  (merit(center, seats_in(center, plan)), plan.open.size)
+}
+
+// This is how staff would find out, and it doesn't depend on how the search fills a set of classes.
+test "striking a class off the list never gives a better plan" {
+  set_time_limit(300s)
+  (kind, count) = each((Kind.plain, 1000), (:varied, 1000), (:ordinary, 40))
+  misses = range_of(count).count(seed => {
+    center = center_of_kind(kind, seed)
+    with_all = rank(center)
+    center.classes.any(struck => {
+      rank(Center { ..center, classes: center.classes.filter(each => each != struck) }) < with_all
+    })
+  })
+
+  expect misses == 0
 }

@@ -130,7 +130,7 @@ const ordinary_times: List<Text> = [
 
 // A center of a usual size: 160 learners, a third of them parents, 16 classes (four levels at four
 // times, most of 12 to 20), six teachers' shifts and 12 childcare places.
-pub fn ordinary_center(seed: Int) -> Center {
+pub fn ordinary_center(seed: Int, learner_count: Int = 160) -> Center {
   var rng = random.new(seed), classes = List<Class>()
   for level in ordinary_levels {
     for at, meets in ordinary_times {
@@ -170,7 +170,7 @@ pub fn ordinary_center(seed: Int) -> Center {
     classes,
     teachers,
     childcare: Childcare { places: 12, ratios, caregivers },
-    learners: List.filled_by(160, number => ordinary_learner(edit rng, number)),
+    learners: List.filled_by(learner_count, number => ordinary_learner(edit rng, number)),
   }
 }
 
