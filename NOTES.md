@@ -1,11 +1,9 @@
 # Notes
 
 ## Open questions about the spec
-- **Does waiting longest outweigh a larger class?** Here it does. The better plan is the one that places more of the learners with the earliest waiting date, then more of those with the next date, and so on. So the last teacher or childcare place goes to whoever has waited longest, even if another use of it would place more people.
 - **Is a learner's alternative their own choice?** Staff enter hours and no preferences, so every class at a learner's level and within their hours counts as equally good, and the plan puts them in one.
 - **May children of different ages share a caregiver?** Here they may, and the strictest ratio in the group applies to all of it.
 - **What if both parents of a child are learners?** Nothing links two learners, so the child is listed under each and takes two places while both are in class. That's safe, but can waste a place.
-- **Is a good plan enough, or does it have to be the best?** Here a good one is. In an ordinary center, other classes would often place someone who has waited longer, and README.md has the figure. Trying every set of classes would close that gap for up to about 16 classes, but can take half a minute. In 400 trial centers it changed 113 plans, each time at the cost of someone who has a place now, and 43 of them then placed fewer people. So it's only worth having if the answer to the first question is yes.
 
 ## Rules that always hold
 1. Every open class is within its minimum and maximum size.
@@ -17,8 +15,10 @@
 7. Each learner is either placed or waiting, and each class is either open or closed.
 8. No plan has one person in two roles at the same time.
 9. If staff make exactly the moves that one closed class names, nobody loses a place, every open class stays within its sizes, everyone's level and hours suit, and every child has care.
+10. In a center of up to 16 possible classes and 200 learners, no other set of classes, filled in the program's own way, gives a better plan.
 
 ## Other rules
+- The better plan is the one that places more of the learners with the earliest waiting date, then more of those with the next date, and so on. So the last teacher or childcare place goes to whoever has waited longest, even if another use of it would place more people.
 - Between learners with the same waiting date, a seat goes to the one who was entered first.
 - A family that doesn't fit is passed over, and those behind it go ahead. A family may also be passed over for smaller ones if an open class couldn't otherwise reach its minimum, or for several that have the same waiting date.
 - If two plans place learners equally well, the one with fewer open classes wins, even if a teacher is then idle.

@@ -87,7 +87,7 @@ pub fn Load.try_add(edit self, family: [Count], class: ClassId) -> Bool {
   true
 }
 
-fn Load.fits(self, family: [Count], class: ClassId) -> Bool {
+pub fn Load.fits(self, family: [Count], class: ClassId) -> Bool {
   not family.has(0) and @timetable.periods_of_class[class].all(period => @has_room(family, period))
 }
 

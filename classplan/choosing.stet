@@ -1,15 +1,31 @@
-// Chooses which classes open. There are too many combinations to try them all, so this improves one
-// step at a time, until no small change is better.
+// Chooses which classes open. It improves one step at a time, until no small change is better. If
+// the center is small enough, it then compares that with every other set of classes.
+import ./every_set
 import ./placing
 import ./roster { Roster }
 import ./staffing { Staffing }
 import ./term { ClassId, LearnerId, Term }
+
+// The largest center that's promised the best choice of classes.
+const max_classes_for_best = 16
+const max_learners_for_best = 200
 
 // Returns a roster whose classes all have their minimum, and can all be taught.
 pub fn choose_classes(term: Term, staffing: Staffing) -> Roster {
   from term
 
   promising = promising_classes(term, staffing)
+  good = improve_in_steps(term, staffing, promising)
+  if term.classes.size > max_classes_for_best or term.queue.size > max_learners_for_best {
+    return good
+  }
+
+  every_set.best_roster(term, staffing, promising, good)
+}
+
+fn improve_in_steps(term: Term, staffing: Staffing, promising: [ClassId]) -> Roster {
+  from term
+
   var first_offer = List<ClassId>()
   for class in promising {
     first_offer.push(class)
@@ -48,10 +64,7 @@ fn open_one_more(edit roster: Roster, classes: [ClassId], staffing: Staffing) ->
   for class in classes {
     if roster.is_offered[class] or not staffing.can_teach(roster.offered_with([class])) { continue }
     var trial = copy roster
-    placing.add_class(edit trial, class)
-    if trial.shortfall(class) > 0 { continue }
-    placing.restore_priority(edit trial)
-    if is_better(trial, roster) {
+    if placing.open_with_the_rest(edit trial, class) and is_better(trial, roster) {
       roster = trial
       return true
     }
@@ -99,18 +112,22 @@ fn splits(roster: Roster, class: ClassId) -> List<List<ClassId>> {
 // Rules out most offers cheaply, by placing learners only until the first date on which the two
 // differ. Meeting the minimums would seldom help an offer that's behind by then.
 fn might_beat(offer: [ClassId], best: Roster) -> Bool {
-  var trial = Roster.new(best.term, offer), dead_ends = placing.DeadEnds()
-  lead = first_lead(best, learner => {
+  lead = lead_by_priority(best.term, offer, best)
+  lead > 0 or (lead == 0 and offer.size < best.offered.size)
+}
+
+// Returns the `first_lead` that these classes would have, if they had no minimums.
+pub fn lead_by_priority(term: Term, offer: [ClassId], other: Roster) -> Int {
+  var trial = Roster.new(term, offer), dead_ends = placing.DeadEnds()
+  first_lead(other, learner => {
     placing.admit(edit trial, learner, edit dead_ends)
     not trial.is_waiting(learner)
   })
-
-  lead > 0 or (lead == 0 and offer.size < best.offered.size)
 }
 
 // The better roster places more of those with the earliest waiting date, then more of those with
 // the next date, and so on. If that's a tie, it's the one that needs fewer teachers.
-fn is_better(roster: Roster, other: Roster) -> Bool {
+pub fn is_better(roster: Roster, other: Roster) -> Bool {
   lead = first_lead(other, learner => not roster.is_waiting(learner))
   lead > 0 or (lead == 0 and roster.offered.size < other.offered.size)
 }

@@ -74,6 +74,20 @@ test "nor do they in thousands of small centers" {
   expect range_of(2000).count(seed => can_be_bettered(center_of_kind(kind, seed), offers)) == 0
 }
 
+// With a 17th class, only the search in steps is used. README.md gives the figure. A change
+// shouldn't raise it, and one that lowers it should say so there.
+test "past the limit, other classes would give a better plan in 53 of 200 centers" {
+  set_time_limit(300s)
+  offers = subsets(class_count: 16, most: 6)
+  misses = range_of(200).count(seed => {
+    var center = ordinary_center(seed)
+    center.classes.push(class("unwanted", "Sun 09:00-12:00", 1, 9))
+    can_be_bettered(center, offers)
+  })
+
+  expect misses == 53
+}
+
 // Returns a value that's smaller for a better plan.
 fn rank(center: Center) -> (List<Int>, Int) {
   plan = planner.propose(center)

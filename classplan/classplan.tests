@@ -143,6 +143,11 @@ test "a class opens if only a mix of babies and older children is enough" {
   entered.childcare = childcare(20, [morning, morning])
   entered.childcare.ratios[1].children_per_caregiver = 8
   expect outcome(entered) == "early: Amal Bilal Dara Emre Farid Gul"
+
+  // Nor does it lose the only teacher to a class that's easier to fill.
+  entered.classes.push(class("late", evening, 1, 9))
+  entered.learners.push(learner("Idris", evening, 8))
+  expect outcome(entered) == "early: Amal Bilal Dara Emre Farid Gul"
 }
 
 test "a family isn't passed over for two later ones that the class doesn't need" {

@@ -112,6 +112,13 @@ fn has_way_out(roster: Roster, learner: LearnerId, dead_ends: DeadEnds) -> Bool 
   })
 }
 
+// Says whether topping up alone meets every minimum. If nobody has children, nothing else could.
+pub fn can_meet_minimums(term: Term, offered: [ClassId]) -> Bool {
+  var roster = Roster.new(term, offered)
+  top_up_all(edit roster)
+  roster.has_every_minimum()
+}
+
 fn top_up_all(edit roster: Roster) {
   for class in copy roster.offered { top_up(edit roster, class) }
 }
@@ -142,6 +149,14 @@ fn recruit(edit roster: Roster, class: ClassId, edit tried: Set<ClassId>) -> Boo
   }
 
   false
+}
+
+// Adds a class, and returns whether it reaches its minimum. If it doesn't, the roster is no plan.
+pub fn open_with_the_rest(edit roster: Roster, class: ClassId) -> Bool {
+  add_class(edit roster, class)
+  if roster.shortfall(class) > 0 { return false }
+  restore_priority(edit roster)
+  true
 }
 
 // Offers one more class, and fills it as far as it can without anybody losing their place. The
@@ -209,7 +224,7 @@ fn fill_in_order(edit roster: Roster, class: ClassId, waiting: [LearnerId]) {
 // Meeting minimums and moving parents can leave a place empty, or with someone who came later or
 // could go elsewhere. This hands such places on until there are none, and keeps every minimum. It
 // ends because each change is for someone earlier in the queue than all who lose by it.
-pub fn restore_priority(edit roster: Roster) {
+fn restore_priority(edit roster: Roster) {
   // Looking for a move costs the most and seldom helps, so it waits until nothing else does.
   while hand_on_places(edit roster, tries_moves: false)
     or replace_later_families(edit roster)

@@ -1,5 +1,5 @@
 // A center in the form that the search needs. Learners and classes are known by their positions.
-import ./care { Family, Timetable }
+import ./care { Family, Load, Timetable }
 import ./center { Center, Class, Learner }
 
 // A learner's position in the queue, where 0 has waited longest.
@@ -56,6 +56,28 @@ pub fn Term.new(center: Center) -> Term {
     options,
     candidates,
     smallest_families_first,
+  }
+}
+
+// Returns a term in which nobody needs childcare, but a class only suits a parent whose children
+// would fit if they had the childcare to themselves. Any seating in this term is one in that too.
+pub fn Term.with_ample_childcare(self) -> Term {
+  empty = Load.new(@timetable)
+  options = List.filled_by(@queue.size, learner => {
+    @options[learner].filter(class => empty.fits(@families[learner], class))
+  })
+
+  candidates = List.filled_by(@classes.size, class => {
+    @candidates[class].filter(learner => options[learner].has(ClassId(class)))
+  })
+
+  Term {
+    ..self,
+    families: List.filled(@queue.size, Family()),
+    family_kinds: List.filled(@queue.size, 0),
+    options,
+    candidates,
+    smallest_families_first: candidates,
   }
 }
 
