@@ -53,6 +53,7 @@ pub fn make_plan(entered: Center) -> Plan fails Mistake {
   claim if succeeds { rules.each_learner_is_placed_or_waiting(entered, result) }
   claim if succeeds { rules.each_class_is_open_or_closed(entered, result) }
   claim if succeeds { fairness.nobody_is_passed_over(entered, result) }
+  claim if succeeds { rules.named_moves_can_be_made(entered, result) }
   claim if succeeds {
     rules.closed_classes_are_in_order(result.closed, result.waiting)
   }

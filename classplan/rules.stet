@@ -1,10 +1,10 @@
 // The rules that a plan has to keep, and a check of them. This shares nothing with the search: it
 // only compares the finished plan with what staff entered. The rules call none of the check's
 // helpers, since a slip in one would then change both.
-import ./center { Center, Child, Childcare, Learner, Name, name_key }
+import ./center { Center, Child, Childcare, Class, Learner, Name, name_key }
 import ./fairness
 import ./hours { Hours }
-import ./plan { CareGroup, CareList, CarePlace, ClosedClass, Plan, Waiting }
+import ./plan { CareGroup, CareList, CarePlace, ClassList, ClosedClass, Plan, Waiting }
 
 pub spec fn sizes_are_kept(center: Center, plan: Plan) -> Bool {
   every list in plan.open {
@@ -130,6 +130,44 @@ pub spec fn no_shift_has_two_classes(plan: Plan) -> Bool {
   }
 }
 
+// Each learner who's named goes to one class that suits them, and everyone else stays where they
+// are. That the childcare would cope is only tested.
+pub spec fn named_moves_can_be_made(center: Center, plan: Plan) -> Bool {
+  every closed in plan.closed {
+    moves_suit(center, plan, closed) and moves_keep_sizes(plan, closed)
+  }
+}
+
+spec fn moves_suit(center: Center, plan: Plan, closed: ClosedClass) -> Bool {
+  (every learner in closed.ready { may_go(center, closed, learner, closed.class) })
+    and (every learner in closed.movable { may_go(center, closed, learner, closed.class) })
+    and every move in closed.other_moves {
+      may_go(center, closed, move.learner, move.class)
+        and any list in plan.open { list.class == move.class }
+    }
+}
+
+spec fn may_go(center: Center, closed: ClosedClass, learner: Learner, class: Class) -> Bool {
+  center.learners.has(learner)
+    and times_named(closed, learner) == 1
+    and learner.level == class.level
+    and lies_within(class.hours, learner.hours)
+}
+
+spec fn moves_keep_sizes(plan: Plan, closed: ClosedClass) -> Bool {
+  closed.ready.size + closed.movable.size <= closed.class.max_size and every list in plan.open {
+    staying = list.learners.count(each => times_named(closed, each) == 0)
+    joining = closed.other_moves.count(move => move.class == list.class)
+    list.class.min_size <= staying + joining <= list.class.max_size
+  }
+}
+
+spec fn times_named(closed: ClosedClass, learner: Learner) -> Int {
+  closed.ready.count(each => each.name == learner.name)
+    + closed.movable.count(each => each.name == learner.name)
+    + closed.other_moves.count(move => move.learner.name == learner.name)
+}
+
 // This one isn't in the check, since it follows from the rules above for a consistent center.
 pub spec fn nobody_has_two_roles(plan: Plan) -> Bool {
   every list in plan.open {
@@ -196,6 +234,7 @@ pub type Rule =
   | placed_or_waiting
   | open_or_closed
   | fairness
+  | named_moves
 
 // Returns the first rule that the plan breaks, if any.
 pub fn broken_rule(center: Center, plan: Plan) -> Rule? {
@@ -211,6 +250,7 @@ pub fn broken_rule(center: Center, plan: Plan) -> Rule? {
       and each_learner_is_placed_or_waiting(center, plan)
       and each_class_is_open_or_closed(center, plan)
       and fairness.nobody_is_passed_over(center, plan)
+      and named_moves_can_be_made(center, plan)
   }
 
   if not check_sizes(center, plan) { return :class_size }
@@ -224,6 +264,7 @@ pub fn broken_rule(center: Center, plan: Plan) -> Rule? {
   if not check_all_learners(center, plan) { return :placed_or_waiting }
   if not check_all_classes(center, plan) { return :open_or_closed }
   if not fairness.check_fairness(center, plan) { return :fairness }
+  if not plan.closed.all(closed => check_moves(center, plan, closed)) { return :named_moves }
   none
 }
 
@@ -356,4 +397,39 @@ fn check_all_classes(center: Center, plan: Plan) -> Bool {
     open = plan.open.count(each => each.class == class)
     open + plan.closed.count(each => each.class == class) == 1
   })
+}
+
+fn check_moves(center: Center, plan: Plan, closed: ClosedClass) -> Bool {
+  claim if result {
+    moves_suit(center, plan, closed) and moves_keep_sizes(plan, closed)
+  }
+
+  closed.ready.all(learner => check_move(center, closed, learner, closed.class))
+    and closed.movable.all(learner => check_move(center, closed, learner, closed.class))
+    and closed.other_moves.all(move => {
+      check_move(center, closed, move.learner, move.class)
+        and plan.open.any(list => list.class == move.class)
+    })
+    and closed.ready.size + closed.movable.size <= closed.class.max_size
+    and plan.open.all(list => check_size_after(list, closed))
+}
+
+fn check_move(center: Center, closed: ClosedClass, learner: Learner, class: Class) -> Bool {
+  claim if result { may_go(center, closed, learner, class) }
+
+  center.learners.has(learner) and mentions(closed, learner) == 1 and class.suits(learner)
+}
+
+fn check_size_after(list: ClassList, closed: ClosedClass) -> Bool {
+  size = list.learners.count(each => mentions(closed, each) == 0)
+    + closed.other_moves.count(move => move.class == list.class)
+  list.class.min_size <= size <= list.class.max_size
+}
+
+fn mentions(closed: ClosedClass, learner: Learner) -> Int {
+  claim result == times_named(closed, learner)
+
+  closed.ready.count(each => each.name == learner.name)
+    + closed.movable.count(each => each.name == learner.name)
+    + closed.other_moves.count(move => move.learner.name == learner.name)
 }

@@ -1,4 +1,5 @@
 // The search isn't expected to break a rule, so these tests spoil a good plan by hand.
+import ./plan { Move }
 import ./planner
 import ./samples {
   any_time, center_of, childcare, class, evening, hours, learner, morning, parent, teacher,
@@ -158,4 +159,33 @@ test "an empty seat, or one that went to a later arrival, is caught" {
   plan.open[0].learners = [learners[1]]
   plan.waiting = [waiting(learners[0])]
   expect broken_rule(center, plan) == :fairness
+}
+
+test "a move that's left out, or that staff couldn't make, is caught" {
+  classes = [class("early", morning, 2, 2), class("late", evening, 2, 2)]
+  learners = [
+    learner("Amal", any_time, 0),
+    learner("Bilal", morning, 1),
+    learner("Chaya", morning, 2),
+    learner("Dara", morning, 3),
+    learner("Emre", evening, 4),
+    learner("Farid", morning, 5, "B1"),
+  ]
+
+  center = Center { ..center_of(classes, learners), teachers: [teacher("Weber", [morning])] }
+  var plan = planner.propose(center)
+  expect broken_rule(center, plan) is none
+
+  needed = Move { learner: learners[2], class: classes[0] }
+  expect plan.closed[0].other_moves == [needed]
+  plan.closed[0].other_moves = match each(0..6) {
+    0 => []
+    1 => [needed, Move { ..needed, learner: learners[3] }]
+    2 => [Move { ..needed, learner: learners[0] }]
+    3 => [Move { ..needed, learner: learners[5] }]
+    4 => [Move { ..needed, learner: learner("Nobody", morning, 9) }]
+    else => [needed, Move { learner: learners[3], class: class("C1", morning, 1, 9) }]
+  }
+
+  expect broken_rule(center, plan) == :named_moves
 }
