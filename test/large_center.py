@@ -1,5 +1,5 @@
 #!/usr/bin/env python3
-"""Runs the built program on a large made-up center, and checks what it prints against the input.
+"""Runs the built program on large made-up centers, and checks what it prints against the input.
 
 To try another size, pass the numbers of learners, classes, teachers and childcare places.
 """
@@ -10,6 +10,7 @@ import re
 import subprocess
 import sys
 import time
+from collections import Counter, defaultdict
 
 LEVELS = ["Alpha", "A1", "A2", "B1", "B2"]
 WEEK = ["Mon", "Tue", "Wed", "Thu", "Fri"]
@@ -82,6 +83,11 @@ def by_name(items):
     return {each["name"]: each for each in items}
 
 
+def group_limit(age):
+    [limit] = [limit for low, high, limit in RATIOS if low <= age <= high]
+    return limit
+
+
 def check_classes(center, class_lists):
     """Returns who is placed, and the (hour, parent, child, age) that each child needs care for."""
     classes, learners, teachers = (by_name(center[key]) for key in ["classes", "learners", "teachers"])
@@ -120,25 +126,71 @@ def check_childcare(childcare, care_lists):
         rows = re.findall(r"(child\d+) +age (\d+) +child of (\w+) +with (\w+)", block)
         assert 0 < len(rows) <= childcare["places"], block
         for child, age, parent, caregiver in rows:
-            [limit] = [limit for low, high, limit in RATIOS if low <= int(age) <= high]
-            assert sum(row[3] == caregiver for row in rows) <= limit, block
+            assert sum(row[3] == caregiver for row in rows) <= group_limit(int(age)), block
             assert hours <= hour_set(caregivers[caregiver]["hours"]), block
             given += [(hour, parent, child, int(age)) for hour in hours]
 
     return given
 
 
+def check_moves(center, class_lists, closed_class):
+    """Makes exactly the moves that a closed class names, and checks where everyone then is."""
+    classes, learners = by_name(center["classes"]), by_name(center["learners"])
+    seats = {
+        name: block.split()[0]
+        for block in class_lists.strip().split("\n\n")
+        for name in re.findall(r"learner\d+", block)
+    }
+    open_classes = set(seats.values())
+    for names in re.findall(r"(?:Ready to join|Could move from another class): (.*)", closed_class):
+        seats.update((name, closed_class.split()[0]) for name in names.split(", "))
+    seats.update(re.findall(r"(learner\d+) to (class\d+)", closed_class))
+
+    sizes = Counter(seats.values())
+    for name in open_classes:
+        assert classes[name]["min_size"] <= sizes[name] <= classes[name]["max_size"], closed_class
+
+    limits_by_hour = defaultdict(list)
+    for name, class_name in seats.items():
+        learner, attended = learners[name], classes[class_name]
+        hours = hour_set(attended["hours"])
+        assert learner["level"] == attended["level"], closed_class
+        assert hours <= hour_set(learner["hours"]), closed_class
+        for hour in hours:
+            limits_by_hour[hour] += [group_limit(child["age"]) for child in learner["children"]]
+
+    for hour, limits in limits_by_hour.items():
+        assert len(limits) <= center["childcare"]["places"], closed_class
+        left = sorted(limits)
+        for caregiver in center["childcare"]["caregivers"]:
+            if left and hour in hour_set(caregiver["hours"]):
+                left = left[left[0] :]
+        assert not left, closed_class
+
+
 def check(center, output):
-    _, class_lists, care_lists, _, waiting = re.split(r"^[A-Z]{5}[A-Z ,]+\n", output, flags=re.M)
+    _, class_lists, care_lists, closed, waiting = re.split(r"^[A-Z]{5}[A-Z ,]+\n", output, flags=re.M)
     placed, needed = check_classes(center, class_lists)
     assert sorted(placed + re.findall(r"learner\d+", waiting)) == sorted(by_name(center["learners"]))
     assert sorted(check_childcare(center["childcare"], care_lists)) == sorted(needed)
+    for closed_class in closed.strip().split("\n\n"):
+        check_moves(center, class_lists, closed_class)
 
 
-center = make_center(*([int(size) for size in sys.argv[1:]] or [1000, 100, 20, 16]))
-began = time.monotonic()
-output = subprocess.run(
-    [os.environ["PROGRAM"], "-"], input=json.dumps(center), stdout=subprocess.PIPE, text=True, check=True
-).stdout
-print(f"{output.splitlines()[0]} It took {time.monotonic() - began:.1f} s.")
-check(center, output)
+def run(learners, classes, teachers, places):
+    center = make_center(learners, classes, teachers, places)
+    command = [os.environ["PROGRAM"], "--nearest", str(classes), "-"]
+    began = time.monotonic()
+    output = subprocess.run(
+        command, input=json.dumps(center), stdout=subprocess.PIPE, text=True, check=True
+    ).stdout
+    print(f"{output.splitlines()[0]} It took {time.monotonic() - began:.1f} s.")
+    check(center, output)
+    return output
+
+
+if sys.argv[1:]:
+    run(*map(int, sys.argv[1:]))
+else:
+    run(200, 16, 6, 12)  # The largest size at which every set of classes is compared.
+    assert "Other moves needed" in run(1000, 100, 20, 16)
