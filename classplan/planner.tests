@@ -289,10 +289,10 @@ test "without children, no seating in the open classes is better" (seed: Int, is
   expect best_merit(center, edit seats) == merit(center, seats_in(center, plan))
 }
 
-// The search isn't exhaustive, so this measures it. A change shouldn't add to the misses.
-test "the best of all plans is found for nearly every small center" {
+// Not every seating is tried, so this measures the search. A change shouldn't add any misses.
+test "the best of all plans is found for 2,000 small centers" {
   set_time_limit(120s)
-  (is_varied, most_misses) = each((false, 3), (true, 4))
+  is_varied = each(false, true)
   var misses = 0
   for seed in 0..1000 {
     center = small_center(seed, class_count: 5, learner_count: 8, is_varied)
@@ -302,7 +302,7 @@ test "the best of all plans is found for nearly every small center" {
     }
   }
 
-  expect misses <= most_misses
+  expect misses == 0
 }
 
 test "varied centers often open two classes with one teacher" {
