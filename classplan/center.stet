@@ -111,15 +111,27 @@ pub spec fn is_consistent(center: Center) -> Bool {
     and are_distinct(center.teachers.map(teacher => teacher.name))
     and are_distinct(center.childcare.caregivers.map(caregiver => caregiver.name))
     and are_distinct(center.learners.map(learner => learner.name))
-    and (every class in center.classes {
-      center.levels.has(class.level) and class.hours.spans.size > 0
-    })
+    and classes_are_consistent(center)
     and (every teacher in center.teachers { teacher_is_consistent(center, teacher) })
     and ratios_are_apart(center.childcare.ratios)
     and roles_are_apart(center)
-    and every learner in center.learners {
-      center.levels.has(learner.level) and are_distinct(learner.children.map(child => child.name))
-    }
+    and learners_are_consistent(center)
+}
+
+spec fn classes_are_consistent(center: Center) -> Bool {
+  opaque
+
+  every class in center.classes {
+    center.levels.has(class.level) and class.hours.spans.size > 0
+  }
+}
+
+spec fn learners_are_consistent(center: Center) -> Bool {
+  opaque
+
+  every learner in center.learners {
+    center.levels.has(learner.level) and are_distinct(learner.children.map(child => child.name))
+  }
 }
 
 spec fn are_distinct(names: [Name]) -> Bool {
@@ -143,7 +155,7 @@ spec fn ratios_are_apart(ratios: [Ratio]) -> Bool {
   }
 }
 
-pub spec fn roles_are_apart(center: Center) -> Bool {
+spec fn roles_are_apart(center: Center) -> Bool {
   caregivers = center.childcare.caregivers
   (every teacher in center.teachers {
     every shift in teacher.shifts {
@@ -173,20 +185,29 @@ pub fn Center.validate(self) fails Mistake {
   refuse_repeats(@childcare.caregivers.map(caregiver => caregiver.name))
   refuse_repeats(@learners.map(learner => learner.name))
 
+  @validate_classes()
+  for teacher in @teachers { @validate_teacher(teacher) }
+  refuse_overlaps(@childcare.ratios)
+  @validate_learners()
+  @refuse_two_roles()
+}
+
+fn Center.validate_classes(self) fails Mistake {
+  claim succeeds == classes_are_consistent(self)
+
   for class in @classes {
     @refuse_unknown_level(class.name, class.level)
     if class.hours.is_empty() { fail :class_without_hours(class.name) }
   }
+}
 
-  for teacher in @teachers { @validate_teacher(teacher) }
-  refuse_overlaps(@childcare.ratios)
+fn Center.validate_learners(self) fails Mistake {
+  claim succeeds == learners_are_consistent(self)
 
   for learner in @learners {
     @refuse_unknown_level(learner.name, learner.level)
     refuse_repeats(learner.children.map(child => child.name))
   }
-
-  @refuse_two_roles()
 }
 
 // Hours in which someone may be needed in a role. `key` stands for their name.
