@@ -1,9 +1,7 @@
 # Notes
 
 ## Open questions about the spec
-- **Is a learner's alternative their own choice?** Staff enter hours and no preferences, so every class at a learner's level and within their hours counts as equally good, and the plan puts them in one.
-- **May children of different ages share a caregiver?** Here they may, and the strictest ratio in the group applies to all of it.
-- **What if both parents of a child are learners?** Nothing links two learners, so the child is listed under each and takes two places while both are in class. That's safe, but can waste a place.
+- **How long may a center take that's within rule 10's limit, but isn't ordinary?** Here it takes as long as the rule needs. With a teacher for nearly every class, far more sets of classes have to be filled, and README.md has the times. The alternative is to stop after a fixed amount of work, and say that the plan may not be the best.
 
 ## Rules that always hold
 1. Every open class is within its minimum and maximum size.
@@ -20,14 +18,19 @@
 ## Other rules
 - The better plan is the one that places more of the learners with the earliest waiting date, then more of those with the next date, and so on. So the last teacher or childcare place goes to whoever has waited longest, even if another use of it would place more people.
 - Between learners with the same waiting date, a seat goes to the one who was entered first.
+- Any class that suits a learner is an alternative. Staff enter hours and no preferences, so every class at a learner's level and within their hours counts as equally good.
 - A family that doesn't fit is passed over, and those behind it go ahead. A family may also be passed over for smaller ones if an open class couldn't otherwise reach its minimum, or for several that have the same waiting date.
 - If two plans place learners equally well, the one with fewer open classes wins, even if a teacher is then idle.
+- Children of different ages may share a caregiver, and the strictest ratio in the group applies to all of it.
+- A child of two learners is listed under each, and takes two places while both are in class.
 - A child whose age no ratio covers has no childcare, so their parent waits.
 - Childcare is planned for exactly the hours of the class, with no time for drop-off. A child's caregiver may change during a class.
 - Closed classes are ordered by how many learners they lack, then with a free teacher first, then by how many are waiting for them. Those that nobody is waiting for come last. Every waiting learner whom a class suits counts, even if it would have no seat or childcare for them.
+- A closed class's shortfall may now and then be overstated.
 - Those who are named for a closed class could join it all at once. Those who are ready are chosen by priority, unless smaller families would bring it nearer to its minimum.
 - "Other moves needed" names everyone else who would have to take a seat in an open class or change class, to keep the classes that learners leave at their minimum. Each is named once, with the class where they end up, in order of priority. Waiting learners are chosen for it as those who are ready are, but nobody else has to change class just to let a longer wait in.
 - A closed class lists who could join with more childcare only if it would have a seat left. That includes a parent whose child's age no ratio covers.
 - Names that differ only in case, or in white space at either end, count as the same name. Any run of white space inside a name counts as one space. A level has to be spelled exactly as in `levels`.
 - The same name among teachers, caregivers and learners is the same person. A center is refused if a name is in two of those lists with hours that share a minute, even if no class meets then. A teacher's hours are all their shifts. Children's names aren't compared with those lists.
+- An ordinary center, as README.md describes it, is planned within 10 seconds.
 - Each run plans from scratch, so a small change to the input can change many places.
