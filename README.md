@@ -2,7 +2,9 @@
 
 Decides which German classes can open and who gets a place, when classes need a minimum enrollment, teachers are few, and parents need scarce childcare. It's a library, in classplan/, and a small command, in src/.
 
-It places learners in order of their waiting dates, withdraws classes that can't reach their minimum, and places those learners in other classes that suit them. The plan has class lists, childcare lists, the closed classes with the nearest to opening first, and who is still waiting and why.
+It places learners in order of their waiting dates, withdraws classes that can't reach their minimum, and places those learners in other classes that suit them. The plan has class lists, childcare lists, the closed classes with the nearest to opening first, and who is still waiting and why. A closed class names who could join it, and any other moves that it would take to keep the open classes at their minimum. Those moves are for opening that one class, so plan again before opening a second.
+
+For up to 16 possible classes and 200 learners, it chooses the best set of classes: the one that does most for the longest waits, even if another would place more people. A larger center gets a good set, which often isn't the best.
 
 ## The command
 
@@ -22,7 +24,7 @@ Start your own file from [examples/center.json](examples/center.json).
 | `childcare` | `places`, the most children at one time. `ratios`, each with `min_age`, `max_age` and `children_per_caregiver`. `caregivers`, each with a `name` and `hours`. Leave it out if there's none. |
 | `learners` | Each one's `name`, `level`, `hours` and `waiting_since`, and any `children` who need care, with a `name` and an `age` in whole years. |
 
-Hours repeat each week, and look like `Mon-Wed,Fri 09:00-12:15; Sat 10:00-13:00`. Names have to be unique within a list.
+Hours repeat each week, and look like `Mon-Wed,Fri 09:00-12:15; Sat 10:00-13:00`. Names have to be unique within a list, whatever their case and spacing. The same name among teachers, caregivers and learners is the same person, whose hours in two of those lists can't overlap.
 
 ## The library
 
@@ -50,10 +52,12 @@ fn main() {
 - Each child of a placed parent is on a childcare list, under that parent's name, for every minute of the parent's class. They're on it once, at no other time, and no other child is on one.
 - The childcare never has more children than places. Each group has its own caregiver, who is on duty, and is within the ratio for every child in it.
 - Every open class has a teacher who teaches its level, has a shift that covers it, and has no other class at that time or in that shift.
+- If staff make exactly the moves that one closed class names, nobody loses a place, every open class stays within its sizes, and everyone's level and hours suit. Nobody is named for two moves. That every child would then have care is only tested.
 - Nobody waits while they could take an empty seat in an open class, or could take a seat if one learner who came later gave up their place and no class closed. For a parent, this counts caregivers by grouping the children with the strictest ratios first. That no other grouping needs fewer is only tested.
 
 **Proved.** These hold for every call that returns. It isn't proved that a call ends, or that it doesn't panic.
-- A center is refused exactly when it has a repeated name, an unknown level, a class without hours, or shifts or ratios that overlap. The message is only tested.
+- A center is refused exactly when it has a repeated name, an unknown level, a class without hours, shifts or ratios that overlap, or a name in two roles with hours that share a minute. Which spellings count as the same name, and the message, are only tested.
+- No plan has one person in two roles at the same time. This follows from that refusal and the checked rules above.
 - The closed classes are in the order that NOTES.md gives. How many learners each one lacks, and whether it has a teacher, are only tested.
 - Whether one set of hours covers or overlaps another is right to the minute.
 
@@ -61,21 +65,26 @@ The proofs begin at a `Center` and end at a `Plan`, so they don't cover reading 
 
 **Only tested.** A plan that opened nothing would pass the check, so the rest is tested. The tests use examples, and a separate model on random centers, both small ones and ordinary ones. An ordinary center has 160 learners, 16 classes (four levels at four times, most of 12 to 20), six teachers' shifts and 12 childcare places.
 - The search's plans pass the check, so `make_plan` doesn't panic.
+- Within 16 classes and 200 learners, no other set of classes gives a better plan, filled in the program's own way. Nor does striking a class off the list.
 - No parent waits while several families with later dates could make way for them, with no class closing.
 - Nobody waits while one learner could make room by changing to another open class.
 - No class stays closed if it could open with those who are waiting and the teachers and childcare that are left. Every choice of learners is tried only for centers of 10.
 - Those who are named for a closed class could all join it at once, nobody who waits is left out for one learner behind them, and childcare is what keeps out those who are said to lack it.
+- After a closed class's moves, every child has care. Each of its other moves fills a seat that a class needs, nobody changes class who could stay if another mover went instead, and nobody who waits is left out of them for one learner behind them.
 - The reasons for waiting, and the order of the class lists and the waiting list.
-- Reading the input and printing the plan. A script also checks the printed class and childcare lists for 1,000 learners.
+- Reading the input and printing the plan. A script also checks the printed class lists, childcare lists and moves for 1,000 learners.
 
-**Not guaranteed.** The plan often isn't the best one possible, as NOTES.md defines that, since the search stops when no small change improves it.
+**Not guaranteed.** The plan may not be the best one possible, as NOTES.md defines that. Within the limit, the classes are the best for the program's way of filling them, but where families compete for childcare, a seating that it doesn't try may be better. With more than 16 possible classes or 200 learners, the search for classes stops when no small change improves them.
 
 | Random centers | Compared with | A better plan exists for |
 |-|-|-|
-| 8 learners and 5 classes | Every possible plan | 3 of 1,000 |
-| The same, with two shifts for a teacher and more varied childcare | Every possible plan | 4 of 1,000 |
-| Ordinary | Every other set of classes, filled in the program's own way | At least 53 of 200 |
+| 8 learners and 5 classes | Every possible plan | None of 1,000 |
+| The same, with two shifts for a teacher and more varied childcare | Every possible plan | None of 1,000 |
+| Ordinary | Every other set of classes, filled in the program's own way | None of 200 |
+| The same, but past the limit, with a 17th class that suits nobody | The same | At least 53 of 200 |
 
-So in an ordinary center, there's about a one in four chance that opening other classes would place someone who has waited longer. Larger centers haven't been measured. A closed class may also be nearer to opening than its report says, since not every way of moving placed learners is tried. For the same reason, one that "would place nobody new" very rarely could.
+So just past the limit, there's about a one in four chance that opening other classes would place someone who has waited longer. Centers far past it haven't been measured. A closed class may also be nearer to opening than its report says, since not every way of moving placed learners is tried. For the same reason, one that "would place nobody new" very rarely could. Its other moves are enough, but another choice of learners might need fewer.
+
+An ordinary center takes about 0.02 seconds, and the slowest of 1,000 took 0.4. Within the limit, the time depends on how many sets of classes the teachers could take, and on how many of them nearly tie. With 16 classes and 200 learners who are free at most times, it's 2 seconds with six shifts, and 10 to 20 with ten. With a shift for every class, it's from several seconds to three minutes, and up to 230 MB of memory. The slowest that was tried took half an hour: its learners were also all at one level, and nearly all parents, with 60 childcare places.
 
 A center with 1,000 learners and 100 possible classes in five levels takes about a second with 20 teachers, and half a minute with 60. One with 3,000 learners and 200 classes, or with 100 classes all at one level, takes two to four minutes. One with 500 learners, most of them parents, and 100 childcare places takes from several seconds to over a minute. A class that needs some 60 parents to open, with 100 childcare places and seven ratios, can add minutes too.
