@@ -6,6 +6,7 @@ import ./fairness
 import ./hours
 import ./plan
 import ./planner
+import ./promises
 import ./rules
 
 // What staff enter.
@@ -20,6 +21,7 @@ pub type Ratio = center.Ratio
 pub type Name = center.Name
 pub type Count = center.Count
 pub type PositiveCount = center.PositiveCount
+pub type Promise = promises.Promise
 pub type Mistake = center.Mistake
 pub type Role = center.Role
 

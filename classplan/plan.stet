@@ -1,6 +1,7 @@
 // What the library answers.
 import ./center { Caregiver, Child, Class, Count, Learner, Name, Teacher }
 import ./hours { Hours }
+import ./promises { Promise }
 
 // The learners are in order of priority.
 pub data ClassList { class: Class, teacher: Teacher, learners: List<Learner> }
@@ -40,4 +41,12 @@ pub data Plan {
   care: List<CareList>,
   closed: List<ClosedClass>,  // Nearest to opening first.
   waiting: List<Waiting>,     // In order of priority.
+}
+
+// Returns the seats in the order of the class lists, as promises for a later plan to keep.
+pub fn Plan.seats(self) -> List<Promise> {
+  @open.flat_map(list => list.learners.map(each => Promise {
+    learner: each.name,
+    class: list.class.name,
+  }))
 }

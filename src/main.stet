@@ -10,9 +10,12 @@ import ./report
 data Options {
   file: cli.FileOrDash,  // the center as JSON, or - for standard input
   nearest: Count = 5,    // describe this many closed classes
+  save: cli.File?,       // also write the seats to this new file
 }
 
-Options is cli.Cli { file as "FILE", nearest as "--nearest N" }
+Options is cli.Cli {
+  file as "FILE", nearest as "--nearest N", save as "--save FILE"
+}
 
 fn stop(exit_code: u8, message: Str) -> u8 {
   io.report(exit_code, "classplan: {system.unquoted_line(message)}")
@@ -25,6 +28,13 @@ fn main() -> u8 {
   // The reading is strict, since a misspelled "children" would place a parent without childcare.
   center = json.decode_strict<Center>(input) catch e { return stop(1, "{e}") }
   plan = classplan.make_plan(center) catch e { return stop(1, "{e}") }
+
+  // Saving comes first, so that no lists go out whose seats weren't saved.
+  if options.save is some(file) {
+    io.save_new(file.path(), "{json.pretty(json.encode(plan.seats()))}\n") catch e {
+      return stop(3, "the seats weren't saved: {e}")
+    }
+  }
 
   io.with_stdout(print => print(report.text(plan, options.nearest))) catch e {
     return stop(3, "the output is incomplete: {e}")

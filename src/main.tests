@@ -1,5 +1,7 @@
 // These tests run the real main on a simulated machine.
-import server/scenarios { CommandResult, run_command, start_command }
+import classplan { Promise }
+import json
+import server/scenarios { CommandResult, read_file, run_command, start_command, write_file }
 
 const example: Str = embed "../examples/center.json"
 const example_plan: Str = embed "../examples/plan.txt"
@@ -114,38 +116,44 @@ fn class(name: Str, hours: Str, min_size: Int = 2, max_size: Int = 2) -> Text {
 }
 
 // `since` is a day in January.
-fn learner(name: Str, level: Str, hours: [Str], since: Int, has_child: Bool = false) -> Text {
-  children = if has_child { `{"name": "Sami", "age": 3}` } else { "" }
+fn learner(name: Str, level: Str, hours: [Str], since: Int, children: [Str] = []) -> Text {
+  entries = children.map(child => "\{\"name\": \"{child}\", \"age\": 3}").join(",")
   """
     \{"name": "{name}", "level": "{level}", "hours": "{hours.join("; ")}",
-      "waiting_since": "2026-01-{since.zero_pad(2)}", "children": [{children}]}
+      "waiting_since": "2026-01-{since.zero_pad(2)}", "children": [{entries}]}
     """
 }
 
-fn run_small_center(
+fn small_center(
   classes: [Text],
   shifts: [Str],
   learners: [Text],
   caregivers: [(Str, Str)] = [("Frau Lorenz", morning)],
-) -> CommandResult {
+  places: Int = 1,
+) -> Text {
   carers = caregivers.map(((name, hours)) => "\{\"name\": \"{name}\", \"hours\": \"{hours}\"}")
-  input = """
+  """
     \{"levels": ["A1", "A2"], "classes": [{classes.join(",")}], "learners": [{learners.join(",")}],
       "teachers": [\{"name": "Frau Weber", "shifts": ["{shifts.join(`", "`)}"]}],
-      "childcare": \{"places": 1, "caregivers": [{carers.join(",")}],
+      "childcare": \{"places": {places}, "caregivers": [{carers.join(",")}],
         "ratios": [\{"min_age": 0, "max_age": 6, "children_per_caregiver": 4}]}}
     """
+}
 
-  run_command("-", input)
+fn run_small_center(classes: [Text], shifts: [Str], learners: [Text]) -> CommandResult {
+  run_command("-", input: small_center(classes, shifts, learners))
 }
 
 // Ali brings a child to the one class, and Bea doesn't.
 fn run_with_caregivers(caregivers: [(Str, Str)]) -> CommandResult {
   learners = [
-    learner("Ali", "A1", [morning], 1, has_child: true),
+    learner("Ali", "A1", [morning], 1, children: ["Sami"]),
     learner("Bea", "A1", [morning], 2),
   ]
-  run_small_center([class("A1 morning", morning)], [morning], learners, caregivers)
+  run_command(
+    "-",
+    input: small_center([class("A1 morning", morning)], [morning], learners, caregivers),
+  )
 }
 
 test "a caregiver who would be in class is refused" with scenarios {
@@ -168,7 +176,7 @@ test "a learner may help in the childcare at other hours" with scenarios {
 
 test "a doubled space doesn't get someone a second seat" with scenarios {
   learners = [
-    learner("Ali Hassan", "A1", [morning], 1, has_child: true),
+    learner("Ali Hassan", "A1", [morning], 1, children: ["Sami"]),
     learner("Ali  Hassan", "A1", [morning], 2),
   ]
 
@@ -183,7 +191,7 @@ test "a closed class names who takes the seat that's left, by priority" with sce
   learners = [
     learner("Ali", "A1", [morning, evening], 1),
     learner("Bea", "A1", [morning], 2),
-    learner("Cem", "A1", [morning], 3, has_child: true),
+    learner("Cem", "A1", [morning], 3, children: ["Sami"]),
     learner("Dua", "A1", [morning], 4),
     learner("Eli", "A1", [evening], 5),
   ]
@@ -282,3 +290,79 @@ fn class_lists(output: Str) -> Text {
 }
 
 fn closed_classes(output: Str) -> Text { between(output, "OPENING FIRST", "STILL WAITING") }
+
+// The centers below have classes of 2 to 3, a shift at each time of a class, and two childcare
+// places. A class's name gives its hours too.
+fn write_center(class_names: [Str], learners: [Text]) {
+  times = class_names.map(name => if name.ends_with("morning") { morning } else { evening })
+  classes = List.filled_by(times.size, at => class(class_names[at], times[at], 2, 3))
+  shifts = [morning, evening].filter(each => times.has(each))
+  write_file("center.json", small_center(classes, shifts, learners, places: 2))
+}
+
+fn write_first_center() {
+  write_center(
+    ["A1 morning", "A2 morning"],
+    [
+      learner("Ali", "A2", [morning], 1),
+      learner("Bea", "A1", [morning], 2),
+      learner("Cem", "A1", [morning], 3),
+      learner("Dua", "A1", [morning], 4),
+    ],
+  )
+}
+
+fn promises(class_name: Str, names: [Str]) -> List<Promise> {
+  names.map(name => Promise { learner: name, class: class_name })
+}
+
+fn saved(path: Str) -> List<Promise>? { json.try_decode<List<Promise>>(try read_file(path)) }
+
+test "--save prints the plan and writes its seats, but never replaces a file" with scenarios {
+  with_tool(() => {
+    write_first_center()
+    expect run_command("center.json --save seats.json") == run_command("center.json")
+    expect saved("seats.json") == promises("A1 morning", ["Bea", "Cem", "Dua"])
+
+    before = read_file("seats.json")
+    expect run_command("center.json --save seats.json") == CommandResult {
+      exit_code: 3,
+      stderr: "classplan: the seats weren't saved: \"seats.json\": it already exists\n",
+    }
+
+    expect read_file("seats.json") == before
+  })
+}
+
+test "seats are saved in the order of the class lists" with scenarios {
+  with_tool(() => {
+    expect run_command("center.json --save seats.json").stdout == example_plan
+    expect saved("seats.json")
+      == promises("A1 morning", ["Amina Haddad", "Dawit Tesfaye", "Farid Rahimi", "Zahra Karimi"])
+        + promises("A2 evening", ["Olena Bondar", "Yusuf Demir", "Hodan Warsame"])
+  })
+}
+
+test "no plan is printed if it can't be saved, and a refused run saves nothing" with scenarios {
+  with_tool(() => {
+    unsaved = run_command("center.json --save missing/seats.json")
+    expect unsaved.exit_code == 3 and unsaved.stdout == ""
+    expect run_command("- --save seats.json", input: "[]").exit_code == 1
+    expect read_file("seats.json") is none
+  })
+}
+
+test "of two runs that save to one file at once, only one does" with scenarios {
+  with_tool(() => {
+    write_first_center()
+    scenarios.check_concurrent(
+      "center.json --save seats.json",
+      "- --save seats.json",
+      second_input: example,
+    )
+  })
+}
+
+test "a crash or a failing disk leaves all of the seats or no file" with scenarios {
+  with_tool(() => scenarios.check_all_or_nothing("center.json --save seats.json"))
+}
