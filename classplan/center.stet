@@ -80,7 +80,7 @@ pub fn Childcare.group_limit(self, child: Child) -> Count {
 
 pub type Role = teacher | learner | caregiver
 
-// Something in a Center that staff have to correct before it can be planned.
+// Something in a Center or its promises that staff have to correct before it can be planned.
 pub type Mistake =
   | repeated_name(name: Text)
   | unknown_level(owner: Text, level: Text)
@@ -88,6 +88,7 @@ pub type Mistake =
   | overlapping_shifts(teacher: Text)
   | overlapping_ratios(age: Int)
   | two_roles(name: Text, role: Role, other_role: Role)
+  | promised_twice(learner: Text)
 
 pub Mistake is Shown {
   fn text(self) -> Text {
@@ -100,6 +101,7 @@ pub Mistake is Shown {
       :two_roles(name, role, other_role) =>
         "\"{name}\" is both a {role.name} and a {other_role.name}, with hours that overlap: "
           + "separate the hours, or add a number to the name"
+      :promised_twice(learner) => "\"{learner}\" is listed twice in the promised seats: remove one"
     }
   }
 }
@@ -134,7 +136,7 @@ spec fn learners_are_consistent(center: Center) -> Bool {
   }
 }
 
-spec fn are_distinct(names: [Name]) -> Bool {
+pub spec fn are_distinct(names: [Name]) -> Bool {
   every at, name in names {
     every earlier in names[..at] { name_key(earlier) != name_key(name) }
   }

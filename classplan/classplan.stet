@@ -35,14 +35,17 @@ pub type ClosedClass = plan.ClosedClass
 pub type Move = plan.Move
 pub type Waiting = plan.Waiting
 pub type Obstacle = plan.Obstacle
+pub type Change = plan.Change
+pub type Difference = plan.Difference
 
 pub type Hours = hours.Hours
 pub type Span = hours.Span
 pub type Minute = hours.Minute
 
-// Decides which classes open and who gets a place. The same center always gets the same plan.
-pub fn make_plan(entered: Center) -> Plan fails Mistake {
-  claim succeeds == center.is_consistent(entered)
+// Decides which classes open and who gets a place. The same input always gets the same plan.
+pub fn make_plan(entered: Center, to_keep: [Promise] = []) -> Plan fails Mistake {
+  claim succeeds
+    == (center.is_consistent(entered) and center.are_distinct(to_keep.map(each => each.learner)))
   claim if succeeds { rules.sizes_are_kept(entered, result) }
   claim if succeeds { rules.classes_suit_their_learners(entered, result) }
   claim if succeeds { rules.nobody_is_placed_twice(result) }
@@ -57,12 +60,18 @@ pub fn make_plan(entered: Center) -> Plan fails Mistake {
   claim if succeeds { fairness.nobody_is_passed_over(entered, result) }
   claim if succeeds { rules.named_moves_can_be_made(entered, result) }
   claim if succeeds {
+    rules.changes_are_exact(entered, promises.match_names(entered, to_keep), result)
+  }
+
+  claim if succeeds {
     rules.closed_classes_are_in_order(result.closed, result.waiting)
   }
 
   entered.validate()
-  proposed = planner.propose(entered)
-  if rules.broken_rule(entered, proposed) is some(rule) {
+  promises.validate(to_keep)
+  promised = promises.match_names(entered, to_keep)
+  proposed = planner.propose(entered, promised)
+  if rules.broken_rule(entered, proposed, promised) is some(rule) {
     panic("the search broke the rule {rule}")
   }
 

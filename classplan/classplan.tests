@@ -378,3 +378,44 @@ test "everyone without a place is listed, with the reason" {
     "Chaya classes_full",
   ]
 }
+
+fn promise(learner_name: Str, class_name: Str) -> Promise {
+  Promise { learner: learner_name, class: class_name }
+}
+
+test "changes are in order of waiting date, and those who have left come last" {
+  learners = [
+    learner("Dara", evening, 3),
+    learner("Emre", morning, 4),
+    learner("Chaya", morning, 2),
+    learner("Bilal", morning, 1),
+    learner("Amal Noor", morning, 0),
+  ]
+
+  to_keep = [
+    promise("zoe", "EARLY"),
+    promise("dara", " Early"),
+    promise("Yara", "struck  off"),
+    promise("CHAYA", "Struck off"),
+    promise("amal\u{a0} noor ", "early"),
+    promise("Emre", "early"),
+  ]
+
+  expect make_plan(center_of([class("early", morning, 1, 9)], learners), to_keep).changes == [
+    Change { learner: "Bilal", difference: :joins("early") },
+    Change { learner: "Chaya", difference: :moves("Struck off", "early") },
+    Change { learner: "Dara", difference: :loses_seat("early") },
+    Change { learner: "zoe", difference: :has_left("early") },
+    Change { learner: "Yara", difference: :has_left("struck  off") },
+  ]
+}
+
+test "a learner with two promises is a mistake, even if they agree or the learner has left" {
+  entered = center_of([], each([], [learner("Amal", morning, 0)]))
+  to_keep = [
+    promise("Amal", "early"),
+    promise("Bilal", "early"),
+    promise(" amal", each("early", "late")),
+  ]
+  expect make_plan(entered, to_keep) fails :promised_twice("Amal")
+}

@@ -36,11 +36,22 @@ pub type Obstacle =
 
 pub data Waiting { learner: Learner, obstacle: Obstacle }
 
+// How a learner's seat differs from what they were promised. The names are those of classes.
+pub type Difference =
+  | joins(class: Name)
+  | moves(promised: Name, class: Name)
+  | loses_seat(promised: Name)
+  | has_left(promised: Name)
+
+// Names are spelled as in the center, or else as in the promise.
+pub data Change { learner: Name, difference: Difference }
+
 pub data Plan {
   open: List<ClassList>,
   care: List<CareList>,
   closed: List<ClosedClass>,  // Nearest to opening first.
-  waiting: List<Waiting>,     // In order of priority.
+  waiting: List<Waiting>,  // In order of priority.
+  changes: List<Change>,  // In the same order, and then those who have left, as they were promised.
 }
 
 // Returns the seats in the order of the class lists, as promises for a later plan to keep.

@@ -1,18 +1,20 @@
 // Runs the search, and turns the roster that it chose into a Plan.
 import ./care { Period }
-import ./center { Center, Learner }
+import ./center { Center, Learner, Name }
 import ./choosing
 import ./moving
 import ./placing
 import ./plan {
-  CareGroup, CareList, CarePlace, ClassList, ClosedClass, Move, Obstacle, Plan, Waiting,
+  CareGroup, CareList, CarePlace, Change, ClassList, ClosedClass, Difference, Move, Obstacle, Plan,
+  Waiting,
 }
+import ./promises { Promised }
 import ./roster { Roster }
 import ./rules
 import ./staffing { Staffing }
 import ./term { ClassId, LearnerId, Term }
 
-pub fn propose(center: Center) -> Plan {
+pub fn propose(center: Center, promised: Promised = Map()) -> Plan {
   claim rules.closed_classes_are_in_order(result.closed, result.waiting)
 
   term = Term.new(center)
@@ -24,6 +26,7 @@ pub fn propose(center: Center) -> Plan {
     care: care_lists(center, roster),
     closed: closed_classes(roster, staffing, waiting),
     waiting,
+    changes: changes(roster, promised),
   }
 }
 
@@ -128,4 +131,28 @@ fn obstacle(roster: Roster, learner: LearnerId) -> Obstacle {
   open = options.filter(class => roster.is_offered[class])
   if open.any(class => not roster.is_full(class)) { return :no_childcare }
   if open.is_empty() { :classes_closed } else { :classes_full }
+}
+
+fn changes(roster: Roster, promised: Promised) -> List<Change> {
+  term = roster.term
+  var found = List<Change>()
+  for id, learner in term.queue {
+    seat = roster.class_of[id].map(class => term.classes[class].name)
+    if difference_between(promised.get(learner.name), seat) is some(difference) {
+      found.push(Change { learner: learner.name, difference })
+    }
+  }
+
+  present = Set.of(term.queue.map(learner => learner.name))
+  for learner, class in promised {
+    if not present.has(learner) { found.push(Change { learner, difference: :has_left(class) }) }
+  }
+
+  found
+}
+
+fn difference_between(promised: Name?, seat: Name?) -> Difference? {
+  before = promised else return :joins(try seat)
+  after = seat else return :loses_seat(before)
+  if after == before { none } else { :moves(before, after) }
 }

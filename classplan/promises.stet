@@ -1,8 +1,35 @@
 // The seats that staff have promised.
 import json { Json }
-import ./center { Name }
+import ./center { Center, Mistake, Name, are_distinct, name_key }
 
 // A list of these is what's saved, and staff may edit it.
 pub data Promise { learner: Name, class: Name }
 
 pub Promise is Json { is_saved = true }
+
+// The class that's promised to each learner, in the order that the promises were given. Names are
+// spelled as in the center, or else as in the promise.
+pub type Promised = Map<Name, Name>
+
+pub fn validate(promises: [Promise]) fails Mistake {
+  claim succeeds == are_distinct(promises.map(promise => promise.learner))
+
+  var first_spellings = Map<Text, Name>()
+  for promise in promises {
+    key = name_key(promise.learner)
+    if first_spellings.get(key) is some(name) { fail :promised_twice(name) }
+    first_spellings[key] = promise.learner
+  }
+}
+
+pub fn match_names(center: Center, promises: [Promise]) -> Promised {
+  learners = Map.of(center.learners, learner => (name_key(learner.name), learner.name))
+  classes = Map.of(center.classes, class => (name_key(class.name), class.name))
+  Map.of(promises, promise => {
+    (spelling(learners, promise.learner), spelling(classes, promise.class))
+  })
+}
+
+fn spelling(names_by_key: Map<Text, Name>, name: Name) -> Name {
+  names_by_key.get(name_key(name)) else name
+}

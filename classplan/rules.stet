@@ -4,7 +4,8 @@
 import ./center { Center, Child, Childcare, Class, Learner, Name, name_key }
 import ./fairness
 import ./hours { Hours }
-import ./plan { CareGroup, CareList, CarePlace, ClassList, ClosedClass, Plan, Waiting }
+import ./plan { CareGroup, CareList, CarePlace, Change, ClassList, ClosedClass, Plan, Waiting }
+import ./promises { Promised }
 
 pub spec fn sizes_are_kept(center: Center, plan: Plan) -> Bool {
   every list in plan.open {
@@ -168,6 +169,41 @@ spec fn times_named(closed: ClosedClass, learner: Learner) -> Int {
     + closed.other_moves.count(move => move.learner.name == learner.name)
 }
 
+// Everyone whose seat differs from their promise is named once, and nobody else is.
+pub spec fn changes_are_exact(center: Center, promised: Promised, plan: Plan) -> Bool {
+  (every learner in center.learners {
+    times_changed(plan, learner.name)
+      == if seat_of(plan, learner.name) == promised.get(learner.name) { 0 } else { 1 }
+  })
+    and (every name, _ in promised { is_present(center, name) or times_changed(plan, name) == 1 })
+    and every change in plan.changes { is_true(center, promised, plan, change) }
+}
+
+spec fn times_changed(plan: Plan, name: Name) -> Int {
+  plan.changes.count(change => change.learner == name)
+}
+
+spec fn is_present(center: Center, name: Name) -> Bool {
+  any learner in center.learners { learner.name == name }
+}
+
+spec fn seat_of(plan: Plan, name: Name) -> Name? {
+  list = plan.open.first_where(each => each.learners.any(learner => learner.name == name))
+    else return none
+  list.class.name
+}
+
+spec fn is_true(center: Center, promised: Promised, plan: Plan, change: Change) -> Bool {
+  before = promised.get(change.learner)
+  after = seat_of(plan, change.learner)
+  match change.difference {
+    :joins(class) => before is none and after == class
+    :moves(left, class) => before == left and after == class
+    :loses_seat(left) => before == left and after is none and is_present(center, change.learner)
+    :has_left(left) => before == left and not is_present(center, change.learner)
+  }
+}
+
 // This one isn't in the check, since it follows from the rules above for a consistent center.
 pub spec fn nobody_has_two_roles(plan: Plan) -> Bool {
   every list in plan.open {
@@ -235,9 +271,10 @@ pub type Rule =
   | open_or_closed
   | fairness
   | named_moves
+  | exact_changes
 
 // Returns the first rule that the plan breaks, if any.
-pub fn broken_rule(center: Center, plan: Plan) -> Rule? {
+pub fn broken_rule(center: Center, plan: Plan, promised: Promised = Map()) -> Rule? {
   claim if result is none {
     sizes_are_kept(center, plan)
       and classes_suit_their_learners(center, plan)
@@ -251,6 +288,7 @@ pub fn broken_rule(center: Center, plan: Plan) -> Rule? {
       and each_class_is_open_or_closed(center, plan)
       and fairness.nobody_is_passed_over(center, plan)
       and named_moves_can_be_made(center, plan)
+      and changes_are_exact(center, promised, plan)
   }
 
   if not check_sizes(center, plan) { return :class_size }
@@ -265,6 +303,7 @@ pub fn broken_rule(center: Center, plan: Plan) -> Rule? {
   if not check_all_classes(center, plan) { return :open_or_closed }
   if not fairness.check_fairness(center, plan) { return :fairness }
   if not plan.closed.all(closed => check_moves(center, plan, closed)) { return :named_moves }
+  if not check_changes(center, promised, plan) { return :exact_changes }
   none
 }
 
@@ -432,4 +471,38 @@ fn mentions(closed: ClosedClass, learner: Learner) -> Int {
   closed.ready.count(each => each.name == learner.name)
     + closed.movable.count(each => each.name == learner.name)
     + closed.other_moves.count(move => move.learner.name == learner.name)
+}
+
+fn check_changes(center: Center, promised: Promised, plan: Plan) -> Bool {
+  claim if result { changes_are_exact(center, promised, plan) }
+
+  center.learners.all(learner => {
+    differs = find_seat(plan, learner.name) != promised.get(learner.name)
+    plan.changes.count(change => change.learner == learner.name) == Int(differs)
+  })
+    and promised.all((name, _) => {
+      center.learners.any(learner => learner.name == name)
+        or plan.changes.count(change => change.learner == name) == 1
+    })
+    and plan.changes.all(change => check_change(center, promised, plan, change))
+}
+
+fn check_change(center: Center, promised: Promised, plan: Plan, change: Change) -> Bool {
+  claim if result { is_true(center, promised, plan, change) }
+
+  before = promised.get(change.learner)
+  after = find_seat(plan, change.learner)
+  is_in_center = center.learners.any(learner => learner.name == change.learner)
+  match change.difference {
+    :joins(class) => before is none and after == class
+    :moves(left, class) => before == left and after == class
+    :loses_seat(left) => before == left and after is none and is_in_center
+    :has_left(left) => before == left and not is_in_center
+  }
+}
+
+fn find_seat(plan: Plan, name: Name) -> Name? {
+  claim result == seat_of(plan, name)
+
+  plan.open.first_where(list => list.learners.any(learner => learner.name == name))?.class.name
 }

@@ -189,3 +189,23 @@ test "a move that's left out, or that staff couldn't make, is caught" {
 
   expect broken_rule(center, plan) == :named_moves
 }
+
+test "a change that's left out, repeated, made up or untrue is caught" {
+  center = sample()
+  promised = Promised.of_pairs([("Amal", "A1"), ("Chaya", "C1"), ("Emre", "B1"), ("Gul", "A1")])
+  var plan = planner.propose(center, promised)
+  expect broken_rule(center, plan, promised) is none
+  expect plan.changes.map(change => change.learner) == ["Bilal", "Chaya", "Emre", "Gul"]
+
+  at = each(0..4)
+  match each(0..6) {
+    0 => _ = plan.changes.remove(at)
+    1 => plan.changes.push(plan.changes[at])
+    2 => plan.changes.push(Change { learner: "Amal", difference: :moves("A1", "A1") })
+    3 => plan.changes.push(Change { ..plan.changes[at], learner: "Nobody" })
+    4 => plan.changes[at].difference = if at == 3 { :loses_seat("A1") } else { :has_left("B1") }
+    else => plan.changes[at].difference = :moves("C1", "A1")
+  }
+
+  expect broken_rule(center, plan, promised) == :exact_changes
+}
