@@ -26,8 +26,10 @@ pub fn choose_classes(term: Term, staffing: Staffing) -> Roster {
 fn improve_in_steps(term: Term, staffing: Staffing, promising: [ClassId]) -> Roster {
   from term
 
+  // Starting from just the promised classes keeps every promise, if they fit the rules.
+  promised = promising.filter(class => not term.holders[class].is_empty())
   var first_offer = List<ClassId>()
-  for class in promising {
+  for class in if promised.is_empty() { promising } else { promised[..] } {
     first_offer.push(class)
     if not staffing.can_teach(first_offer) { _ = first_offer.pop() }
   }
@@ -41,7 +43,7 @@ fn improve_in_steps(term: Term, staffing: Staffing, promising: [ClassId]) -> Ros
       offers = if tries_splits { splits(best, class) } else { offers_around(best, class) }
       for offer in offers {
         if not tried.add(offer) or not staffing.can_teach(offer) { continue }
-        if not might_beat(offer, best) { continue }
+        if not might_beat(term, offer, offer.size, best) { continue }
         roster = placing.settle(term, offer)
         if is_better(roster, best) {
           best = roster
@@ -73,14 +75,15 @@ fn open_one_more(edit roster: Roster, classes: [ClassId], staffing: Staffing) ->
   false
 }
 
-// Returns the classes that have a teacher and enough candidates, those with the longest wait first.
+// Returns the classes that have a teacher and enough candidates. Those with the most promises come
+// first, and then those with the longest wait.
 fn promising_classes(term: Term, staffing: Staffing) -> List<ClassId> {
   var classes = List<ClassId>()
   for id, class in term.classes {
     if term.candidates[id].size >= class.min_size and staffing.can_teach([id]) { classes.push(id) }
   }
 
-  classes.sorted_by(id => term.candidates[id][0])
+  classes.sorted_by(id => (-term.holders[id].size, term.candidates[id][0]))
 }
 
 // Returns the sets of classes that close this one if it's open, or else that open it, either beside
@@ -109,36 +112,53 @@ fn splits(roster: Roster, class: ClassId) -> List<List<ClassId>> {
   offers
 }
 
-// Rules out most offers cheaply, by placing learners only until the first date on which the two
-// differ. Meeting the minimums would seldom help an offer that's behind by then.
-fn might_beat(offer: [ClassId], best: Roster) -> Bool {
-  lead = lead_by_priority(best.term, offer, best)
-  lead > 0 or (lead == 0 and offer.size < best.offered.size)
+// Says whether `fewest` or more of these classes have a chance. It rules out most offers cheaply,
+// by placing learners only until the first date on which the two differ. Meeting the minimums would
+// seldom help an offer that's behind by then.
+pub fn might_beat(term: Term, offer: [ClassId], fewest: Size, best: Roster) -> Bool {
+  lead = lead_by_priority(term, offer, best)
+  if lead != 0 { return lead > 0 }
+  if fewest != best.offered.size { return fewest < best.offered.size }
+  offer.any(class => term.holders[class].any(learner => not best.is_kept(learner)))
 }
 
-// Returns the `first_lead` that these classes would have, if they had no minimums.
+// Returns the lead that these classes could have if they had no minimums: in promises kept, or else
+// their `first_lead`.
 pub fn lead_by_priority(term: Term, offer: [ClassId], other: Roster) -> Int {
+  most_kept = offer.sum(class => min(term.holders[class].size, term.classes[class].max_size))
+  lead = most_kept - other.kept().size
+  if lead != 0 { return lead }
+
+  // With more promises than seats, it depends on whose are kept, so the offer has a chance.
+  if offer.any(class => term.holders[class].size > term.classes[class].max_size) { return 1 }
+
   var trial = Roster.new(term, offer), dead_ends = placing.DeadEnds()
+  placing.seat_as_promised(edit trial)
   first_lead(other, learner => {
-    placing.admit(edit trial, learner, edit dead_ends)
+    if trial.is_waiting(learner) { placing.admit(edit trial, learner, edit dead_ends) }
     not trial.is_waiting(learner)
   })
 }
 
-// The better roster places more of those with the earliest waiting date, then more of those with
-// the next date, and so on. If that's a tie, it's the one that needs fewer teachers.
+// The better roster keeps more promises. Next, it places more of those with the first rank, then
+// more of those with the next, and so on. If that's a tie, it's the one that needs fewer teachers,
+// and then the one that keeps the promises of those who are ahead in the queue.
 pub fn is_better(roster: Roster, other: Roster) -> Bool {
+  kept = roster.kept()
+  other_kept = other.kept()
+  if kept.size != other_kept.size { return kept.size > other_kept.size }
+
   lead = first_lead(other, learner => not roster.is_waiting(learner))
-  lead > 0 or (lead == 0 and roster.offered.size < other.offered.size)
+  lead > 0 or (lead == 0 and (roster.offered.size, kept) < (other.offered.size, other_kept))
 }
 
-// Returns how many more learners have a place than in `other`, on the first waiting date where the
-// numbers differ, or else 0. It asks about the learners in the order of the queue.
+// Returns how many more learners have a place than in `other`, at the first rank where the numbers
+// differ, or else 0. It asks about the learners in the order of the queue.
 fn first_lead(other: Roster, has_place: fn(LearnerId) -> Bool) -> Int {
-  queue = other.term.queue
+  ranks = other.term.ranks
   var lead = 0
-  for id, learner in queue {
-    if lead != 0 and learner.waiting_since != queue[id - 1].waiting_since { break }
+  for id, rank in ranks {
+    if lead != 0 and rank != ranks[id - 1] { break }
     if has_place(id) { lead += 1 }
     if not other.is_waiting(id) { lead -= 1 }
   }

@@ -57,7 +57,10 @@ pub fn make_plan(entered: Center, to_keep: [Promise] = []) -> Plan fails Mistake
   claim if succeeds { rules.nobody_has_two_roles(result) }
   claim if succeeds { rules.each_learner_is_placed_or_waiting(entered, result) }
   claim if succeeds { rules.each_class_is_open_or_closed(entered, result) }
-  claim if succeeds { fairness.nobody_is_passed_over(entered, result) }
+  claim if succeeds {
+    fairness.nobody_is_passed_over(entered, promises.match_names(entered, to_keep), result)
+  }
+
   claim if succeeds { rules.named_moves_can_be_made(entered, result) }
   claim if succeeds {
     rules.changes_are_exact(entered, promises.match_names(entered, to_keep), result)

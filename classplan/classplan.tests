@@ -5,8 +5,10 @@ import ./samples {
 fn names(learners: [Learner]) -> Text { learners.map(each => each.name).join(" ") }
 
 // Describes the open classes, as in "early: Amal Bilal; late: Chaya".
-fn outcome(entered: Center) -> Text {
-  make_plan(entered).open.map(list => "{list.class.name}: {names(list.learners)}").join("; ")
+fn outcome(entered: Center, to_keep: [Promise] = []) -> Text {
+  make_plan(entered, to_keep).open
+    .map(list => "{list.class.name}: {names(list.learners)}")
+    .join("; ")
 }
 
 fn with_one_teacher(take classes: List<Class>, take learners: List<Learner>) -> Center {
@@ -418,4 +420,43 @@ test "a learner with two promises is a mistake, even if they agree or the learne
     promise(" amal", each("early", "late")),
   ]
   expect make_plan(entered, to_keep) fails :promised_twice("Amal")
+}
+
+test "a promised seat isn't given up for a longer wait, and lists stay in order of date" {
+  learners = [
+    learner("Amal", morning, 0),
+    learner("Bilal", morning, 1),
+    learner("Chaya", morning, 2),
+  ]
+  entered = center_of([class("early", morning, 1, 2)], learners)
+  expect outcome(entered, [promise("Chaya", "early")]) == "early: Amal Chaya"
+}
+
+test "a promised seat comes before another class's promise, and that before no promise" {
+  learners = [
+    learner("Amal", morning, 0),
+    learner("Bilal", morning, 1),
+    learner("Chaya", morning, 2),
+  ]
+  (seats, placed) = each((1, "Chaya"), (2, "Bilal Chaya"))
+  entered = center_of([class("early", morning, 1, seats)], learners)
+  expect outcome(entered, [promise("Bilal", "struck off"), promise("Chaya", "early")])
+    == "early: {placed}"
+}
+
+test "the only teacher stays with the promised class" {
+  classes = [class("early", morning, 1, 9), class("late", evening, 1, 9)]
+  learners = [learner("Amal", evening, 0), learner("Bilal", any_time, 1)]
+  expect outcome(with_one_teacher(classes, learners), [promise("Bilal", "early")]) == "early: Bilal"
+}
+
+test "promised childcare isn't given up for a longer wait" {
+  learners = [
+    parent("Amal", morning, 0, [3, 4]),
+    parent("Bilal", morning, 1, [3]),
+    parent("Chaya", morning, 2, [3]),
+  ]
+  var entered = center_of([class("early", morning, 1, 9)], learners)
+  entered.childcare = childcare(2, [morning])
+  expect outcome(entered, [promise("Chaya", "early")]) == "early: Bilal Chaya"
 }

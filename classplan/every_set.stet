@@ -1,6 +1,6 @@
 // Finds the best set of classes, by filling every one that has a chance. It only skips a set that
 // would lose even if childcare weren't scarce, since without children the placing is exact.
-import ./choosing { is_better, lead_by_priority }
+import ./choosing { is_better, lead_by_priority, might_beat }
 import ./placing
 import ./roster { Roster }
 import ./staffing { Staffing }
@@ -30,8 +30,7 @@ pub fn best_roster(
 
 // Tries each set that has all of `chosen`, and any of `undecided`.
 fn Search.visit(edit self, chosen: [ClassId], undecided: [ClassId]) {
-  lead = lead_by_priority(@ample, chosen + undecided, @best)
-  if lead < 0 or (lead == 0 and chosen.size >= @best.offered.size) { return }
+  if not might_beat(@ample, chosen + undecided, chosen.size, @best) { return }
 
   class = undecided.first() else {
     if @fill(chosen.sorted()) is some(roster) and is_better(roster, @best) { @best = roster }

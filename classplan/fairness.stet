@@ -1,22 +1,29 @@
 // The rule that nobody is passed over, and a check of it. Like the other rules, it shares nothing
 // with the search, and is stated without the check's helpers.
-import ./center { Center, Childcare, Count, Learner, Name }
+import ./center { Center, Childcare, Class, Count, Learner, Name }
 import ./hours { Minute }
 import ./plan { ClassList, Plan }
+import ./promises { Promised }
 
-pub spec fn nobody_is_passed_over(center: Center, plan: Plan) -> Bool {
-  every each in plan.waiting { waits_fairly(center, plan, each.learner) }
+pub spec fn nobody_is_passed_over(center: Center, promised: Promised, plan: Plan) -> Bool {
+  every each in plan.waiting { waits_fairly(center, promised, plan, each.learner) }
 }
 
-spec fn waits_fairly(center: Center, plan: Plan, learner: Learner) -> Bool {
+spec fn waits_fairly(center: Center, promised: Promised, plan: Plan, learner: Learner) -> Bool {
   every at, list in plan.open {
-    if list.class.suits(learner) { is_rightly_left_out(center, plan, learner, at) }
+    if list.class.suits(learner) { is_rightly_left_out(center, promised, plan, learner, at) }
   }
 }
 
 // A classmate who makes way frees a seat, and perhaps childcare. Anyone else only frees childcare,
 // and their class has to keep its minimum.
-spec fn is_rightly_left_out(center: Center, plan: Plan, learner: Learner, at: Size) -> Bool {
+spec fn is_rightly_left_out(
+  center: Center,
+  promised: Promised,
+  plan: Plan,
+  learner: Learner,
+  at: Size,
+) -> Bool {
   opaque
 
   list = plan.open.get(at) else return false
@@ -27,10 +34,25 @@ spec fn is_rightly_left_out(center: Center, plan: Plan, learner: Learner, at: Si
         every other in left.learners {
           leaving: Name? = if other.children.is_empty() { none } else { other.name }
           not would_have_care(center, plan, learner, list, leaving)
-            or is_ahead(center, other, learner)
+            or comes_first(center, promised, other, left.class, learner, list.class)
         }
       }
     }
+}
+
+// Someone who would have their promised seat comes first, and then someone who has any promise.
+spec fn comes_first(
+  center: Center,
+  promised: Promised,
+  learner: Learner,
+  class: Class,
+  other: Learner,
+  other_class: Class,
+) -> Bool {
+  is_kept = promised.get(learner.name) == class.name
+  if is_kept != (promised.get(other.name) == other_class.name) { return is_kept }
+  if promised.has(learner.name) != promised.has(other.name) { return promised.has(learner.name) }
+  is_ahead(center, learner, other)
 }
 
 spec fn is_ahead(center: Center, learner: Learner, other: Learner) -> Bool {
@@ -80,29 +102,36 @@ spec fn can_be_grouped(limits: [Count], caregivers: Int) -> Bool {
   caregivers > 0 and can_be_grouped(limits[min(limits[0], limits.size)..], caregivers - 1)
 }
 
-pub fn check_fairness(center: Center, plan: Plan) -> Bool {
-  claim if result { nobody_is_passed_over(center, plan) }
+pub fn check_fairness(center: Center, plan: Plan, promised: Promised = Map()) -> Bool {
+  claim if result { nobody_is_passed_over(center, promised, plan) }
 
   minutes = tightest_minutes(center)
-  plan.waiting.all(each => check_learner(center, plan, each.learner, minutes))
+  plan.waiting.all(each => check_learner(center, promised, plan, each.learner, minutes))
 }
 
-fn check_learner(center: Center, plan: Plan, learner: Learner, minutes: [Minute]) -> Bool {
-  claim if result { waits_fairly(center, plan, learner) }
+fn check_learner(
+  center: Center,
+  promised: Promised,
+  plan: Plan,
+  learner: Learner,
+  minutes: [Minute],
+) -> Bool {
+  claim if result { waits_fairly(center, promised, plan, learner) }
 
   every at, list in plan.open {
-    not list.class.suits(learner) or check_left_out(center, plan, learner, at, minutes)
+    not list.class.suits(learner) or check_left_out(center, promised, plan, learner, at, minutes)
   }
 }
 
 fn check_left_out(
   center: Center,
+  promised: Promised,
   plan: Plan,
   learner: Learner,
   at: Size,
   minutes: [Minute],
 ) -> Bool {
-  claim if result { is_rightly_left_out(center, plan, learner, at) }
+  claim if result { is_rightly_left_out(center, promised, plan, learner, at) }
 
   list = plan.open[at]
   has_seat = list.learners.size < list.class.max_size
@@ -113,11 +142,32 @@ fn check_left_out(
     can_make_way = left_at == at or (has_seat and left.learners.size > left.class.min_size)
     not can_make_way or left.learners.all(other => {
       (lacks_care_now and other.children.is_empty())
-        or check_ahead(center, other, learner)
+        or check_first(center, promised, other, left.class, learner, list.class)
         or (not other.children.is_empty()
           and lacks_care(center, plan, learner, list, other.name, minutes))
     })
   }
+}
+
+fn check_first(
+  center: Center,
+  promised: Promised,
+  learner: Learner,
+  class: Class,
+  other: Learner,
+  other_class: Class,
+) -> Bool {
+  claim if result {
+    comes_first(center, promised, learner, class, other, other_class)
+  }
+
+  lead = entitlement(promised, learner, class) - entitlement(promised, other, other_class)
+  lead > 0 or (lead == 0 and check_ahead(center, learner, other))
+}
+
+fn entitlement(promised: Promised, learner: Learner, class: Class) -> Int {
+  name = promised.get(learner.name) else return 0
+  if name == class.name { 2 } else { 1 }
 }
 
 fn check_ahead(center: Center, learner: Learner, other: Learner) -> Bool {

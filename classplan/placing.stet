@@ -45,8 +45,18 @@ fn is_short_of_childcare(roster: Roster, class: ClassId) -> Bool {
   roster.shortfall(class) > 0 and roster.term.candidates[class].any(each => roster.is_waiting(each))
 }
 
-// Gives each waiting learner a place if there is one, in the order of the queue.
+// Gives each waiting learner their promised seat if it's free, in the order of the queue.
+pub fn seat_as_promised(edit roster: Roster) {
+  term = roster.term
+  for learner, promise in term.promised_class {
+    if promise is some(class) and roster.is_waiting(learner) { _ = roster.try_seat(learner, class) }
+  }
+}
+
+// Keeps the promises that it can, and then gives each waiting learner a place if there is one, in
+// the order of the queue.
 fn seat_by_priority(edit roster: Roster) {
+  seat_as_promised(edit roster)
   var dead_ends = DeadEnds()
   for learner in 0..roster.term.queue.size {
     if roster.is_waiting(learner) { admit(edit roster, learner, edit dead_ends) }
@@ -58,7 +68,7 @@ fn seat_by_priority(edit roster: Roster) {
 pub type DeadEnds = Set<(ClassId, FamilyKind)>
 
 // Gives a waiting learner a place if there is one. Someone who has a place may be moved to another
-// class that suits them, but never loses it.
+// class that suits them, unless it's the seat that they were promised, but never loses it.
 pub fn admit(edit roster: Roster, learner: LearnerId, edit dead_ends: DeadEnds) {
   var tried = DeadEnds()
   if not make_room(edit roster, learner, dead_ends, edit tried) { dead_ends.add_all(tried) }
@@ -105,7 +115,7 @@ fn make_room(
 }
 
 fn has_way_out(roster: Roster, learner: LearnerId, dead_ends: DeadEnds) -> Bool {
-  roster.term.options[learner].any(class => {
+  not roster.is_kept(learner) and roster.term.options[learner].any(class => {
     roster.is_offered[class]
       and roster.class_of[learner] != class
       and not dead_ends.has((class, roster.term.family_kinds[learner]))
@@ -123,17 +133,28 @@ fn top_up_all(edit roster: Roster) {
   for class in copy roster.offered { top_up(edit roster, class) }
 }
 
-// Brings a class as near to its minimum as it can, without taking another below its own.
+// Brings a class as near to its minimum as it can, without taking another below its own. Nobody is
+// moved from a promised seat until there's no other way.
 fn top_up(edit roster: Roster, class: ClassId) {
+  recruit_enough(edit roster, class, breaks_promises: false)
+  if roster.term.has_promises() { recruit_enough(edit roster, class, breaks_promises: true) }
+}
+
+fn recruit_enough(edit roster: Roster, class: ClassId, breaks_promises: Bool) {
   while roster.shortfall(class) > 0 {
     var tried = Set<ClassId>()
-    if not recruit(edit roster, class, edit tried) { return }
+    if not recruit(edit roster, class, breaks_promises, edit tried) { return }
   }
 }
 
 // Adds one learner to a class, if need be by a chain of moves in which each class that loses one
 // recruits another. If that fails, everyone is back where they were.
-fn recruit(edit roster: Roster, class: ClassId, edit tried: Set<ClassId>) -> Bool {
+fn recruit(
+  edit roster: Roster,
+  class: ClassId,
+  breaks_promises: Bool,
+  edit tried: Set<ClassId>,
+) -> Bool {
   _ = tried.add(class)
   term = roster.term
   for learner in term.smallest_families_first[class] {
@@ -142,8 +163,12 @@ fn recruit(edit roster: Roster, class: ClassId, edit tried: Set<ClassId>) -> Boo
 
   for learner in term.smallest_families_first[class] {
     source = roster.class_of[learner] else continue
+    if roster.is_kept(learner) and not breaks_promises { continue }
     if tried.has(source) or not roster.try_move(learner, class) { continue }
-    if roster.shortfall(source) <= 0 or recruit(edit roster, source, edit tried) { return true }
+    if roster.shortfall(source) <= 0 or recruit(edit roster, source, breaks_promises, edit tried) {
+      return true
+    }
+
     _ = roster.unseat(learner)
     roster.put_back(learner, source)
   }
@@ -223,7 +248,8 @@ fn fill_in_order(edit roster: Roster, class: ClassId, waiting: [LearnerId]) {
 
 // Meeting minimums and moving parents can leave a place empty, or with someone who came later or
 // could go elsewhere. This hands such places on until there are none, and keeps every minimum. It
-// ends because each change is for someone earlier in the queue than all who lose by it.
+// ends because each change keeps more promises, or keeps as many and is for someone earlier in the
+// queue than all who lose by it.
 fn restore_priority(edit roster: Roster) {
   // Looking for a move costs the most and seldom helps, so it waits until nothing else does.
   while hand_on_places(edit roster, tries_moves: false)
@@ -265,16 +291,24 @@ fn replace_anywhere(
   term = roster.term
   kind = term.family_kinds[learner]
   for class in term.options[learner] {
-    if not roster.is_offered[class] or not tried.add((class, kind)) { continue }
-    rivals = roster.rivals(learner, class).filter(rival => tries_moves or rival > learner)
+    if not roster.is_offered[class] { continue }
+    if not tried.add((class, kind)) and not term.is_promised(learner, class) { continue }
+    rivals = roster.rivals(learner, class)
+      .filter(rival => tries_moves or gives_way(roster, rival, learner, class))
     if replace_one(edit roster, learner, class, rivals) { return true }
   }
 
   false
 }
 
-// Seats a learner in place of the first of these rivals who came later, or who has another class to
-// go to. If there's none, it changes nothing.
+// Says whether a rival has to give up their place, so that a learner can have a seat in this class.
+fn gives_way(roster: Roster, rival: LearnerId, learner: LearnerId, class: ClassId) -> Bool {
+  (not roster.term.is_promised(learner, class), learner) < (not roster.is_kept(rival), rival)
+}
+
+// Seats a learner in place of the first of these rivals who has to give way, or who has another
+// class to go to. A promise is only broken to keep another. If there's no such rival, it changes
+// nothing.
 fn replace_one(
   edit roster: Roster,
   learner: LearnerId,
@@ -282,9 +316,11 @@ fn replace_one(
   rivals: [LearnerId],
 ) -> Bool {
   for rival in rivals {
+    if roster.is_kept(rival) and not roster.term.is_promised(learner, class) { continue }
+    may_wait = gives_way(roster, rival, learner, class)
     left = roster.unseat(rival)
     if (left == class or roster.shortfall(left) <= 0) and roster.try_seat(learner, class) {
-      if rival > learner or seat_anywhere(edit roster, rival) { return true }
+      if may_wait or seat_anywhere(edit roster, rival) { return true }
       _ = roster.unseat(learner)
     }
 
@@ -295,16 +331,24 @@ fn replace_one(
 }
 
 // Seats the first waiting parent for whom families with later dates can make way, however many of
-// them it takes.
+// them it takes. Those in promised seats don't.
 fn replace_later_families(edit roster: Roster) -> Bool {
   term = roster.term
 
-  // This holds those who have a seat, as far as the end of the date that the loop has reached.
+  // This holds those in promised seats, and the others who have a seat, as far as the end of the
+  // date that the loop has reached.
   var ahead = Roster.new(term, roster.offered), first_later = 0
+  for seat in roster.seats_from(0) {
+    if roster.is_kept(seat.learner) { ahead.put_back(seat.learner, seat.class) }
+  }
+
   var tried = DeadEnds()  // What failed for one family would fail for a later one like it.
-  for id, learner in term.queue {
-    while term.queue.get(first_later)?.waiting_since == learner.waiting_since {
-      if roster.class_of[first_later] is some(class) { ahead.put_back(first_later, class) }
+  for id, rank in term.ranks {
+    while term.ranks.get(first_later) == rank {
+      if roster.class_of[first_later] is some(class) and not roster.is_kept(first_later) {
+        ahead.put_back(first_later, class)
+      }
+
       first_later += 1
     }
 
@@ -313,7 +357,8 @@ fn replace_later_families(edit roster: Roster) -> Bool {
       if not tried.add((class, term.family_kinds[id])) or not ahead.try_seat(id, class) { continue }
       var trial = copy ahead
       _ = ahead.unseat(id)
-      if regain_minimums(edit trial, roster.seats_from(first_later), class) {
+      later = roster.seats_from(first_later).filter(seat => not roster.is_kept(seat.learner))
+      if regain_minimums(edit trial, later, class) and trial.kept().size >= roster.kept().size {
         roster = trial
         return true
       }

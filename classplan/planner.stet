@@ -17,7 +17,7 @@ import ./term { ClassId, LearnerId, Term }
 pub fn propose(center: Center, promised: Promised = Map()) -> Plan {
   claim rules.closed_classes_are_in_order(result.closed, result.waiting)
 
-  term = Term.new(center)
+  term = Term.new(center, promised)
   staffing = Staffing.new(center)
   roster = choosing.choose_classes(term, staffing)
   waiting = waiting_list(roster)
@@ -41,7 +41,11 @@ fn class_lists(center: Center, roster: Roster, staffing: Staffing) -> List<Class
 }
 
 fn learners_of(roster: Roster, ids: [LearnerId]) -> List<Learner> {
-  ids.sorted().map(id => roster.term.queue[id])
+  roster.term.in_list_order(ids).map(id => roster.term.queue[id])
+}
+
+fn everyone(term: Term) -> List<LearnerId> {
+  term.in_list_order(List.filled_by(term.queue.size, id => LearnerId(id)))
 }
 
 // Periods with the same groups share one list.
@@ -62,7 +66,7 @@ fn care_lists(center: Center, roster: Roster) -> List<CareList> {
 
 fn care_groups(center: Center, roster: Roster, period: Period) -> List<CareGroup> {
   var places = List<CarePlace>()
-  for id in period.classes.flat_map(class => roster.members[class]).sorted() {
+  for id in roster.term.in_list_order(period.classes.flat_map(class => roster.members[class])) {
     parent = roster.term.queue[id]
     for child in parent.children { places.push(CarePlace { child, parent: parent.name }) }
   }
@@ -98,29 +102,26 @@ fn closed_class(roster: Roster, staffing: Staffing, class: ClassId) -> ClosedCla
   var trial = copy roster
   placing.add_class(edit trial, class)
   left_out = roster.term.candidates[class].filter(id => trial.is_waiting(id))
+  moves = moving.other_moves(trial, roster.class_of, class)
   ClosedClass {
     class: roster.term.classes[class],
     short_by: max(trial.shortfall(class), 0),
     has_teacher: staffing.can_teach(trial.offered),
     ready: learners_of(roster, trial.members[class].filter(id => roster.is_waiting(id))),
     movable: learners_of(roster, trial.members[class].filter(id => not roster.is_waiting(id))),
-    other_moves: moving.other_moves(trial, roster.class_of, class).map(seat => Move {
-      learner: roster.term.queue[seat.learner],
-      class: roster.term.classes[seat.class],
-    }),
+    other_moves: moves
+      .sorted_by(seat => roster.term.list_positions[seat.learner])
+      .map(seat => Move {
+        learner: roster.term.queue[seat.learner],
+        class: roster.term.classes[seat.class],
+      }),
     without_care: if trial.is_full(class) { [] } else { learners_of(roster, left_out) },
   }
 }
 
 fn waiting_list(roster: Roster) -> List<Waiting> {
-  var waiting = List<Waiting>()
-  for id, learner in roster.term.queue {
-    if roster.is_waiting(id) {
-      waiting.push(Waiting { learner, obstacle: obstacle(roster, id) })
-    }
-  }
-
-  waiting
+  waiting = everyone(roster.term).filter(id => roster.is_waiting(id))
+  waiting.map(id => Waiting { learner: roster.term.queue[id], obstacle: obstacle(roster, id) })
 }
 
 fn obstacle(roster: Roster, learner: LearnerId) -> Obstacle {
@@ -136,7 +137,8 @@ fn obstacle(roster: Roster, learner: LearnerId) -> Obstacle {
 fn changes(roster: Roster, promised: Promised) -> List<Change> {
   term = roster.term
   var found = List<Change>()
-  for id, learner in term.queue {
+  for id in everyone(term) {
+    learner = term.queue[id]
     seat = roster.class_of[id].map(class => term.classes[class].name)
     if difference_between(promised.get(learner.name), seat) is some(difference) {
       found.push(Change { learner: learner.name, difference })

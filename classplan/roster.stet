@@ -42,6 +42,18 @@ pub fn Roster.offered_with(self, more: [ClassId]) -> List<ClassId> { (@offered +
 
 pub fn Roster.is_waiting(self, learner: LearnerId) -> Bool { @class_of[learner] is none }
 
+// Says whether a learner is in the seat that they were promised.
+pub fn Roster.is_kept(self, learner: LearnerId) -> Bool {
+  @class_of[learner] is some(class) and @term.is_promised(learner, class)
+}
+
+// Returns the learners who are in their promised seats, in the order of the queue.
+pub fn Roster.kept(self) -> List<LearnerId> {
+  List
+    .filled_by(@term.promised_class.size, at => LearnerId(at))
+    .filter(learner => @is_kept(learner))
+}
+
 pub fn Roster.is_full(self, class: ClassId) -> Bool {
   @members[class].size >= @term.classes[class].max_size
 }

@@ -286,7 +286,7 @@ pub fn broken_rule(center: Center, plan: Plan, promised: Promised = Map()) -> Ru
       and no_shift_has_two_classes(plan)
       and each_learner_is_placed_or_waiting(center, plan)
       and each_class_is_open_or_closed(center, plan)
-      and fairness.nobody_is_passed_over(center, plan)
+      and fairness.nobody_is_passed_over(center, promised, plan)
       and named_moves_can_be_made(center, plan)
       and changes_are_exact(center, promised, plan)
   }
@@ -301,7 +301,7 @@ pub fn broken_rule(center: Center, plan: Plan, promised: Promised = Map()) -> Ru
   if not check_shifts(plan) { return :one_class_per_shift }
   if not check_all_learners(center, plan) { return :placed_or_waiting }
   if not check_all_classes(center, plan) { return :open_or_closed }
-  if not fairness.check_fairness(center, plan) { return :fairness }
+  if not fairness.check_fairness(center, plan, promised) { return :fairness }
   if not plan.closed.all(closed => check_moves(center, plan, closed)) { return :named_moves }
   if not check_changes(center, promised, plan) { return :exact_changes }
   none

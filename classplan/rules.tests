@@ -209,3 +209,13 @@ test "a change that's left out, repeated, made up or untrue is caught" {
 
   expect broken_rule(center, plan, promised) == :exact_changes
 }
+
+test "a seat that went to someone with a weaker promise or none is caught" {
+  learners = [learner("Amal", morning, 0), learner("Bilal", morning, 1)]
+  center = center_of([class("early", morning, 1, 1)], learners)
+  promised = Promised.of_pairs(
+    each([("Bilal", "early")], [("Bilal", "late")], [("Amal", "late"), ("Bilal", "early")])
+  )
+  expect broken_rule(center, planner.propose(center, promised), promised) is none
+  expect broken_rule(center, planner.propose(center), promised) == :fairness
+}

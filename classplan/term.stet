@@ -1,8 +1,10 @@
 // A center in the form that the search needs. Learners and classes are known by their positions.
 import ./care { Family, Load, Timetable }
 import ./center { Center, Class, Learner }
+import ./promises { Promised }
 
-// A learner's position in the queue, where 0 has waited longest.
+// A learner's position in the queue. Those with a promise come first, and then the others, each in
+// order of waiting date.
 pub type LearnerId = Size
 pub type ClassId = Size
 
@@ -13,16 +15,27 @@ pub data Term {
   classes: List<Class>,
   timetable: Timetable,
   queue: List<Learner>,
+  ranks: List<Size>,  // It rises along the queue, and is the same where a plan may place either.
+  list_positions: List<Size>,  // Where each one comes in the plan's lists, which ignore promises.
   families: List<Family>,
   family_kinds: List<FamilyKind>,
   options: List<List<ClassId>>,                    // For each learner, the classes that suit them.
   candidates: List<List<LearnerId>>,               // For each class, the learners that it suits.
   smallest_families_first: List<List<LearnerId>>,  // The same learners, in that order.
+  // For each learner with a promise, its class, if they could attend.
+  promised_class: List<ClassId?>,
+  holders: List<List<LearnerId>>,  // For each class, the learners who have it in `promised_class`.
 }
 
-pub fn Term.new(center: Center) -> Term {
+pub fn Term.new(center: Center, promised: Promised = Map()) -> Term {
   // The sort is stable, so among equal dates the one who was entered first is ahead.
-  queue = center.learners.sorted_by(learner => learner.waiting_since)
+  by_date = center.learners.sorted_by(learner => learner.waiting_since)
+  list_positions =
+    List.filled_by(by_date.size, at => Size(at)).sorted_by(at => not promised.has(by_date[at].name))
+  queue = list_positions.map(at => by_date[at])
+  standings = queue.map(learner => (not promised.has(learner.name), learner.waiting_since))
+  ranks = standings.map(standing => Size(standings.partition_point(each => each < standing)))
+
   var options = List.filled(queue.size, List<ClassId>())
   var candidates = List.filled(center.classes.size, List<LearnerId>())
   for learner_id, learner in queue {
@@ -47,15 +60,33 @@ pub fn Term.new(center: Center) -> Term {
   })
 
   timetable = Timetable.new(center)
+  empty = Load.new(timetable)
+  promised_class = List.filled_by(queue.count(learner => promised.has(learner.name)), id => {
+    name = promised.get(queue[id].name)
+    class: ClassId? = options[id].first_where(
+      each => center.classes[each].name == name and empty.fits(families[id], each)
+    )
+    class
+  })
+
+  var holders = List.filled(center.classes.size, List<LearnerId>())
+  for id, promise in promised_class {
+    if promise is some(class) { holders[class].push(id) }
+  }
+
   Term {
     classes: center.classes,
     timetable,
     queue,
+    ranks,
+    list_positions,
     families,
     family_kinds,
     options,
     candidates,
     smallest_families_first,
+    promised_class,
+    holders,
   }
 }
 
@@ -82,3 +113,13 @@ pub fn Term.with_ample_childcare(self) -> Term {
 }
 
 pub fn Term.is_parent(self, learner: LearnerId) -> Bool { not @families[learner].is_empty() }
+
+pub fn Term.has_promises(self) -> Bool { not @promised_class.is_empty() }
+
+pub fn Term.is_promised(self, learner: LearnerId, class: ClassId) -> Bool {
+  learner < @promised_class.size and @promised_class[learner] == class
+}
+
+pub fn Term.in_list_order(self, learners: [LearnerId]) -> List<LearnerId> {
+  learners.sorted_by(learner => @list_positions[learner])
+}
