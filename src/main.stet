@@ -1,5 +1,5 @@
 // Reads a center from a JSON file, and prints its plan.
-import classplan { Center, Count }
+import classplan { Center, Count, Promise }
 import cli
 import io
 import json
@@ -10,15 +10,21 @@ import ./report
 data Options {
   file: cli.FileOrDash,  // the center as JSON, or - for standard input
   nearest: Count = 5,    // describe this many closed classes
+  keep: cli.File?,       // keep the promised seats in this file, and list the changes
   save: cli.File?,       // also write the seats to this new file
 }
 
 Options is cli.Cli {
-  file as "FILE", nearest as "--nearest N", save as "--save FILE"
+  file as "FILE", nearest as "--nearest N", keep as "--keep FILE", save as "--save FILE"
 }
 
 fn stop(exit_code: u8, message: Str) -> u8 {
   io.report(exit_code, "classplan: {system.unquoted_line(message)}")
+}
+
+fn read_promises(keep: cli.File?) -> List<Promise> {
+  file = keep else return []
+  json.decode_strict<List<Promise>>(io.read(file.path()))
 }
 
 fn main() -> u8 {
@@ -27,7 +33,14 @@ fn main() -> u8 {
 
   // The reading is strict, since a misspelled "children" would place a parent without childcare.
   center = json.decode_strict<Center>(input) catch e { return stop(1, "{e}") }
-  plan = classplan.make_plan(center) catch e { return stop(1, "{e}") }
+  promises = read_promises(options.keep) catch e {
+    return match e {
+      io.Error(reason) => stop(2, "{reason}")
+      json.Error(reason) => stop(1, "in the promised seats, {reason}")
+    }
+  }
+
+  plan = classplan.make_plan(center, promises) catch e { return stop(1, "{e}") }
 
   // Saving comes first, so that no lists go out whose seats weren't saved.
   if options.save is some(file) {
@@ -36,9 +49,8 @@ fn main() -> u8 {
     }
   }
 
-  io.with_stdout(print => print(report.text(plan, options.nearest))) catch e {
-    return stop(3, "the output is incomplete: {e}")
-  }
+  text = report.text(plan, options.nearest, shows_changes: options.keep is not none)
+  io.with_stdout(print => print(text)) catch e { return stop(3, "the output is incomplete: {e}") }
 
   0
 }

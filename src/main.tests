@@ -366,3 +366,127 @@ test "of two runs that save to one file at once, only one does" with scenarios {
 test "a crash or a failing disk leaves all of the seats or no file" with scenarios {
   with_tool(() => scenarios.check_all_or_nothing("center.json --save seats.json"))
 }
+
+fn run_keeping(to_keep: List<Promise>) -> Text {
+  write_file("promised.json", json.encode(to_keep))
+  result = run_command("center.json --keep promised.json")
+  expect result.exit_code == 0 and result.stderr == ""
+  result.stdout
+}
+
+fn changes(output: Str) -> Text { between(output, "CHANGES", "CLASS LISTS") }
+
+test "--keep holds a class open for those who were promised it" with scenarios {
+  with_tool(() => {
+    write_first_center()
+    expect run_command("center.json --save first.json").exit_code == 0
+    write_center(
+      ["A1 morning", "A2 morning"],
+      [
+        learner("Ali", "A2", [morning], 1),
+        learner("Bea", "A1", [morning], 2),
+        learner("Cem", "A1", [morning], 3),
+        learner("Eli", "A2", [morning], 5),
+        learner("Fay", "A1", [morning], 6),
+      ],
+    )
+
+    afresh = run_command("center.json").stdout
+    expect class_lists(afresh) == "A2 morning: Ali Eli" and not afresh.contains("CHANGES")
+
+    kept = run_command("center.json --keep first.json --save second.json").stdout
+    expect class_lists(kept) == "A1 morning: Bea Cem Fay"
+    expect kept.starts_with("""
+      Classes open: 1 of 2. Learners placed: 3 of 5.
+
+      CHANGES
+        Fay: joins A1 morning
+        Dua: has left A1 morning
+
+      CLASS LISTS
+      """)
+
+    again = run_command("center.json --keep second.json").stdout
+    expect class_lists(again) == class_lists(kept) and changes(again) == "None."
+  })
+}
+
+const both_classes: List<Str> = ["A1 morning", "A1 evening"]
+
+test "the learners of a class that closes come before those without a promise" with scenarios {
+  with_tool(() => {
+    write_center(both_classes[each(0, 1)..], [
+      learner("Ali", "A1", [evening], 1),
+      learner("Bea", "A1", [evening], 2),
+      learner("Cem", "A1", [evening], 3),
+      learner("Dua", "A1", [morning, evening], 4),
+    ])
+
+    output = run_keeping(promises("A1 evening", ["Bea", "Cem"]) + promises("A1 morning", ["Dua"]))
+    expect class_lists(output) == "A1 evening: Bea Cem Dua"
+    expect changes(output) == "  Dua: moves from A1 morning to A1 evening"
+  })
+}
+
+test "two promised seats count for more than a place for all three" with scenarios {
+  with_tool(() => {
+    write_center(both_classes, [
+      learner("Ali", "A1", [evening], 1),
+      learner("Bea", "A1", [morning, evening], 2),
+      learner("Cem", "A1", [morning, evening], 3),
+    ])
+
+    output = run_keeping(promises("a1  Morning", [" ali"]) + promises("A1 morning", ["Bea", "Cem"]))
+    expect class_lists(output) == "A1 morning: Bea Cem"
+    expect changes(output) == "  Ali: loses the seat in A1 morning"
+  })
+}
+
+test "with no promises to keep, the plan is as usual and everyone in it joins" with scenarios {
+  with_tool(() => {
+    write_first_center()
+    joins = ["Bea", "Cem", "Dua"].map(name => "  {name}: joins A1 morning\n").join("")
+    expect run_keeping([])
+      == run_command("center.json").stdout.replace("CLASS LISTS", "CHANGES\n{joins}\nCLASS LISTS")
+  })
+}
+
+test "promises with a learner twice or of the wrong form are refused, and nothing is saved"
+    with scenarios {
+  command = "center.json --keep promised.json --save seats.json"
+  with_tool(() => {
+    write_first_center()
+    expect run_command(command) == CommandResult {
+      exit_code: 2,
+      stderr: "classplan: \"promised.json\": no such file or folder\n",
+    }
+
+    write_file("promised.json", json.encode(promises("A1 morning", ["Bea", "bea"])))
+    expect run_command(command)
+      == refusal(`"Bea" is listed twice in the promised seats: remove one`)
+
+    for text in [
+      "",
+      "null",
+      `{"learner": "Bea", "class": "A1 morning"}`,
+      `[{"learner": "Bea"}]`,
+      `[{"learner": " ", "class": "A1 morning"}]`,
+      `[{"learner": "Bea", "class": 1}]`,
+      `[{"learner": "Bea", "class": "A1 morning", "level": "A1"}]`,
+    ] {
+      write_file("promised.json", text)
+      result = run_command(command)
+      expect result.exit_code == 1 and result.stdout == ""
+      expect result.stderr.starts_with("classplan: in the promised seats, ")
+    }
+
+    expect read_file("seats.json") is none
+  })
+}
+
+test "a name in the promises can't forge a line or control the terminal" with scenarios {
+  with_tool(() => {
+    output = run_keeping(promises("X\n\u{1b}[2J", ["Y\n\u{1b}[2J"]))
+    expect changes(output).lines().size == 8 and not output.contains("\u{1b}")
+  })
+}

@@ -1,10 +1,12 @@
 // Writes a plan as text for staff.
-import classplan { CareList, Class, ClassList, ClosedClass, Learner, Move, Obstacle, Plan, Waiting }
+import classplan {
+  CareList, Change, Class, ClassList, ClosedClass, Learner, Move, Obstacle, Plan, Waiting,
+}
 import printf
 import unicode
 
 // Only the `nearest` closed classes are described.
-pub fn text(plan: Plan, nearest: Int) -> Text {
+pub fn text(plan: Plan, nearest: Int, shows_changes: Bool = false) -> Text {
   placed = plan.open.sum(list => list.learners.size)
   summary = "Classes open: {plan.open.size} of {plan.open.size + plan.closed.size}. "
     + "Learners placed: {placed} of {placed + plan.waiting.size}.\n"
@@ -14,7 +16,7 @@ pub fn text(plan: Plan, nearest: Int) -> Text {
     closed.push("Not shown: {plan.closed.size - nearest}. Raise --nearest to see them.\n")
   }
 
-  sections = [
+  var sections: List<Text> = [
     summary,
     section("CLASS LISTS", plan.open.map(list => class_list(list))),
     section("CHILDCARE LISTS", plan.care.map(list => care_list(list))),
@@ -24,6 +26,10 @@ pub fn text(plan: Plan, nearest: Int) -> Text {
       if plan.waiting.is_empty() { [] } else { [waiting_list(plan.waiting)] },
     ),
   ]
+
+  if shows_changes {
+    sections.insert(1, section("CHANGES", change_list(plan.changes)))
+  }
 
   sections.join("\n")
 }
@@ -37,6 +43,21 @@ fn line(content: Str) -> Text { "{printf.replace_control_chars(content)}\n" }
 
 fn indented_table(rows: [List<Text>]) -> Text {
   unicode.format_table(rows, []).lines().map(row => "  {row}\n").join("")
+}
+
+fn change_list(changes: [Change]) -> List<Text> {
+  if changes.is_empty() { [] } else { [changes.map(each => change(each)).join("")] }
+}
+
+fn change(each: Change) -> Text {
+  news = match each.difference {
+    :joins(class) => "joins {class}"
+    :moves(promised, class) => "moves from {promised} to {class}"
+    :loses_seat(promised) => "loses the seat in {promised}"
+    :has_left(promised) => "has left {promised}"
+  }
+
+  line("  {each.learner}: {news}")
 }
 
 fn heading(class: Class) -> Text { line("{class.name} ({class.level}, {class.hours})") }
