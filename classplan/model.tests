@@ -2,6 +2,7 @@
 import ./center { Center, Child, Childcare, Class, Learner, Teacher }
 import ./hours { Hours }
 import ./plan { Plan }
+import ./promises { Promised }
 import ./samples { range_of }
 
 // For each learner in the order that they were entered, the position of their class.
@@ -206,4 +207,45 @@ pub fn best_merit(center: Center, edit seats: Seats) -> List<Int>? {
   }
 
   merits.sorted().first()
+}
+
+pub fn is_as_promised(center: Center, promised: Promised, id: Int, seat: Int?) -> Bool {
+  seat is some(at) and promised.get(center.learners[id].name) == center.classes[at].name
+}
+
+// How many aren't in a promised seat, the merit for promised learners and for the others, how many
+// classes are open, and whether each learner in order of priority is out of a promised seat. It's
+// smaller for a better plan.
+pub type Standing = (Int, List<Int>, List<Int>, Int, List<Bool>)
+
+pub fn standing(center: Center, promised: Promised, seats: Seats) -> Standing {
+  ids = range_of(seats.size)
+  has_promise = center.learners.map(learner => promised.has(learner.name))
+  is_unkept = ids
+    .sorted_by(id => center.learners[id].waiting_since)
+    .map(id => not is_as_promised(center, promised, id, seats[id]))
+
+  (
+    is_unkept.count(each => each),
+    merit(center, ids.map(id => if has_promise[id] { seats[id] } else { none })),
+    merit(center, ids.map(id => if has_promise[id] { none } else { seats[id] })),
+    range_of(center.classes.size).count(at => seats.has(at)),
+    is_unkept,
+  )
+}
+
+// Tries every way of seating the learners who come after those in `seats`.
+pub fn best_standing(center: Center, promised: Promised, seats: Seats) -> Standing? {
+  learner = center.learners.get(seats.size) else {
+    return if is_allowed(center, seats) { standing(center, promised, seats) } else { none }
+  }
+
+  var choices: Seats = [none]
+  for at, class in center.classes {
+    if can_attend(learner, class) and seats.count(seat => seat == at) < class.max_size {
+      choices.push(at)
+    }
+  }
+
+  choices.filter_map(choice => best_standing(center, promised, seats + [choice])).sorted().first()
 }

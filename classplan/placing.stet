@@ -1,5 +1,6 @@
 // Places learners in a given set of classes.
 import ./care { is_as_easy }
+import ./exchanging
 import ./moving
 import ./roster { Roster, Seat }
 import ./term { ClassId, FamilyKind, LearnerId, Term }
@@ -248,11 +249,12 @@ fn fill_in_order(edit roster: Roster, class: ClassId, waiting: [LearnerId]) {
 
 // Meeting minimums and moving parents can leave a place empty, or with someone who came later or
 // could go elsewhere. This hands such places on until there are none, and keeps every minimum. It
-// ends because each change keeps more promises, or keeps as many and is for someone earlier in the
-// queue than all who lose by it.
+// ends because each change makes a better roster, or else seats someone in place of one who has the
+// same rank, and is behind them in the queue.
 fn restore_priority(edit roster: Roster) {
   // Looking for a move costs the most and seldom helps, so it waits until nothing else does.
-  while hand_on_places(edit roster, tries_moves: false)
+  while (roster.term.has_promises() and exchanging.make_exchanges(edit roster))
+    or hand_on_places(edit roster, tries_moves: false)
     or replace_later_families(edit roster)
     or hand_on_places(edit roster, tries_moves: true) {}
 }

@@ -91,6 +91,17 @@ pub fn Roster.most_with_care(self, learners: [LearnerId], class: ClassId) -> Lis
   @load.most_that_fit(learners.map(each => @term.families[each]), class).map(at => learners[at])
 }
 
+// Says whether the childcare has room for a learner's children during a class, once they have left
+// any that they're in.
+pub fn Roster.would_have_care(self, learner: LearnerId, class: ClassId) -> Bool {
+  family = @term.families[learner]
+  if family.is_empty() { return true }
+
+  var load = copy @load
+  if @class_of[learner] is some(left) { load.remove(family, left) }
+  load.fits(family, class)
+}
+
 // Seats a waiting learner in a class that suits them, and takes their children into care, or
 // returns false and changes nothing.
 pub fn Roster.try_seat(edit self, learner: LearnerId, class: ClassId) -> Bool {

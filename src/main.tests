@@ -490,3 +490,24 @@ test "a name in the promises can't forge a line or control the terminal" with sc
     expect changes(output).lines().size == 8 and not output.contains("\u{1b}")
   })
 }
+
+test "a short class is topped up by a newcomer, or else by the last promised learner who can"
+    with scenarios {
+  learners = [
+    learner("Ali", "A1", [morning], 1),
+    learner("Bea", "A1", [morning, evening], 2),
+    learner("Cem", "A1", [morning, evening], 3),
+    learner("Dua", "A1", [evening], 4),
+  ]
+
+  to_keep = promises("A1 morning", ["Ali"]) + promises("A1 evening", ["Bea", "Cem", "Dua"])
+  with_tool(() => {
+    write_center(both_classes, learners)
+    output = run_keeping(to_keep)
+    expect class_lists(output) == "A1 morning: Ali Cem; A1 evening: Bea Dua"
+    expect changes(output) == "  Cem: moves from A1 evening to A1 morning"
+
+    write_center(both_classes, learners + [learner("Eli", "A1", [morning], 5)])
+    expect changes(run_keeping(to_keep)) == "  Eli: joins A1 morning"
+  })
+}
