@@ -66,6 +66,10 @@ pub fn group_sizes(limits: [Count]) -> List<Size> {
 // What a learner needs of the childcare: each child's group limit, in rising order.
 pub type Family = List<Count>
 
+// Returns a key that sorts the smallest families first. Between families of one size, the one whose
+// children may be in larger groups is easier to fit.
+pub fn burden(family: [Count]) -> (Int, List<Int>) { (family.size, family.map(limit => -limit)) }
+
 // The group limits of the children who are in care in each period, in rising order.
 pub type Load { timetable: read Timetable, limits_by_period: List<List<Count>> }
 

@@ -460,3 +460,11 @@ test "promised childcare isn't given up for a longer wait" {
   entered.childcare = childcare(2, [morning])
   expect outcome(entered, [promise("Chaya", "early")]) == "early: Bilal Chaya"
 }
+
+test "of two promised families, the one that has another class moves, although it came first" {
+  classes = [class("early", morning, 1, 9), class("late", evening, 1, 9)]
+  learners = [parent("Amal", any_time, 0, [3]), parent("Bilal", morning, 1, [3, 4])]
+  entered = Center { ..center_of(classes, learners), childcare: childcare(2, [any_time]) }
+  expect outcome(entered, [promise("Amal", "early"), promise("Bilal", "early")])
+    == "early: Bilal; late: Amal"
+}

@@ -1,6 +1,8 @@
 // Finds the best set of classes, by filling every one that has a chance. It only skips a set that
-// would lose even if childcare weren't scarce, since without children the placing is exact.
+// would lose even if childcare weren't scarce, since without children the placing is exact, or one
+// that can't keep enough promises.
 import ./choosing { is_better, lead_by_priority, might_beat }
+import ./keeping
 import ./placing
 import ./roster { Roster }
 import ./staffing { Staffing }
@@ -33,6 +35,7 @@ fn Search.visit(edit self, chosen: [ClassId], undecided: [ClassId]) {
   if not might_beat(@ample, chosen + undecided, chosen.size, @best) { return }
 
   class = undecided.first() else {
+    if keeping.most_kept(@term, chosen) < @best.kept().size { return }
     if @fill(chosen.sorted()) is some(roster) and is_better(roster, @best) { @best = roster }
     return
   }

@@ -55,7 +55,7 @@ pub fn make_exchanges(edit roster: Roster) -> Bool {
   }
 }
 
-// Families that each fit may not fit together. Then this stops, and returns the one that didn't.
+// If a family doesn't fit, this stops halfway and returns it, with the class.
 fn make_steps(edit roster: Roster, steps: [Step]) -> (LearnerId, ClassId)? {
   for step in steps {
     if step.learner is some(learner) and step.source is not none { _ = roster.unseat(learner) }
@@ -92,7 +92,12 @@ fn best_steps(roster: Roster, without_care: Set<(LearnerId, ClassId)>) -> List<S
       if target == source { continue }
       gain = gain_of(roster.term, learner, source, target)
       if best.get((source, target)) is some(other) and not gain.exceeds(other.gain) { continue }
-      if target is some(class) and not roster.would_have_care(learner, class) { continue }
+
+      // Parents who are seated may free childcare for each other, so that's left to `make_steps`.
+      if source is none and target is some(class) and not roster.would_have_care(learner, class) {
+        continue
+      }
+
       best[(source, target)] = Step { learner, source, target, gain }
     }
   }

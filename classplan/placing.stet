@@ -1,6 +1,7 @@
 // Places learners in a given set of classes.
 import ./care { is_as_easy }
 import ./exchanging
+import ./keeping
 import ./moving
 import ./roster { Roster, Seat }
 import ./term { ClassId, FamilyKind, LearnerId, Term }
@@ -13,15 +14,22 @@ pub fn settle(term: Term, offered: [ClassId]) -> Roster {
   var left = copy offered
   loop {
     var roster = fill(term, left)
+    if not roster.has_every_minimum() { _ = keeping.choose_other_families(edit roster) }
     weakest =
       left.filter(class => roster.shortfall(class) > 0).max_by(class => roster.shortfall(class))
     if weakest is none {
-      restore_priority(edit roster)
+      finish(edit roster)
       return roster
     }
 
     left.retain(class => class != weakest)
   }
+}
+
+// Improves a roster that meets every minimum, until there's nothing more to try.
+fn finish(edit roster: Roster) {
+  restore_priority(edit roster)
+  while keeping.choose_other_families(edit roster) {}
 }
 
 // Places learners in all of these classes, some of which may stay below their minimum.
@@ -42,8 +50,22 @@ fn fill(term: Term, offered: [ClassId]) -> Roster {
   if minimums_first.has_every_minimum() { minimums_first } else { by_priority }
 }
 
+// Fills the seats that are empty, and returns whether every class then has its minimum.
+pub fn fill_the_rest(edit roster: Roster) -> Bool {
+  top_up_all(edit roster)
+  seat_by_priority(edit roster)
+  top_up_all(edit roster)
+  if not roster.has_every_minimum() { return false }
+  restore_priority(edit roster)
+  true
+}
+
+// Promised families are seated first, so they can also take the childcare of someone who has a
+// place elsewhere, and would have to move to this class.
 fn is_short_of_childcare(roster: Roster, class: ClassId) -> Bool {
-  roster.shortfall(class) > 0 and roster.term.candidates[class].any(each => roster.is_waiting(each))
+  roster.shortfall(class) > 0
+    and (roster.term.has_promises()
+      or roster.term.candidates[class].any(each => roster.is_waiting(each)))
 }
 
 // Gives each waiting learner their promised seat if it's free, in the order of the queue.
@@ -181,7 +203,7 @@ fn recruit(
 pub fn open_with_the_rest(edit roster: Roster, class: ClassId) -> Bool {
   add_class(edit roster, class)
   if roster.shortfall(class) > 0 { return false }
-  restore_priority(edit roster)
+  finish(edit roster)
   true
 }
 

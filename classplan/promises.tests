@@ -30,6 +30,14 @@ test "without children, the best of all plans is found" {
   expect misses == []
 }
 
+// Not every choice of families is tried, so this measures the search. A change shouldn't add any
+// misses.
+test "with children, the best of all plans is found for 4,000 small centers" {
+  set_time_limit(120s)
+  history = each(History.all)
+  expect range_of(2000).filter(seed => misses_the_best(small_case(seed, history))) == []
+}
+
 test "a plan with promises keeps the rules" (seed: Int, kind: Kind, history: History) {
   Case { center, promised } = with_promises(center_of_kind(kind, seed), history, seed)
   plan = planner.propose(center, promised)

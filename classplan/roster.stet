@@ -80,7 +80,11 @@ pub fn Roster.seats_from(self, first: LearnerId) -> List<Seat> {
 pub fn Roster.rivals(self, learner: LearnerId, class: ClassId) -> List<LearnerId> {
   // In a full class, only a classmate's leaving can help.
   if @is_full(class) or not @term.is_parent(learner) { return @members[class].sorted().reversed() }
+  @competing_parents(class)
+}
 
+// Returns the parents who use the childcare during a class, with the latest arrival first.
+pub fn Roster.competing_parents(self, class: ClassId) -> List<LearnerId> {
   overlapping = @offered.filter(other => @term.timetable.meet_together(class, other))
   parents = overlapping.flat_map(other => @members[other].filter(each => @term.is_parent(each)))
   parents.sorted().reversed()
@@ -91,15 +95,9 @@ pub fn Roster.most_with_care(self, learners: [LearnerId], class: ClassId) -> Lis
   @load.most_that_fit(learners.map(each => @term.families[each]), class).map(at => learners[at])
 }
 
-// Says whether the childcare has room for a learner's children during a class, once they have left
-// any that they're in.
+// Says whether the childcare has room for a waiting learner's children during a class.
 pub fn Roster.would_have_care(self, learner: LearnerId, class: ClassId) -> Bool {
-  family = @term.families[learner]
-  if family.is_empty() { return true }
-
-  var load = copy @load
-  if @class_of[learner] is some(left) { load.remove(family, left) }
-  load.fits(family, class)
+  not @term.is_parent(learner) or @load.fits(@term.families[learner], class)
 }
 
 // Seats a waiting learner in a class that suits them, and takes their children into care, or

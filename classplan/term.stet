@@ -1,5 +1,5 @@
 // A center in the form that the search needs. Learners and classes are known by their positions.
-import ./care { Family, Load, Timetable }
+import ./care { Family, Load, Timetable, burden }
 import ./center { Center, Class, Learner }
 import ./promises { Promised }
 
@@ -54,10 +54,8 @@ pub fn Term.new(center: Center, promised: Promised = Map()) -> Term {
   family_kinds: List<FamilyKind> =
     families.map(family => kinds.find(family) else panic("every family has a kind"))
 
-  // Between families of one size, the one whose children may be in larger groups is easier to fit.
-  smallest_families_first = candidates.map(learners => {
-    learners.sorted_by(id => (families[id].size, families[id].map(limit => -limit)))
-  })
+  smallest_families_first =
+    candidates.map(learners => learners.sorted_by(id => burden(families[id])))
 
   timetable = Timetable.new(center)
   empty = Load.new(timetable)

@@ -511,3 +511,18 @@ test "a short class is topped up by a newcomer, or else by the last promised lea
     expect changes(run_keeping(to_keep)) == "  Eli: joins A1 morning"
   })
 }
+
+test "one promised family loses its childcare, if that keeps two others' seats" with scenarios {
+  with_tool(() => {
+    write_center(both_classes, [
+      learner("Ali", "A1", [morning], 1, children: ["Sami", "Lina"]),
+      learner("Bea", "A1", [morning], 2, children: ["Sami"]),
+      learner("Cem", "A1", [morning], 3, children: ["Sami"]),
+      learner("Dua", "A1", [morning], 4),
+    ])
+
+    output = run_keeping(promises("A1 morning", ["Ali", "Bea", "Cem", "Dua"]))
+    expect class_lists(output) == "A1 morning: Bea Cem Dua"
+    expect changes(output) == "  Ali: loses the seat in A1 morning"
+  })
+}
