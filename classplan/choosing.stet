@@ -2,7 +2,7 @@
 // the center is small enough, it then compares that with every other set of classes.
 import ./every_set
 import ./placing
-import ./roster { Roster }
+import ./roster { Roster, Seat }
 import ./staffing { Staffing }
 import ./term { ClassId, LearnerId, Term }
 
@@ -10,12 +10,13 @@ import ./term { ClassId, LearnerId, Term }
 const max_classes_for_best = 16
 const max_learners_for_best = 200
 
-// Returns a roster whose classes all have their minimum, and can all be taught.
-pub fn choose_classes(term: Term, staffing: Staffing) -> Roster {
+// Returns a roster whose classes all have their minimum, and can all be taught. It's at least as
+// good as `fallback`, whose seats have to keep those rules too.
+pub fn choose_classes(term: Term, staffing: Staffing, fallback: [Seat] = []) -> Roster {
   from term
 
   promising = promising_classes(term, staffing)
-  good = improve_in_steps(term, staffing, promising)
+  good = improve_in_steps(term, staffing, promising, fallback)
   if term.classes.size > max_classes_for_best or term.queue.size > max_learners_for_best {
     return good
   }
@@ -23,7 +24,12 @@ pub fn choose_classes(term: Term, staffing: Staffing) -> Roster {
   every_set.best_roster(term, staffing, promising, good)
 }
 
-fn improve_in_steps(term: Term, staffing: Staffing, promising: [ClassId]) -> Roster {
+fn improve_in_steps(
+  term: Term,
+  staffing: Staffing,
+  promising: [ClassId],
+  fallback: [Seat],
+) -> Roster {
   from term
 
   // Starting from just the promised classes keeps every promise, if they fit the rules.
@@ -34,8 +40,12 @@ fn improve_in_steps(term: Term, staffing: Staffing, promising: [ClassId]) -> Ros
     if not staffing.can_teach(first_offer) { _ = first_offer.pop() }
   }
 
+  var best = placing.settle(term, first_offer.sorted())
+  resumed = placing.resume(term, fallback)
+  if is_better(resumed, best) { best = resumed }
+
   // The best roster only gets better, so an offer that lost once would lose again.
-  var best = placing.settle(term, first_offer.sorted()), tried = Set<List<ClassId>>()
+  var tried = Set<List<ClassId>>()
   var tries_splits = false  // There are many splits, so they wait until nothing simpler helps.
   loop {
     var has_improved = false

@@ -249,3 +249,15 @@ pub fn best_standing(center: Center, promised: Promised, seats: Seats) -> Standi
 
   choices.filter_map(choice => best_standing(center, promised, seats + [choice])).sorted().first()
 }
+
+// Says whether the promised seats of those who are still in the center keep the rules by
+// themselves.
+pub fn promises_fit(center: Center, promised: Promised) -> Bool {
+  seats: Seats = center.learners.map(learner => {
+    name = try promised.get(learner.name)
+    Int(try center.classes.find_where(class => class.name == name and can_attend(learner, class)))
+  })
+
+  seats.count(seat => seat is not none) == center.learners.count(each => promised.has(each.name))
+    and is_allowed(center, seats)
+}

@@ -26,6 +26,16 @@ pub fn settle(term: Term, offered: [ClassId]) -> Roster {
   }
 }
 
+// Starts from seats that keep every rule, and places more learners in their classes.
+pub fn resume(term: Term, seats: [Seat]) -> Roster {
+  from term
+
+  var roster = Roster.new(term, Set.of(seats.map(seat => seat.class)).keys().sorted())
+  for seat in seats { roster.put_back(seat.learner, seat.class) }
+  finish(edit roster)
+  roster
+}
+
 // Improves a roster that meets every minimum, until there's nothing more to try.
 fn finish(edit roster: Roster) {
   restore_priority(edit roster)

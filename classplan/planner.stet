@@ -9,7 +9,7 @@ import ./plan {
   Waiting,
 }
 import ./promises { Promised }
-import ./roster { Roster }
+import ./roster { Roster, Seat }
 import ./rules
 import ./staffing { Staffing }
 import ./term { ClassId, LearnerId, Term }
@@ -19,7 +19,8 @@ pub fn propose(center: Center, promised: Promised = Map()) -> Plan {
 
   term = Term.new(center, promised)
   staffing = Staffing.new(center)
-  roster = choosing.choose_classes(term, staffing)
+  roster =
+    choosing.choose_classes(term, staffing, seats_without_newcomers(center, promised, staffing))
   waiting = waiting_list(roster)
   Plan {
     open: class_lists(center, roster, staffing),
@@ -28,6 +29,17 @@ pub fn propose(center: Center, promised: Promised = Map()) -> Plan {
     waiting,
     changes: changes(roster, promised),
   }
+}
+
+// The search isn't exact, so newcomers could lead it away from what's best for promised learners.
+// This plans for those alone, as a plan to beat. They're first in the queue, so their ids are the
+// same with or without the others.
+fn seats_without_newcomers(center: Center, promised: Promised, staffing: Staffing) -> List<Seat> {
+  learners = center.learners.filter(learner => promised.has(learner.name))
+  if learners.is_empty() or learners.size == center.learners.size { return [] }
+
+  term = Term.new(Center { ..center, learners }, promised)
+  choosing.choose_classes(term, staffing).seats_from(0)
 }
 
 fn class_lists(center: Center, roster: Roster, staffing: Staffing) -> List<ClassList> {

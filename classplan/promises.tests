@@ -1,10 +1,13 @@
 // Compares plans that keep promises with the model.
-import ./model { best_standing, is_allowed, seats_in, standing }
+import random
+import ./center { Center }
+import ./model { best_standing, is_allowed, promises_fit, seats_in, standing }
 import ./planner
-import ./random_centers { Kind, center_of_kind, random_center, varied_center }
+import ./promises { Promised }
+import ./random_centers { Kind, center_of_kind, ordinary_center, random_center, varied_center }
 import ./random_promises { Case, History, with_promises }
 import ./rules
-import ./samples { range_of }
+import ./samples { class, range_of }
 
 fn small_case(seed: Int, history: History) -> Case {
   center = if seed % 2 == 0 { random_center(seed, 5, 8) } else { varied_center(seed, 5, 8) }
@@ -43,4 +46,61 @@ test "a plan with promises keeps the rules" (seed: Int, kind: Kind, history: His
   plan = planner.propose(center, promised)
   expect rules.broken_rule(center, plan, promised) is none
   expect is_allowed(center, seats_in(center, plan))
+}
+
+// The centers of a test that's too slow to run on many ordinary ones. The last kind is past the
+// limit, where only the search in steps is used.
+fn sample_centers(small: Int, ordinary: Int) -> List<Center> {
+  past_the_limit = range_of(ordinary).map(seed => {
+    var center = ordinary_center(seed)
+    center.classes.push(class("unwanted", "Sun 09:00-12:00", 1, 9))
+    center
+  })
+
+  range_of(small).flat_map(seed => [center_of_kind(:plain, seed), center_of_kind(:varied, seed)])
+    + range_of(ordinary).map(seed => ordinary_center(seed))
+    + past_the_limit
+}
+
+// The promises are from a plan with other waiting dates, so the search wouldn't choose them itself.
+test "promises that fit the rules by themselves are all kept" {
+  set_time_limit(120s)
+  centers = sample_centers(small: 1000, ordinary: 50)
+  var fitting = 0
+  for seed, earlier in centers {
+    var center = copy earlier, rng = random.new(seed)
+    for edit learner in center.learners { learner.waiting_since = samples.day(rng.below(300)) }
+    center.learners.retain(_ => rng.chance(0.95))
+    promised = Promised.of(planner.propose(earlier).seats(), seat => (seat.learner, seat.class))
+    if not promises_fit(center, promised) { continue }
+
+    fitting += 1
+    expect planner.propose(center, promised).changes
+      .all(change => change.difference is :joins(_) | :has_left(_))
+  }
+
+  expect fitting > centers.size / 2
+}
+
+// Says whether the promised learners would do better if everyone else were taken off the list.
+fn is_worse_for_newcomers(case: Case) -> Bool {
+  Case { center, promised } = case
+  alone = Center { ..center, learners: center.learners.filter(each => promised.has(each.name)) }
+  with_all = standing(center, promised, seats_in(center, planner.propose(center, promised)))
+  without = standing(center, promised, seats_in(center, planner.propose(alone, promised)))
+  (without.0, without.1) < (with_all.0, with_all.1)
+}
+
+test "promised learners never do worse because others have enrolled" {
+  set_time_limit(300s)
+  history = each(History.all)
+  for seed, center in sample_centers(small: 1000, ordinary: 20) {
+    expect not is_worse_for_newcomers(with_promises(center, history, seed))
+  }
+}
+
+// Without a plan for the promised learners alone, the search missed the best for them in these.
+test "nor where a newcomer's childcare hides the way to keep a promise" {
+  (kind, seed) = each((Kind.plain, 1042), (:varied, 1785), (:varied, 3053), (:varied, 34223))
+  expect not is_worse_for_newcomers(with_promises(center_of_kind(kind, seed), :replanned, seed))
 }
