@@ -468,3 +468,17 @@ test "of two promised families, the one that has another class moves, although i
   expect outcome(entered, [promise("Amal", "early"), promise("Bilal", "early")])
     == "early: Bilal; late: Amal"
 }
+
+test "a promised learner is only asked to move if that would place somebody new" {
+  classes = [class("early", morning, each(1, 2), 2), class("late", evening, 1, 2)]
+  learners = [learner("Amal", any_time, 0), learner("Bilal", morning, 1)]
+  to_keep = [promise("Amal", "early"), promise("Bilal", "early")]
+  expect not make_plan(center_of(classes, learners), to_keep).closed[0].needs_agreement
+
+  // Chaya can't attend the closed class, but could have Amal's seat.
+  var entered = center_of(classes, learners + [learner("Chaya", morning, 2)])
+  expect make_plan(entered, to_keep).closed[0].needs_agreement
+
+  entered.teachers.truncate(1)
+  expect not make_plan(entered, to_keep).closed[0].needs_agreement
+}

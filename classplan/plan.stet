@@ -24,6 +24,9 @@ pub data ClosedClass {
   movable: List<Learner>,  // They have a place, but could join without closing another class.
   other_moves: List<Move>,  // What else it takes for `movable` to leave, in order of waiting date.
   without_care: List<Learner>,  // They're waiting, and could join if there were more childcare.
+  // It has enough learners and a teacher, and would place somebody new, but only because some of
+  // those who are named would leave their promised seats.
+  needs_agreement: Bool,
 }
 
 // What stands between a learner and a place. The first of these that applies is the one given.

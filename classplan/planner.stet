@@ -115,10 +115,12 @@ fn closed_class(roster: Roster, staffing: Staffing, class: ClassId) -> ClosedCla
   placing.add_class(edit trial, class)
   left_out = roster.term.candidates[class].filter(id => trial.is_waiting(id))
   moves = moving.other_moves(trial, roster.class_of, class)
+  short_by = max(trial.shortfall(class), 0)
+  has_teacher = staffing.can_teach(trial.offered)
   ClosedClass {
     class: roster.term.classes[class],
-    short_by: max(trial.shortfall(class), 0),
-    has_teacher: staffing.can_teach(trial.offered),
+    short_by,
+    has_teacher,
     ready: learners_of(roster, trial.members[class].filter(id => roster.is_waiting(id))),
     movable: learners_of(roster, trial.members[class].filter(id => not roster.is_waiting(id))),
     other_moves: moves
@@ -128,7 +130,21 @@ fn closed_class(roster: Roster, staffing: Staffing, class: ClassId) -> ClosedCla
         class: roster.term.classes[seat.class],
       }),
     without_care: if trial.is_full(class) { [] } else { learners_of(roster, left_out) },
+    needs_agreement: short_by == 0
+      and has_teacher
+      and roster.kept().any(id => not trial.is_kept(id))
+      and places_somebody_new(roster, trial),
   }
+}
+
+// That includes someone who could take a seat or childcare that the moves leave free.
+fn places_somebody_new(before: Roster, after: Roster) -> Bool {
+  everyone(before.term).any(id => {
+    before.is_waiting(id)
+      and (not after.is_waiting(id) or before.term.options[id].any(class => {
+        after.is_offered[class] and not after.is_full(class) and after.would_have_care(id, class)
+      }))
+  })
 }
 
 fn waiting_list(roster: Roster) -> List<Waiting> {

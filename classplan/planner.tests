@@ -1,8 +1,10 @@
 import ./model {
-  Seats, best_merit, can_attend, can_teach, has_care, is_allowed, is_fair, merit, misses_a_move,
-  passes_over_a_family, seats_in,
+  Seats, best_merit, can_attend, can_teach, has_care, is_allowed, is_as_promised, is_fair, merit,
+  misses_a_move, passes_over_a_family, seats_in,
 }
+import ./promises { Promised }
 import ./random_centers { Kind, center_of_kind, ordinary_center, random_center, varied_center }
+import ./random_promises { Case, History, with_promises }
 import ./rules
 import ./samples { range_of }
 
@@ -117,8 +119,8 @@ fn learners_where(center: Center, is_wanted: fn(Int) -> Bool) -> List<Learner> {
 }
 
 // This reads only the plan, as staff do. It's the model that says whether its moves are possible.
-fn expect_true_reports(center: Center) {
-  plan = propose(center)
+fn expect_true_reports(center: Center, promised: Promised = Map()) {
+  plan = propose(center, promised)
   before = seats_in(center, plan)
   for closed in plan.closed {
     at = center.classes.find(closed.class) else panic("a closed class is one of the center's")
@@ -148,7 +150,14 @@ fn expect_true_reports(center: Center) {
     }
 
     expect closed.short_by == max(closed.class.min_size - joined, 0)
-    expect closed.short_by > 0 or not closed.has_teacher or closed.ready.is_empty()
+    could_open = closed.short_by == 0 and closed.has_teacher
+    expect closed.needs_agreement
+      == (could_open and has_room_for_somebody_new(center, before, after))
+    expect not could_open or closed.ready.is_empty() or closed.needs_agreement
+    expect not closed.needs_agreement or range_of(before.size).any(id => {
+      after[id] != before[id] and is_as_promised(center, promised, id, before[id])
+    })
+
     expect closed.has_teacher
       == can_teach(plan.open.map(list => list.class) + [closed.class], center.teachers)
 
@@ -166,17 +175,43 @@ fn expect_true_reports(center: Center) {
       expect not has_care(center, with_them)
     }
 
-    expect_named_by_priority(center, at, before, after)
-    expect_other_moves_by_priority(center, at, before, after)
+    expect_named_by_priority(center, promised, at, before, after)
+    expect_other_moves_by_priority(center, promised, at, before, after)
     expect_other_moves_are_needed(center, at, before, after)
   }
 }
 
-fn expect_named_by_priority(center: Center, at: Int, before: Seats, after: Seats) {
+fn has_room_for_somebody_new(center: Center, before: Seats, after: Seats) -> Bool {
+  for id, learner in center.learners {
+    if before[id] is not none { continue }
+    if after[id] is not none { return true }
+    for at, class in center.classes {
+      if not after.has(at) or not can_attend(learner, class) { continue }
+      var with_them = copy after
+      with_them[id] = at
+      if is_allowed(center, with_them) { return true }
+    }
+  }
+
+  false
+}
+
+fn in_order_of_priority(center: Center, promised: Promised) -> List<Int> {
+  range_of(center.learners.size).sorted_by(id => {
+    (not promised.has(center.learners[id].name), center.learners[id].waiting_since)
+  })
+}
+
+fn expect_named_by_priority(
+  center: Center,
+  promised: Promised,
+  at: Int,
+  before: Seats,
+  after: Seats,
+) {
   class = center.classes[at]
-  queue = range_of(before.size)
+  queue = in_order_of_priority(center, promised)
     .filter(id => before[id] is none and can_attend(center.learners[id], class))
-    .sorted_by(id => center.learners[id].waiting_since)
 
   // Nobody is left out who could have the place of someone behind them.
   for position, id in queue {
@@ -202,8 +237,14 @@ fn expect_named_by_priority(center: Center, at: Int, before: Seats, after: Seats
 
 // Nobody is left waiting who could have a later newcomer's seat in an open class, or that of
 // another mover who could have it.
-fn expect_other_moves_by_priority(center: Center, at: Int, before: Seats, after: Seats) {
-  queue = range_of(before.size).sorted_by(id => center.learners[id].waiting_since)
+fn expect_other_moves_by_priority(
+  center: Center,
+  promised: Promised,
+  at: Int,
+  before: Seats,
+  after: Seats,
+) {
+  queue = in_order_of_priority(center, promised)
   movers = queue.filter(id => after[id] != at and after[id] != before[id])
   for position, later in queue {
     if before[later] is not none or not movers.has(later) { continue }
@@ -250,6 +291,29 @@ test "what's said of a closed class is true in thousands of small centers" {
   set_time_limit(120s)
   kind = each(Kind.plain, :varied)
   for seed in 0..2000 { expect_true_reports(center_of_kind(kind, seed)) }
+}
+
+test "what's said of a closed class is true with promises too" {
+  set_time_limit(120s)
+  history = each(History.all)
+  (kind, count) = each((Kind.plain, 1500), (:varied, 1500), (:ordinary, 10))
+  for seed in 0..count {
+    Case { center, promised } = with_promises(center_of_kind(kind, seed), history, seed)
+    expect_true_reports(center, promised)
+  }
+}
+
+test "promising a plan's own seats changes neither them nor what's said of closed classes" {
+  set_time_limit(120s)
+  (kind, count) = each((Kind.plain, 1000), (:varied, 1000), (:ordinary, 50))
+  misses = range_of(count).filter(seed => {
+    center = center_of_kind(kind, seed)
+    plan = propose(center)
+    again = propose(center, Promised.of(plan.seats(), seat => (seat.learner, seat.class)))
+    again != Plan { ..plan, changes: [] }
+  })
+
+  expect misses == []
 }
 
 test "the lists are in order of priority, and each reason for waiting is true" (

@@ -526,3 +526,24 @@ test "one promised family loses its childcare, if that keeps two others' seats" 
     expect changes(output) == "  Ali: loses the seat in A1 morning"
   })
 }
+
+test "a closed class says that it could open if promised learners agree to move" with scenarios {
+  with_tool(() => {
+    write_center(both_classes, [
+      learner("Ali", "A1", [morning, evening], 1),
+      learner("Bea", "A1", [morning], 2),
+      learner("Cem", "A1", [morning], 3),
+      learner("Dua", "A1", [evening], 4),
+    ])
+
+    output = run_keeping(promises("A1 morning", ["Ali", "Bea", "Cem"]))
+    expect class_lists(output) == "A1 morning: Ali Bea Cem" and changes(output) == "None."
+    expect output.contains("STILL WAITING\n  Dua")
+    expect closed_classes(output) == """
+      A1 evening (A1, Mon 18:00-21:00)
+        It could open if learners with promised seats agree to move.
+        Ready to join: Dua
+        Could move from another class: Ali
+      """
+  })
+}

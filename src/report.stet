@@ -110,7 +110,9 @@ fn verdict(closed: ClosedClass) -> Text {
     return if closed.has_teacher { "{shortage}." } else { "{shortage}, and no teacher is free." }
   }
 
-  if closed.has_teacher {
+  if closed.needs_agreement {
+    "It could open if learners with promised seats agree to move."
+  } else if closed.has_teacher {
     "It could open, but would place nobody new."
   } else {
     "It has enough learners, but no teacher is free."
