@@ -482,3 +482,27 @@ test "a promised learner is only asked to move if that would place somebody new"
   entered.teachers.truncate(1)
   expect not make_plan(entered, to_keep).closed[0].needs_agreement
 }
+
+test "a closed class names the promised learner whose seat somebody is waiting for" {
+  classes = [
+    class("early", morning, each(1, 2), 2),
+    class("noon", noon, 1, 9),
+    class("late", evening, 1, 9),
+  ]
+  learners = [
+    learner("Amal", "{noon}; {evening}", 0),
+    learner("Bilal", noon, 1),
+    learner("Chaya", "{morning}; {evening}", 2),
+    learner("Dara", morning, 3),
+    learner("Emre", morning, 4),
+  ]
+
+  to_keep = [
+    promise("Amal", "noon"),
+    promise("Bilal", "noon"),
+    promise("Chaya", "early"),
+    promise("Dara", "early"),
+  ]
+  closed = make_plan(center_of(classes, learners), to_keep).closed[0]
+  expect closed.needs_agreement and names(closed.movable) == "Chaya"
+}

@@ -218,11 +218,18 @@ pub fn open_with_the_rest(edit roster: Roster, class: ClassId) -> Bool {
 }
 
 // Offers one more class, and fills it as far as it can without anybody losing their place. The
-// class may stay below its minimum, but not if enough of those who wait could join it.
-pub fn add_class(edit roster: Roster, class: ClassId) {
+// class may stay below its minimum, but not if enough of those who wait could join it. A `mover` is
+// tried before anyone else, which may leave their own class short.
+pub fn add_class(edit roster: Roster, class: ClassId, mover: LearnerId? = none) {
   term = roster.term
   before = copy roster.class_of
   roster.offer(class)
+  if mover is some(learner)
+      and before[learner] is some(source)
+      and roster.try_move(learner, class) {
+    top_up(edit roster, source)
+  }
+
   waiting = term.smallest_families_first[class].filter(learner => roster.is_waiting(learner))
 
   // The queue's own order comes first, so that it wins unless small families get the class nearer

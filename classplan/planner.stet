@@ -111,15 +111,13 @@ fn closed_classes(roster: Roster, staffing: Staffing, waiting: [Waiting]) -> Lis
 }
 
 fn closed_class(roster: Roster, staffing: Staffing, class: ClassId) -> ClosedClass {
-  var trial = copy roster
-  placing.add_class(edit trial, class)
+  has_teacher = staffing.can_teach(roster.offered_with([class]))
+  trial = with_class(roster, class, has_teacher)
   left_out = roster.term.candidates[class].filter(id => trial.is_waiting(id))
   moves = moving.other_moves(trial, roster.class_of, class)
-  short_by = max(trial.shortfall(class), 0)
-  has_teacher = staffing.can_teach(trial.offered)
   ClosedClass {
     class: roster.term.classes[class],
-    short_by,
+    short_by: max(trial.shortfall(class), 0),
     has_teacher,
     ready: learners_of(roster, trial.members[class].filter(id => roster.is_waiting(id))),
     movable: learners_of(roster, trial.members[class].filter(id => not roster.is_waiting(id))),
@@ -130,11 +128,34 @@ fn closed_class(roster: Roster, staffing: Staffing, class: ClassId) -> ClosedCla
         class: roster.term.classes[seat.class],
       }),
     without_care: if trial.is_full(class) { [] } else { learners_of(roster, left_out) },
-    needs_agreement: short_by == 0
-      and has_teacher
-      and roster.kept().any(id => not trial.is_kept(id))
-      and places_somebody_new(roster, trial),
+    needs_agreement: has_teacher and is_worth_asking(roster, trial),
   }
+}
+
+// Returns the seats as they would be if this class were opened too.
+fn with_class(roster: Roster, class: ClassId, has_teacher: Bool) -> Roster {
+  from roster
+
+  var usual = copy roster
+  placing.add_class(edit usual, class)
+  if not has_teacher or usual.shortfall(class) > 0 or places_somebody_new(roster, usual) {
+    return usual
+  }
+
+  // It can depend on who moves whether a place is left that somebody is waiting for.
+  for mover in roster.term.candidates[class].filter(id => roster.is_kept(id)) {
+    var trial = copy roster
+    placing.add_class(edit trial, class, mover)
+    if is_worth_asking(roster, trial) { return trial }
+  }
+
+  usual
+}
+
+fn is_worth_asking(before: Roster, after: Roster) -> Bool {
+  after.has_every_minimum()
+    and before.kept().any(id => not after.is_kept(id))
+    and places_somebody_new(before, after)
 }
 
 // That includes someone who could take a seat or childcare that the moves leave free.
