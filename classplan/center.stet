@@ -275,7 +275,7 @@ fn Center.refuse_unknown_level(self, owner: Name, level: Name) fails Mistake {
 }
 
 // Someone who was entered twice would otherwise take two places.
-fn refuse_repeats(names: [Name]) fails Mistake {
+pub fn refuse_repeats(names: [Name]) fails Mistake {
   claim succeeds == are_distinct(names)
 
   var seen = Set<Text>()

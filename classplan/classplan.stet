@@ -61,6 +61,10 @@ pub fn make_plan(entered: Center, to_keep: [Promise] = []) -> Plan fails Mistake
     fairness.nobody_is_passed_over(entered, promises.match_names(entered, to_keep), result)
   }
 
+  claim if succeeds {
+    fairness.nobody_moves_for_a_newcomer(entered, promises.match_names(entered, to_keep), result)
+  }
+
   claim if succeeds { rules.named_moves_can_be_made(entered, result) }
   claim if succeeds {
     rules.changes_are_exact(entered, promises.match_names(entered, to_keep), result)

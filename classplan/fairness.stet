@@ -63,6 +63,39 @@ spec fn is_ahead(center: Center, learner: Learner, other: Learner) -> Bool {
       and at < other_at)
 }
 
+// Nobody is in another class than they were promised, if that one can spare them, and they could
+// have an empty seat in the promised one, or that of someone without a promise.
+pub spec fn nobody_moves_for_a_newcomer(center: Center, promised: Promised, plan: Plan) -> Bool {
+  every attended in plan.open {
+    every learner in attended.learners {
+      every list in plan.open {
+        if promised.get(learner.name) == list.class.name
+            and list.class.name != attended.class.name
+            and attended.learners.size > attended.class.min_size
+            and list.class.suits(learner) {
+          has_no_way_back(center, promised, plan, learner, list)
+        }
+      }
+    }
+  }
+}
+
+spec fn has_no_way_back(
+  center: Center,
+  promised: Promised,
+  plan: Plan,
+  learner: Learner,
+  list: ClassList,
+) -> Bool {
+  opaque
+
+  not (list.learners.size < list.class.max_size
+      and would_have_care(center, plan, learner, list, none))
+    and every other in list.learners {
+      promised.has(other.name) or not would_have_care(center, plan, learner, list, other.name)
+    }
+}
+
 // Says whether the learner's children would fit, once those of the parent who's leaving have gone.
 spec fn would_have_care(
   center: Center,
@@ -147,6 +180,36 @@ fn check_left_out(
           and lacks_care(center, plan, learner, list, other.name, minutes))
     })
   }
+}
+
+pub fn check_movers(center: Center, promised: Promised, plan: Plan) -> Bool {
+  claim if result { nobody_moves_for_a_newcomer(center, promised, plan) }
+
+  minutes = tightest_minutes(center)
+  plan.open.all(attended => attended.learners.all(learner => plan.open.all(list => {
+    promised.get(learner.name) != list.class.name
+      or list.class.name == attended.class.name
+      or attended.learners.size <= attended.class.min_size
+      or not list.class.suits(learner)
+      or check_way_back(center, promised, plan, learner, list, minutes)
+  })))
+}
+
+fn check_way_back(
+  center: Center,
+  promised: Promised,
+  plan: Plan,
+  learner: Learner,
+  list: ClassList,
+  minutes: [Minute],
+) -> Bool {
+  claim if result { has_no_way_back(center, promised, plan, learner, list) }
+
+  is_full = list.learners.size >= list.class.max_size
+  (is_full or lacks_care(center, plan, learner, list, none, minutes))
+    and list.learners.all(other => {
+      promised.has(other.name) or lacks_care(center, plan, learner, list, other.name, minutes)
+    })
 }
 
 fn check_first(

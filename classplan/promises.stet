@@ -1,6 +1,6 @@
 // The seats that staff have promised.
 import json { Json }
-import ./center { Center, Mistake, Name, are_distinct, name_key }
+import ./center { Center, Mistake, Name, are_distinct, name_key, refuse_repeats }
 
 // A list of these is what's saved, and staff may edit it.
 pub data Promise { learner: Name, class: Name }
@@ -14,11 +14,9 @@ pub type Promised = Map<Name, Name>
 pub fn validate(promises: [Promise]) fails Mistake {
   claim succeeds == are_distinct(promises.map(promise => promise.learner))
 
-  var first_spellings = Map<Text, Name>()
-  for promise in promises {
-    key = name_key(promise.learner)
-    if first_spellings.get(key) is some(name) { fail :promised_twice(name) }
-    first_spellings[key] = promise.learner
+  refuse_repeats(promises.map(promise => promise.learner)) catch :repeated_name(name) {
+    first = promises.first_where(promise => name_key(promise.learner) == name_key(name))
+    fail :promised_twice(first?.learner else panic("a repeated name is in the list"))
   }
 }
 

@@ -270,6 +270,7 @@ pub type Rule =
   | placed_or_waiting
   | open_or_closed
   | fairness
+  | needless_move
   | named_moves
   | exact_changes
 
@@ -287,6 +288,7 @@ pub fn broken_rule(center: Center, plan: Plan, promised: Promised = Map()) -> Ru
       and each_learner_is_placed_or_waiting(center, plan)
       and each_class_is_open_or_closed(center, plan)
       and fairness.nobody_is_passed_over(center, promised, plan)
+      and fairness.nobody_moves_for_a_newcomer(center, promised, plan)
       and named_moves_can_be_made(center, plan)
       and changes_are_exact(center, promised, plan)
   }
@@ -302,6 +304,7 @@ pub fn broken_rule(center: Center, plan: Plan, promised: Promised = Map()) -> Ru
   if not check_all_learners(center, plan) { return :placed_or_waiting }
   if not check_all_classes(center, plan) { return :open_or_closed }
   if not fairness.check_fairness(center, plan, promised) { return :fairness }
+  if not fairness.check_movers(center, promised, plan) { return :needless_move }
   if not plan.closed.all(closed => check_moves(center, plan, closed)) { return :named_moves }
   if not check_changes(center, promised, plan) { return :exact_changes }
   none

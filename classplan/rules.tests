@@ -219,3 +219,15 @@ test "a seat that went to someone with a weaker promise or none is caught" {
   expect broken_rule(center, planner.propose(center, promised), promised) is none
   expect broken_rule(center, planner.propose(center), promised) == :fairness
 }
+
+test "a promised learner who's moved although their seat is empty or a newcomer's is caught" {
+  classes = [class("early", morning, 1, each(1, 2)), class("late", evening, 1, 2)]
+  learners = [
+    learner("Amal", morning, 0),
+    learner("Bilal", evening, 1),
+    learner("Chaya", any_time, 2),
+  ]
+  center = center_of(classes, learners)
+  plan = planner.propose(center, Promised.of_pairs([("Chaya", "late")]))
+  expect broken_rule(center, plan, Promised.of_pairs([("Chaya", "early")])) == :needless_move
+}
