@@ -1,5 +1,6 @@
 #!/usr/bin/env python3
 """Runs the built program on large made-up centers, and checks what it prints against the input.
+It saves each plan, changes the center, and plans again with those seats promised.
 
 To try another size, pass the numbers of learners, classes, teachers and childcare places.
 """
@@ -9,6 +10,7 @@ import random
 import re
 import subprocess
 import sys
+import tempfile
 import time
 from collections import Counter, defaultdict
 
@@ -133,14 +135,18 @@ def check_childcare(childcare, care_lists):
     return given
 
 
-def check_moves(center, class_lists, closed_class):
-    """Makes exactly the moves that a closed class names, and checks where everyone then is."""
-    classes, learners = by_name(center["classes"]), by_name(center["learners"])
-    seats = {
+def seats_in(class_lists):
+    return {
         name: block.split()[0]
         for block in class_lists.strip().split("\n\n")
         for name in re.findall(r"learner\d+", block)
     }
+
+
+def check_moves(center, class_lists, closed_class):
+    """Makes exactly the moves that a closed class names, and checks where everyone then is."""
+    classes, learners = by_name(center["classes"]), by_name(center["learners"])
+    seats = seats_in(class_lists)
     open_classes = set(seats.values())
     for names in re.findall(r"(?:Ready to join|Could move from another class): (.*)", closed_class):
         seats.update((name, closed_class.split()[0]) for name in names.split(", "))
@@ -168,8 +174,12 @@ def check_moves(center, class_lists, closed_class):
         assert not left, closed_class
 
 
+def sections(output):
+    return re.split(r"^[A-Z]{5}[A-Z ,]+\n", output, flags=re.M)[1:]
+
+
 def check(center, output):
-    _, class_lists, care_lists, closed, waiting = re.split(r"^[A-Z]{5}[A-Z ,]+\n", output, flags=re.M)
+    class_lists, care_lists, closed, waiting = sections(output)[-4:]
     placed, needed = check_classes(center, class_lists)
     assert sorted(placed + re.findall(r"learner\d+", waiting)) == sorted(by_name(center["learners"]))
     assert sorted(check_childcare(center["childcare"], care_lists)) == sorted(needed)
@@ -177,15 +187,54 @@ def check(center, output):
         check_moves(center, class_lists, closed_class)
 
 
-def run(learners, classes, teachers, places):
-    center = make_center(learners, classes, teachers, places)
-    command = [os.environ["PROGRAM"], "--nearest", str(classes), "-"]
+def check_changes(center, promised, seats, output):
+    expected = []
+    for learner in sorted(center["learners"], key=lambda each: each["waiting_since"]):
+        name = learner["name"]
+        before, after = promised.get(name), seats.get(name)
+        if before and after and before != after:
+            expected.append(f"  {name}: moves from {before} to {after}")
+        elif before and not after:
+            expected.append(f"  {name}: loses the seat in {before}")
+        elif after and not before:
+            expected.append(f"  {name}: joins {after}")
+
+    present = by_name(center["learners"])
+    expected += [f"  {name}: has left {left}" for name, left in promised.items() if name not in present]
+    assert sections(output)[0].rstrip().splitlines() == expected
+
+
+def plan(center, save, *options):
+    """Checks and returns the printed plan, and the seats that were saved."""
+    nearest = str(len(center["classes"]))
+    command = [os.environ["PROGRAM"], "--nearest", nearest, "--save", save, *options, "-"]
     began = time.monotonic()
     output = subprocess.run(
         command, input=json.dumps(center), stdout=subprocess.PIPE, text=True, check=True
     ).stdout
     print(f"{output.splitlines()[0]} It took {time.monotonic() - began:.1f} s.")
     check(center, output)
+
+    with open(save) as file:
+        seats = {seat["learner"]: seat["class"] for seat in json.load(file)}
+    assert list(seats.items()) == list(seats_in(sections(output)[-4]).items())
+    return output, seats
+
+
+def run(learners, classes, teachers, places):
+    center = make_center(learners, classes, teachers, places)
+    with tempfile.TemporaryDirectory() as folder:
+        first, second = os.path.join(folder, "first.json"), os.path.join(folder, "second.json")
+        output, promised = plan(center, first)
+
+        # Every tenth learner makes way for a new one, and a class and some childcare are lost.
+        for learner in center["learners"][::10]:
+            learner["name"] += "0000"
+        center["classes"].remove(by_name(center["classes"])[min(promised.values())])
+        center["childcare"]["places"] = places * 3 // 4
+        later_output, seats = plan(center, second, "--keep", first)
+        check_changes(center, promised, seats, later_output)
+
     return output
 
 
