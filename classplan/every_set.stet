@@ -35,7 +35,7 @@ fn Search.visit(edit self, chosen: [ClassId], undecided: [ClassId]) {
   if not might_beat(@ample, chosen + undecided, chosen.size, @best) { return }
 
   class = undecided.first() else {
-    if keeping.most_kept(@term, chosen) < @best.kept().size { return }
+    if @is_hopeless(chosen.sorted(), @best) { return }
     if @fill(chosen.sorted()) is some(roster) and is_better(roster, @best) { @best = roster }
     return
   }
@@ -46,6 +46,13 @@ fn Search.visit(edit self, chosen: [ClassId], undecided: [ClassId]) {
   }
 
   @visit(chosen, undecided[1..])
+}
+
+// Filling a set costs more with promises, so it pays to look harder for a reason not to.
+fn Search.is_hopeless(self, offer: [ClassId], to_beat: Roster) -> Bool {
+  @term.has_promises()
+    and (keeping.most_kept(@term, offer) < to_beat.kept().size
+      or is_better(to_beat, placing.settle(@ample, offer)))
 }
 
 // Returns the best roster that's found for just these classes, or none if they can't all open. It
@@ -59,7 +66,7 @@ fn Search.fill(edit self, offer: [ClassId]) -> Roster? {
   // Where the others do as well without a class, it may still open with what they leave over.
   for last in offer {
     others = offer.filter(class => class != last)
-    if lead_by_priority(@ample, others, afresh) < 0 { continue }
+    if lead_by_priority(@ample, others, afresh) < 0 or @is_hopeless(others, afresh) { continue }
     var trial = @fill(others) else continue
     if is_better(afresh, trial) or not placing.open_with_the_rest(edit trial, last) { continue }
     if best is some(other) and not is_better(trial, other) { continue }

@@ -2,12 +2,13 @@
 // one that has no other class to go to. This tries other choices of families.
 import ./care { burden }
 import ./choosing { is_better }
+import ./exchanging
 import ./placing
 import ./roster { Roster, Seat }
 import ./term { ClassId, FamilyKind, LearnerId, Term }
 
 // Gives a promised parent a new seat, in place of other families, if that leads to a better roster.
-// Any roster that meets every minimum is better than one that doesn't.
+// Any roster that meets every minimum is better than one that doesn't. Places may be left empty.
 pub fn choose_other_families(edit roster: Roster) -> Bool {
   term = roster.term
 
@@ -52,12 +53,21 @@ fn try_in_place_of(edit roster: Roster, seat: Seat, leaving: [LearnerId]) -> Boo
   keep_smallest_families_first(edit trial, except: seat.learner)
 
   // Filling the rest costs the most, and seldom keeps more promises.
-  is_plan = roster.has_every_minimum()
-  if is_plan and trial.kept().size < roster.kept().size { return false }
-  if not placing.fill_the_rest(edit trial) { return false }
-  if is_plan and not is_better(trial, roster) { return false }
+  if roster.has_every_minimum() and trial.kept().size < roster.kept().size { return false }
+
+  // It can also undo a minimum, so a roster that's already better is taken as it is.
+  if not improves_on(trial, roster) {
+    placing.fill_the_rest(edit trial)
+    if trial.has_every_minimum() { _ = exchanging.make_exchanges(edit trial) }
+  }
+
+  if not improves_on(trial, roster) { return false }
   roster = trial
   true
+}
+
+fn improves_on(trial: Roster, roster: Roster) -> Bool {
+  trial.has_every_minimum() and (not roster.has_every_minimum() or is_better(trial, roster))
 }
 
 // Gives learners the promised seats that are free, unless the class that they're in needs them.

@@ -39,7 +39,7 @@ pub fn resume(term: Term, seats: [Seat]) -> Roster {
 // Improves a roster that meets every minimum, until there's nothing more to try.
 fn finish(edit roster: Roster) {
   restore_priority(edit roster)
-  while keeping.choose_other_families(edit roster) {}
+  while keeping.choose_other_families(edit roster) { restore_priority(edit roster) }
 }
 
 // Places learners in all of these classes, some of which may stay below their minimum.
@@ -54,20 +54,15 @@ fn fill(term: Term, offered: [ClassId]) -> Roster {
   // One large family can take the childcare that a class needs in order to open at all, and then
   // nobody has a place. So try again, with the minimums met first.
   var minimums_first = Roster.new(term, offered)
-  top_up_all(edit minimums_first)
-  seat_by_priority(edit minimums_first)
-  top_up_all(edit minimums_first)
+  fill_the_rest(edit minimums_first)
   if minimums_first.has_every_minimum() { minimums_first } else { by_priority }
 }
 
-// Fills the seats that are empty, and returns whether every class then has its minimum.
-pub fn fill_the_rest(edit roster: Roster) -> Bool {
+// Fills the seats that are empty, with the minimums met first. Some may still be missed.
+pub fn fill_the_rest(edit roster: Roster) {
   top_up_all(edit roster)
   seat_by_priority(edit roster)
   top_up_all(edit roster)
-  if not roster.has_every_minimum() { return false }
-  restore_priority(edit roster)
-  true
 }
 
 // Promised families are seated first, so they can also take the childcare of someone who has a
