@@ -1,7 +1,8 @@
 import ./center { Center }
-import ./model { Seats, is_allowed, merit, seats_in }
+import ./model { Seats, is_allowed, merit, seats_in, standing }
 import ./planner
 import ./random_centers { Kind, center_of_kind, ordinary_center }
+import ./random_promises { Case, History, with_promises }
 import ./samples { any_time, center_of, class, evening, learner, morning, range_of }
 
 test "a seat that's left for a class that opens last goes to someone who waits" {
@@ -72,6 +73,40 @@ test "nor do they in thousands of small centers" {
   kind = each(Kind.plain, :varied)
   offers = subsets(class_count: 6, most: 6)
   expect range_of(2000).count(seed => can_be_bettered(center_of_kind(kind, seed), offers)) == 0
+}
+
+// Says whether another set of classes gives a plan with promises that the model finds better.
+fn can_be_bettered_with_promises(case: Case) -> Bool {
+  term = Term.new(case.center, case.promised)
+  staffing = Staffing.new(case.center)
+  chosen = choose_classes(term, staffing)
+  by_date = term.in_list_order(List.filled_by(term.queue.size, id => LearnerId(id)))
+  center = Center { ..case.center, learners: by_date.map(id => term.queue[id]) }
+  to_beat = standing(center, case.promised, by_date.map(id => Int(try chosen.class_of[id])))
+
+  subsets(center.classes.size, most: 6).any(offer => {
+    if offer.sum(class => term.holders[class].size) < chosen.kept().size { return false }
+    if not staffing.can_teach(offer) { return false }
+    roster = placing.settle(term, offer)
+    standing(center, case.promised, by_date.map(id => Int(try roster.class_of[id]))) < to_beat
+  })
+}
+
+test "no other classes give a better plan with promises" {
+  set_time_limit(300s)
+  (kind, history, count) = each(
+    (Kind.plain, History.replanned, 500),
+    (:plain, :scattered, 500),
+    (:varied, :replanned, 500),
+    (:varied, :scattered, 500),
+    (:ordinary, :replanned, 30),
+  )
+
+  misses = range_of(count).filter(seed => {
+    can_be_bettered_with_promises(with_promises(center_of_kind(kind, seed), history, seed))
+  })
+
+  expect misses == []
 }
 
 // With a 17th class, only the search in steps is used. README.md gives the figure. A change

@@ -42,10 +42,16 @@ test "with children, the best of all plans is found for 4,000 small centers" {
 }
 
 test "a plan with promises keeps the rules" (seed: Int, kind: Kind, history: History) {
+  set_time_limit(120s)
   Case { center, promised } = with_promises(center_of_kind(kind, seed), history, seed)
   plan = planner.propose(center, promised)
   expect rules.broken_rule(center, plan, promised) is none
   expect is_allowed(center, seats_in(center, plan))
+
+  // Promises don't change the order of the lists.
+  by_date = center.learners.sorted_by(learner => learner.waiting_since)
+  lists = plan.open.map(list => list.learners) + [plan.waiting.map(each => each.learner)]
+  expect lists.all(list => list == by_date.filter(learner => list.has(learner)))
 }
 
 // The centers of a test that's too slow to run on many ordinary ones. The last kind is past the
