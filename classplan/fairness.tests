@@ -4,6 +4,7 @@ import random
 import ./model
 import ./planner
 import ./random_centers { Kind, center_of_kind }
+import ./random_promises { Case, with_promises }
 import ./samples { day }
 
 // Plans a center, and then changes it so that the plan still fits, but may have become unfair.
@@ -36,4 +37,22 @@ test "the check and the model agree on which plans are fair" {
   }
 
   expect count / 20 < unfair < count / 2
+}
+
+// The plan is made as if one of the promises hadn't been.
+test "they agree with promises too" {
+  set_time_limit(120s)
+  kind = each(Kind.plain, :varied)
+  var unfair = 0
+  for seed in 0..1000 {
+    Case { center, promised } = with_promises(center_of_kind(kind, seed), :scattered, seed)
+    var fewer = copy promised
+    fewer.retain((name, _) => name != center.learners[0].name)
+    plan = planner.propose(center, fewer)
+    by_model = model.is_fair(center, model.seats_in(center, plan), promised)
+    expect check_fairness(center, plan, promised) == by_model
+    if not by_model { unfair += 1 }
+  }
+
+  expect 50 < unfair < 500
 }

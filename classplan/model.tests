@@ -94,8 +94,18 @@ pub fn can_teach(classes: [Class], teachers: [Teacher]) -> Bool {
   false
 }
 
+// Returns a value that's smaller for a learner who has more right to a seat in this class.
+fn right_to(center: Center, promised: Promised, id: Int, seat: Int?) -> (Bool, Bool, Int) {
+  learner = center.learners[id]
+  (
+    not is_as_promised(center, promised, id, seat),
+    not promised.has(learner.name),
+    learner.waiting_since.day_number(),
+  )
+}
+
 // Says that nobody who waits could take an empty place, or that of someone who came later.
-pub fn is_fair(center: Center, seats: Seats) -> Bool {
+pub fn is_fair(center: Center, seats: Seats, promised: Promised = Map()) -> Bool {
   for waiting, learner in center.learners {
     if seats[waiting] is not none { continue }
     for at, class in center.classes {
@@ -104,8 +114,9 @@ pub fn is_fair(center: Center, seats: Seats) -> Bool {
       changed[waiting] = at
       if is_allowed(center, changed) { return false }
 
-      for later, other in center.learners {
-        if (other.waiting_since, later) <= (learner.waiting_since, waiting) { continue }
+      right = (right_to(center, promised, waiting, at), waiting)
+      for later, seat in seats {
+        if seat is none or (right_to(center, promised, later, seat), later) <= right { continue }
         left = changed[later].take() else continue
         if changed.has(left) and is_allowed(center, changed) { return false }
         changed[later] = left
@@ -117,11 +128,12 @@ pub fn is_fair(center: Center, seats: Seats) -> Bool {
 }
 
 // Says whether someone waits who could be placed if one other learner changed to another open
-// class.
-pub fn misses_a_move(center: Center, seats: Seats) -> Bool {
+// class, from a seat that they weren't promised.
+pub fn misses_a_move(center: Center, seats: Seats, promised: Promised = Map()) -> Bool {
   open = range_of(center.classes.size).filter(at => seats.has(at))
   var joins = List<(Int, Int)>(), moves = List<(Int, Int)>()
   for id, learner in center.learners {
+    if is_as_promised(center, promised, id, seats[id]) { continue }
     for at in open {
       if seats[id] == at or not can_attend(learner, center.classes[at]) { continue }
       if seats[id] is none { joins.push((id, at)) } else { moves.push((id, at)) }
@@ -143,15 +155,16 @@ pub fn misses_a_move(center: Center, seats: Seats) -> Bool {
 }
 
 // Says whether a parent waits although any number of families with later dates could make way for
-// them, without a class closing.
-pub fn passes_over_a_family(center: Center, seats: Seats) -> Bool {
+// them, without a class closing. Those in promised seats needn't, and those with no promise count
+// as later.
+pub fn passes_over_a_family(center: Center, seats: Seats, promised: Promised = Map()) -> Bool {
   for waiting, learner in center.learners {
     if seats[waiting] is not none or learner.children.is_empty() { continue }
     later = range_of(seats.size).filter(id => {
       other = center.learners[id]
       seats[id] is not none
         and not other.children.is_empty()
-        and other.waiting_since > learner.waiting_since
+        and right_to(center, promised, id, seats[id]) > right_to(center, promised, waiting, none)
     })
 
     for at, class in center.classes {

@@ -1,7 +1,10 @@
 // Compares plans that keep promises with the model.
 import random
 import ./center { Center }
-import ./model { best_standing, is_allowed, promises_fit, seats_in, standing }
+import ./model {
+  best_standing, is_allowed, is_fair, misses_a_move, passes_over_a_family, promises_fit, seats_in,
+  standing,
+}
 import ./planner
 import ./promises { Promised }
 import ./random_centers { Kind, center_of_kind, ordinary_center, random_center, varied_center }
@@ -86,6 +89,18 @@ test "promises that fit the rules by themselves are all kept" {
   }
 
   expect fitting > centers.size / 2
+}
+
+test "with promises, nobody waits whom others could make way or make room for" {
+  set_time_limit(300s)
+  history = each(History.all)
+  for seed, earlier in sample_centers(small: 1000, ordinary: 20) {
+    Case { center, promised } = with_promises(earlier, history, seed)
+    seats = seats_in(center, planner.propose(center, promised))
+    expect is_fair(center, seats, promised)
+    expect not misses_a_move(center, seats, promised)
+    expect not passes_over_a_family(center, seats, promised)
+  }
 }
 
 // Says whether the promised learners would do better if everyone else were taken off the list.
