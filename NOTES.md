@@ -1,7 +1,7 @@
 # Notes
 
 ## Open questions about the spec
-None.
+- **If some promised learner has to move anyway, may a newcomer decide which?** Here they may, since the ticket's order puts the others' places before "whoever is last in priority". So Bea may move instead of Cem, who came later, because that lets a newcomer in. Rule 12 is read as: no fewer promised seats are kept, and promised learners are placed no worse, than without the newcomers.
 
 ## Rules that always hold
 1. Every open class is within its minimum and maximum size.
@@ -21,7 +21,7 @@ None.
 
 ## Other rules
 - The better plan is the one that places more of the learners with the earliest waiting date, then more of those with the next date, and so on. So the last teacher or childcare place goes to whoever has waited longest, even if another use of it would place more people.
-- With promises, the better plan is the one in which more learners keep their promised seat. Next it's the one that places promised learners better, in any class and by waiting dates as above, then the one that places the others better, and then the one with fewer open classes. If it's still a tie who has to move, it's whoever is last in priority.
+- With promises, the better plan is the one in which more learners keep their promised seat. Next it's the one that places promised learners better, in any class and by waiting dates as above, then the one that places the others better, and then the one with fewer open classes. If it's still a tie who has to move, it's whoever is last in priority. Where several have to, the first in priority who could keep their seat does, then the next, and so on.
 - A promised learner who's no longer in the center has left. A promise for a class that's no longer listed, or that no longer suits the learner, can't be kept, but they still come before those without a promise.
 - Promises don't change the order of any list, which is by waiting date.
 - Between learners with the same waiting date, a seat goes to the one who was entered first.
@@ -33,12 +33,13 @@ None.
 - A child whose age no ratio covers has no childcare, so their parent waits.
 - Childcare is planned for exactly the hours of the class, with no time for drop-off. A child's caregiver may change during a class.
 - Closed classes are ordered by how many learners they lack, then with a free teacher first, then by how many are waiting for them. Those that nobody is waiting for come last. Every waiting learner whom a class suits counts, even if it would have no seat or childcare for them.
-- A closed class may suggest moving a promised learner. If it has enough learners and a teacher, and would place somebody new by such a move, it says that it could open if they agree.
+- A closed class may suggest moving a promised learner. If it has enough learners and a teacher, and would place somebody new by such a move, it says that it could open if they agree. That includes a waiting learner who could take the seat or childcare that's left, who isn't named unless an open class needs them. Promised learners who are waiting are chosen for it ahead of the others.
 - A closed class's shortfall may now and then be overstated.
 - Those who are named for a closed class could join it all at once. Those who are ready are chosen by priority, unless smaller families would bring it nearer to its minimum.
-- "Other moves needed" names everyone else who would have to take a seat in an open class or change class, to keep the classes that learners leave at their minimum. Each is named once, with the class where they end up, in order of priority. Waiting learners are chosen for it as those who are ready are, but nobody else has to change class just to let a longer wait in.
+- "Other moves needed" names everyone else who would have to take a seat in an open class or change class, to keep the classes that learners leave at their minimum. Each is named once, with the class where they end up, in order of waiting date. Waiting learners are chosen for it as those who are ready are, but nobody else has to change class just to let a longer wait in.
 - A closed class lists who could join with more childcare only if it would have a seat left. That includes a parent whose child's age no ratio covers.
 - Names that differ only in case, or in white space at either end, count as the same name. Any run of white space inside a name counts as one space. A level has to be spelled exactly as in `levels`.
 - The same name among teachers, caregivers and learners is the same person. A center is refused if a name is in two of those lists with hours that share a minute, even if no class meets then. A teacher's hours are all their shifts. Children's names aren't compared with those lists.
+- The seats are saved before the plan is printed, so the file stays if the printing then fails.
 - An ordinary center, as README.md describes it, is planned within 10 seconds, with or without promises.
 - Without promises, each run plans from scratch, so a small change to the input can change many places.

@@ -12,7 +12,7 @@ For up to 16 possible classes and 200 learners, it chooses the best set of class
     tmp/main examples/center.json
     tmp/main --nearest 2 - < examples/center.json
 
-The first run prints [examples/plan.txt](examples/plan.txt). `--nearest` says how many closed classes to describe, and is 5 by default. The exit code is 1 for a mistake in the center, 2 for a wrong option or a file that can't be read, and 3 if the output couldn't be written.
+The first run prints [examples/plan.txt](examples/plan.txt). `--nearest` says how many closed classes to describe, and is 5 by default. The exit code is 1 for a mistake in the center or the promised seats, 2 for a wrong option or a file that can't be read, and 3 if the output or the seats couldn't be written.
 
 Start your own file from [examples/center.json](examples/center.json).
 
@@ -26,9 +26,30 @@ Start your own file from [examples/center.json](examples/center.json).
 
 Hours repeat each week, and look like `Mon-Wed,Fri 09:00-12:15; Sat 10:00-13:00`. Names have to be unique within a list, whatever their case and spacing. The same name among teachers, caregivers and learners is the same person, whose hours in two of those lists can't overlap.
 
+## Planning again
+
+    tmp/main center.json --save january.json
+    tmp/main center.json --keep january.json --save february.json
+
+`--save FILE` also writes the plan's seats, in the order of the class lists. It never replaces a file, and if it can't save, no plan is printed.
+
+    [{"learner": "Ali", "class": "A1 morning"}]
+
+`--keep FILE` reads such a file, which staff may edit, as the seats that they've promised. Learners and classes are matched by name, whatever their case and spacing, and no learner may be in it twice. The plan keeps as many of those seats as it can. Next it finds places for the other promised learners, and only then for everyone else. A promise never bends a rule on sizes, levels, hours, teachers or childcare. So a class that falls below its minimum is topped up with people who have no seat, or else by moving a promised learner, or else it closes.
+
+With `--keep`, the plan says whom to phone:
+
+    CHANGES
+      Bea: joins A1 morning
+      Cem: moves from A1 morning to A1 evening
+      Dua: loses the seat in A1 morning
+      Ali: has left A1 morning
+
+A closed class may suggest moving promised learners, and says so if it could open once they agree. If they do, change their seats in the file and plan again.
+
 ## The library
 
-Copy the folder classplan/ into your project, and add the line `folder classplan restricted` to its package.stet. Build a `Center` in code or read one from JSON, and pass it to `make_plan`, which fails with a `Mistake` if the center contradicts itself. [classplan/plan.stet](classplan/plan.stet) describes the answer. This program also needs `may read center.json` in its limits.
+Copy the folder classplan/ into your project, and add the line `folder classplan restricted` to its package.stet. Build a `Center` in code or read one from JSON, and pass it to `make_plan`, which fails with a `Mistake` if the center contradicts itself. [classplan/plan.stet](classplan/plan.stet) describes the answer. To keep promises, pass a list of `Promise` too, such as an earlier plan's `seats()`, and read the new plan's `changes`. This program also needs `may read center.json` in its limits.
 
 ```stet
 import classplan { Center }
@@ -53,26 +74,31 @@ fn main() {
 - The childcare never has more children than places. Each group has its own caregiver, who is on duty, and is within the ratio for every child in it.
 - Every open class has a teacher who teaches its level, has a shift that covers it, and has no other class at that time or in that shift.
 - If staff make exactly the moves that one closed class names, nobody loses a place, every open class stays within its sizes, and everyone's level and hours suit. Nobody is named for two moves. That every child would then have care is only tested.
-- Nobody waits while they could take an empty seat in an open class, or could take a seat if one learner who came later gave up their place and no class closed. For a parent, this counts caregivers by grouping the children with the strictest ratios first. That no other grouping needs fewer is only tested.
+- Nobody waits while they could take an empty seat in an open class, or could take a seat if one learner who came later gave up their place and no class closed. With promises, someone who would have their promised seat counts as earlier than someone who wouldn't, and then someone with any promise as earlier than someone with none. For a parent, this counts caregivers by grouping the children with the strictest ratios first. That no other grouping needs fewer is only tested.
+- Nobody is moved to a class that could spare them, if their promised class is open and suits them, and they could take an empty seat in it or that of someone without a promise. For a parent, this only covers childcare that has room without their giving up any that they have.
+- The changes name exactly those whose seat differs from their promise, once each, and say truly how. Matching the promises' names with the center's is only tested, here and in the two rules above.
 
 **Proved.** These hold for every call that returns. It isn't proved that a call ends, or that it doesn't panic.
-- A center is refused exactly when it has a repeated name, an unknown level, a class without hours, shifts or ratios that overlap, or a name in two roles with hours that share a minute. Which spellings count as the same name, and the message, are only tested.
+- A center is refused exactly when it has a repeated name, an unknown level, a class without hours, shifts or ratios that overlap, a name in two roles with hours that share a minute, or a learner with two promises. Which spellings count as the same name, and the message, are only tested.
 - No plan has one person in two roles at the same time. This follows from that refusal and the checked rules above.
 - The closed classes are in the order that NOTES.md gives. How many learners each one lacks, and whether it has a teacher, are only tested.
 - Whether one set of hours covers or overlaps another is right to the minute.
 
-The proofs begin at a `Center` and end at a `Plan`, so they don't cover reading the file or printing.
+The proofs begin at a `Center` and end at a `Plan`, so they don't cover reading the files, saving or printing.
 
 **Only tested.** A plan that opened nothing would pass the check, so the rest is tested. The tests use examples, and a separate model on random centers, both small ones and ordinary ones. An ordinary center has 160 learners, 16 classes (four levels at four times, most of 12 to 20), six teachers' shifts and 12 childcare places.
 - The search's plans pass the check, so `make_plan` doesn't panic.
-- Within 16 classes and 200 learners, no other set of classes gives a better plan, filled in the program's own way. Nor does striking a class off the list.
-- No parent waits while several families with later dates could make way for them, with no class closing.
-- Nobody waits while one learner could make room by changing to another open class.
-- No class stays closed if it could open with those who are waiting and the teachers and childcare that are left. Every choice of learners is tried only for centers of 10.
+- Within 16 classes and 200 learners, no other set of classes gives a better plan, filled in the program's own way. Nor does striking a class off the list, which is only tested without promises.
+- Promised seats that fit the rules by themselves are all kept.
+- Promised learners keep as many seats, and are placed as well, as if everyone else were taken off the list. The search plans for them alone first, and only takes a plan that's at least as good.
+- No parent waits while several families with later dates could make way for them, with no class closing and nobody giving up a promised seat.
+- Nobody waits while one learner who isn't in a promised seat could make room by changing to another open class.
+- No class stays closed if it could open with those who are waiting and the teachers and childcare that are left. Every choice of learners is tried only for centers of 10 without promises.
 - Those who are named for a closed class could all join it at once, nobody who waits is left out for one learner behind them, and childcare is what keeps out those who are said to lack it.
 - After a closed class's moves, every child has care. Each of its other moves fills a seat that a class needs, nobody changes class who could stay if another mover went instead, and nobody who waits is left out of them for one learner behind them.
-- The reasons for waiting, and the order of the class lists and the waiting list.
-- Reading the input and printing the plan. A script also checks the printed class lists, childcare lists and moves for 1,000 learners.
+- A closed class says that it could open if promised learners agree exactly when it has enough learners and a teacher, and its moves would seat somebody new or leave a place for them.
+- The reasons for waiting, and the order of the class lists, the waiting list and the changes.
+- Reading the input, saving the seats and printing the plan. Saving is tried with crashes, a failing disk and two runs at once. A script also checks the printed class lists, childcare lists, moves and changes for 1,000 learners.
 
 **Not guaranteed.** The plan may not be the best one possible, as NOTES.md defines that. Within the limit, the classes are the best for the program's way of filling them, but where families compete for childcare, a seating that it doesn't try may be better. With more than 16 possible classes or 200 learners, the search for classes stops when no small change improves them.
 
@@ -80,11 +106,16 @@ The proofs begin at a `Center` and end at a `Plan`, so they don't cover reading 
 |-|-|-|
 | 8 learners and 5 classes | Every possible plan | None of 1,000 |
 | The same, with two shifts for a teacher and more varied childcare | Every possible plan | None of 1,000 |
+| Both kinds, with promises and no children | Every possible plan | None of 4,000 |
+| Both kinds, changed after their seats were promised | Every possible plan | None of 10,000 |
+| Both kinds, with promises made at random | Every possible plan | 3 of 10,000 |
 | Ordinary | Every other set of classes, filled in the program's own way | None of 200 |
 | The same, but past the limit, with a 17th class that suits nobody | The same | At least 53 of 200 |
 
-So just past the limit, there's about a one in four chance that opening other classes would place someone who has waited longer. Centers far past it haven't been measured. A closed class may also be nearer to opening than its report says, since not every way of moving placed learners is tried. For the same reason, one that "would place nobody new" very rarely could. Its other moves are enough, but another choice of learners might need fewer.
+The tests run the first 2,000 of each 10,000. Just past the limit, there's about a one in four chance that opening other classes would place someone who has waited longer. Centers far past it haven't been measured. A closed class may also be nearer to opening than its report says, since not every way of moving placed learners is tried. For the same reason, one that "would place nobody new" very rarely could. Its other moves are enough, but another choice of learners might need fewer.
 
 An ordinary center takes about 0.02 seconds, and the slowest of 1,000 took 0.4. Within the limit, the time depends on how many sets of classes the teachers could take, and on how many of them nearly tie. With 16 classes and 200 learners who are free at most times, it's 2 seconds with six shifts, and 10 to 20 with ten. With a shift for every class, it's from several seconds to three minutes, and up to 230 MB of memory. The slowest that was tried took half an hour: its learners were also all at one level, and nearly all parents, with 60 childcare places.
 
-A center with 1,000 learners and 100 possible classes in five levels takes about a second with 20 teachers, and half a minute with 60. One with 3,000 learners and 200 classes, or with 100 classes all at one level, takes two to four minutes. One with 500 learners, most of them parents, and 100 childcare places takes from several seconds to over a minute. A class that needs some 60 parents to open, with 100 childcare places and seven ratios, can add minutes too.
+Planning an ordinary center again, after changes to its learners, classes and staff, takes about 0.01 seconds, and the slowest of 1,000 took 0.5. With promises made at random, the slowest took 2 seconds. With ten shifts it was up to 2 seconds after such changes, and up to 40 with promises made at random.
+
+A center with 1,000 learners and 100 possible classes in five levels takes about a second with 20 teachers, and half a minute with 60. One with 3,000 learners and 200 classes, or with 100 classes all at one level, takes two to four minutes. One with 500 learners, most of them parents, and 100 childcare places takes from several seconds to over a minute. A class that needs some 60 parents to open, with 100 childcare places and seven ratios, can add minutes too. With promises, the centers of 1,000 took from two to ten times as long, and the one of 3,000 took less.
