@@ -130,11 +130,13 @@ fn small_center(
   learners: [Text],
   caregivers: [(Str, Str)] = [("Frau Lorenz", morning)],
   places: Int = 1,
+  teachers: [Str] = ["Frau Weber"],
 ) -> Text {
+  staff = teachers.map(name => "\{\"name\": \"{name}\", \"shifts\": [\"{shifts.join(`", "`)}\"]}")
   carers = caregivers.map(((name, hours)) => "\{\"name\": \"{name}\", \"hours\": \"{hours}\"}")
   """
     \{"levels": ["A1", "A2"], "classes": [{classes.join(",")}], "learners": [{learners.join(",")}],
-      "teachers": [\{"name": "Frau Weber", "shifts": ["{shifts.join(`", "`)}"]}],
+      "teachers": [{staff.join(",")}],
       "childcare": \{"places": {places}, "caregivers": [{carers.join(",")}],
         "ratios": [\{"min_age": 0, "max_age": 6, "children_per_caregiver": 4}]}}
     """
@@ -545,5 +547,205 @@ test "a closed class says that it could open if promised learners agree to move"
         Ready to join: Dua
         Could move from another class: Ali
       """
+  })
+}
+
+// In the centers below, newcomers compete with promised learners for childcare. There are two
+// teachers, and classes in the morning and the afternoon, which take 2 to 3 unless it says
+// otherwise.
+const a1_morning = "A1 morning"
+const a1_afternoon = "A1 afternoon"
+const a2_morning = "A2 morning"
+const a2_afternoon = "A2 afternoon"
+
+// A learner has the level of this class, and is only free then, unless they're `flexible`.
+data Entry { name: Str, class: Str, children: Size = 0, is_flexible: Bool = false }
+
+fn entry(name: Str, class_name: Str, children: Size = 0, flexible: Bool = false) -> Entry {
+  Entry { name, class: class_name, children, is_flexible: flexible }
+}
+
+fn time_of(class_name: Str) -> Str {
+  if class_name.ends_with("morning") { morning } else { afternoon }
+}
+
+// Returns the lines of the changes. Waiting dates follow the alphabet.
+fn changes_in(
+  class_names: [Str],
+  places: Int,
+  promised: [Entry],
+  newcomers: [Entry],
+  exactly_three: [Str] = [],
+) -> List<Text> {
+  classes = class_names.map(name => class(name, time_of(name), 2 + Int(exactly_three.has(name)), 3))
+  learners = (promised + newcomers).map(each => {
+    hours = [morning, afternoon].filter(time => each.is_flexible or time == time_of(each.class))
+    since = Int(each.name[0] - 'A') + 1
+    learner(each.name, each.class[..2], hours, since, ["Sami", "Lina"][..each.children])
+  })
+
+  write_file(
+    "center.json",
+    small_center(
+      classes,
+      [morning, afternoon],
+      learners,
+      caregivers: [("Frau Lorenz", "{morning}; {afternoon}")],
+      places,
+      teachers: ["Frau Weber", "Herr Kaya"],
+    ),
+  )
+
+  output = run_keeping(promised.map(each => Promise { learner: each.name, class: each.class }))
+  changes(output).lines().map(line => "{line.trim()}")
+}
+
+test "a newcomer doesn't get the childcare that another needs to top up a promised class"
+    with scenarios {
+  promised = [
+    entry("Ali", a2_morning),
+    entry("Bea", a2_morning),
+    entry("Cem", a1_afternoon),
+    entry("Eli", a1_morning),
+  ]
+  newcomers = [
+    entry("Dua", a1_afternoon),
+    entry("Fay", a1_morning, children: 2, flexible: true),
+    entry("Gul", a2_morning, children: 1),
+  ]
+  with_tool(() => {
+    expect changes_in([a1_morning, a1_afternoon, a2_morning], places: 2, promised, newcomers)
+      == ["Dua: joins A1 afternoon", "Fay: joins A1 morning"]
+  })
+}
+
+test "a promised family isn't moved so that its childcare can go to a newcomer" with scenarios {
+  promised = [
+    entry("Ali", a2_morning),
+    entry("Dua", a2_morning),
+    entry("Fay", a1_afternoon, children: 1),
+    entry("Gul", a1_morning, children: 2, flexible: true),
+  ]
+  newcomers = [
+    entry("Bea", a1_morning, children: 1, flexible: true),
+    entry("Cem", a1_afternoon, children: 1),
+    entry("Eli", a2_morning, children: 1),
+  ]
+  with_tool(() => {
+    expect changes_in([a1_morning, a1_afternoon, a2_morning], places: 3, promised, newcomers)
+      == ["Bea: joins A1 morning", "Cem: joins A1 afternoon"]
+  })
+}
+
+test "a promised learner isn't moved to a class that newcomers could top up" with scenarios {
+  promised = [
+    entry("Ali", a1_afternoon, flexible: true),
+    entry("Gul", a1_afternoon, flexible: true),
+    entry("Bea", a2_morning),
+    entry("Cem", a2_morning),
+    entry("Eli", a1_morning),
+  ]
+  newcomers = [
+    entry("Dua", a2_morning, children: 1),
+    entry("Fay", a1_morning, children: 1),
+    entry("Hal", a1_morning, children: 1, flexible: true),
+  ]
+  with_tool(() => {
+    expect changes_in(
+      [a1_morning, a1_afternoon, a2_morning],
+      places: 2,
+      promised,
+      newcomers,
+      exactly_three: [a1_morning],
+    ) == ["Fay: joins A1 morning", "Hal: joins A1 morning"]
+  })
+}
+
+test "the last childcare place goes to the short class that no promised learner can top up"
+    with scenarios {
+  promised = [
+    entry("Ali", a1_afternoon),
+    entry("Bea", a1_afternoon),
+    entry("Cem", a2_afternoon),
+    entry("Dua", a2_afternoon),
+    entry("Eli", a1_morning, flexible: true),
+    entry("Fay", a1_morning),
+    entry("Gul", a1_morning),
+  ]
+  newcomers = [entry("Hal", a1_afternoon, children: 1), entry("Ida", a2_afternoon, children: 1)]
+  with_tool(() => {
+    expect changes_in(
+      [a1_morning, a1_afternoon, a2_afternoon],
+      places: 1,
+      promised,
+      newcomers,
+      exactly_three: [a1_afternoon, a2_afternoon],
+    ) == ["Eli: moves from A1 morning to A1 afternoon", "Ida: joins A2 afternoon"]
+  })
+}
+
+test "a class opens with a newcomer, so that a promised family moves and none loses its place"
+    with scenarios {
+  promised = [
+    entry("Bea", a1_afternoon, children: 1, flexible: true),
+    entry("Dua", a1_afternoon, children: 2),
+    entry("Eli", a1_afternoon),
+  ]
+  newcomers = [
+    entry("Ali", a1_morning, children: 1),
+    entry("Cem", a1_morning, children: 1, flexible: true),
+    entry("Fay", a1_morning, children: 1),
+  ]
+  with_tool(() => {
+    expect changes_in([a1_morning, a1_afternoon], places: 2, promised, newcomers)
+      == ["Ali: joins A1 morning", "Bea: moves from A1 afternoon to A1 morning"]
+  })
+}
+
+test "the later promised family loses its seat, although the earlier one's would let more in"
+    with scenarios {
+  promised = [
+    entry("Bea", a2_morning, children: 2),
+    entry("Dua", a2_morning, children: 1),
+    entry("Eli", a1_morning, children: 1),
+    entry("Cem", a1_morning),
+  ]
+  newcomers = [entry("Ali", a1_morning, children: 1), entry("Fay", a2_morning)]
+  with_tool(() => {
+    expect changes_in([a1_morning, a2_morning], places: 3, promised, newcomers)
+      == ["Dua: loses the seat in A2 morning", "Fay: joins A2 morning"]
+  })
+}
+
+test "a newcomer may decide which promised learner moves" with scenarios {
+  promised = [
+    entry("Ali", a1_morning),
+    entry("Bea", a1_afternoon, children: 1, flexible: true),
+    entry("Cem", a1_afternoon, flexible: true),
+    entry("Dua", a1_afternoon),
+  ]
+  newcomers = [entry("Eli", a1_afternoon, children: 1)]
+  with_tool(() => {
+    expect changes_in([a1_morning, a1_afternoon], places: 1, promised, newcomers)
+      == ["Bea: moves from A1 afternoon to A1 morning", "Eli: joins A1 afternoon"]
+    expect changes_in([a1_morning, a1_afternoon], places: 1, promised, [])
+      == ["Cem: moves from A1 afternoon to A1 morning"]
+  })
+}
+
+test "a promised seat goes to save more of them, even if a newcomer gets its childcare"
+    with scenarios {
+  promised = [
+    entry("Ali", a1_morning, children: 1),
+    entry("Bea", a1_morning),
+    entry("Cem", a1_morning),
+    entry("Dua", a2_morning),
+    entry("Eli", a2_morning),
+  ]
+  newcomers = [entry("Fay", a2_morning, children: 1)]
+  with_tool(() => {
+    expect changes_in([a1_morning, a2_morning], places: 1, promised, newcomers, exactly_three: [
+      a2_morning,
+    ]) == ["Ali: loses the seat in A1 morning", "Fay: joins A2 morning"]
   })
 }
