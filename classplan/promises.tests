@@ -5,10 +5,11 @@ import ./model {
   best_standing, is_allowed, is_fair, misses_a_move, passes_over_a_family, promises_fit, seats_in,
   standing,
 }
+import ./plan { Plan }
 import ./planner
 import ./promises { Promised }
 import ./random_centers { Kind, center_of_kind, ordinary_center, random_center, varied_center }
-import ./random_promises { Case, History, with_promises }
+import ./random_promises { Case, History, tight_case, with_promises }
 import ./rules
 import ./samples { class, range_of }
 
@@ -124,4 +125,62 @@ test "promised learners never do worse because others have enrolled" {
 test "nor where a newcomer's childcare hides the way to keep a promise" {
   (kind, seed) = each((Kind.plain, 1042), (:varied, 1785), (:varied, 3053), (:varied, 34223))
   expect not is_worse_for_newcomers(with_promises(center_of_kind(kind, seed), :replanned, seed))
+}
+
+// Returns the first two points of the plan's standing, which are about promised learners.
+fn promised_standing(case: Case, plan: Plan) -> (Int, List<Int>) {
+  whole = standing(case.center, case.promised, seats_in(case.center, plan))
+  (whole.0, whole.1)
+}
+
+test "no plan does better for promised learners, where newcomers compete for the childcare" {
+  set_time_limit(120s)
+  misses = range_of(5000).filter(seed => {
+    case = tight_case(seed)
+    plan = planner.propose(case.center, case.promised)
+    expect rules.broken_rule(case.center, plan, case.promised) is none
+    best = best_standing(case.center, case.promised, []) else panic("an empty plan is allowed")
+    promised_standing(case, plan) != (best.0, best.1)
+  })
+
+  expect misses == []
+}
+
+// Only some seats of an earlier plan are promised, so its classes need topping up, and its other
+// learners show that they can be. They have no head start, since the waiting dates are new, and all
+// of their rivals need childcare.
+test "every promised seat is kept if newcomers can top up its class" {
+  set_time_limit(300s)
+  (kind, count) = each((Kind.plain, 2000), (:varied, 2000), (:ordinary, 100))
+  misses = range_of(count).filter(seed => {
+    var center = center_of_kind(kind, seed), rng = random.stream(seed, 3)
+    earlier = planner.propose(center)
+    seats = earlier.seats().filter(_ => rng.chance(0.5))
+    center.learners.retain(learner => {
+      not learner.children.is_empty() or earlier.waiting.all(each => each.learner != learner)
+    })
+
+    for edit learner in center.learners { learner.waiting_since = samples.day(rng.below(300)) }
+    planner.propose(center, Promised.of(seats, seat => (seat.learner, seat.class))).changes
+      .any(change => change.difference is not :joins(_))
+  })
+
+  expect misses == []
+}
+
+// This is how staff would find out, and it works at a size where not every plan can be tried.
+test "taking one level's newcomers off the list never does better for promised learners" {
+  set_time_limit(300s)
+  (history, count) = each((History.replanned, 100), (:scattered, 15))
+  misses = range_of(count).filter(seed => {
+    case = with_promises(ordinary_center(seed), history, seed)
+    with_all = promised_standing(case, planner.propose(case.center, case.promised))
+    case.center.levels.any(level => {
+      var fewer = copy case.center
+      fewer.learners.retain(each => each.level != level or case.promised.has(each.name))
+      promised_standing(case, planner.propose(fewer, case.promised)) < with_all
+    })
+  })
+
+  expect misses == []
 }

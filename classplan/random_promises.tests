@@ -4,7 +4,7 @@ import ./center { Center, Child }
 import ./model { can_attend }
 import ./planner
 import ./promises { Promised }
-import ./samples { day }
+import ./samples { any_time, center_of, childcare, day, evening, morning, parent }
 
 pub data Case { center: Center, promised: Promised }
 
@@ -60,4 +60,40 @@ fn some_weeks_later(before: Center, edit rng: random.Rng) -> Center {
   if rng.chance(0.2) { _ = center.childcare.caregivers.pop() }
   if rng.chance(0.2) { center.childcare.places /= 2 }
   center
+}
+
+// A small center in which promised classes are often short, and most of those who could top them up
+// compete for the childcare.
+pub fn tight_case(seed: Int) -> Case {
+  var rng = random.new(seed), promised = Promised()
+  slots = [("A1", morning), ("A1", evening), ("A2", morning), ("A2", evening)]
+  classes = rng.sample(slots, rng.between(2, 4)).map(((level, meets)) => {
+    samples.class("{level} {meets}", meets, rng.between(2, 3), rng.between(3, 4), level)
+  })
+
+  has_ties = rng.chance(0.3)
+  learners = List.filled_by(rng.between(7, 9), number => {
+    name = "learner {number}"
+    class = classes[rng.below(classes.size)]
+    is_promised = rng.chance(0.55)
+    if is_promised { promised[name] = class.name }
+    child_count = if rng.chance(if is_promised { 0.4 } else { 0.8 }) {
+      rng.between(1, 2)
+    } else {
+      0
+    }
+
+    parent(
+      name,
+      if rng.chance(0.4) { "{any_time}" } else { "{class.hours}" },
+      since: rng.below(if has_ties { 3 } else { 300 }),
+      ages: List.filled_by(child_count, _ => rng.between(2, 6)),
+      class.level,
+    )
+  })
+
+  var center = center_of(classes, learners)
+  center.teachers.truncate(rng.between(2, 4))
+  center.childcare = childcare(rng.between(1, 4), [any_time, morning][..rng.between(1, 2)])
+  Case { center, promised }
 }
