@@ -1,0 +1,142 @@
+// Solves equations as if their variables could be fractions, by the dual simplex method. It works
+// in floating point, so its answers are only proposals.
+import random
+import ./equations { Equation, Range, System, Variable }
+
+// A number that's nearer to 0 than this is taken for a rounding error.
+pub const tolerance = 0.000_001
+
+// This is far more than a solution needs, so it only stops a search that's going round in circles.
+const max_pivots_per_variable = 20
+
+// The equations, rearranged so that each basic variable is a sum of the free ones. That holds
+// whatever the ranges are, so each search can begin where the last one ended.
+pub type Tableau {
+  basic: List<Variable>,
+  free: List<Variable>,
+  rows: List<List<F64>>,  // For each basic variable, the factor of each free one.
+  gains: List<F64>,       // How much is gained by raising each free variable.
+}
+
+pub type Proposal =
+  | point(values: List<F64>)
+  | conflict(weights: List<Int>)  // For `equations.rules_out`.
+  | stuck
+
+// Its solutions have the `preferred` unknowns as high as they can be, and the others as low.
+pub fn Tableau.new(system: System, preferred: Set<Variable>) -> Tableau {
+  basic = system.equations.map(equation => equation.total)
+  totals = Set.of(basic)
+  free = List.filled_by(system.ranges.size, at => Variable(at)).filter(each => not totals.has(each))
+
+  var columns = List.filled(system.ranges.size, 0)
+  for column, variable in free { columns[variable] = column }
+  rows = system.equations.map(equation => {
+    var row = List.filled(free.size, 0.0)
+    for part in equation.parts { row[columns[part.variable]] += F64(part.factor) }
+    row
+  })
+
+  // Equal gains would let the search go round in circles.
+  var rng = random.new(0)
+  gains = free.map(each => (1.0 + rng.float()) * if preferred.has(each) { 1.0 } else { -1.0 })
+  Tableau { basic, free, rows, gains }
+}
+
+// Each free variable is at one end of its range. One basic variable at a time is brought into its
+// own, by exchanging it for the free one whose change loses the least.
+pub fn Tableau.solve(edit self, equations: [Equation], ranges: [Range]) -> Proposal {
+  var values = @best_values(ranges)
+  for _ in 0..max_pivots_per_variable * (ranges.size + 1) {
+    row = @basic.find_max_by(each => excess(values[each], ranges[each]).abs())
+      else return :point(values)
+    leaving = @basic[row]
+    error = excess(values[leaving], ranges[leaving])
+    if error.abs() < tolerance { return :point(values) }
+
+    column = @cheapest_column(row, error, values, ranges)
+      else return :conflict(@weights(equations, row, error))
+
+    step = -error / @rows[row][column]
+    values[@free[column]] += step
+    for at, variable in @basic { values[variable] += @rows[at][column] * step }
+    values[leaving] = values[leaving].round()
+    @pivot(row, column)
+  }
+
+  :stuck
+}
+
+// Returns how far a value is above its range, which is negative if it's below.
+fn excess(value: F64, range: Range) -> F64 {
+  max(value - F64(range.high), 0.0) + min(value - F64(range.low), 0.0)
+}
+
+// Returns the values that gain the most, if the basic variables needn't be within their ranges.
+fn Tableau.best_values(self, ranges: [Range]) -> List<F64> {
+  var values = List.filled(ranges.size, 0.0), nonzero = List<(Size, F64)>()
+  for column, variable in @free {
+    value = if @gains[column] > 0.0 { ranges[variable].high } else { ranges[variable].low }
+    values[variable] = F64(value)
+    if value != 0 { nonzero.push((column, F64(value))) }
+  }
+
+  for at, row in @rows {
+    values[@basic[at]] = nonzero.sum(((column, value)) => row[column] * value)
+  }
+
+  values
+}
+
+// Returns the free variable that can reduce a row's error at the least loss, if any can.
+fn Tableau.cheapest_column(self, row: Size, error: F64, values: [F64], ranges: [Range]) -> Size? {
+  var cheapest: Size? = none, least_loss = F64.infinity()
+  for column, factor in @rows[row] {
+    if factor.abs() < tolerance { continue }
+    variable = @free[column]
+    limit = if factor * error < 0.0 { ranges[variable].high } else { ranges[variable].low }
+    loss = (@gains[column] / factor).abs()
+    if values[variable] != F64(limit) and loss < least_loss {
+      cheapest = column
+      least_loss = loss
+    }
+  }
+
+  cheapest
+}
+
+// Makes a row's basic variable free, and a column's free one basic.
+fn Tableau.pivot(edit self, row: Size, column: Size) {
+  factor = @rows[row][column]
+  var solved = @rows[row].map(each => -each / factor)
+  solved[column] = 1.0 / factor
+
+  // Most factors are 0, and stay so only if rounding errors aren't passed on.
+  var parts = List<(Size, F64)>()
+  for at, each in solved {
+    if each.abs() > tolerance * tolerance { parts.push((at, each)) }
+  }
+
+  for edit other in @rows { substitute(edit other, column, parts) }
+  substitute(edit @gains, column, parts)
+  @rows[row] = solved
+  swap(edit @basic[row], edit @free[column])
+}
+
+fn substitute(edit row: [F64], column: Size, parts: [(Size, F64)]) {
+  factor = replace(edit row[column], 0.0)
+  if factor.abs() <= tolerance * tolerance { return }
+  for (at, each) in parts { row[at] += factor * each }
+}
+
+// Returns the multiple of each equation that makes up a row, scaled to whole numbers. A total is in
+// just one equation, so its factor in the row gives that equation's weight.
+fn Tableau.weights(self, equations: [Equation], row: Size, error: F64) -> List<Int> {
+  var factors = List.filled(@basic.size + @free.size, 0.0)
+  factors[@basic[row]] = -1.0
+  for column, variable in @free { factors[variable] = @rows[row][column] }
+
+  largest = factors.max_by(each => each.abs()) else panic("a row has a variable")
+  scale = error.sign() * F64(1 << 40) / largest.abs()
+  equations.map(equation => (factors[equation.total] * scale).to_int_clamped())
+}

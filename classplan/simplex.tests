@@ -1,0 +1,34 @@
+import ./equations { Part, random_system, rules_out }
+
+test "a proposal is a point that solves the equations, or weights that rule them out" {
+  var conflicts = 0
+  for seed in 0..3000 {
+    system = random_system(seed)
+    var tableau = Tableau.new(system, Set.of([0, 3]))
+    match tableau.solve(system.equations, system.ranges) {
+      :point(values) => {
+        for at, range in system.ranges { expect excess(values[at], range).abs() < tolerance }
+        for equation in system.equations {
+          sum = equation.parts.sum(part => F64(part.factor) * values[part.variable])
+          expect sum.is_near(values[equation.total], tolerance)
+        }
+      }
+      :conflict(weights) => {
+        conflicts += 1
+        expect rules_out(system.equations, system.ranges, weights)
+      }
+      :stuck => panic("it's stuck on seed {seed}")
+    }
+  }
+
+  expect 300 < conflicts < 2700
+}
+
+test "the preferred unknown is the one that's raised" {
+  var system = System.new()
+  total = system.total([Part { variable: system.unknown(1) }, Part { variable: system.unknown(1) }])
+  system.at_least(total, 1)
+  (preferred, values) = each((0, [1.0, 0.0, 1.0]), (1, [0.0, 1.0, 1.0]))
+  var tableau = Tableau.new(system, Set.of([preferred]))
+  expect tableau.solve(system.equations, system.ranges) == :point(values)
+}
