@@ -71,6 +71,9 @@ pub fn rules_out(equations: [Equation], ranges: [Range], weights: [Int]) -> Bool
   }
 
   var most: i128 = 0
-  for at, range in ranges { most += max(factors[at] * range.low, factors[at] * range.high) }
+  for at, range in ranges {
+    most += max(factors[at] * range.low, factors[at] * range.high)
+  }
+
   most < 0
 }

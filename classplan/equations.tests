@@ -32,7 +32,10 @@ pub fn every_solution(system: System) -> List<List<Int>> {
 
 test "a total has the range of its parts, and is only added once" {
   var system = System.new()
-  parts = [Part { variable: system.unknown(2), factor: 3 }, Part { variable: system.unknown(1), factor: -1 }]
+  parts = [
+    Part { variable: system.unknown(2), factor: 3 },
+    Part { variable: system.unknown(1), factor: -1 },
+  ]
   total = system.total(parts)
   expect system.ranges[total] == Range { low: -1, high: 6 }
   expect system.total(parts) == total and system.total([Part { variable: 1 }]) == 1
