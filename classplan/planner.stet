@@ -1,4 +1,5 @@
 // Runs the search, and turns the roster that it chose into a Plan.
+import ./best_plan
 import ./care { Period }
 import ./center { Center, Learner, Name }
 import ./choosing
@@ -19,8 +20,12 @@ pub fn propose(center: Center, promised: Promised = Map()) -> Plan {
 
   term = Term.new(center, promised)
   staffing = Staffing.new(center)
-  roster =
+  var roster =
     choosing.choose_classes(term, staffing, seats_without_newcomers(center, promised, staffing))
+  if term.has_promises() and choosing.is_within_limit(term) {
+    roster = best_plan.best_for_promises(term, staffing, roster)
+  }
+
   waiting = waiting_list(roster)
   Plan {
     open: class_lists(center, roster, staffing),
