@@ -59,10 +59,10 @@ pub fn is_solution(equations: [Equation], ranges: [Range], values: [Int]) -> Boo
     })
 }
 
-// Multiplies each equation by its weight, and adds them up. If the parts then come to less than the
-// totals for any values within the ranges, there's no solution.
-pub fn rules_out(equations: [Equation], ranges: [Range], weights: [Int]) -> Bool {
-  var factors = List<i128>.filled(ranges.size, 0)
+// Multiplies each equation by its weight, and adds them up. Returns the factor of each variable in
+// a sum that's 0 for every solution.
+pub fn combine(equations: [Equation], weights: [Int], variable_count: Size) -> List<i128> {
+  var factors = List<i128>.filled(variable_count, 0)
   for at, equation in equations {
     weight: i128 = weights[at]
     if weight == 0 { continue }
@@ -70,6 +70,11 @@ pub fn rules_out(equations: [Equation], ranges: [Range], weights: [Int]) -> Bool
     for part in equation.parts { factors[part.variable] += weight * part.factor }
   }
 
+  factors
+}
+
+// Says whether the sum with these factors is below 0 for any values within the ranges.
+pub fn rules_out(factors: [i128], ranges: [Range]) -> Bool {
   var most: i128 = 0
   for at, range in ranges {
     most += max(factors[at] * range.low, factors[at] * range.high)

@@ -51,7 +51,8 @@ test "no weights rule out a system that has a solution" {
   for seed in 0..6000 {
     system = random_system(seed)
     var rng = random.stream(seed, 1)
-    if rules_out(system.equations, system.ranges, system.equations.map(_ => rng.between(-2, 2))) {
+    weights = system.equations.map(_ => rng.between(-2, 2))
+    if rules_out(combine(system.equations, weights, system.ranges.size), system.ranges) {
       ruled_out += 1
       expect every_solution(system) == []
     }

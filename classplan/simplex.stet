@@ -20,7 +20,7 @@ pub type Tableau {
 
 pub type Proposal =
   | point(values: List<F64>)
-  | conflict(weights: List<Int>)  // For `equations.rules_out`.
+  | conflict(weights: List<Int>)  // For `equations.combine`.
   | stuck
 
 // Its solutions have the `preferred` unknowns as high as they can be, and the others as low.

@@ -1,4 +1,4 @@
-import ./equations { Part, random_system, rules_out }
+import ./equations { Part, combine, random_system, rules_out }
 
 test "a proposal is a point that solves the equations, or weights that rule them out" {
   var conflicts = 0
@@ -15,7 +15,7 @@ test "a proposal is a point that solves the equations, or weights that rule them
       }
       :conflict(weights) => {
         conflicts += 1
-        expect rules_out(system.equations, system.ranges, weights)
+        expect rules_out(combine(system.equations, weights, system.ranges.size), system.ranges)
       }
       :stuck => panic("it's stuck on seed {seed}")
     }

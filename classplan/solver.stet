@@ -1,33 +1,44 @@
 // Finds the best solution of a system in whole numbers, by branch and bound. It only accepts a
 // solution, or gives up on some ranges, once that has been checked exactly.
-import ./equations { Range, System, Variable, is_solution, rules_out }
+import ./equations { Range, System, Variable, combine, is_solution, rules_out }
 import ./simplex { Tableau, tolerance }
 
 // A variable to make as large as possible, and the value that it has to be compared with.
 pub data Goal { variable: Variable, to_beat: Int }
 
+// A search that splits the wrong variables first can take very long. So it starts again after this
+// many steps, and then after more each time, with those that it has learned to blame.
+const first_allowance = 50
+
 type Solver {
   system: read System,
   preferred: Set<Variable>,
-  split_first: List<Variable>,
   tableau: Tableau,
+  settled: List<Range>,  // The ranges before any split.
   ranges: List<Range>,
+  blame: List<F64>,    // How much each variable has had to do with dead ends.
+  allowance: Int = 0,  // How many more steps the search may take before it starts again.
 }
+
+type Outcome =
+  | found(values: List<Int>)
+  // There's no solution, even if only these variables' ranges are split as they are now.
+  | dead_end(culprits: Set<Variable>)
+  | out_of_steps
 
 // Returns the solution that does best on the first goal, then on the second, and so on, unless it's
 // no better than the values to beat. The other parameters only affect the speed, and which of
 // several equal solutions is found: it looks first where the `preferred` unknowns are high, and
-// first settles the variables in `split_first`, in that order.
+// begins by settling the variables in `split_first`, in that order.
 pub fn improve(
   system: System,
   goals: [Goal],
   take preferred: Set<Variable>,
-  take split_first: List<Variable>,
+  split_first: [Variable],
 ) -> List<Int>? {
   if system.ranges.any(range => range.low > range.high) { return none }
 
-  tableau = Tableau.new(system, preferred)
-  var solver = Solver { system, preferred, split_first, tableau, ranges: system.ranges }
+  var solver = Solver.new(system, preferred, split_first)
   var best: List<Int>? = none, is_ahead = false
   for goal in goals {
     var least = goal.to_beat
@@ -37,42 +48,61 @@ pub fn improve(
       best = none
     }
 
-    while solver.solve_with(goal.variable, Range { low: least, high: Int.max_value() })
-        is some(values) {
+    while solver.solve_with(goal.variable, least) is some(values) {
       least = values[goal.variable] + 1
       best = values
     }
 
     most = (try best)[goal.variable]
-    solver.ranges[goal.variable] = Range { low: most, high: most }
+    solver.settled[goal.variable] = Range { low: most, high: most }
     if most > goal.to_beat { is_ahead = true }
   }
 
   if is_ahead { best } else { none }
 }
 
-// Returns a solution in which a variable is also within these limits, if there is one.
-fn Solver.solve_with(edit self, variable: Variable, limits: Range) -> List<Int>? {
-  before = @ranges[variable]
-  narrowed = Range { low: max(before.low, limits.low), high: min(before.high, limits.high) }
-  if narrowed.low > narrowed.high { return none }
+fn Solver.new(system: System, take preferred: Set<Variable>, split_first: [Variable]) -> Solver {
+  from system
 
-  @ranges[variable] = narrowed
-  solution = @solve()
-  @ranges[variable] = before
-  solution
+  var blame = List.filled(system.ranges.size, 0.0)
+  for at, variable in split_first { blame[variable] = 1.0 + 1.0 / F64(at + 1) }
+  tableau = Tableau.new(system, preferred)
+  Solver { system, preferred, tableau, settled: system.ranges, ranges: system.ranges, blame }
 }
 
-fn Solver.solve(edit self) -> List<Int>? {
+// Returns a solution in which a variable is at least this, if there is one.
+fn Solver.solve_with(edit self, variable: Variable, least: Int) -> List<Int>? {
+  before = @settled[variable]
+  if least > before.high { return none }
+
+  @settled[variable].low = max(before.low, least)
+  @ranges = @settled
+  var outcome = Outcome.out_of_steps, allowance = first_allowance
+  while outcome is :out_of_steps {
+    @allowance = allowance
+    outcome = @search()
+    allowance += allowance / 2
+  }
+
+  @settled[variable] = before
+  if outcome is :found(values) { values } else { none }
+}
+
+fn Solver.search(edit self) -> Outcome {
+  if @allowance == 0 { return :out_of_steps }
+  @allowance -= 1
+
   equations = @system.equations
   match @tableau.solve(equations, @ranges) {
-    :conflict(weights) => if rules_out(equations, @ranges, weights) { return none }
+    :conflict(weights) => {
+      factors = combine(equations, weights, @ranges.size)
+      if rules_out(factors, @ranges) { return :dead_end(@blame_for(factors)) }
+    }
     :point(point) => {
       values = point.map(value => value.round().to_int_clamped())
-      if is_solution(equations, @ranges, values) { return values }
-      fraction = @split_first.first_where(each => is_fraction(point[each]))
-        else point.find_where(value => is_fraction(value))
-      if fraction is some(variable) and @is_open(variable) {
+      if is_solution(equations, @ranges, values) { return :found(values) }
+      fractions = @variables_where(each => is_fraction(point[each]) and @is_open(each))
+      if fractions.max_by(each => @blame[each]) is some(variable) {
         return @split(variable, point[variable])
       }
     }
@@ -83,10 +113,31 @@ fn Solver.solve(edit self) -> List<Int>? {
   @tableau = Tableau.new(@system, @preferred)
   lows = @ranges.map(range => range.low)
   variable = @ranges.find_where(range => range.low < range.high) else {
-    return if is_solution(equations, @ranges, lows) { lows } else { none }
+    if is_solution(equations, @ranges, lows) { return :found(lows) }
+    return :dead_end(Set.of(@variables_where(_ => true)))
   }
 
   @split(variable, F64(lows[variable]))
+}
+
+fn Solver.variables_where(self, is_wanted: fn(Variable) -> Bool) -> List<Variable> {
+  List.filled_by(@ranges.size, at => Variable(at)).filter(is_wanted)
+}
+
+// Returns the variables whose splits these factors need in order to rule out the ranges, and blames
+// them.
+fn Solver.blame_for(edit self, factors: [i128]) -> Set<Variable> {
+  var wider = copy @ranges, culprits = Set<Variable>()
+  for variable in @variables_where(each => @ranges[each] != @settled[each])
+      .sorted_by(each => @blame[each]) {
+    wider[variable] = @settled[variable]
+    if rules_out(factors, wider) { continue }
+    wider[variable] = @ranges[variable]
+    _ = culprits.add(variable)
+  }
+
+  for variable in culprits { @blame[variable] += 1.0 / F64(culprits.size) }
+  culprits
 }
 
 fn is_fraction(value: F64) -> Bool { (value - value.round()).abs() > tolerance }
@@ -95,11 +146,23 @@ fn Solver.is_open(self, variable: Variable) -> Bool {
   @ranges[variable].low < @ranges[variable].high
 }
 
-// Searches the values of a variable on either side of `near`, with the nearer side first.
-fn Solver.split(edit self, variable: Variable, near: F64) -> List<Int>? {
-  Range { low, high } = @ranges[variable]
-  below = near.floor().to_int_clamped(low, high - 1)
-  var halves = [Range { low, high: below }, Range { low: below + 1, high }]
+// Searches the values of a variable on either side of `near`, with the nearer side first. If that's
+// a dead end for other reasons, so is the other side.
+fn Solver.split(edit self, variable: Variable, near: F64) -> Outcome {
+  whole = @ranges[variable]
+  below = near.floor().to_int_clamped(whole.low, whole.high - 1)
+  var halves = [Range { ..whole, high: below }, Range { ..whole, low: below + 1 }]
   if near - F64(below) > 0.5 { halves.reverse() }
-  @solve_with(variable, halves[0]) else @solve_with(variable, halves[1])
+
+  var of_both = Set<Variable>()
+  for half in halves {
+    @ranges[variable] = half
+    outcome = @search()
+    @ranges[variable] = whole
+    :dead_end(culprits) = outcome else return outcome
+    if not culprits.has(variable) { return outcome }
+    of_both.add_all(culprits)
+  }
+
+  :dead_end(of_both)
 }

@@ -31,20 +31,31 @@ test "wrong proposals don't lead to a wrong answer" {
     system = random_system(seed)
     other = random_system(seed + 1)
     if other.ranges.size != system.ranges.size { continue }
-    tableau = Tableau.new(other, Set())
-    var solver = Solver {
-      system,
-      preferred: Set(),
-      split_first: [],
-      tableau,
-      ranges: system.ranges,
-    }
-
     if system.ranges.any(range => range.low > range.high) { continue }
+    var solver = Solver.new(system, Set(), [])
+    solver.tableau = Tableau.new(other, Set())
     solutions = every_solution(system)
-    expect match solver.solve() {
+    expect match solver.solve_with(0, least: 0) {
       some(values) => solutions.has(values)
       none => solutions.is_empty()
     }
   }
+}
+
+// The first 60 unknowns are each a fraction until they're split, and any split will do. Trying them
+// all before finding that twice the last can't be 1 would take 2^60 steps.
+test "splits that have nothing to do with a dead end aren't all tried" {
+  var system = System.new(), harmless = List<Variable>()
+  for _ in 0..60 {
+    variable = system.unknown(1)
+    total =
+      system.total([Part { variable, factor: 4 }, Part { variable: system.unknown(2), factor: 1 }])
+    system.at_least(total, 1)
+    system.at_most(total, 5)
+    harmless.push(variable)
+  }
+
+  doubled = system.total([Part { variable: system.unknown(1), factor: 2 }])
+  system.at_most(doubled, 1)
+  expect improve(system, [Goal { variable: doubled, to_beat: 1 }], Set(), harmless) is none
 }
