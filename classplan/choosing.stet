@@ -6,8 +6,7 @@ import ./roster { Roster, Seat }
 import ./staffing { Staffing }
 import ./term { ClassId, LearnerId, Term }
 
-// The largest center that's promised the best choice of classes, and the best for promised
-// learners.
+// The largest center that's promised the best choice of classes, and with promises the best plan.
 const max_classes_for_best = 16
 const max_learners_for_best = 200
 
@@ -88,7 +87,7 @@ fn open_one_more(edit roster: Roster, classes: [ClassId], staffing: Staffing) ->
 
 // Returns the classes that have a teacher and enough candidates. Those with the most promises come
 // first, and then those with the longest wait.
-pub fn promising_classes(term: Term, staffing: Staffing) -> List<ClassId> {
+fn promising_classes(term: Term, staffing: Staffing) -> List<ClassId> {
   var classes = List<ClassId>()
   for id, class in term.classes {
     if term.candidates[id].size >= class.min_size and staffing.can_teach([id]) { classes.push(id) }
@@ -134,13 +133,8 @@ pub fn might_beat(term: Term, offer: [ClassId], fewest: Size, best: Roster) -> B
 }
 
 // Returns the lead that these classes could have if they had no minimums: in promises kept, or else
-// their `first_lead` among the first `counted` learners.
-pub fn lead_by_priority(
-  term: Term,
-  offer: [ClassId],
-  other: Roster,
-  counted: Size = Size.max_items(),
-) -> Int {
+// their `first_lead`.
+pub fn lead_by_priority(term: Term, offer: [ClassId], other: Roster) -> Int {
   most_kept = offer.sum(class => min(term.holders[class].size, term.classes[class].max_size))
   lead = most_kept - other.kept().size
   if lead != 0 { return lead }
@@ -151,7 +145,6 @@ pub fn lead_by_priority(
   var trial = Roster.new(term, offer), dead_ends = placing.DeadEnds()
   placing.seat_as_promised(edit trial)
   first_lead(other, learner => {
-    if learner >= counted { return not other.is_waiting(learner) }
     if trial.is_waiting(learner) { placing.admit(edit trial, learner, edit dead_ends) }
     not trial.is_waiting(learner)
   })

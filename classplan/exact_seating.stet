@@ -4,18 +4,7 @@ import ./care { Period }
 import ./equations { Part, System, Variable }
 import ./roster { Roster, Seat }
 import ./solver { Goal }
-import ./term { ClassId, LearnerId, Term }
-
-// How much of the order of plans counts: its first two points, or all of it.
-pub type Aim = promised_learners | everyone
-
-// Returns how many learners count, from the front of the queue.
-pub fn Aim.learner_count(self, term: Term) -> Size {
-  match self {
-    :promised_learners => term.promised_class.size
-    :everyone => term.queue.size
-  }
-}
+import ./term { ClassId, Term }
 
 type Seating {
   term: read Term,
@@ -23,15 +12,14 @@ type Seating {
   unknowns: Map<Seat, Variable> = Map(),
 }
 
-// Returns the best roster in which just these classes are open, if it's better than `to_beat`.
-pub fn improve(term: Term, offer: [ClassId], aim: Aim, to_beat: Roster) -> Roster? {
-  from term
-
+// Returns the best seats for which just these classes open, if they're better than the roster's.
+pub fn seats_that_beat(to_beat: Roster, offer: [ClassId]) -> List<Seat>? {
+  term = to_beat.term
   var seating = Seating { term }
   seating.add_seats(offer)
   periods = tightest_periods(term, offer)
   groups = periods.flat_map(period => seating.add_childcare(period))
-  goals = seating.add_goals(offer, aim, to_beat)
+  goals = seating.add_goals(offer, to_beat)
   split_first = groups + seating.add_parent_counts(offer, periods)
   preferred = seating.unknowns.filter_map((seat, unknown) => {
     if to_beat.class_of[seat.learner] == seat.class or term.is_promised(seat.learner, seat.class) {
@@ -42,12 +30,7 @@ pub fn improve(term: Term, offer: [ClassId], aim: Aim, to_beat: Roster) -> Roste
   })
 
   values = try solver.improve(seating.system, goals, Set.of(preferred), split_first)
-  var roster = Roster.new(term, offer)
-  for seat, unknown in seating.unknowns {
-    if values[unknown] == 1 { roster.put_back(seat.learner, seat.class) }
-  }
-
-  roster
+  seating.unknowns.filter_map((seat, unknown) => if values[unknown] == 1 { seat } else { none })
 }
 
 // Each class is within its sizes, and nobody has two seats.
@@ -128,14 +111,12 @@ fn Seating.children_in(self, period: Period, up_to_limit: Int) -> List<Part> {
 }
 
 // The goals are the order of plans, as in `choosing.is_better`.
-fn Seating.add_goals(edit self, offer: [ClassId], aim: Aim, to_beat: Roster) -> List<Goal> {
+fn Seating.add_goals(edit self, offer: [ClassId], to_beat: Roster) -> List<Goal> {
   term = @term
   var goals: List<Goal> = [@goal(to_beat, seat => term.is_promised(seat.learner, seat.class))]
-  for rank in Set.of(term.ranks[..aim.learner_count(term)]) {
+  for rank in Set.of(term.ranks) {
     goals.push(@goal(to_beat, seat => term.ranks[seat.learner] == rank))
   }
-
-  if aim is :promised_learners { return goals }
 
   closed = @system.unknown(term.classes.size - offer.size)
   goals.push(Goal { variable: closed, to_beat: term.classes.size - to_beat.offered.size })

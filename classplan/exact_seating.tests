@@ -6,13 +6,15 @@ import ./samples { range_of }
 import ./staffing { Staffing }
 
 // Tries every set of classes that can be taught, starting from a roster with nobody in it.
-fn standing_found(case: Case, aim: Aim) -> Standing {
+fn standing_found(case: Case) -> Standing {
   term = Term.new(case.center, case.promised)
   staffing = Staffing.new(case.center)
   var offers: List<List<ClassId>> = [[]], best = Roster.new(term, [])
   for class in 0..term.classes.size { offers += offers.map(smaller => smaller + [class]) }
   for offer in offers.filter(each => staffing.can_teach(each)) {
-    if improve(term, offer, aim, best) is some(better) { best = better }
+    seats = seats_that_beat(best, offer) else continue
+    best = Roster.new(term, offer)
+    for seat in seats { best.put_back(seat.learner, seat.class) }
   }
 
   seats: Seats =
@@ -32,8 +34,6 @@ test "the best seating of each set of classes leads to the best of all plans" {
     }
 
     best = best_standing(case.center, case.promised, []) else panic("an empty plan is allowed")
-    expect standing_found(case, :everyone) == best
-    for_promised = standing_found(case, :promised_learners)
-    expect (for_promised.0, for_promised.1) == (best.0, best.1)
+    expect standing_found(case) == best
   }
 }

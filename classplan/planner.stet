@@ -1,5 +1,4 @@
 // Runs the search, and turns the roster that it chose into a Plan.
-import ./best_plan
 import ./care { Period }
 import ./center { Center, Learner, Name }
 import ./choosing
@@ -20,12 +19,13 @@ pub fn propose(center: Center, promised: Promised = Map()) -> Plan {
 
   term = Term.new(center, promised)
   staffing = Staffing.new(center)
-  var roster =
-    choosing.choose_classes(term, staffing, seats_without_newcomers(center, promised, staffing))
-  if term.has_promises() and choosing.is_within_limit(term) {
-    roster = best_plan.best_for_promises(term, staffing, roster)
+  fallback = if choosing.is_within_limit(term) {
+    List<Seat>()
+  } else {
+    seats_without_newcomers(center, promised, staffing)
   }
 
+  roster = choosing.choose_classes(term, staffing, fallback)
   waiting = waiting_list(roster)
   Plan {
     open: class_lists(center, roster, staffing),
@@ -36,9 +36,9 @@ pub fn propose(center: Center, promised: Promised = Map()) -> Plan {
   }
 }
 
-// The search isn't exact, so newcomers could lead it away from what's best for promised learners.
-// This plans for those alone, as a plan to beat. They're first in the queue, so their ids are the
-// same with or without the others.
+// Past the limit the search isn't exact, so newcomers could lead it away from what's best for
+// promised learners. This plans for those alone, as a plan to beat. They're first in the queue, so
+// their ids are the same with or without the others.
 fn seats_without_newcomers(center: Center, promised: Promised, staffing: Staffing) -> List<Seat> {
   learners = center.learners.filter(learner => promised.has(learner.name))
   if learners.is_empty() or learners.size == center.learners.size { return [] }
