@@ -6,6 +6,9 @@ import ./equations { Equation, Range, System, Variable }
 // A number that's nearer to 0 than this is taken for a rounding error.
 pub const tolerance = 0.000_001
 
+// A factor that's nearer to 0 than this isn't even passed on.
+const noise = 0.000_000_000_1
+
 // This is far more than a solution needs, so it only stops a search that's going round in circles.
 const max_pivots_per_variable = 20
 
@@ -44,27 +47,66 @@ pub fn Tableau.new(system: System, preferred: Set<Variable>) -> Tableau {
 }
 
 // Each free variable is at one end of its range. One basic variable at a time is brought into its
-// own, by exchanging it for the free one whose change loses the least.
+// own, by changing the free ones that lose the least.
 pub fn Tableau.solve(edit self, equations: [Equation], ranges: [Range]) -> Proposal {
   var values = @best_values(ranges)
   for _ in 0..max_pivots_per_variable * (ranges.size + 1) {
-    row = @basic.find_max_by(each => excess(values[each], ranges[each]).abs())
-      else return :point(values)
-    leaving = @basic[row]
-    error = excess(values[leaving], ranges[leaving])
-    if error.abs() < tolerance { return :point(values) }
-
-    column = @cheapest_column(row, error, values, ranges)
-      else return :conflict(@weights(equations, row, error))
-
-    step = -error / @rows[row][column]
-    values[@free[column]] += step
-    for at, variable in @basic { values[variable] += @rows[at][column] * step }
-    values[leaving] = values[leaving].round()
-    @pivot(row, column)
+    row = @worst_row(values, ranges) else return :point(values)
+    error = excess(values[@basic[row]], ranges[@basic[row]])
+    if not @mend(row, error, edit values, ranges) {
+      return :conflict(@weights(equations, row, error))
+    }
   }
 
   :stuck
+}
+
+// Returns the row whose basic variable is furthest out of its range, if any is. The distance is
+// measured in the free variables, which takes far fewer pivots than comparing the errors does.
+fn Tableau.worst_row(self, values: [F64], ranges: [Range]) -> Size? {
+  var worst: Size? = none, furthest = 0.0
+  for row, variable in @basic {
+    error = excess(values[variable], ranges[variable])
+    if error.abs() < tolerance { continue }
+    distance = error * error / (1.0 + @rows[row].sum(factor => factor * factor))
+    if distance > furthest {
+      worst = row
+      furthest = distance
+    }
+  }
+
+  worst
+}
+
+// Takes free variables to the other ends of their ranges until a row's error is gone, or returns
+// false if that isn't enough. The last may stop on the way, so it becomes the row's basic variable.
+fn Tableau.mend(edit self, row: Size, error: F64, edit values: [F64], ranges: [Range]) -> Bool {
+  var changes = List<(F64, Size, F64)>()
+  for column, factor in @rows[row] {
+    if factor.abs() < tolerance { continue }
+    range = ranges[@free[column]]
+    change = F64(if factor * error < 0.0 { range.high } else { range.low }) - values[@free[column]]
+    if change != 0.0 {
+      changes.push(((@gains[column] / factor).abs(), column, change))
+    }
+  }
+
+  var left = error
+  for (_, column, change) in changes.sorted_by(each => each.0) {
+    factor = @rows[row][column]
+    is_enough = (factor * change).abs() > left.abs() - tolerance
+    step = if is_enough { -left / factor } else { change }
+    left += factor * step
+    values[@free[column]] += step
+    for at, variable in @basic { values[variable] += @rows[at][column] * step }
+    if is_enough {
+      values[@basic[row]] = values[@basic[row]].round()
+      @pivot(row, column)
+      return true
+    }
+  }
+
+  false
 }
 
 // Returns how far a value is above its range, which is negative if it's below.
@@ -88,23 +130,6 @@ fn Tableau.best_values(self, ranges: [Range]) -> List<F64> {
   values
 }
 
-// Returns the free variable that can reduce a row's error at the least loss, if any can.
-fn Tableau.cheapest_column(self, row: Size, error: F64, values: [F64], ranges: [Range]) -> Size? {
-  var cheapest: Size? = none, least_loss = F64.infinity()
-  for column, factor in @rows[row] {
-    if factor.abs() < tolerance { continue }
-    variable = @free[column]
-    limit = if factor * error < 0.0 { ranges[variable].high } else { ranges[variable].low }
-    loss = (@gains[column] / factor).abs()
-    if values[variable] != F64(limit) and loss < least_loss {
-      cheapest = column
-      least_loss = loss
-    }
-  }
-
-  cheapest
-}
-
 // Makes a row's basic variable free, and a column's free one basic.
 fn Tableau.pivot(edit self, row: Size, column: Size) {
   factor = @rows[row][column]
@@ -114,7 +139,7 @@ fn Tableau.pivot(edit self, row: Size, column: Size) {
   // Most factors are 0, and stay so only if rounding errors aren't passed on.
   var parts = List<(Size, F64)>()
   for at, each in solved {
-    if each.abs() > tolerance * tolerance { parts.push((at, each)) }
+    if each.abs() > noise { parts.push((at, each)) }
   }
 
   for edit other in @rows { substitute(edit other, column, parts) }
@@ -125,7 +150,7 @@ fn Tableau.pivot(edit self, row: Size, column: Size) {
 
 fn substitute(edit row: [F64], column: Size, parts: [(Size, F64)]) {
   factor = replace(edit row[column], 0.0)
-  if factor.abs() <= tolerance * tolerance { return }
+  if factor.abs() <= noise { return }
   for (at, each) in parts { row[at] += factor * each }
 }
 
