@@ -1,66 +1,108 @@
-// Finds the best seating of a set of classes, by stating the rules as equations. There's an unknown
-// for each seat that a learner could have, which is 1 if they get it.
+// Finds the best seating of a set of classes, by stating the rules as equations.
 import ./care { Period }
 import ./equations { Part, System, Variable }
 import ./roster { Roster, Seat }
 import ./solver { Goal }
-import ./term { ClassId, Term }
+import ./term { ClassId, FamilyKind, LearnerId, Term }
+
+// Learners who could take each other's seats, in the order of the queue. The equations only say how
+// many of them each class has, which makes them far smaller.
+type Cohort = List<LearnerId>
+
+// An unknown number of a cohort's seats in a class. `learner` is any of its members, except in the
+// class that they're promised, where each has an unknown of their own.
+data Share { learner: LearnerId, class: ClassId, count: Variable }
 
 type Seating {
   term: read Term,
   system: System = System.new(),
-  unknowns: Map<Seat, Variable> = Map(),
+  shares: List<Share> = [],
+  placed: Map<LearnerId, Variable> = Map(),  // It's 1 for a learner who has any seat.
 }
 
 // Returns the best seats for which just these classes open, if they're better than the roster's.
 pub fn seats_that_beat(to_beat: Roster, offer: [ClassId]) -> List<Seat>? {
   term = to_beat.term
   var seating = Seating { term }
-  seating.add_seats(offer)
+  cohorts = cohorts_for(term, offer)
+  shares = cohorts.map(cohort => seating.add_cohort(cohort, offer))
+  for class in offer {
+    size = seating.count(share => share.class == class)
+    seating.system.at_least(size, term.classes[class].min_size)
+    seating.system.at_most(size, term.classes[class].max_size)
+  }
+
   periods = tightest_periods(term, offer)
   groups = periods.flat_map(period => seating.add_childcare(period))
   goals = seating.add_goals(offer, to_beat)
   split_first = groups + seating.add_parent_counts(offer, periods)
-  preferred = seating.unknowns.filter_map((seat, unknown) => {
-    if to_beat.class_of[seat.learner] == seat.class or term.is_promised(seat.learner, seat.class) {
-      unknown
-    } else {
-      none
-    }
-  })
+  values = try solver.improve(seating.system, goals, split_first)
 
-  values = try solver.improve(seating.system, goals, Set.of(preferred), split_first)
-  seating.unknowns.filter_map((seat, unknown) => if values[unknown] == 1 { seat } else { none })
-}
-
-// Each class is within its sizes, and nobody has two seats.
-fn Seating.add_seats(edit self, offer: [ClassId]) {
-  term = @term
-  for class in offer {
-    for learner in term.candidates[class] {
-      if not term.families[learner].has(0) {
-        @unknowns[Seat { learner, class }] = @system.unknown(1)
-      }
-    }
-
-    size = @count(seat => seat.class == class)
-    @system.at_least(size, term.classes[class].min_size)
-    @system.at_most(size, term.classes[class].max_size)
+  // The first in each cohort have its seats, beginning with the promised ones.
+  var seats = List<Seat>()
+  for at, cohort in cohorts {
+    classes = shares[at].flat_map(share => List.filled(values[share.count], share.class))
+    for place, class in classes { seats.push(Seat { learner: cohort[place], class }) }
   }
 
-  for learner in 0..term.queue.size { @system.at_most(@count(seat => seat.learner == learner), 1) }
+  seats
 }
 
-// Returns the variable for how many of these seats are taken.
-fn Seating.count(edit self, is_counted: fn(Seat) -> Bool) -> Variable {
-  @system.total(@parts(seat => Int(is_counted(seat))))
+// Returns the classes on offer that a learner could attend, with any promised one first.
+fn choices(term: Term, learner: LearnerId, offer: [ClassId]) -> List<ClassId> {
+  if term.families[learner].has(0) { return [] }
+  term.options[learner]
+    .filter(class => offer.has(class))
+    .sorted_by(class => not term.is_promised(learner, class))
 }
 
-fn Seating.parts(self, factor_of: fn(Seat) -> Int) -> List<Part> {
-  @unknowns.filter_map((seat, variable) => {
-    factor = factor_of(seat)
-    if factor == 0 { none } else { Part { variable, factor } }
-  })
+fn cohorts_for(term: Term, offer: [ClassId]) -> List<Cohort> {
+  var cohorts = Map<(List<ClassId>, Bool, FamilyKind), Cohort>()
+  for learner, kind in term.family_kinds {
+    classes = choices(term, learner, offer)
+    first = classes.first() else continue
+    cohorts.get_or_insert((classes, term.is_promised(learner, first), kind), []).push(learner)
+  }
+
+  cohorts.values()
+}
+
+// A cohort has as many seats as it has learners who are placed. Returns its shares.
+fn Seating.add_cohort(edit self, cohort: Cohort, offer: [ClassId]) -> List<Share> {
+  var shares = List<Share>()
+  for class in choices(@term, cohort[0], offer) {
+    if @term.is_promised(cohort[0], class) {
+      for learner in cohort {
+        shares.push(Share { learner, class, count: @system.unknown(1) })
+      }
+    } else {
+      shares.push(Share { learner: cohort[0], class, count: @system.unknown(cohort.size) })
+    }
+  }
+
+  var parts = shares.map(share => Part { variable: share.count })
+  for learner in cohort {
+    variable = @system.unknown(1)
+    @placed[learner] = variable
+    parts.push(Part { variable, factor: -1 })
+  }
+
+  balance = @system.total(parts)
+  @system.at_least(balance, 0)
+  @system.at_most(balance, 0)
+  @shares.extend(shares)
+  shares
+}
+
+// Returns the variable for how many seats these shares have.
+fn Seating.count(edit self, is_counted: fn(Share) -> Bool) -> Variable {
+  @system.total(@parts(share => Int(is_counted(share))))
+}
+
+fn Seating.parts(self, factor_of: fn(Share) -> Int) -> List<Part> {
+  @shares
+    .map(share => Part { variable: share.count, factor: factor_of(share) })
+    .filter(part => part.factor != 0)
 }
 
 // Leaves out each period whose classes also meet together with no more caregivers.
@@ -89,8 +131,8 @@ fn Seating.add_childcare(edit self, period: Period) -> List<Variable> {
   @system.at_most(children, term.timetable.places)
   most_children = @system.ranges[children].high
 
-  parents = @unknowns.keys().filter(seat => period.classes.has(seat.class))
-  limits = Set.of(parents.flat_map(seat => term.families[seat.learner])).keys().sorted()
+  parents = @shares.filter(share => period.classes.has(share.class))
+  limits = Set.of(parents.flat_map(share => term.families[share.learner])).keys().sorted()
   var groups = List<Variable>(), room = List<Part>()
   for limit in limits {
     variable = @system.unknown(period.caregivers.size)
@@ -104,44 +146,49 @@ fn Seating.add_childcare(edit self, period: Period) -> List<Variable> {
 }
 
 fn Seating.children_in(self, period: Period, up_to_limit: Int) -> List<Part> {
-  @parts(seat => {
-    if not period.classes.has(seat.class) { return 0 }
-    @term.families[seat.learner].count(limit => limit <= up_to_limit)
+  @parts(share => {
+    if not period.classes.has(share.class) { return 0 }
+    @term.families[share.learner].count(limit => limit <= up_to_limit)
   })
 }
 
 // The goals are the order of plans, as in `choosing.is_better`.
 fn Seating.add_goals(edit self, offer: [ClassId], to_beat: Roster) -> List<Goal> {
   term = @term
-  var goals: List<Goal> = [@goal(to_beat, seat => term.is_promised(seat.learner, seat.class))]
-  for rank in Set.of(term.ranks) {
-    goals.push(@goal(to_beat, seat => term.ranks[seat.learner] == rank))
+  kept = @count(share => term.is_promised(share.learner, share.class))
+  var goals: List<Goal> = [Goal { variable: kept, to_beat: to_beat.kept().size }]
+
+  learners = List.filled_by(term.queue.size, id => LearnerId(id))
+  for _, equals in learners.group_by(learner => term.ranks[learner]) {
+    placed = @system.total(equals.filter_map(each => Part { variable: try @placed.get(each) }))
+    goals.push(Goal {
+      variable: placed,
+      to_beat: equals.count(each => not to_beat.is_waiting(each)),
+    })
   }
 
   closed = @system.unknown(term.classes.size - offer.size)
   goals.push(Goal { variable: closed, to_beat: term.classes.size - to_beat.offered.size })
   for learner, class in term.promised_class {
-    goals.push(@goal(to_beat, seat => seat.learner == learner and seat.class == class))
+    is_kept = @count(share => share.learner == learner and share.class == class)
+    goals.push(Goal { variable: is_kept, to_beat: Int(to_beat.is_kept(learner)) })
   }
 
   goals
-}
-
-fn Seating.goal(edit self, to_beat: Roster, is_counted: fn(Seat) -> Bool) -> Goal {
-  Goal { variable: @count(is_counted), to_beat: to_beat.seats_from(0).count(is_counted) }
 }
 
 // Many choices of parents need the same childcare, so the solver should settle how many there are
 // before it asks who they are.
 fn Seating.add_parent_counts(edit self, offer: [ClassId], periods: [Period]) -> List<Variable> {
   term = @term
-  kept = periods.map(period => @count(seat => {
-    period.classes.has(seat.class)
-      and term.is_parent(seat.learner)
-      and term.is_promised(seat.learner, seat.class)
+  kept = periods.map(period => @count(share => {
+    period.classes.has(share.class)
+      and term.is_parent(share.learner)
+      and term.is_promised(share.learner, share.class)
   }))
 
   sets = periods.map(period => period.classes) + offer.map(class => List<ClassId>.filled(1, class))
-  kept
-    + sets.map(classes => @count(seat => classes.has(seat.class) and term.is_parent(seat.learner)))
+  kept + sets.map(
+    classes => @count(share => classes.has(share.class) and term.is_parent(share.learner))
+  )
 }

@@ -26,8 +26,8 @@ pub type Proposal =
   | conflict(weights: List<Int>)  // For `equations.combine`.
   | stuck
 
-// Its solutions have the `preferred` unknowns as high as they can be, and the others as low.
-pub fn Tableau.new(system: System, preferred: Set<Variable>) -> Tableau {
+// Its solutions tend to be high on the goals, and most of all on the first ones.
+pub fn Tableau.new(system: System, goals: [Variable]) -> Tableau {
   basic = system.equations.map(equation => equation.total)
   totals = Set.of(basic)
   free = List.filled_by(system.ranges.size, at => Variable(at)).filter(each => not totals.has(each))
@@ -42,7 +42,17 @@ pub fn Tableau.new(system: System, preferred: Set<Variable>) -> Tableau {
 
   // Equal gains would let the search go round in circles.
   var rng = random.new(0)
-  gains = free.map(each => (1.0 + rng.float()) * if preferred.has(each) { 1.0 } else { -1.0 })
+  var gains = free.map(_ => -1.0 - rng.float()), worth = 10_000.0
+  for goal in goals {
+    if basic.find(goal) is some(row) {
+      for column, factor in rows[row] { gains[column] += worth * factor }
+    } else {
+      gains[columns[goal]] += worth
+    }
+
+    worth *= 0.97
+  }
+
   Tableau { basic, free, rows, gains }
 }
 
@@ -133,25 +143,20 @@ fn Tableau.best_values(self, ranges: [Range]) -> List<F64> {
 // Makes a row's basic variable free, and a column's free one basic.
 fn Tableau.pivot(edit self, row: Size, column: Size) {
   factor = @rows[row][column]
-  var solved = @rows[row].map(each => -each / factor)
+  var solved = @rows[row].map(each => if each.abs() < noise { 0.0 } else { -each / factor })
   solved[column] = 1.0 / factor
-
-  // Most factors are 0, and stay so only if rounding errors aren't passed on.
-  var parts = List<(Size, F64)>()
-  for at, each in solved {
-    if each.abs() > noise { parts.push((at, each)) }
-  }
-
-  for edit other in @rows { substitute(edit other, column, parts) }
-  substitute(edit @gains, column, parts)
+  for edit other in @rows { substitute(edit other, column, solved) }
+  substitute(edit @gains, column, solved)
   @rows[row] = solved
   swap(edit @basic[row], edit @free[column])
 }
 
-fn substitute(edit row: [F64], column: Size, parts: [(Size, F64)]) {
+fn substitute(edit row: [F64], column: Size, solved: [F64]) {
+  require row.size == solved.size
+
   factor = replace(edit row[column], 0.0)
-  if factor.abs() <= noise { return }
-  for (at, each) in parts { row[at] += factor * each }
+  if factor.abs() < noise { return }
+  for at in 0..row.size { row[at] += factor * solved[at] }
 }
 
 // Returns the multiple of each equation that makes up a row, scaled to whole numbers. A total is in

@@ -4,7 +4,7 @@ test "a proposal is a point that solves the equations, or weights that rule them
   var conflicts = 0
   for seed in 0..3000 {
     system = random_system(seed)
-    var tableau = Tableau.new(system, Set.of([0, 3]))
+    var tableau = Tableau.new(system, [0, 3])
     match tableau.solve(system.equations, system.ranges) {
       :point(values) => {
         for at, range in system.ranges { expect excess(values[at], range).abs() < tolerance }
@@ -24,11 +24,11 @@ test "a proposal is a point that solves the equations, or weights that rule them
   expect 300 < conflicts < 2700
 }
 
-test "the preferred unknown is the one that's raised" {
+test "the goal is the one that's raised" {
   var system = System.new()
   total = system.total([Part { variable: system.unknown(1) }, Part { variable: system.unknown(1) }])
   system.at_least(total, 1)
-  (preferred, values) = each((0, [1.0, 0.0, 1.0]), (1, [0.0, 1.0, 1.0]))
-  var tableau = Tableau.new(system, Set.of([preferred]))
+  (goal, values) = each((0, [1.0, 0.0, 1.0]), (1, [0.0, 1.0, 1.0]))
+  var tableau = Tableau.new(system, [goal])
   expect tableau.solve(system.equations, system.ranges) == :point(values)
 }

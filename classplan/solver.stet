@@ -12,7 +12,7 @@ const first_allowance = 50
 
 type Solver {
   system: read System,
-  preferred: Set<Variable>,
+  goals: List<Variable>,
   tableau: Tableau,
   settled: List<Range>,  // The ranges before any split.
   ranges: List<Range>,
@@ -27,18 +27,12 @@ type Outcome =
   | out_of_steps
 
 // Returns the solution that does best on the first goal, then on the second, and so on, unless it's
-// no better than the values to beat. The other parameters only affect the speed, and which of
-// several equal solutions is found: it looks first where the `preferred` unknowns are high, and
-// begins by settling the variables in `split_first`, in that order.
-pub fn improve(
-  system: System,
-  goals: [Goal],
-  take preferred: Set<Variable>,
-  split_first: [Variable],
-) -> List<Int>? {
+// no better than the values to beat. It begins by settling the variables in `split_first`, in that
+// order, which only affects the speed and which of several equal solutions is found.
+pub fn improve(system: System, goals: [Goal], split_first: [Variable]) -> List<Int>? {
   if system.ranges.any(range => range.low > range.high) { return none }
 
-  var solver = Solver.new(system, preferred, split_first)
+  var solver = Solver.new(system, goals.map(goal => goal.variable), split_first)
   var best: List<Int>? = none, is_ahead = false
   for goal in goals {
     var least = goal.to_beat
@@ -61,13 +55,13 @@ pub fn improve(
   if is_ahead { best } else { none }
 }
 
-fn Solver.new(system: System, take preferred: Set<Variable>, split_first: [Variable]) -> Solver {
+fn Solver.new(system: System, take goals: List<Variable>, split_first: [Variable]) -> Solver {
   from system
 
   var blame = List.filled(system.ranges.size, 0.0)
   for at, variable in split_first { blame[variable] = 1.0 + 1.0 / F64(at + 1) }
-  tableau = Tableau.new(system, preferred)
-  Solver { system, preferred, tableau, settled: system.ranges, ranges: system.ranges, blame }
+  tableau = Tableau.new(system, goals)
+  Solver { system, goals, tableau, settled: system.ranges, ranges: system.ranges, blame }
 }
 
 // Returns a solution in which a variable is at least this, if there is one.
@@ -110,7 +104,7 @@ fn Solver.search(edit self) -> Outcome {
   }
 
   // Rounding errors have built up, so this starts afresh, on a smaller problem.
-  @tableau = Tableau.new(@system, @preferred)
+  @tableau = Tableau.new(@system, @goals)
   lows = @ranges.map(range => range.low)
   variable = @ranges.find_where(range => range.low < range.high) else {
     if is_solution(equations, @ranges, lows) { return :found(lows) }

@@ -14,7 +14,7 @@ test "the best solution is found exactly when it beats the values given" {
       .filter(scores => scores > goals.map(goal => goal.to_beat))
       .max()
 
-    found = improve(system, goals, Set.of([variables[0]]), [variables[1]])
+    found = improve(system, goals, [variables[1]])
     expect found.map(values => variables.map(each => values[each])) == best
     if found is some(values) {
       expect solutions.has(values)
@@ -32,8 +32,8 @@ test "wrong proposals don't lead to a wrong answer" {
     other = random_system(seed + 1)
     if other.ranges.size != system.ranges.size { continue }
     if system.ranges.any(range => range.low > range.high) { continue }
-    var solver = Solver.new(system, Set(), [])
-    solver.tableau = Tableau.new(other, Set())
+    var solver = Solver.new(system, [], [])
+    solver.tableau = Tableau.new(other, [])
     solutions = every_solution(system)
     expect match solver.solve_with(0, least: 0) {
       some(values) => solutions.has(values)
@@ -57,5 +57,5 @@ test "splits that have nothing to do with a dead end aren't all tried" {
 
   doubled = system.total([Part { variable: system.unknown(1), factor: 2 }])
   system.at_most(doubled, 1)
-  expect improve(system, [Goal { variable: doubled, to_beat: 1 }], Set(), harmless) is none
+  expect improve(system, [Goal { variable: doubled, to_beat: 1 }], harmless) is none
 }
