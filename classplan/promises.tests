@@ -37,8 +37,6 @@ test "without children, the best of all plans is found" {
   expect misses == []
 }
 
-// Not every choice of families is tried, so this measures the search. A change shouldn't add any
-// misses.
 test "with children, the best of all plans is found for 4,000 small centers" {
   set_time_limit(120s)
   history = each(History.all)
@@ -58,18 +56,19 @@ test "a plan with promises keeps the rules" (seed: Int, kind: Kind, history: His
   expect lists.all(list => list == by_date.filter(learner => list.has(learner)))
 }
 
+// Adds classes that suit nobody, until there are 17.
+fn past_the_limit(center: Center) -> Center {
+  unwanted =
+    range_of(17 - center.classes.size).map(at => class("unwanted {at}", "Sun 09:00-12:00", 1, 9))
+  Center { ..center, classes: center.classes + unwanted }
+}
+
 // The centers of a test that's too slow to run on many ordinary ones. The last kind is past the
 // limit, where only the search in steps is used.
 fn sample_centers(small: Int, ordinary: Int) -> List<Center> {
-  past_the_limit = range_of(ordinary).map(seed => {
-    var center = ordinary_center(seed)
-    center.classes.push(class("unwanted", "Sun 09:00-12:00", 1, 9))
-    center
-  })
-
   range_of(small).flat_map(seed => [center_of_kind(:plain, seed), center_of_kind(:varied, seed)])
     + range_of(ordinary).map(seed => ordinary_center(seed))
-    + past_the_limit
+    + range_of(ordinary).map(seed => past_the_limit(ordinary_center(seed)))
 }
 
 // The promises are from a plan with other waiting dates, so the search wouldn't choose them itself.
@@ -121,10 +120,13 @@ test "promised learners never do worse because others have enrolled" {
   }
 }
 
-// Without a plan for the promised learners alone, the search missed the best for them in these.
+// Without a plan for the promised learners alone, the search in steps missed the best for them in
+// these.
 test "nor where a newcomer's childcare hides the way to keep a promise" {
   (kind, seed) = each((Kind.plain, 1042), (:varied, 1785), (:varied, 3053), (:varied, 34223))
-  expect not is_worse_for_newcomers(with_promises(center_of_kind(kind, seed), :replanned, seed))
+  case = with_promises(center_of_kind(kind, seed), :replanned, seed)
+  center = each(case.center, past_the_limit(case.center))
+  expect not is_worse_for_newcomers(Case { ..case, center })
 }
 
 // Returns the first two points of the plan's standing, which are about promised learners.
@@ -133,17 +135,9 @@ fn promised_standing(case: Case, plan: Plan) -> (Int, List<Int>) {
   (whole.0, whole.1)
 }
 
-test "no plan does better for promised learners, where newcomers compete for the childcare" {
+test "no plan does better, where newcomers compete with promised learners for the childcare" {
   set_time_limit(120s)
-  misses = range_of(5000).filter(seed => {
-    case = tight_case(seed)
-    plan = planner.propose(case.center, case.promised)
-    expect rules.broken_rule(case.center, plan, case.promised) is none
-    best = best_standing(case.center, case.promised, []) else panic("an empty plan is allowed")
-    promised_standing(case, plan) != (best.0, best.1)
-  })
-
-  expect misses == []
+  expect range_of(5000).filter(seed => misses_the_best(tight_case(seed))) == []
 }
 
 // Only some seats of an earlier plan are promised, so its classes need topping up, and its other
@@ -183,4 +177,41 @@ test "taking one level's newcomers off the list never does better for promised l
   })
 
   expect misses == []
+}
+
+// The search then takes another path, so a plan that it can miss would show up as a difference.
+test "the order of the classes makes no difference to how good an ordinary center's plan is" {
+  set_time_limit(300s)
+  (history, count) = each((History.replanned, 100), (:scattered, 15))
+  misses = range_of(count).filter(seed => {
+    Case { center, promised } = with_promises(ordinary_center(seed), history, seed)
+    standings = [center, Center { ..center, classes: center.classes.reversed() }].map(entered => {
+      standing(center, promised, seats_in(center, planner.propose(entered, promised)))
+    })
+
+    standings[0] != standings[1]
+  })
+
+  expect misses == []
+}
+
+// README.md gives the figure. A change shouldn't raise it, and one that lowers it should say so
+// there.
+test "past the limit, promised learners could do better in 13 of 200 centers" {
+  set_time_limit(300s)
+  misses = range_of(200).count(seed => {
+    case = with_promises(ordinary_center(seed), :replanned, seed)
+    promised_standing(case, planner.propose(past_the_limit(case.center), case.promised))
+      != promised_standing(case, planner.propose(case.center, case.promised))
+  })
+
+  expect misses == 13
+}
+
+test "the largest numbers don't overflow the equations" {
+  var case = tight_case(391)
+  case.center.childcare.places = each(case.center.childcare.places, Int.max_value())
+  for edit class in case.center.classes { class.max_size = Int.max_value() }
+  case.center.childcare.ratios[1].children_per_caregiver = Int.max_value()
+  expect not misses_the_best(case)
 }
