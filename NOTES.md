@@ -15,13 +15,14 @@ None.
 9. If staff make exactly the moves that one closed class names, nobody loses a place, every open class stays within its sizes, everyone's level and hours suit, and every child has care.
 10. In a center of up to 16 possible classes and 200 learners, no other set of classes, filled in the program's own way, gives a better plan. That takes as long as it needs, with no cut-off.
 11. If the promised seats of those who haven't left fit the rules on sizes, levels, hours, teachers and childcare by themselves, every one is kept. A promise never bends one of those rules.
-12. Nobody loses or changes a promised seat for the sake of someone who has no promise. In a center of up to 16 possible classes and 200 learners, no plan that keeps the rules has more promised seats, or has as many and places promised learners better. That includes plans that need newcomers to reach a minimum, so taking newcomers off the list never does better on those two points. README.md says what holds for a larger center.
+12. Nobody loses or changes a promised seat for the sake of someone who has no promise. That means that in a center of up to 16 possible classes and 200 learners, no plan that keeps the rules has more promised seats, or has as many and places promised learners better. That includes plans that need newcomers to reach a minimum, so taking newcomers off the list never does better on those two points. In a larger center, promised learners do at least as well on them as with no newcomers at all.
 13. The changes name exactly those whose seat differs from the promises, once each.
 14. Saving never replaces a file, and a refused run saves nothing.
 
 ## Other rules
 - The better plan is the one that places more of the learners with the earliest waiting date, then more of those with the next date, and so on. So the last teacher or childcare place goes to whoever has waited longest, even if another use of it would place more people.
 - With promises, the better plan is the one in which more learners keep their promised seat. Next it's the one that places promised learners better, in any class and by waiting dates as above, then the one that places the others better, and then the one with fewer open classes. If it's still a tie who has to move, it's whoever is last in priority. Where several have to, the first in priority who could keep their seat does, then the next, and so on.
+- If nobody in the center has a promise, it's planned just as it would be without any.
 - A newcomer may decide which promised learner has to move, so long as just as many promised seats are kept and promised learners are placed just as well.
 - A promised seat may go in order to save more of them, as when its childcare lets a newcomer bring another class to its minimum.
 - A promised learner who's no longer in the center has left. A promise for a class that's no longer listed, or that no longer suits the learner, can't be kept, but they still come before those without a promise.

@@ -37,6 +37,10 @@ Hours repeat each week, and look like `Mon-Wed,Fri 09:00-12:15; Sat 10:00-13:00`
 
 `--keep FILE` reads such a file, which staff may edit, as the seats that they've promised. Learners and classes are matched by name, whatever their case and spacing, and no learner may be in it twice. The plan keeps as many of those seats as it can. Next it finds places for the other promised learners, and only then for everyone else. A promise never bends a rule on sizes, levels, hours, teachers or childcare. So a class that falls below its minimum is topped up with people who have no seat, or else by moving a promised learner, or else it closes.
 
+For up to 16 possible classes and 200 learners, that's the best of all plans. None keeps more promised seats, or keeps as many and places promised learners better, even with newcomers topping up its classes. So taking newcomers off the list can't improve either. A newcomer may still decide who has to move, and a promised seat may go in order to save more of them.
+
+In a larger center, promised learners do at least as well as they would with no newcomers at all. But another plan may keep more of their seats, and taking some newcomers off the list may lead to it.
+
 With `--keep`, the plan says whom to phone:
 
     CHANGES
@@ -89,8 +93,9 @@ The proofs begin at a `Center` and end at a `Plan`, so they don't cover reading 
 **Only tested.** A plan that opened nothing would pass the check, so the rest is tested. The tests use examples, and a separate model on random centers, both small ones and ordinary ones. An ordinary center has 160 learners, 16 classes (four levels at four times, most of 12 to 20), six teachers' shifts and 12 childcare places.
 - The search's plans pass the check, so `make_plan` doesn't panic.
 - Within 16 classes and 200 learners, no other set of classes gives a better plan, filled in the program's own way. Nor does striking a class off the list, which is only tested without promises.
-- Promised seats that fit the rules by themselves are all kept.
-- Promised learners keep as many seats, and are placed as well, as if everyone else were taken off the list. The search plans for them alone first, and only takes a plan that's at least as good.
+- Within that size, if any learner has a promise, no plan at all is better. The search solves each set of classes that has a chance exactly, and checks in whole numbers each choice that it rules out there. Small centers are compared with every possible plan. Ordinary ones have too many, so the tests check that every promised seat is kept where newcomers are known to be able to top up its class, that taking a level's newcomers off the list doesn't help promised learners, and that the order of the classes makes no difference.
+- At any size, promised seats that fit the rules by themselves are all kept.
+- At any size, promised learners keep as many seats, and are placed as well, as if everyone else were taken off the list.
 - No parent waits while several families with later dates could make way for them, with no class closing and nobody giving up a promised seat.
 - Nobody waits while one learner who isn't in a promised seat could make room by changing to another open class.
 - No class stays closed if it could open with those who are waiting and the teachers and childcare that are left. Every choice of learners is tried only for centers of 10 without promises.
@@ -100,22 +105,23 @@ The proofs begin at a `Center` and end at a `Plan`, so they don't cover reading 
 - The reasons for waiting, and the order of the class lists, the waiting list and the changes.
 - Reading the input, saving the seats and printing the plan. Saving is tried with crashes, a failing disk and two runs at once. A script also checks the printed class lists, childcare lists, moves and changes for 1,000 learners.
 
-**Not guaranteed.** The plan may not be the best one possible, as NOTES.md defines that. Within the limit, the classes are the best for the program's way of filling them, but where families compete for childcare, a seating that it doesn't try may be better. With more than 16 possible classes or 200 learners, the search for classes stops when no small change improves them.
+**Not guaranteed.** Without promises, or past the limit, the plan may not be the best one possible, as NOTES.md defines that. Within the limit and without promises, the classes are the best for the program's way of filling them, but where families compete for childcare, a seating that it doesn't try may be better. With more than 16 possible classes or 200 learners, the search for classes stops when no small change improves them.
 
 | Random centers | Compared with | A better plan exists for |
 |-|-|-|
 | 8 learners and 5 classes | Every possible plan | None of 1,000 |
 | The same, with two shifts for a teacher and more varied childcare | Every possible plan | None of 1,000 |
 | Both kinds, with promises and no children | Every possible plan | None of 4,000 |
-| Both kinds, changed after their seats were promised | Every possible plan | None of 10,000 |
-| Both kinds, with promises made at random | Every possible plan | 3 of 10,000 |
+| Both kinds, with children, and promises from an earlier plan or made at random | Every possible plan | None of 4,000 |
+| 7 to 9 learners, with short promised classes and tight childcare | Every possible plan | None of 5,000 |
 | Ordinary | Every other set of classes, filled in the program's own way | None of 200 |
 | The same, but past the limit, with a 17th class that suits nobody | The same | At least 53 of 200 |
+| Ordinary, changed after their seats were promised, and with that 17th class | The best plan, for promised learners only | 13 of 200 |
 
-The tests run the first 2,000 of each 10,000. Just past the limit, there's about a one in four chance that opening other classes would place someone who has waited longer. Centers far past it haven't been measured. A closed class may also be nearer to opening than its report says, since not every way of moving placed learners is tried. For the same reason, one that "would place nobody new" very rarely could. Its other moves are enough, but another choice of learners might need fewer.
+Just past the limit, there's about a one in four chance that opening other classes would place someone who has waited longer, and one in fifteen that promised learners could do better. Centers far past it haven't been measured. A closed class may also be nearer to opening than its report says, since not every way of moving placed learners is tried. For the same reason, one that "would place nobody new" very rarely could. Its other moves are enough, but another choice of learners might need fewer.
 
 An ordinary center takes about 0.02 seconds, and the slowest of 1,000 took 0.4. Within the limit, the time depends on how many sets of classes the teachers could take, and on how many of them nearly tie. With 16 classes and 200 learners who are free at most times, it's 2 seconds with six shifts, and 10 to 20 with ten. With a shift for every class, it's from several seconds to three minutes, and up to 230 MB of memory. The slowest that was tried took half an hour: its learners were also all at one level, and nearly all parents, with 60 childcare places.
 
-Planning an ordinary center again, after changes to its learners, classes and staff, takes about 0.01 seconds, and the slowest of 1,000 took 0.5. With promises made at random, the slowest took 2 seconds. With ten shifts it was up to 2 seconds after such changes, and up to 40 with promises made at random.
+Planning an ordinary center again, after changes to its learners, classes and staff, takes about 0.01 seconds, and the slowest of 4,000 took 0.2. With promises made at random, the slowest of 1,000 took 0.6. With ten shifts, or one for every class, it was up to 5 seconds. The slowest that was tried took 30 seconds: its learners were all at one level and free at most times, and few had promises. There's no cut-off, so some centers may take longer.
 
 A center with 1,000 learners and 100 possible classes in five levels takes about a second with 20 teachers, and half a minute with 60. One with 3,000 learners and 200 classes, or with 100 classes all at one level, takes two to four minutes. One with 500 learners, most of them parents, and 100 childcare places takes from several seconds to over a minute. A class that needs some 60 parents to open, with 100 childcare places and seven ratios, can add minutes too. With promises, the centers of 1,000 took from two to ten times as long, and the one of 3,000 took less.
