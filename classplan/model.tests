@@ -227,16 +227,15 @@ pub fn is_as_promised(center: Center, promised: Promised, id: Int, seat: Int?) -
 }
 
 // How many aren't in a promised seat, the merit for promised learners and for the others, how many
-// classes are open, and whether each learner in order of priority is out of a promised seat. It's
-// smaller for a better plan.
-pub type Standing = (Int, List<Int>, List<Int>, Int, List<Bool>)
+// classes are open, whether each learner in order of priority is out of a promised seat, and
+// whether each waits. It's smaller for a better plan.
+pub type Standing = (Int, List<Int>, List<Int>, Int, List<Bool>, List<Bool>)
 
 pub fn standing(center: Center, promised: Promised, seats: Seats) -> Standing {
   ids = range_of(seats.size)
   has_promise = center.learners.map(learner => promised.has(learner.name))
-  is_unkept = ids
-    .sorted_by(id => center.learners[id].waiting_since)
-    .map(id => not is_as_promised(center, promised, id, seats[id]))
+  in_turn = ids.sorted_by(id => (not has_promise[id], center.learners[id].waiting_since, id))
+  is_unkept = in_turn.map(id => not is_as_promised(center, promised, id, seats[id]))
 
   (
     is_unkept.count(each => each),
@@ -244,6 +243,7 @@ pub fn standing(center: Center, promised: Promised, seats: Seats) -> Standing {
     merit(center, ids.map(id => if has_promise[id] { none } else { seats[id] })),
     range_of(center.classes.size).count(at => seats.has(at)),
     is_unkept,
+    in_turn.map(id => seats[id] is none),
   )
 }
 
@@ -261,6 +261,24 @@ pub fn best_standing(center: Center, promised: Promised, seats: Seats) -> Standi
   }
 
   choices.filter_map(choice => best_standing(center, promised, seats + [choice])).sorted().first()
+}
+
+// Says whether some plan places more learners than `before`, with nobody losing a place or a
+// promised seat. It tries every way of seating those who come after the ones in `seats`.
+pub fn could_add_somebody(center: Center, promised: Promised, before: Seats, seats: Seats) -> Bool {
+  id = seats.size
+  learner = center.learners.get(id)
+    else return seats.count(seat => seat is none) < before.count(seat => seat is none)
+      and is_allowed(center, seats)
+
+  var choices: Seats = [before[id]]
+  if not is_as_promised(center, promised, id, before[id]) {
+    for at, class in center.classes {
+      if can_attend(learner, class) { choices.push_unique(at) }
+    }
+  }
+
+  choices.any(choice => could_add_somebody(center, promised, before, seats + [choice]))
 }
 
 // Says whether the promised seats of those who are still in the center keep the rules by

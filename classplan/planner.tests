@@ -1,12 +1,15 @@
 import ./model {
-  Seats, best_merit, can_attend, can_teach, has_care, is_allowed, is_as_promised, is_fair, merit,
-  misses_a_move, passes_over_a_family, seats_in,
+  Seats, Standing, best_merit, best_standing, can_attend, can_teach, could_add_somebody, has_care,
+  is_allowed, is_as_promised, is_fair, merit, misses_a_move, passes_over_a_family, seats_in,
+  standing,
 }
 import ./promises { Promised }
-import ./random_centers { Kind, center_of_kind, ordinary_center, random_center, varied_center }
+import ./random_centers {
+  Kind, center_of_kind, crowded_center, ordinary_center, random_center, varied_center,
+}
 import ./random_promises { Case, History, with_promises }
 import ./rules
-import ./samples { range_of }
+import ./samples { day, range_of }
 
 fn small_center(seed: Int, class_count: Int, learner_count: Int, is_varied: Bool) -> Center {
   if is_varied { return varied_center(seed, class_count, learner_count) }
@@ -367,6 +370,63 @@ test "the best of all plans is found for 2,000 small centers" {
   }
 
   expect misses == 0
+}
+
+// Judges a plan by waiting dates alone, whatever it was promised.
+fn standing_of(center: Center, plan: Plan) -> Standing {
+  standing(center, Map(), seats_in(center, plan))
+}
+
+test "no plan is better than the first, where families compete for the childcare" {
+  set_time_limit(300s)
+  misses = range_of(5000).filter(seed => {
+    center = crowded_center(seed)
+    standing_of(center, propose(center)) != best_standing(center, Map(), [])
+  })
+
+  expect misses == []
+}
+
+// This doesn't depend on the order of plans.
+test "nobody waits who could be added by rearranging the others" {
+  set_time_limit(300s)
+  has_promises = each(false, true)
+  misses = range_of(3000).filter(seed => {
+    var case = with_promises(crowded_center(seed), :scattered, seed)
+    if not has_promises { case.promised.clear() }
+    Case { center, promised } = case
+    could_add_somebody(center, promised, seats_in(center, propose(center, promised)), [])
+  })
+
+  expect misses == []
+}
+
+// This is how staff would find out, and it works at a size where not every plan can be tried. The
+// search takes another path each time, so a plan that it can miss would show up as a difference.
+test "an ordinary plan is as good after promising its first seat, or reordering the classes" {
+  set_time_limit(300s)
+  (date_count, count) = each((300, 200), (5, 50), (1, 20))
+  misses = range_of(count).filter(seed => {
+    var center = ordinary_center(seed)
+    for edit learner in center.learners {
+      learner.waiting_since =
+        day((learner.waiting_since.day_number() - day(0).day_number()) % date_count)
+    }
+
+    plan = propose(center)
+    seats = seats_in(center, plan)
+    first = learners_where(center, id => seats[id] is not none)[0]
+    promised = Promised.of(plan.seats().filter(seat => seat.learner == first.name), seat => {
+      (seat.learner, seat.class)
+    })
+
+    reordered = Center { ..center, classes: center.classes.reversed() }
+    [propose(center, promised), propose(reordered)].any(other => {
+      standing_of(center, other) != standing_of(center, plan)
+    })
+  })
+
+  expect misses == []
 }
 
 test "varied centers often open two classes with one teacher" {

@@ -2,7 +2,7 @@
 import random
 import ./center { Caregiver, Center, Child, Childcare, Class, Learner, Name, Ratio, Teacher }
 import ./hours { Hours, Span }
-import ./samples { day, range_of }
+import ./samples { any_time, day, evening, morning, range_of }
 
 // A small center only uses the first few hours of the week, and only whole ones.
 const hour_count = 4
@@ -116,6 +116,33 @@ pub fn varied_center(seed: Int, class_count: Int, learner_count: Int) -> Center 
     caregivers: random_caregivers(edit rng, rng.below(4)),
   }
 
+  center
+}
+
+// A small center in which most learners are parents, many could come at either time, and there's
+// childcare for only some of them. In half of these, many have the same waiting date.
+pub fn crowded_center(seed: Int) -> Center {
+  var rng = random.new(seed)
+  slots = [("A1", morning), ("A1", evening), ("A2", morning), ("A2", evening)]
+  classes = rng.sample(slots, rng.between(2, 4)).map(((level, meets)) => {
+    samples.class("{level} {meets}", meets, rng.between(1, 3), rng.between(3, 4), level)
+  })
+
+  date_count = if rng.chance(0.5) { rng.between(1, 3) } else { 300 }
+  learners = List.filled_by(rng.between(5, 8), number => {
+    class = classes[rng.below(classes.size)]
+    samples.parent(
+      "learner {number}",
+      if rng.chance(0.6) { "{any_time}" } else { "{class.hours}" },
+      since: rng.below(date_count),
+      ages: List.filled_by(rng.below(3), _ => rng.between(2, 6)),
+      class.level,
+    )
+  })
+
+  var center = samples.center_of(classes, learners)
+  center.teachers.truncate(rng.between(1, 4))
+  center.childcare = samples.childcare(rng.between(2, 4), [any_time, morning][..rng.between(1, 2)])
   center
 }
 
