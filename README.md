@@ -116,7 +116,7 @@ The proofs begin at a `Center` and end at a `Plan`, so they don't cover reading 
 | 7 to 9 learners, with short promised classes and tight childcare | Every possible plan | None of 5,000 |
 | Ordinary | Every other set of classes, filled in the program's own way | None of 200 |
 | The same, but past the limit, with a 17th class that suits nobody | The same | At least 53 of 200 |
-| Ordinary, changed after their seats were promised, and with that 17th class | The best plan, for promised learners only | 13 of 200 |
+| Ordinary, changed after their seats were promised, and with that 17th class | The best plan, for promised learners only | 14 of 200 |
 
 Just past the limit, there's about a one in four chance that opening other classes would place someone who has waited longer, and one in fifteen that promised learners could do better. Centers far past it haven't been measured. A closed class may also be nearer to opening than its report says, since not every way of moving placed learners is tried. For the same reason, one that "would place nobody new" very rarely could. Its other moves are enough, but another choice of learners might need fewer.
 

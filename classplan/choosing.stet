@@ -1,12 +1,12 @@
 // Chooses which classes open. It improves one step at a time, until no small change is better. If
-// the center is small enough, it then compares that with every other set of classes.
+// the center is small enough, it then compares that with every other plan.
 import ./every_set
 import ./placing
 import ./roster { Roster, Seat }
 import ./staffing { Staffing }
 import ./term { ClassId, LearnerId, Term }
 
-// The largest center that's promised the best choice of classes, and with promises the best plan.
+// The largest center that's promised the best of all plans.
 const max_classes_for_best = 16
 const max_learners_for_best = 200
 

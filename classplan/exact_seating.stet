@@ -152,7 +152,8 @@ fn Seating.children_in(self, period: Period, up_to_limit: Int) -> List<Part> {
   })
 }
 
-// The goals are the order of plans, as in `choosing.is_better`.
+// The goals are the order of plans, as in `choosing.is_better`. A tie that's left goes to whoever
+// was entered first.
 fn Seating.add_goals(edit self, offer: [ClassId], to_beat: Roster) -> List<Goal> {
   term = @term
   kept = @count(share => term.is_promised(share.learner, share.class))
@@ -160,11 +161,7 @@ fn Seating.add_goals(edit self, offer: [ClassId], to_beat: Roster) -> List<Goal>
 
   learners = List.filled_by(term.queue.size, id => LearnerId(id))
   for _, equals in learners.group_by(learner => term.ranks[learner]) {
-    placed = @system.total(equals.filter_map(each => Part { variable: try @placed.get(each) }))
-    goals.push(Goal {
-      variable: placed,
-      to_beat: equals.count(each => not to_beat.is_waiting(each)),
-    })
+    goals.push(@placing_goal(equals, to_beat))
   }
 
   closed = @system.unknown(term.classes.size - offer.size)
@@ -174,7 +171,14 @@ fn Seating.add_goals(edit self, offer: [ClassId], to_beat: Roster) -> List<Goal>
     goals.push(Goal { variable: is_kept, to_beat: Int(to_beat.is_kept(learner)) })
   }
 
+  for learner in learners { goals.push(@placing_goal([learner], to_beat)) }
   goals
+}
+
+// Returns the goal of placing as many of these learners as possible.
+fn Seating.placing_goal(edit self, learners: [LearnerId], to_beat: Roster) -> Goal {
+  placed = @system.total(learners.filter_map(each => Part { variable: try @placed.get(each) }))
+  Goal { variable: placed, to_beat: learners.count(each => not to_beat.is_waiting(each)) }
 }
 
 // Many choices of parents need the same childcare, so the solver should settle how many there are
