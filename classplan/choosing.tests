@@ -129,6 +129,19 @@ fn rank(center: Center) -> (List<Int>, Int) {
   (merit(center, seats_in(center, plan)), plan.open.size)
 }
 
+// This also counts the centers in which only another seating would be better.
+test "past the limit, a better plan exists in 62 of 200 centers" {
+  set_time_limit(300s)
+  misses = range_of(200).count(seed => {
+    var center = ordinary_center(seed)
+    best = rank(center)
+    center.classes.push(class("unwanted", "Sun 09:00-12:00", 1, 9))
+    best < rank(center)
+  })
+
+  expect misses == 62
+}
+
 // This is how staff would find out, and it doesn't depend on how the search fills a set of classes.
 test "striking a class off the list never gives a better plan" {
   set_time_limit(300s)

@@ -356,7 +356,6 @@ test "without children, no seating in the open classes is better" (seed: Int, is
   expect best_merit(center, edit seats) == merit(center, seats_in(center, plan))
 }
 
-// Not every seating is tried, so this measures the search. A change shouldn't add any misses.
 test "the best of all plans is found for 2,000 small centers" {
   set_time_limit(120s)
   is_varied = each(false, true)
@@ -401,18 +400,24 @@ test "nobody waits who could be added by rearranging the others" {
   expect misses == []
 }
 
+// The fewer dates there are, the more plans nearly tie.
+fn ordinary_with_dates(seed: Int, date_count: Int) -> Center {
+  var center = ordinary_center(seed)
+  for edit learner in center.learners {
+    days = learner.waiting_since.day_number() - day(0).day_number()
+    learner.waiting_since = day(days % date_count)
+  }
+
+  center
+}
+
 // This is how staff would find out, and it works at a size where not every plan can be tried. The
 // search takes another path each time, so a plan that it can miss would show up as a difference.
 test "an ordinary plan is as good after promising its first seat, or reordering the classes" {
   set_time_limit(300s)
   (date_count, count) = each((300, 200), (5, 50), (1, 20))
   misses = range_of(count).filter(seed => {
-    var center = ordinary_center(seed)
-    for edit learner in center.learners {
-      learner.waiting_since =
-        day((learner.waiting_since.day_number() - day(0).day_number()) % date_count)
-    }
-
+    center = ordinary_with_dates(seed, date_count)
     plan = propose(center)
     seats = seats_in(center, plan)
     first = learners_where(center, id => seats[id] is not none)[0]

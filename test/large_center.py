@@ -241,5 +241,7 @@ def run(learners, classes, teachers, places):
 if sys.argv[1:]:
     run(*map(int, sys.argv[1:]))
 else:
-    run(200, 16, 6, 12)  # The largest size at which every set of classes is compared.
+    began = time.monotonic()
+    run(200, 16, 6, 12)  # The largest size that gets the best of all plans.
+    assert time.monotonic() - began < 10
     assert "Other moves needed" in run(1000, 100, 20, 16)
