@@ -13,7 +13,7 @@ None.
 7. Each learner is either placed or waiting, and each class is either open or closed.
 8. No plan has one person in two roles at the same time.
 9. If staff make exactly the moves that one closed class names, nobody loses a place, every open class stays within its sizes, everyone's level and hours suit, and every child has care.
-10. In a center of up to 16 possible classes and 200 learners, no other set of classes, filled in the program's own way, gives a better plan. That takes as long as it needs, with no cut-off.
+10. In a center of up to 16 possible classes and 200 learners, no plan that keeps the rules is better than the one given, with or without promises. So nobody waits who could be added by rearranging the others, with nobody losing a place or a promised seat. That takes as long as it needs, with no cut-off.
 11. If the promised seats of those who haven't left fit the rules on sizes, levels, hours, teachers and childcare by themselves, every one is kept. A promise never bends one of those rules.
 12. Nobody loses or changes a promised seat for the sake of someone who has no promise. That means that in a center of up to 16 possible classes and 200 learners, no plan that keeps the rules has more promised seats, or has as many and places promised learners better. That includes plans that need newcomers to reach a minimum, so taking newcomers off the list never does better on those two points. In a larger center, promised learners do at least as well on them as with no newcomers at all.
 13. The changes name exactly those whose seat differs from the promises, once each.
@@ -27,9 +27,9 @@ None.
 - A promised seat may go in order to save more of them, as when its childcare lets a newcomer bring another class to its minimum.
 - A promised learner who's no longer in the center has left. A promise for a class that's no longer listed, or that no longer suits the learner, can't be kept, but they still come before those without a promise.
 - Promises don't change the order of any list, which is by waiting date.
-- Between learners with the same waiting date, a seat goes to the one who was entered first.
+- Between learners with the same waiting date, a seat goes to the one who was entered first. Within 16 classes and 200 learners, that holds even if it takes other classes or rearranging the others. It only decides between plans that are equally good, so it never costs a later date a place, or opens one more class. Any other tie may fall either way.
 - Any class that suits a learner is an alternative. Staff enter hours and no preferences, so every class at a learner's level and within their hours counts as equally good.
-- A family that doesn't fit is passed over, and those behind it go ahead. A family may also be passed over for smaller ones if an open class couldn't otherwise reach its minimum, or for several that have the same waiting date.
+- A family that doesn't fit is passed over, and those behind it go ahead. A family may also be passed over for smaller ones if an open class couldn't otherwise reach its minimum, for several that have the same waiting date, or for one that has the same date and leaves room for a later one.
 - If two plans place learners equally well, the one with fewer open classes wins, even if a teacher is then idle.
 - Children of different ages may share a caregiver, and the strictest ratio in the group applies to all of it.
 - A child of two learners is listed under each, and takes two places while both are in class.

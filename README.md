@@ -4,7 +4,7 @@ Decides which German classes can open and who gets a place, when classes need a 
 
 It places learners in order of their waiting dates, withdraws classes that can't reach their minimum, and places those learners in other classes that suit them. The plan has class lists, childcare lists, the closed classes with the nearest to opening first, and who is still waiting and why. A closed class names who could join it, and any other moves that it would take to keep the open classes at their minimum. Those moves are for opening that one class, so plan again before opening a second.
 
-For up to 16 possible classes and 200 learners, it chooses the best set of classes: the one that does most for the longest waits, even if another would place more people. A larger center gets a good set, which often isn't the best.
+For up to 16 possible classes and 200 learners, it gives the best of all plans: the one that does most for the longest waits, even if another would place more people. So nobody waits who could be added by rearranging the others. A larger center gets a good plan, which often isn't the best.
 
 ## The command
 
@@ -92,8 +92,8 @@ The proofs begin at a `Center` and end at a `Plan`, so they don't cover reading 
 
 **Only tested.** A plan that opened nothing would pass the check, so the rest is tested. The tests use examples, and a separate model on random centers, both small ones and ordinary ones. An ordinary center has 160 learners, 16 classes (four levels at four times, most of 12 to 20), six teachers' shifts and 12 childcare places.
 - The search's plans pass the check, so `make_plan` doesn't panic.
-- Within 16 classes and 200 learners, no other set of classes gives a better plan, filled in the program's own way. Nor does striking a class off the list, which is only tested without promises.
-- Within that size, if any learner has a promise, no plan at all is better. The search solves each set of classes that has a chance exactly, and checks in whole numbers each choice that it rules out there. Small centers are compared with every possible plan. Ordinary ones have too many, so the tests check that every promised seat is kept where newcomers are known to be able to top up its class, that taking a level's newcomers off the list doesn't help promised learners, and that the order of the classes makes no difference.
+- Within 16 classes and 200 learners, no plan is better, with or without promises, and a tie between learners with the same date goes to whoever was entered first. The search solves each set of classes that has a chance exactly, and checks in whole numbers each choice that it rules out there. Small centers are compared with every possible plan. Ordinary ones have too many, so the tests check that reordering the classes makes no difference. Without promises, they check that no other set of classes does better when it's filled by trial, and nor does striking a class off the list, or promising the longest wait the seat that they have anyway. With promises, they check that every promised seat is kept where newcomers are known to be able to top up its class, and that taking a level's newcomers off the list doesn't help promised learners.
+- Within that size, nobody waits who could be added by rearranging the others, with nobody losing a place or a promised seat. Every arrangement is tried only for centers of up to 8.
 - At any size, promised seats that fit the rules by themselves are all kept.
 - At any size, promised learners keep as many seats, and are placed as well, as if everyone else were taken off the list.
 - No parent waits while several families with later dates could make way for them, with no class closing and nobody giving up a promised seat.
@@ -105,20 +105,22 @@ The proofs begin at a `Center` and end at a `Plan`, so they don't cover reading 
 - The reasons for waiting, and the order of the class lists, the waiting list and the changes.
 - Reading the input, saving the seats and printing the plan. Saving is tried with crashes, a failing disk and two runs at once. A script also checks the printed class lists, childcare lists, moves and changes for 1,000 learners.
 
-**Not guaranteed.** Without promises, or past the limit, the plan may not be the best one possible, as NOTES.md defines that. Within the limit and without promises, the classes are the best for the program's way of filling them, but where families compete for childcare, a seating that it doesn't try may be better. With more than 16 possible classes or 200 learners, the search for classes stops when no small change improves them.
+**Not guaranteed.** With more than 16 possible classes or 200 learners, the plan may not be the best one possible, as NOTES.md defines that. The search for classes stops when no small change improves them, and where families compete for childcare, a seating that it doesn't try may be better.
 
 | Random centers | Compared with | A better plan exists for |
 |-|-|-|
 | 8 learners and 5 classes | Every possible plan | None of 1,000 |
 | The same, with two shifts for a teacher and more varied childcare | Every possible plan | None of 1,000 |
-| Both kinds, with promises and no children | Every possible plan | None of 4,000 |
-| Both kinds, with children, and promises from an earlier plan or made at random | Every possible plan | None of 4,000 |
+| 5 to 8 learners, most of them parents, with tight childcare | Every possible plan | None of 5,000 |
+| The first two kinds, with promises and no children | Every possible plan | None of 4,000 |
+| The first two kinds, with children, and promises from an earlier plan or made at random | Every possible plan | None of 4,000 |
 | 7 to 9 learners, with short promised classes and tight childcare | Every possible plan | None of 5,000 |
-| Ordinary | Every other set of classes, filled in the program's own way | None of 200 |
-| The same, but past the limit, with a 17th class that suits nobody | The same | At least 53 of 200 |
+| Ordinary | Every other set of classes, filled by trial | None of 200 |
+| The same, but past the limit, with a 17th class that suits nobody | The same | 53 of 200 |
+| The same | The best plan | 62 of 200 |
 | Ordinary, changed after their seats were promised, and with that 17th class | The best plan, for promised learners only | 14 of 200 |
 
-Just past the limit, there's about a one in four chance that opening other classes would place someone who has waited longer, and one in fifteen that promised learners could do better. Centers far past it haven't been measured. A closed class may also be nearer to opening than its report says, since not every way of moving placed learners is tried. For the same reason, one that "would place nobody new" very rarely could. Its other moves are enough, but another choice of learners might need fewer.
+Just past the limit, there's about a three in ten chance that another plan would be better, and one in fourteen that promised learners could do better. Centers far past it haven't been measured. A closed class may also be nearer to opening than its report says, since not every way of moving placed learners is tried. For the same reason, one that "would place nobody new" very rarely could. Its other moves are enough, but another choice of learners might need fewer.
 
 An ordinary center takes about 0.02 seconds, and the slowest of 1,000 took 0.4. Within the limit, the time depends on how many sets of classes the teachers could take, and on how many of them nearly tie. With 16 classes and 200 learners who are free at most times, it's 2 seconds with six shifts, and 10 to 20 with ten. With a shift for every class, it's from several seconds to three minutes, and up to 230 MB of memory. The slowest that was tried took half an hour: its learners were also all at one level, and nearly all parents, with 60 childcare places.
 
