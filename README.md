@@ -122,7 +122,18 @@ The proofs begin at a `Center` and end at a `Plan`, so they don't cover reading 
 
 Just past the limit, there's about a three in ten chance that another plan would be better, and one in fourteen that promised learners could do better. Centers far past it haven't been measured. A closed class may also be nearer to opening than its report says, since not every way of moving placed learners is tried. For the same reason, one that "would place nobody new" very rarely could. Its other moves are enough, but another choice of learners might need fewer.
 
-An ordinary center takes about 0.02 seconds, and the slowest of 1,000 took 0.4. Within the limit, the time depends on how many sets of classes the teachers could take, and on how many of them nearly tie. With 16 classes and 200 learners who are free at most times, it's 2 seconds with six shifts, and 10 to 20 with ten. With a shift for every class, it's from several seconds to three minutes, and up to 230 MB of memory. The slowest that was tried took half an hour: its learners were also all at one level, and nearly all parents, with 60 childcare places.
+An ordinary center takes about 0.02 seconds, and the slowest of 1,000 took 0.5. If everyone has the same waiting date, it's about 0.08, and the slowest took 0.8. With other timetables, ratios and hours, the slowest of 2,000 took 6. Within the limit, the time depends on how many sets of classes the teachers could take, and on how many of them nearly tie. These harder centers have 16 classes and 200 learners, and no promises:
+
+| Learners | Teachers' shifts | Time |
+|-|-|-|
+| Half of them parents, with only two waiting dates | Six | Up to 15 seconds |
+| Free at most times | Six | Up to 2 seconds |
+| The same | Ten | About 5 seconds, and up to 20 |
+| The same | One for every class | 20 seconds to two minutes |
+| Free at most times, and all at one level | Six | About 20 seconds, and up to 140 |
+| The same | Ten | Four minutes, for the one that was tried |
+| The same | One for every class | The one that was tried was stopped after half an hour |
+| The same, but nearly all parents, with 60 childcare places | One for every class | 3 and 18 minutes, for the two that were tried |
 
 Planning an ordinary center again, after changes to its learners, classes and staff, takes about 0.01 seconds, and the slowest of 4,000 took 0.2. With promises made at random, the slowest of 1,000 took 0.6. With ten shifts, or one for every class, it was up to 5 seconds. The slowest that was tried took 30 seconds: its learners were all at one level and free at most times, and few had promises. There's no cut-off, so some centers may take longer.
 
