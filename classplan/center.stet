@@ -30,6 +30,7 @@ pub data Learner {
   hours: Hours,
   waiting_since: time.Date,
   children: List<Child> = [],  // Only those who need care.
+  urgent: Bool = false,        // They come before those who aren't, however long those have waited.
 }
 
 // A teacher takes at most one class in each shift, and teaches any level if none are listed.

@@ -86,7 +86,7 @@ fn open_one_more(edit roster: Roster, classes: [ClassId], staffing: Staffing) ->
 }
 
 // Returns the classes that have a teacher and enough candidates. Those with the most promises come
-// first, and then those with the longest wait.
+// first, and then those whose first candidate is furthest ahead in the queue.
 fn promising_classes(term: Term, staffing: Staffing) -> List<ClassId> {
   var classes = List<ClassId>()
   for id, class in term.classes {
@@ -123,7 +123,7 @@ fn splits(roster: Roster, class: ClassId) -> List<List<ClassId>> {
 }
 
 // Says whether `fewest` or more of these classes have a chance. It rules out most offers cheaply,
-// by placing learners only until the first date on which the two differ. Meeting the minimums would
+// by placing learners only until the first rank at which the two differ. Meeting the minimums would
 // seldom help an offer that's behind by then.
 pub fn might_beat(term: Term, offer: [ClassId], fewest: Size, best: Roster) -> Bool {
   lead = lead_by_priority(term, offer, best)

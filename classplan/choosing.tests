@@ -1,5 +1,5 @@
 import ./center { Center }
-import ./model { Seats, is_allowed, merit, seats_in, standing }
+import ./model { Seats, Turn, is_allowed, merit, seats_in, standing }
 import ./planner
 import ./random_centers { Kind, center_of_kind, ordinary_center }
 import ./random_promises { Case, History, with_promises }
@@ -124,7 +124,7 @@ test "past the limit, other classes would give a better plan in 53 of 200 center
 }
 
 // Returns a value that's smaller for a better plan.
-fn rank(center: Center) -> (List<Int>, Int) {
+fn rank(center: Center) -> (List<Turn>, Int) {
   plan = planner.propose(center)
   (merit(center, seats_in(center, plan)), plan.open.size)
 }

@@ -8,8 +8,8 @@ import ./term { ClassId, LearnerId, Term }
 data Gain {
   kept: Int = 0,
   ranks: Int = 0,
-  // The urgency of each learner who gets their promised seat, or its negative for one who leaves
-  // it. The most urgent come first.
+  // The precedence of each learner who gets their promised seat, or its negative for one who leaves
+  // it. They're in the order of the queue.
   keepers: List<Int> = [],
   turns: Int = 0,  // Within a rank, a seat goes to whoever is ahead in the queue.
 }
@@ -18,7 +18,7 @@ fn Gain.plus(self, other: Gain) -> Gain {
   Gain {
     kept: @kept + other.kept,
     ranks: @ranks + other.ranks,
-    keepers: (@keepers + other.keepers).sorted_by(urgency => -urgency.abs()),
+    keepers: (@keepers + other.keepers).sorted_by(precedence => -precedence.abs()),
     turns: @turns + other.turns,
   }
 }
@@ -110,12 +110,12 @@ fn gain_of(term: Term, learner: LearnerId, source: Place, target: Place) -> Gain
   kept = Int(target is some(class) and term.is_promised(learner, class))
     - Int(source is some(class) and term.is_promised(learner, class))
   placed = Int(source is none) - Int(target is none)
-  urgency = term.queue.size - learner
+  precedence = term.queue.size - learner
   Gain {
     kept,
     ranks: placed * (term.queue.size - term.ranks[learner]),
-    keepers: if kept == 0 { [] } else { [kept * urgency] },
-    turns: placed * urgency,
+    keepers: if kept == 0 { [] } else { [kept * precedence] },
+    turns: placed * precedence,
   }
 }
 

@@ -56,6 +56,7 @@ spec fn comes_first(
 }
 
 spec fn is_ahead(center: Center, learner: Learner, other: Learner) -> Bool {
+  if learner.urgent != other.urgent { return learner.urgent }
   learner.waiting_since < other.waiting_since
     or (learner.waiting_since == other.waiting_since
       and center.learners.find(learner) is some(at)
@@ -236,6 +237,7 @@ fn entitlement(promised: Promised, learner: Learner, class: Class) -> Int {
 fn check_ahead(center: Center, learner: Learner, other: Learner) -> Bool {
   claim if result { is_ahead(center, learner, other) }
 
+  if learner.urgent != other.urgent { return learner.urgent }
   if learner.waiting_since != other.waiting_since {
     return learner.waiting_since < other.waiting_since
   }

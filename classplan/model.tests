@@ -94,14 +94,20 @@ pub fn can_teach(classes: [Class], teachers: [Teacher]) -> Bool {
   false
 }
 
+// A learner's group, which is 0 if they're urgent and else 1, and their waiting date. The smaller
+// one goes first.
+pub type Turn = (Int, Int)
+
+const after_everyone: Turn = (2, 0)
+
+pub fn turn_of(learner: Learner) -> Turn {
+  (if learner.urgent { 0 } else { 1 }, learner.waiting_since.day_number())
+}
+
 // Returns a value that's smaller for a learner who has more right to a seat in this class.
-fn right_to(center: Center, promised: Promised, id: Int, seat: Int?) -> (Bool, Bool, Int) {
+fn right_to(center: Center, promised: Promised, id: Int, seat: Int?) -> (Bool, Bool, Turn) {
   learner = center.learners[id]
-  (
-    not is_as_promised(center, promised, id, seat),
-    not promised.has(learner.name),
-    learner.waiting_since.day_number(),
-  )
+  (not is_as_promised(center, promised, id, seat), not promised.has(learner.name), turn_of(learner))
 }
 
 // Says that nobody who waits could take an empty place, or that of someone who came later.
@@ -154,7 +160,7 @@ pub fn misses_a_move(center: Center, seats: Seats, promised: Promised = Map()) -
   false
 }
 
-// Says whether a parent waits although any number of families with later dates could make way for
+// Says whether a parent waits although any number of families with later turns could make way for
 // them, without a class closing. Those in promised seats needn't, and those with no promise count
 // as later.
 pub fn passes_over_a_family(center: Center, seats: Seats, promised: Promised = Map()) -> Bool {
@@ -193,22 +199,22 @@ fn can_make_way(center: Center, seats: Seats, learners: [Int]) -> Bool {
     or can_make_way(center, seats, learners[1..])
 }
 
-// Returns the waiting dates of those who have a seat, as a list that's smaller for a better plan.
-pub fn merit(center: Center, seats: Seats) -> List<Int> {
-  days = List.filled_by(seats.size, at => {
-    if seats[at] is none { Int.max_value() } else { center.learners[at].waiting_since.day_number() }
+// Returns the turns of those who have a seat, as a list that's smaller for a better plan.
+pub fn merit(center: Center, seats: Seats) -> List<Turn> {
+  turns = List.filled_by(seats.size, at => {
+    if seats[at] is none { after_everyone } else { turn_of(center.learners[at]) }
   })
 
-  days.sorted()
+  turns.sorted()
 }
 
 // Tries every way of seating the learners who come after those in `seats`.
-pub fn best_merit(center: Center, edit seats: Seats) -> List<Int>? {
+pub fn best_merit(center: Center, edit seats: Seats) -> List<Turn>? {
   learner = center.learners.get(seats.size) else {
     return if is_allowed(center, seats) { merit(center, seats) } else { none }
   }
 
-  var choices: Seats = [none], merits = List<List<Int>>()
+  var choices: Seats = [none], merits = List<List<Turn>>()
   for at, class in center.classes {
     if can_attend(learner, class) { choices.push(at) }
   }
@@ -229,12 +235,12 @@ pub fn is_as_promised(center: Center, promised: Promised, id: Int, seat: Int?) -
 // How many aren't in a promised seat, the merit for promised learners and for the others, how many
 // classes are open, whether each learner in order of priority is out of a promised seat, and
 // whether each waits. It's smaller for a better plan.
-pub type Standing = (Int, List<Int>, List<Int>, Int, List<Bool>, List<Bool>)
+pub type Standing = (Int, List<Turn>, List<Turn>, Int, List<Bool>, List<Bool>)
 
 pub fn standing(center: Center, promised: Promised, seats: Seats) -> Standing {
   ids = range_of(seats.size)
   has_promise = center.learners.map(learner => promised.has(learner.name))
-  in_turn = ids.sorted_by(id => (not has_promise[id], center.learners[id].waiting_since, id))
+  in_turn = ids.sorted_by(id => (not has_promise[id], turn_of(center.learners[id]), id))
   is_unkept = in_turn.map(id => not is_as_promised(center, promised, id, seats[id]))
 
   (

@@ -366,13 +366,13 @@ fn replace_one(
   false
 }
 
-// Seats the first waiting parent for whom families with later dates can make way, however many of
+// Seats the first waiting parent for whom families with later ranks can make way, however many of
 // them it takes. Those in promised seats don't.
 fn replace_later_families(edit roster: Roster) -> Bool {
   term = roster.term
 
   // This holds those in promised seats, and the others who have a seat, as far as the end of the
-  // date that the loop has reached.
+  // rank that the loop has reached.
   var ahead = Roster.new(term, roster.offered), first_later = 0
   for seat in roster.seats_from(0) {
     if roster.is_kept(seat.learner) { ahead.put_back(seat.learner, seat.class) }

@@ -3,7 +3,7 @@ import ./center { Caregiver, Child, Class, Count, Learner, Name, Teacher }
 import ./hours { Hours }
 import ./promises { Promise }
 
-// The learners are in order of waiting date.
+// The learners are in order of priority: the urgent ones and then the others, each by waiting date.
 pub data ClassList { class: Class, teacher: Teacher, learners: List<Learner> }
 
 pub data CarePlace { child: Child, parent: Name }
@@ -18,11 +18,11 @@ pub data Move { learner: Learner, class: Class }
 // A class that stays closed, and how near it came, given that nobody who has a place loses it.
 pub data ClosedClass {
   class: Class,
-  short_by: Count,  // How far `ready` and `movable` together are below its minimum.
-  has_teacher: Bool,  // Whether it could be taught along with all the open classes.
-  ready: List<Learner>,  // They're waiting, and could all join, with their children.
-  movable: List<Learner>,  // They have a place, but could join without closing another class.
-  other_moves: List<Move>,  // What else it takes for `movable` to leave, in order of waiting date.
+  short_by: Count,              // How far `ready` and `movable` together are below its minimum.
+  has_teacher: Bool,            // Whether it could be taught along with all the open classes.
+  ready: List<Learner>,         // They're waiting, and could all join, with their children.
+  movable: List<Learner>,       // They have a place, but could join without closing another class.
+  other_moves: List<Move>,      // What else it takes for `movable` to leave, in order of priority.
   without_care: List<Learner>,  // They're waiting, and could join if there were more childcare.
   // It has enough learners and a teacher, and would place somebody new, but only because some of
   // those who are named would leave their promised seats.
@@ -53,7 +53,7 @@ pub data Plan {
   open: List<ClassList>,
   care: List<CareList>,
   closed: List<ClosedClass>,  // Nearest to opening first.
-  waiting: List<Waiting>,  // In order of waiting date.
+  waiting: List<Waiting>,  // In order of priority.
   changes: List<Change>,  // In the same order, and then those who have left, as they were promised.
 }
 

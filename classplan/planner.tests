@@ -1,7 +1,7 @@
 import ./model {
   Seats, Standing, best_merit, best_standing, can_attend, can_teach, could_add_somebody, has_care,
   is_allowed, is_as_promised, is_fair, merit, misses_a_move, passes_over_a_family, seats_in,
-  standing,
+  standing, turn_of,
 }
 import ./promises { Promised }
 import ./random_centers {
@@ -118,7 +118,7 @@ fn seats_if_opened(center: Center, before: Seats, closed: ClosedClass) -> Seats 
 // Returns the learners at the positions that are wanted, in order of priority.
 fn learners_where(center: Center, is_wanted: fn(Int) -> Bool) -> List<Learner> {
   ids = range_of(center.learners.size).filter(id => is_wanted(id))
-  ids.sorted_by(id => (center.learners[id].waiting_since, id)).map(id => center.learners[id])
+  ids.sorted_by(id => (turn_of(center.learners[id]), id)).map(id => center.learners[id])
 }
 
 // This reads only the plan, as staff do. It's the model that says whether its moves are possible.
@@ -201,7 +201,7 @@ fn has_room_for_somebody_new(center: Center, before: Seats, after: Seats) -> Boo
 
 fn in_order_of_priority(center: Center, promised: Promised) -> List<Int> {
   range_of(center.learners.size).sorted_by(id => {
-    (not promised.has(center.learners[id].name), center.learners[id].waiting_since)
+    (not promised.has(center.learners[id].name), turn_of(center.learners[id]))
   })
 }
 
@@ -371,7 +371,7 @@ test "the best of all plans is found for 2,000 small centers" {
   expect misses == 0
 }
 
-// Judges a plan by waiting dates alone, whatever it was promised.
+// Judges a plan by priority alone, whatever it was promised.
 fn standing_of(center: Center, plan: Plan) -> Standing {
   standing(center, Map(), seats_in(center, plan))
 }

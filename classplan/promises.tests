@@ -2,8 +2,8 @@
 import random
 import ./center { Center }
 import ./model {
-  best_standing, is_allowed, is_fair, misses_a_move, passes_over_a_family, promises_fit, seats_in,
-  standing,
+  Turn, best_standing, is_allowed, is_fair, misses_a_move, passes_over_a_family, promises_fit,
+  seats_in, standing, turn_of,
 }
 import ./plan { Plan }
 import ./planner
@@ -51,9 +51,9 @@ test "a plan with promises keeps the rules" (seed: Int, kind: Kind, history: His
   expect is_allowed(center, seats_in(center, plan))
 
   // Promises don't change the order of the lists.
-  by_date = center.learners.sorted_by(learner => learner.waiting_since)
+  in_turn = center.learners.sorted_by(learner => turn_of(learner))
   lists = plan.open.map(list => list.learners) + [plan.waiting.map(each => each.learner)]
-  expect lists.all(list => list == by_date.filter(learner => list.has(learner)))
+  expect lists.all(list => list == in_turn.filter(learner => list.has(learner)))
 }
 
 // Adds classes that suit nobody, until there are 17.
@@ -130,7 +130,7 @@ test "nor where a newcomer's childcare hides the way to keep a promise" {
 }
 
 // Returns the first two points of the plan's standing, which are about promised learners.
-fn promised_standing(case: Case, plan: Plan) -> (Int, List<Int>) {
+fn promised_standing(case: Case, plan: Plan) -> (Int, List<Turn>) {
   whole = standing(case.center, case.promised, seats_in(case.center, plan))
   (whole.0, whole.1)
 }

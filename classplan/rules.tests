@@ -2,7 +2,7 @@
 import ./plan { Move }
 import ./planner
 import ./samples {
-  any_time, center_of, childcare, class, evening, hours, learner, morning, parent, teacher,
+  any_time, center_of, childcare, class, evening, hours, learner, morning, parent, teacher, urgent,
 }
 
 fn sample() -> Center {
@@ -158,6 +158,17 @@ test "an empty seat, or one that went to a later arrival, is caught" {
 
   plan.open[0].learners = [learners[1]]
   plan.waiting = [waiting(learners[0])]
+  expect broken_rule(center, plan) == :fairness
+}
+
+test "a seat that went to a longer wait, and not to an urgent learner, is caught" {
+  learners = [learner("Amal", morning, 0), urgent(learner("Bilal", morning, each(0, 1)))]
+  center = center_of([class("early", morning, 1, 1)], learners)
+  var plan = planner.propose(center)
+  expect broken_rule(center, plan) is none
+
+  plan.open[0].learners = [learners[0]]
+  plan.waiting = [waiting(learners[1])]
   expect broken_rule(center, plan) == :fairness
 }
 

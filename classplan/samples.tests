@@ -31,6 +31,8 @@ pub fn parent(name: Str, free: Str, since: Int, ages: [Int], level: Str = "A1") 
   Learner { ..learner(name, free, since, level), children }
 }
 
+pub fn urgent(take learner: Learner) -> Learner { Learner { ..learner, urgent: true } }
+
 // A caregiver takes 2 children under three, or 4 of three to six. There's one for each of `shifts`.
 pub fn childcare(places: Int, shifts: [Str]) -> Childcare {
   ratios: List<Ratio> = [

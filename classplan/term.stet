@@ -1,10 +1,11 @@
 // A center in the form that the search needs. Learners and classes are known by their positions.
+import time
 import ./care { Family, Load, Timetable, burden }
 import ./center { Center, Class, Learner }
 import ./promises { Promised }
 
 // A learner's position in the queue. Those with a promise come first, and then the others, each in
-// order of waiting date.
+// order of priority.
 pub type LearnerId = Size
 pub type ClassId = Size
 
@@ -27,13 +28,16 @@ pub data Term {
   holders: List<List<LearnerId>>,  // For each class, the learners who have it in `promised_class`.
 }
 
+// Returns a key that sorts the urgent learners first, and then the others, each by waiting date.
+fn priority(learner: Learner) -> (Bool, time.Date) { (not learner.urgent, learner.waiting_since) }
+
 pub fn Term.new(center: Center, promised: Promised = Map()) -> Term {
-  // The sort is stable, so among equal dates the one who was entered first is ahead.
-  by_date = center.learners.sorted_by(learner => learner.waiting_since)
+  // The sort is stable, so among equals the one who was entered first is ahead.
+  listed = center.learners.sorted_by(learner => priority(learner))
   list_positions =
-    List.filled_by(by_date.size, at => Size(at)).sorted_by(at => not promised.has(by_date[at].name))
-  queue = list_positions.map(at => by_date[at])
-  standings = queue.map(learner => (not promised.has(learner.name), learner.waiting_since))
+    List.filled_by(listed.size, at => Size(at)).sorted_by(at => not promised.has(listed[at].name))
+  queue = list_positions.map(at => listed[at])
+  standings = queue.map(learner => (not promised.has(learner.name), priority(learner)))
   ranks = standings.map(standing => Size(standings.partition_point(each => each < standing)))
 
   var options = List.filled(queue.size, List<ClassId>())

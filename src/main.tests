@@ -879,3 +879,166 @@ test "of two families with the same date, the one that was entered first has the
     expect class_lists(output) == "A1 morning: Ali {first}"
   })
 }
+
+// The centers below have one teacher, with a morning and an afternoon shift, and two childcare
+// places. Waiting dates follow the alphabet, from the first of March.
+fn person(
+  name: Str,
+  level: Str = "A1",
+  free: [Str] = [morning],
+  children: [Str] = [],
+  urgent: Str? = none,
+) -> Text {
+  entered =
+    learner(name, level, free, Int(name[0] - 'A') + 1, children).replace("2026-01", "2026-03")
+  value = urgent else return entered
+  entered.replace(`"children"`, "\"urgent\": {value}, \"children\"")
+}
+
+fn write_people(class_names: [Str], people: [Text], max_size: Int = 2) {
+  classes = class_names.map(name => class(name, time_of(name), 2, max_size))
+  shifts = [morning, afternoon]
+  write_file(
+    "center.json",
+    small_center(classes, shifts, people, [("Frau Lorenz", shifts.join("; "))], places: 2),
+  )
+}
+
+fn plan_for(class_names: [Str], people: [Text], max_size: Int = 2) -> Text {
+  write_people(class_names, people, max_size)
+  result = run_command("center.json")
+  expect result.exit_code == 0 and result.stderr == ""
+  result.stdout
+}
+
+fn waiting_rows(output: Str) -> List<Text> {
+  (_, some(section)) = output.cut_text("STILL WAITING\n") else panic("the plan has that section")
+  section.lines().map(row => "{row}")
+}
+
+fn waiting_names(output: Str) -> Text {
+  waiting_rows(output).map(row => "{row.trim().cut(' ').0}").join(" ")
+}
+
+test "an urgent learner gets a seat ahead of longer waits" with scenarios {
+  with_tool(() => {
+    output = plan_for([a1_morning], [person("Ali"), person("Bea"), person("Cem", urgent: "true")])
+    expect class_lists(output) == "A1 morning: Cem Ali"
+    expect waiting_names(output) == "Bea"
+  })
+}
+
+test "urgent learners go by date among themselves, and wait ahead of the others" with scenarios {
+  people = [person("Ali")] + ["Bea", "Cem", "Dua"].map(name => person(name, urgent: "true"))
+  with_tool(() => {
+    output = plan_for([a1_morning], people)
+    expect class_lists(output) == "A1 morning: Bea Cem"
+    expect waiting_names(output) == "Dua Ali"
+  })
+}
+
+test "an urgent parent gets the childcare that two longer waits could share" with scenarios {
+  people = [
+    person("Ali", children: ["Nilo"]),
+    person("Bea", children: ["Taras"]),
+    person("Cem"),
+    person("Dua", children: ["Sami", "Lina"], urgent: "true"),
+  ]
+  with_tool(() => {
+    output = plan_for([a1_morning], people, max_size: 3)
+    expect class_lists(output) == "A1 morning: Dua Cem"
+    expect between(output, "CHILDCARE LISTS", "CLOSED").lines() == [
+      "Mon 09:00-12:00",
+      "  Sami  age 3  child of Dua  with Frau Lorenz",
+      "  Lina  age 3  child of Dua  with Frau Lorenz",
+    ]
+    expect waiting_rows(output) == [
+      "  Ali  A1  since 2026-03-01  there's a seat, but not enough childcare",
+      "  Bea  A1  since 2026-03-02  there's a seat, but not enough childcare",
+    ]
+  })
+}
+
+test "an urgent learner decides which class opens" with scenarios {
+  people = [
+    person("Ali"),
+    person("Bea"),
+    person("Cem"),
+    person("Dua", "A2"),
+    person("Eli", "A2", urgent: "true"),
+  ]
+  with_tool(() => {
+    output = plan_for([a1_morning, a2_morning], people, max_size: 3)
+    expect class_lists(output) == "A2 morning: Eli Dua"
+    expect closed_classes(output).starts_with(a1_morning)
+    expect waiting_names(output) == "Ali Bea Cem"
+  })
+}
+
+test "nobody waits for an urgent learner if another class has room for them" with scenarios {
+  people = [
+    person("Ali", free: [morning, afternoon]),
+    person("Bea"),
+    person("Cem", free: [afternoon]),
+    person("Dua", urgent: "true"),
+  ]
+  with_tool(() => {
+    expect class_lists(plan_for([a1_morning, a1_afternoon], people))
+      == "A1 morning: Dua Bea; A1 afternoon: Ali Cem"
+  })
+}
+
+test "the longest urgent wait counts for more than two later ones" with scenarios {
+  people = [
+    person("Ali"),
+    person("Bea"),
+    person("Cem", urgent: "true"),
+    person("Dua", "A2"),
+    person("Eli", "A2", urgent: "true"),
+    person("Fay", "A2", urgent: "true"),
+  ]
+  with_tool(() => {
+    output = plan_for([a1_morning, a2_morning], people, max_size: 3)
+    expect class_lists(output) == "A1 morning: Cem Ali Bea"
+    expect waiting_names(output) == "Eli Fay Dua"
+  })
+}
+
+test "a closed class names urgent learners first" with scenarios {
+  people = [
+    person("Ali", urgent: "true"),
+    person("Bea"),
+    person("Cem", "A2"),
+    person("Dua", "A2"),
+    person("Eli", "A2", urgent: "true"),
+  ]
+  with_tool(() => {
+    output = plan_for([a1_morning, a2_morning], people)
+    expect class_lists(output) == "A1 morning: Ali Bea"
+    expect closed_classes(output).lines() == [
+      "A2 morning (A2, Mon 09:00-12:00)",
+      "  It has enough learners, but no teacher is free.",
+      "  Ready to join: Eli, Cem",
+    ]
+    expect waiting_names(output) == "Eli Cem Dua"
+  })
+}
+
+test "false is the same as leaving urgent out" with scenarios {
+  others = [person("Ali"), person("Bea")]
+  with_tool(() => {
+    output = plan_for([a1_morning], others + [person("Cem", urgent: "false")])
+    expect class_lists(output) == "A1 morning: Ali Bea"
+    expect waiting_names(output) == "Cem" and not output.contains("urgent")
+    expect output == plan_for([a1_morning], others + [person("Cem")])
+  })
+}
+
+test "any other value for urgent is refused" with scenarios {
+  value = each(`"yes"`, `"true"`, `""`, "1", "0", "null", "[]", `{}`)
+  reason = if value == "null" { "is null" } else { "must be true or false" }
+  with_tool(() => {
+    write_people([a1_morning], [person("Ali"), person("Bea"), person("Cem", urgent: value)])
+    expect run_command("center.json") == refusal("\"learners[2].urgent\": {reason}")
+  })
+}
