@@ -924,6 +924,7 @@ test "an urgent learner gets a seat ahead of longer waits" with scenarios {
   with_tool(() => {
     output = plan_for([a1_morning], [person("Ali"), person("Bea"), person("Cem", urgent: "true")])
     expect class_lists(output) == "A1 morning: Cem Ali"
+    expect output.contains("\n  Cem  since 2026-03-03 (urgent)\n  Ali  since 2026-03-01\n")
     expect waiting_names(output) == "Bea"
   })
 }
@@ -934,6 +935,10 @@ test "urgent learners go by date among themselves, and wait ahead of the others"
     output = plan_for([a1_morning], people)
     expect class_lists(output) == "A1 morning: Bea Cem"
     expect waiting_names(output) == "Dua Ali"
+    expect waiting_rows(output) == [
+      "  Dua  A1  since 2026-03-04 (urgent)  the open classes that suit them are full",
+      "  Ali  A1  since 2026-03-01           the open classes that suit them are full",
+    ]
   })
 }
 
@@ -947,6 +952,7 @@ test "an urgent parent gets the childcare that two longer waits could share" wit
   with_tool(() => {
     output = plan_for([a1_morning], people, max_size: 3)
     expect class_lists(output) == "A1 morning: Dua Cem"
+    expect output.contains("\n  Dua  since 2026-03-04 (urgent)  with 2 children\n")
     expect between(output, "CHILDCARE LISTS", "CLOSED").lines() == [
       "Mon 09:00-12:00",
       "  Sami  age 3  child of Dua  with Frau Lorenz",
@@ -1021,6 +1027,17 @@ test "a closed class names urgent learners first" with scenarios {
       "  Ready to join: Eli, Cem",
     ]
     expect waiting_names(output) == "Eli Cem Dua"
+  })
+}
+
+test "the changes and the saved seats have urgent learners first, without the mark" with scenarios {
+  people = [person("Ali"), person("Bea"), person("Cem", urgent: "true")]
+  with_tool(() => {
+    write_people([a1_morning], people, max_size: 3)
+    expect changes(run_keeping(promises(a1_morning, ["Bea"]))).lines()
+      == ["  Cem: joins A1 morning", "  Ali: joins A1 morning"]
+    expect run_command("center.json --save seats.json").stdout.count("urgent") == 1
+    expect saved("seats.json") == promises(a1_morning, ["Cem", "Ali", "Bea"])
   })
 }
 

@@ -62,9 +62,14 @@ fn change(each: Change) -> Text {
 
 fn heading(class: Class) -> Text { line("{class.name} ({class.level}, {class.hours})") }
 
+fn since(learner: Learner) -> Text {
+  mark = if learner.urgent { " (urgent)" } else { "" }
+  "since {learner.waiting_since}{mark}"
+}
+
 fn class_list(list: ClassList) -> Text {
   rows = list.learners.map(learner => {
-    var row: List<Text> = [learner.name, "since {learner.waiting_since}"]
+    var row: List<Text> = [learner.name, since(learner)]
     if not learner.children.is_empty() {
       row.push("with {learner.children.size.with_noun("child", "children")}")
     }
@@ -134,12 +139,7 @@ fn listed(label: Str, entries: [Text]) -> Text {
 fn waiting_list(waiting: [Waiting]) -> Text {
   indented_table(waiting.map(each => {
     learner = each.learner
-    row: List<Text> = [
-      learner.name,
-      learner.level,
-      "since {learner.waiting_since}",
-      explanation(each.obstacle),
-    ]
+    row: List<Text> = [learner.name, learner.level, since(learner), explanation(each.obstacle)]
     row
   }))
 }
