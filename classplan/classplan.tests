@@ -1,5 +1,5 @@
 import ./samples {
-  any_time, center_of, childcare, class, evening, learner, morning, noon, parent, teacher,
+  any_time, center_of, childcare, class, evening, learner, morning, noon, parent, teacher, urgent,
 }
 
 fn names(learners: [Learner]) -> Text { learners.map(each => each.name).join(" ") }
@@ -505,4 +505,44 @@ test "a closed class names the promised learner whose seat somebody is waiting f
   ]
   closed = make_plan(center_of(classes, learners), to_keep).closed[0]
   expect closed.needs_agreement and names(closed.movable) == "Chaya"
+}
+
+test "urgency counts for more than any wait, and a tie goes to whoever was entered first" {
+  learners = [
+    learner("Amal", morning, -700_000),
+    urgent(learner("Chaya", morning, 2_000_000)),
+    urgent(learner("Bilal", morning, 2_000_000)),
+  ]
+  (seats, placed) = each((1, "Chaya"), (2, "Chaya Bilal"), (3, "Chaya Bilal Amal"))
+  expect outcome(center_of([class("early", morning, 1, seats)], learners)) == "early: {placed}"
+}
+
+test "one urgent learner counts for more than two others with the same date" {
+  classes = [class("early", morning, 1, 9), class("late", evening, 1, 9)]
+  learners = [
+    learner("Amal", morning, 0),
+    learner("Bilal", morning, 0),
+    urgent(learner("Chaya", evening, 0)),
+  ]
+  expect outcome(with_one_teacher(classes, learners)) == "late: Chaya"
+}
+
+test "an urgent learner without a promise comes after everyone who has one" {
+  learners = [learner("Amal", morning, 1), urgent(learner("Bilal", morning, 0))]
+  entered = center_of([class("early", morning, 1, 1)], learners)
+  to_keep = [promise("Amal", each("early", "struck off"))]
+  expect outcome(entered, to_keep) == "early: Amal"
+  expect names(make_plan(Center { ..entered, teachers: [] }, to_keep).closed[0].ready) == "Amal"
+}
+
+test "urgency decides between promised learners, but doesn't break a promise" {
+  learners = [learner("Amal", morning, 0), urgent(learner("Bilal", morning, 1))]
+  entered = center_of([class("early", morning, 1, 1)], learners)
+  (for_amal, for_bilal, placed) = each(
+    ("early", "early", "Bilal"),
+    ("struck off", "struck off", "Bilal"),
+    ("early", "struck off", "Amal"),
+  )
+  expect outcome(entered, [promise("Amal", for_amal), promise("Bilal", for_bilal)])
+    == "early: {placed}"
 }

@@ -42,7 +42,7 @@ test "the check and the model agree on which plans are fair" {
 // The plan is made as if one of the promises hadn't been.
 test "they agree with promises too" {
   set_time_limit(120s)
-  kind = each(Kind.plain, :varied)
+  kind = each(Kind.plain, :varied, :urgent)
   var unfair = 0
   for seed in 0..1000 {
     Case { center, promised } = with_promises(center_of_kind(kind, seed), :scattered, seed)

@@ -5,7 +5,7 @@ import ./model {
 }
 import ./promises { Promised }
 import ./random_centers {
-  Kind, center_of_kind, crowded_center, ordinary_center, random_center, varied_center,
+  Kind, center_of_kind, crowded_center, ordinary_center, random_center, varied_center, with_urgent,
 }
 import ./random_promises { Case, History, with_promises }
 import ./rules
@@ -292,14 +292,14 @@ test "what's said of a closed class is true" (seed: Int, kind: Kind) {
 
 test "what's said of a closed class is true in thousands of small centers" {
   set_time_limit(120s)
-  kind = each(Kind.plain, :varied)
+  kind = each(Kind.plain, :varied, :urgent)
   for seed in 0..2000 { expect_true_reports(center_of_kind(kind, seed)) }
 }
 
 test "what's said of a closed class is true with promises too" {
   set_time_limit(120s)
   history = each(History.all)
-  (kind, count) = each((Kind.plain, 1500), (:varied, 1500), (:ordinary, 10))
+  (kind, count) = each((Kind.plain, 1500), (:varied, 1500), (:urgent, 1500), (:ordinary, 10))
   for seed in 0..count {
     Case { center, promised } = with_promises(center_of_kind(kind, seed), history, seed)
     expect_true_reports(center, promised)
@@ -308,7 +308,7 @@ test "what's said of a closed class is true with promises too" {
 
 test "promising a plan's own seats changes neither them nor what's said of closed classes" {
   set_time_limit(120s)
-  (kind, count) = each((Kind.plain, 1000), (:varied, 1000), (:ordinary, 50))
+  (kind, count) = each((Kind.plain, 1000), (:varied, 1000), (:urgent, 1000), (:ordinary, 50))
   misses = range_of(count).filter(seed => {
     center = center_of_kind(kind, seed)
     plan = propose(center)
@@ -384,6 +384,62 @@ test "no plan is better than the first, where families compete for the childcare
   })
 
   expect misses == []
+}
+
+test "no plan is better when some learners are urgent, with or without promises" {
+  set_time_limit(300s)
+  history: History? = each(none, History.replanned, History.scattered)
+  misses = range_of(2000).filter(seed => {
+    var case = Case { center: crowded_center(seed), promised: Map() }
+    if history is some(kind) { case = with_promises(case.center, kind, seed) }
+    center = with_urgent(case.center, seed)
+    plan = propose(center, case.promised)
+    expect rules.broken_rule(center, plan, case.promised) is none
+    standing(center, case.promised, seats_in(center, plan))
+      != best_standing(center, case.promised, [])
+  })
+
+  expect misses == []
+}
+
+// Takes the mark off an urgent learner, and moves their date back to before everyone else's.
+fn backdated(learner: Learner) -> Learner {
+  if not learner.urgent { return learner }
+  waiting_since = learner.waiting_since.plus_days(-1000) else panic("that's a date")
+  Learner { ..learner, waiting_since, urgent: false }
+}
+
+// Returns every name in a plan, list by list.
+fn names_in(plan: Plan) -> List<List<Name>> {
+  learners = plan.open.map(list => list.learners)
+    + plan.closed.flat_map(each => [each.ready, each.movable, each.without_care])
+    + plan.closed.map(each => each.other_moves.map(move => move.learner))
+    + [plan.waiting.map(each => each.learner)]
+
+  learners.map(list => list.map(each => each.name))
+    + [plan.open.map(list => list.class.name), plan.closed.map(each => each.class.name)]
+}
+
+// This is what staff used to do, and it works at a size where not every plan can be tried.
+test "an ordinary center is planned as if its urgent learners had come years earlier" {
+  set_time_limit(120s)
+  (has_promises, is_past_limit) = (each(false, true), each(false, true))
+  for seed in 0..30 {
+    var case = with_promises(ordinary_center(seed), :replanned, seed)
+    if not has_promises { case.promised.clear() }
+    if is_past_limit { case.center.learners = ordinary_center(seed, 201).learners }
+    center = with_urgent(case.center, seed)
+    plan = propose(center, case.promised)
+    expect rules.broken_rule(center, plan, case.promised) is none
+    expect is_allowed(center, seats_in(center, plan))
+
+    other = propose(
+      Center { ..center, learners: center.learners.map(each => backdated(each)) },
+      case.promised,
+    )
+    expect names_in(plan) == names_in(other)
+    expect plan.care == other.care and plan.changes == other.changes
+  }
 }
 
 // This doesn't depend on the order of plans.

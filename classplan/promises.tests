@@ -63,12 +63,13 @@ fn past_the_limit(center: Center) -> Center {
   Center { ..center, classes: center.classes + unwanted }
 }
 
-// The centers of a test that's too slow to run on many ordinary ones. The last kind is past the
-// limit, where only the search in steps is used.
+// The centers of a test that's too slow to run on many ordinary ones. Some are past the limit,
+// where only the search in steps is used.
 fn sample_centers(small: Int, ordinary: Int) -> List<Center> {
   range_of(small).flat_map(seed => [center_of_kind(:plain, seed), center_of_kind(:varied, seed)])
     + range_of(ordinary).map(seed => ordinary_center(seed))
     + range_of(ordinary).map(seed => past_the_limit(ordinary_center(seed)))
+    + range_of(small).map(seed => center_of_kind(:urgent, seed))
 }
 
 // The promises are from a plan with other waiting dates, so the search wouldn't choose them itself.

@@ -212,13 +212,22 @@ fn ordinary_learner(edit rng: random.Rng, number: Int) -> Learner {
   }
 }
 
+// Makes anything from none to all of the learners urgent.
+pub fn with_urgent(take center: Center, seed: Int) -> Center {
+  var rng = random.stream(seed, 4)
+  share = rng.float()
+  for edit learner in center.learners { learner.urgent = rng.chance(share) }
+  center
+}
+
 // The tests that can afford to are run on each kind.
-pub type Kind = plain | varied | ordinary
+pub type Kind = plain | varied | urgent | ordinary
 
 pub fn center_of_kind(kind: Kind, seed: Int) -> Center {
   match kind {
     :plain => random_center(seed, class_count: 6, learner_count: 16)
     :varied => varied_center(seed, class_count: 6, learner_count: 16)
+    :urgent => with_urgent(center_of_kind(:varied, seed), seed)
     :ordinary => ordinary_center(seed)
   }
 }

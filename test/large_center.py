@@ -2,7 +2,8 @@
 """Runs the built program on large made-up centers, and checks what it prints against the input.
 It saves each plan, changes the center, and plans again with those seats promised.
 
-To try another size, pass the numbers of learners, classes, teachers and childcare places.
+To try another size, pass the numbers of learners, classes, teachers and childcare places, and
+then the percentage of learners who are urgent, if any are.
 """
 import json
 import os
@@ -186,10 +187,18 @@ def check(center, output):
     for closed_class in closed.strip().split("\n\n"):
         check_moves(center, class_lists, closed_class)
 
+    marked = re.findall(r"(learner\d+) .*since \S+ \(urgent\)", class_lists + waiting)
+    assert sorted(marked) == sorted(each["name"] for each in center["learners"] if each.get("urgent"))
+    assert output.count("urgent") == len(marked)
+
+
+def priority(learner):
+    return not learner.get("urgent"), learner["waiting_since"]
+
 
 def check_changes(center, promised, seats, output):
     expected = []
-    for learner in sorted(center["learners"], key=lambda each: each["waiting_since"]):
+    for learner in sorted(center["learners"], key=priority):
         name = learner["name"]
         before, after = promised.get(name), seats.get(name)
         if before and after and before != after:
@@ -221,8 +230,11 @@ def plan(center, save, *options):
     return output, seats
 
 
-def run(learners, classes, teachers, places):
+def run(learners, classes, teachers, places, percent_urgent=0):
     center = make_center(learners, classes, teachers, places)
+    for learner in random.Random(2).sample(center["learners"], learners * percent_urgent // 100):
+        learner["urgent"] = True
+
     with tempfile.TemporaryDirectory() as folder:
         first, second = os.path.join(folder, "first.json"), os.path.join(folder, "second.json")
         output, promised = plan(center, first)
@@ -241,7 +253,9 @@ def run(learners, classes, teachers, places):
 if sys.argv[1:]:
     run(*map(int, sys.argv[1:]))
 else:
-    began = time.monotonic()
-    run(200, 16, 6, 12)  # The largest size that gets the best of all plans.
-    assert time.monotonic() - began < 10
+    for percent_urgent in [0, 5, 50, 100]:
+        began = time.monotonic()
+        run(200, 16, 6, 12, percent_urgent)  # The largest size that gets the best of all plans.
+        assert time.monotonic() - began < 10
     assert "Other moves needed" in run(1000, 100, 20, 16)
+    run(1000, 100, 20, 16, percent_urgent=20)
