@@ -62,6 +62,10 @@ pub fn make_plan(entered: Center, to_keep: [Promise] = []) -> Plan fails Mistake
   }
 
   claim if succeeds {
+    fairness.urgent_learners_get_seats(promises.match_names(entered, to_keep), result)
+  }
+
+  claim if succeeds {
     fairness.nobody_moves_for_a_newcomer(entered, promises.match_names(entered, to_keep), result)
   }
 
@@ -82,5 +86,6 @@ pub fn make_plan(entered: Center, to_keep: [Promise] = []) -> Plan fails Mistake
     panic("the search broke the rule {rule}")
   }
 
+  proof fairness.fairness_seats_urgent_learners(entered, promised, proposed)
   proposed
 }

@@ -64,6 +64,26 @@ spec fn is_ahead(center: Center, learner: Learner, other: Learner) -> Bool {
       and at < other_at)
 }
 
+// This one isn't in the check, since it follows from the rule above. An urgent learner who needs no
+// childcare only waits if each open class that suits them is full of urgent or promised learners.
+pub spec fn urgent_learners_get_seats(promised: Promised, plan: Plan) -> Bool {
+  every each in plan.waiting {
+    if each.learner.urgent and each.learner.children.is_empty() {
+      every list in plan.open {
+        if list.class.suits(each.learner) {
+          list.learners.size >= list.class.max_size
+            and every other in list.learners { other.urgent or promised.has(other.name) }
+        }
+      }
+    }
+  }
+}
+
+pub proof fn fairness_seats_urgent_learners(center: Center, promised: Promised, plan: Plan) {
+  require nobody_is_passed_over(center, promised, plan)
+  claim urgent_learners_get_seats(promised, plan)
+}
+
 // Nobody is in another class than they were promised, if that one can spare them, and they could
 // have an empty seat in the promised one, or that of someone without a promise.
 pub spec fn nobody_moves_for_a_newcomer(center: Center, promised: Promised, plan: Plan) -> Bool {
