@@ -2,9 +2,9 @@
 
 Decides which German classes can open and who gets a place, when classes need a minimum enrollment, teachers are few, and parents need scarce childcare. It's a library, in classplan/, and a small command, in src/.
 
-It places learners in order of their waiting dates, withdraws classes that can't reach their minimum, and places those learners in other classes that suit them. The plan has class lists, childcare lists, the closed classes with the nearest to opening first, and who is still waiting and why. A closed class names who could join it, and any other moves that it would take to keep the open classes at their minimum. Those moves are for opening that one class, so plan again before opening a second.
+It places urgent learners first and then the others, each in order of their waiting dates. It withdraws classes that can't reach their minimum, and places those learners in other classes that suit them. The plan has class lists, childcare lists, the closed classes with the nearest to opening first, and who is still waiting and why. A closed class names who could join it, and any other moves that it would take to keep the open classes at their minimum. Those moves are for opening that one class, so plan again before opening a second.
 
-For up to 16 possible classes and 200 learners, it gives the best of all plans: the one that does most for the longest waits, even if another would place more people. So nobody waits who could be added by rearranging the others. A larger center gets a good plan, which often isn't the best.
+For up to 16 possible classes and 200 learners, it gives the best of all plans: the one that does most for those who are first in that order, even if another would place more people. So nobody waits who could be added by rearranging the others. A larger center gets a good plan, which often isn't the best.
 
 ## The command
 
@@ -22,9 +22,18 @@ Start your own file from [examples/center.json](examples/center.json).
 | `classes` | Each possible class's `name`, `level`, `hours`, `min_size` and `max_size`. |
 | `teachers` | Each one's `name` and `shifts`, and their `levels` if they don't teach all. A teacher takes at most one class in each shift, and their shifts can't overlap. |
 | `childcare` | `places`, the most children at one time. `ratios`, each with `min_age`, `max_age` and `children_per_caregiver`. `caregivers`, each with a `name` and `hours`. Leave it out if there's none. |
-| `learners` | Each one's `name`, `level`, `hours` and `waiting_since`, and any `children` who need care, with a `name` and an `age` in whole years. |
+| `learners` | Each one's `name`, `level`, `hours` and `waiting_since`, and any `children` who need care, with a `name` and an `age` in whole years. `urgent` is `true` or `false`, and false if it's left out. |
 
 Hours repeat each week, and look like `Mon-Wed,Fri 09:00-12:15; Sat 10:00-13:00`. Names have to be unique within a list, whatever their case and spacing. The same name among teachers, caregivers and learners is the same person, whose hours in two of those lists can't overlap.
+
+## Urgent learners
+
+If a learner has a deadline, keep their real waiting date, and add `"urgent": true`. They then get a seat and childcare ahead of everyone who isn't urgent, however long those have waited, and that also decides which classes open. Among themselves, urgent learners go by waiting date, and then by who was entered first. Urgency never bends a rule on sizes, levels, hours, teachers or childcare, and with `--keep`, promises still come first.
+
+The lists that go by waiting date have the urgent learners first. The class lists and the waiting list mark them:
+
+    Cem  since 2026-03-03 (urgent)
+    Ali  since 2026-03-01
 
 ## Planning again
 
@@ -35,7 +44,7 @@ Hours repeat each week, and look like `Mon-Wed,Fri 09:00-12:15; Sat 10:00-13:00`
 
     [{"learner": "Ali", "class": "A1 morning"}]
 
-`--keep FILE` reads such a file, which staff may edit, as the seats that they've promised. Learners and classes are matched by name, whatever their case and spacing, and no learner may be in it twice. The plan keeps as many of those seats as it can. Next it finds places for the other promised learners, and only then for everyone else. A promise never bends a rule on sizes, levels, hours, teachers or childcare. So a class that falls below its minimum is topped up with people who have no seat, or else by moving a promised learner, or else it closes.
+`--keep FILE` reads such a file, which staff may edit, as the seats that they've promised. Learners and classes are matched by name, whatever their case and spacing, and no learner may be in it twice. The plan keeps as many of those seats as it can. Next it finds places for the other promised learners, and only then for everyone else. Urgent learners are first within each of those groups, so one without a promise comes after all who have one. A promise never bends a rule on sizes, levels, hours, teachers or childcare. So a class that falls below its minimum is topped up with people who have no seat, or else by moving a promised learner, or else it closes.
 
 For up to 16 possible classes and 200 learners, that's the best of all plans. None keeps more promised seats, or keeps as many and places promised learners better, even with newcomers topping up its classes. So taking newcomers off the list can't improve either. A newcomer may still decide who has to move, and a promised seat may go in order to save more of them.
 
@@ -78,9 +87,10 @@ fn main() {
 - The childcare never has more children than places. Each group has its own caregiver, who is on duty, and is within the ratio for every child in it.
 - Every open class has a teacher who teaches its level, has a shift that covers it, and has no other class at that time or in that shift.
 - If staff make exactly the moves that one closed class names, nobody loses a place, every open class stays within its sizes, and everyone's level and hours suit. Nobody is named for two moves. That every child would then have care is only tested.
-- Nobody waits while they could take an empty seat in an open class, or could take a seat if one learner who came later gave up their place and no class closed. With promises, someone who would have their promised seat counts as earlier than someone who wouldn't, and then someone with any promise as earlier than someone with none. For a parent, this counts caregivers by grouping the children with the strictest ratios first. That no other grouping needs fewer is only tested.
+- Nobody waits while they could take an empty seat in an open class, or could take a seat if one learner who came later gave up their place and no class closed. An urgent learner counts as earlier than one who isn't. Promises count for more than that: someone who would have their promised seat counts as earlier than someone who wouldn't, and then someone with any promise as earlier than someone with none. For a parent, this counts caregivers by grouping the children with the strictest ratios first. That no other grouping needs fewer is only tested.
+- An urgent learner without children only waits if every open class that suits them is full, and everyone in it is urgent or has a promise. That urgency decides which classes open is only tested.
 - Nobody is moved to a class that could spare them, if their promised class is open and suits them, and they could take an empty seat in it or that of someone without a promise. For a parent, this only covers childcare that has room without their giving up any that they have.
-- The changes name exactly those whose seat differs from their promise, once each, and say truly how. Matching the promises' names with the center's is only tested, here and in the two rules above.
+- The changes name exactly those whose seat differs from their promise, once each, and say truly how. Matching the promises' names with the center's is only tested, here and in the three rules above.
 
 **Proved.** These hold for every call that returns. It isn't proved that a call ends, or that it doesn't panic.
 - A center is refused exactly when it has a repeated name, an unknown level, a class without hours, shifts or ratios that overlap, a name in two roles with hours that share a minute, or a learner with two promises. Which spellings count as the same name, and the message, are only tested.
@@ -93,10 +103,11 @@ The proofs begin at a `Center` and end at a `Plan`, so they don't cover reading 
 **Only tested.** A plan that opened nothing would pass the check, so the rest is tested. The tests use examples, and a separate model on random centers, both small ones and ordinary ones. An ordinary center has 160 learners, 16 classes (four levels at four times, most of 12 to 20), six teachers' shifts and 12 childcare places.
 - The search's plans pass the check, so `make_plan` doesn't panic.
 - Within 16 classes and 200 learners, no plan is better, with or without promises, and a tie between learners with the same date goes to whoever was entered first. The search solves each set of classes that has a chance exactly, and checks in whole numbers each choice that it rules out there. Small centers are compared with every possible plan. Ordinary ones have too many, so the tests check that reordering the classes makes no difference. Without promises, they check that no other set of classes does better when it's filled by trial, and nor does striking a class off the list, or promising the longest wait the seat that they have anyway. With promises, they check that every promised seat is kept where newcomers are known to be able to top up its class, and that taking a level's newcomers off the list doesn't help promised learners.
+- With urgent learners, small centers are also compared with every possible plan, with and without promises. Ordinary centers, and ones just past the limit, get the plan that they would if their urgent learners had come years before the others.
 - Within that size, nobody waits who could be added by rearranging the others, with nobody losing a place or a promised seat. Every arrangement is tried only for centers of up to 8.
 - At any size, promised seats that fit the rules by themselves are all kept.
 - At any size, promised learners keep as many seats, and are placed as well, as if everyone else were taken off the list.
-- No parent waits while several families with later dates could make way for them, with no class closing and nobody giving up a promised seat.
+- No parent waits while several families with later dates could make way for them, with no class closing and nobody giving up a promised seat. Here too, those who aren't urgent count as later than those who are.
 - Nobody waits while one learner who isn't in a promised seat could make room by changing to another open class.
 - No class stays closed if it could open with those who are waiting and the teachers and childcare that are left. Every choice of learners is tried only for centers of 10 without promises.
 - Those who are named for a closed class could all join it at once, nobody who waits is left out for one learner behind them, and childcare is what keeps out those who are said to lack it.
@@ -115,6 +126,7 @@ The proofs begin at a `Center` and end at a `Plan`, so they don't cover reading 
 | The first two kinds, with promises and no children | Every possible plan | None of 4,000 |
 | The first two kinds, with children, and promises from an earlier plan or made at random | Every possible plan | None of 4,000 |
 | 7 to 9 learners, with short promised classes and tight childcare | Every possible plan | None of 5,000 |
+| The third kind, with urgent learners, and with or without promises | Every possible plan | None of 6,000 |
 | Ordinary | Every other set of classes, filled by trial | None of 200 |
 | The same, but past the limit, with a 17th class that suits nobody | The same | 53 of 200 |
 | The same | The best plan | 62 of 200 |
@@ -122,7 +134,7 @@ The proofs begin at a `Center` and end at a `Plan`, so they don't cover reading 
 
 Just past the limit, there's about a three in ten chance that another plan would be better, and one in fourteen that promised learners could do better. Centers far past it haven't been measured. A closed class may also be nearer to opening than its report says, since not every way of moving placed learners is tried. For the same reason, one that "would place nobody new" very rarely could. Its other moves are enough, but another choice of learners might need fewer.
 
-An ordinary center takes about 0.02 seconds, and the slowest of 1,000 took 0.5. If everyone has the same waiting date, it's about 0.08, and the slowest took 0.8. With other timetables, ratios and hours, the slowest of 2,000 took 6. Within the limit, the time depends on how many sets of classes the teachers could take, and on how many of them nearly tie. These harder centers have 16 classes and 200 learners, and no promises:
+An ordinary center takes about 0.02 seconds, and the slowest of 1,000 took 0.5. If everyone has the same waiting date, it's about 0.08, and the slowest took 0.8. With other timetables, ratios and hours, the slowest of 2,000 took 6. Urgent learners make little difference, unless they're just the parents or just one level, which can take some seven times as long. The slowest of 27,000 with urgent learners took 1.4. Within the limit, the time depends on how many sets of classes the teachers could take, and on how many of them nearly tie. These harder centers have 16 classes and 200 learners, and no promises:
 
 | Learners | Teachers' shifts | Time |
 |-|-|-|
