@@ -86,19 +86,23 @@ fn main() {
 - Each child of a placed parent is on a childcare list, under that parent's name, for every minute of the parent's class. They're on it once, at no other time, and no other child is on one.
 - The childcare never has more children than places. Each group has its own caregiver, who is on duty, and is within the ratio for every child in it.
 - Every open class has a teacher who teaches its level, has a shift that covers it, and has no other class at that time or in that shift.
-- If staff make exactly the moves that one closed class names, nobody loses a place, every open class stays within its sizes, and everyone's level and hours suit. Nobody is named for two moves. That every child would then have care is only tested.
-- Nobody waits while they could take an empty seat in an open class, or could take a seat if one learner who came later gave up their place and no class closed. An urgent learner counts as earlier than one who isn't. Promises count for more than that: someone who would have their promised seat counts as earlier than someone who wouldn't, and then someone with any promise as earlier than someone with none. For a parent, this counts caregivers by grouping the children with the strictest ratios first. That no other grouping needs fewer is only tested.
+- If staff make exactly the moves that one closed class names, nobody loses a place, the classes that are already open stay within their sizes, and everyone's level and hours suit. Nobody is named for two moves. That the closed class would then have as many learners as it says, and every child would have care, is only tested.
+- Nobody waits while they could take an empty seat in an open class, with care for any children. Nor do they wait if one learner who's behind them could make way, with no class closing. Those who would have their promised seat are first, then those with any other promise, and then the rest. Within each group, it goes by urgency, then waiting date, and then who was entered first.
 - An urgent learner without children only waits if every open class that suits them is full, and everyone in it is urgent or has a promise. That urgency decides which classes open is only tested.
-- Nobody is moved to a class that could spare them, if their promised class is open and suits them, and they could take an empty seat in it or that of someone without a promise. For a parent, this only covers childcare that has room without their giving up any that they have.
-- The changes name exactly those whose seat differs from their promise, once each, and say truly how. Matching the promises' names with the center's is only tested, here and in the three rules above.
+- Nobody is moved out of their promised class if they could go straight back. That means it's open and suits them, it has an empty seat or a learner without a promise, and their new class could spare them. For a parent, it's only proved where the childcare has room without the places that their children now have.
+- The changes name exactly those whose seat differs from their promise, once each, and say truly how.
+
+Where these rules ask whether a waiting or moved parent's children would fit, they group the children with the strictest ratios first. That no other grouping needs fewer caregivers is only tested.
 
 **Proved.** These hold for every call that returns. It isn't proved that a call ends, or that it doesn't panic.
-- A center is refused exactly when it has a repeated name, an unknown level, a class without hours, shifts or ratios that overlap, a name in two roles with hours that share a minute, or a learner with two promises. Which spellings count as the same name, and the message, are only tested.
-- No plan has one person in two roles at the same time. This follows from that refusal and the checked rules above.
+- `make_plan` refuses a center exactly when it has a name twice in one list, an unknown level, a class without hours, shifts or ratios that overlap, a name in two roles with hours that share a minute, or a learner with two promises. The message is only tested.
+- No plan has the same name in two roles at the same time, as teacher, caregiver or learner. This follows from that refusal and the checked rules above.
 - The closed classes are in the order that NOTES.md gives. How many learners each one lacks, and whether it has a teacher, are only tested.
 - Whether one set of hours covers or overlaps another is right to the minute.
 
 The proofs begin at a `Center` and end at a `Plan`, so they don't cover reading the files, saving or printing.
+
+All of these rules know people only by name, and which spellings count as the same name is only tested. A spelling that isn't matched counts as another person. So someone could get two seats or two roles at once, or lose a promised seat and be listed as having left. That's known to happen with Turkish capitals, as in Yılmaz and YILMAZ, and with invisible marks in pasted names (see [REVIEWS.md](REVIEWS.md)).
 
 **Only tested.** A plan that opened nothing would pass the check, so the rest is tested. The tests use examples, and a separate model on random centers, both small ones and ordinary ones. An ordinary center has 160 learners, 16 classes (four levels at four times, most of 12 to 20), six teachers' shifts and 12 childcare places.
 - The search's plans pass the check, so `make_plan` doesn't panic.
