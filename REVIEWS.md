@@ -42,3 +42,63 @@ These are allowed by README.md or NOTES.md, or left open there, but could hurt s
 - Some 36,000 runs at the ordinary size, with three timetables, up to 70% parents, few dates, and various groups urgent. The slowest took 7.6 seconds. Some 15,000 centers of 205 to 640 learners were planned, and then planned again with promises. Nothing panicked.
 - Input that's empty, cut short, doubled or in another encoding; repeated fields; `null`; odd dates, hours and names; and the largest numbers.
 - Saving onto a file, a dangling link, the `--keep` file and a missing folder, and reading promises from a pipe.
+
+## 2027-01-07, a second review, at 2e19db0
+
+Two bugs, both in how long a plan takes. No wrong plan was found. The first review's bug is still open.
+
+Both inputs come from this script, saved as center.py. Its arguments are the seed, the numbers of levels, classes per level, learners, childcare places and caregivers, and the percentage of parents. Everyone is free all day, a tenth are urgent, and there are six shifts and four ratios.
+
+    import json, random, sys
+    seed, levels, per_level, learners, places, carers, parents = map(int, sys.argv[1:])
+    r, day = random.Random(seed), "Mon-Thu 08:00-17:00"
+    levels = ["A1", "A2", "B1", "B2"][:levels]
+    times = [f"{d} {t}" for t in ("09:00-12:00", "13:00-16:00") for d in ("Mon,Wed", "Tue,Thu")]
+    print(json.dumps(dict(levels=levels,
+      classes=[dict(name=f"{l} {i}", level=l, hours=times[i % 4], min_size=12, max_size=20)
+        for l in levels for i in range(per_level)],
+      teachers=[dict(name=f"T{i}", shifts=[day]) for i in range(6)],
+      childcare=dict(places=places, caregivers=[dict(name=f"C{i}", hours=day) for i in range(carers)],
+        ratios=[dict(min_age=a, max_age=b, children_per_caregiver=n)
+          for a, b, n in [(0, 0, 3), (1, 1, 4), (2, 2, 5), (3, 6, 10)]]),
+      learners=[dict(name=f"L{i}", level=r.choice(levels), hours=day, urgent=r.random() < 0.1,
+        waiting_since=f"2026-{r.randint(1, 12):02}-{r.randint(1, 28):02}",
+        children=[dict(name=f"K{k}", age=r.randint(0, 6))
+          for k in range(r.choice([1, 1, 2, 2, 3]) * (r.randrange(100) < parents))])
+        for i in range(learners)])))
+
+### Bug: 100 learners and 8 classes get no plan in 15 minutes
+
+- **Input:** `python3 center.py 1 1 8 100 25 3 70 | tmp/main -`. That's 100 beginners, about 70 of them parents, with 8 possible classes, 25 childcare places and 3 caregivers.
+- **The right answer:** a plan in seconds. The center is half the size that's promised the best plan. Rule 10 has no cut-off, but within that size README.md gives times in minutes only for 16 classes and 200 learners, and staff have no option for a quicker plan.
+- **What the program did:** it printed nothing, and was stopped after 15 minutes. So was seed 3. Seed 2 took 287 seconds, and no other seed was tried. With nine more classes that suit nobody, each gets a plan, though not always the best, in 0.03 seconds or less.
+
+The first review left a run of 73 seconds, with 16 classes, to the owner. These are far longer, with half the classes.
+
+### Bug: an ordinary center takes 26 seconds
+
+- **Input:** `python3 center.py 7 4 4 160 12 2 50 | tmp/main -`. It's ordinary as README.md defines that: 160 learners, four levels at four times, classes of 12 to 20, six shifts and 12 childcare places.
+- **The right answer:** a plan within 10 seconds, as TICKET.md and NOTES.md both require.
+- **What the program did:** it took 26 seconds with nothing else running, and 17 with nobody urgent. With three other runs on the four cores, 24 of the seeds 1 to 25 took over 10 seconds, and with a third of the learners parents, 5 of 10 did. Seed 7 takes 11 seconds if three teachers each have a morning and an afternoon shift, and 4 with only two ratios.
+
+### For the owner to decide
+
+These use the first review's center.
+
+- **A class that changes its hours has nobody to phone.** Ali and Bea are promised M, which then moves to Tue 13:00-16:00, when they're also free. The changes say `None.`, so they'd come on Monday.
+- **A second `--keep` silently replaces the first.** With Ali, Bea and Cem, one file that promises Cem a seat and then one that promises Ali, Bea gets Cem's seat. Cem isn't in the changes.
+- **"No teacher is free" can depend on how shifts are typed.** A teacher with the shifts `Mon 08:00-12:00` and `Wed 09:00-13:00` can't take a class on `Mon,Wed 09:00-12:00`, so nothing opens. One with the single shift `Mon-Fri 08:00-13:00` can take it, but then not another on `Tue,Thu`.
+- **A mistyped year decides a seat, with no warning.** If Cem has waited since `0226-03-03` and Ali since `2062-03-01`, Cem is first in M, and Ali waits.
+- **An urgent parent can be told that the classes are full, when childcare kept them out.** With no caregiver, Ali (urgent, with Lina) waits because "the open classes that suit them are full", of Bea and Cem, who aren't urgent. Another seat wouldn't help him.
+- **More spellings that match or don't.** `Anna Weiss` takes the seat that was promised to `Anna Weiß`, who has left, and neither is in the changes. A promise for `Sa'id` doesn't match `Sa’id`, who waits and "has left".
+- **Some names print badly.** Direction marks around a pasted Arabic name (U+202B, U+202C) print as `�`. Two learners entered as `Haddad, Amina` and `Bondar, Olena` read as four in `Ready to join`.
+
+### What was tried
+
+- 13,000 random centers of 7 to 120 learners, with overlapping hours on several days and part-time caregivers. Each was followed through three terms with `--keep`, on both sides of the limit, while learners came and went and childcare and teachers were cut. In some 360,000 runs, nothing panicked or took 20 seconds.
+  - Planning again with a plan's own seats never changed a seat.
+  - Entering a closed class's moves in the saved seats always opened it: 2,283 times where learners had to agree, and 67,184 with a teacher added. Editing only the earlier promises left it closed in 3 of the 2,283.
+  - Within the limit, reordering classes and teachers never changed who was placed, and taking away a class or a childcare place never gave a better plan.
+  - With nobody urgent, 26,000 plans were exactly those of the program before the ticket (721c0ce).
+- For time, some 2,500 ordinary centers with up to four ratios and freer hours, and 9,000 centers of 2 to 8 classes, mostly of parents, with 15 to 60 childcare places. Of the latter, 13 took over 10 seconds, and the slowest took 200.
+- Files through links and pipes, the center and the promises swapped, the plan piped back in, six runs saving to one name at once, and caregivers who hand over during a class.
