@@ -1,7 +1,7 @@
 # Notes
 
 ## Open questions about the spec
-- Should urgency ever outrank a promise? The ticket on urgent learners puts them ahead of "everyone who isn't urgent", and doesn't mention promises. Rules 6, 11 and 12 put promises first, so for now they win. An urgent learner never takes a promised seat just for being urgent, and one without a promise comes after all who have one, even those whose own class is gone. To seat them anyway, staff can give them another learner's seat in the file of promises.
+None.
 
 ## Rules that always hold
 1. Every open class is within its minimum and maximum size.
@@ -18,6 +18,7 @@
 12. Nobody loses or changes a promised seat for the sake of someone who has no promise, even if they're urgent. That means that in a center of up to 16 possible classes and 200 learners, no plan that keeps the rules has more promised seats, or has as many and places promised learners better. That includes plans that need newcomers to reach a minimum, so taking newcomers off the list never does better on those two points. In a larger center, promised learners do at least as well on them as with no newcomers at all.
 13. The changes name exactly those whose seat differs from the promises, once each.
 14. Saving never replaces a file, and a refused run saves nothing.
+15. Urgency never outranks a promise, even one whose class is gone. An urgent learner without a promise comes after all who have one. To seat them anyway, staff can give them another learner's seat in the file of promises.
 
 ## Other rules
 - Priority goes to the urgent learners, and then to the others. Each are in order of waiting date, and then of who was entered first. Below, an urgent learner's date counts as earlier than that of anyone who isn't urgent, and never as the same.
