@@ -1059,3 +1059,30 @@ test "any other value for urgent is refused" with scenarios {
     expect run_command("center.json") == refusal("\"learners[2].urgent\": {reason}")
   })
 }
+
+test "a second --keep or --save is refused, and nothing is printed or saved" with scenarios {
+  (options, repeated) = each(
+    ("--keep cem.json --keep ali.json --save first.json", "--keep"),
+    ("--keep=cem.json --save first.json --keep cem.json", "--keep"),
+    ("--save first.json --save second.json", "--save"),
+    ("--save first.json --nearest 1 --nearest 2 --save=second.json", "--save"),
+  )
+  with_tool(() => {
+    write_people([a1_morning], [person("Ali"), person("Bea"), person("Cem")])
+    write_file("cem.json", json.encode(promises(a1_morning, ["Cem"])))
+    write_file("ali.json", json.encode(promises(a1_morning, ["Ali"])))
+    expect run_command("center.json {options}") == CommandResult {
+      exit_code: 2,
+      stderr: "classplan: {repeated} was given twice (see --help)\n",
+    }
+
+    expect read_file("first.json") is none and read_file("second.json") is none
+  })
+}
+
+test "a second --nearest replaces the first" with scenarios {
+  with_tool(() => {
+    expect run_command("center.json --nearest 3 --nearest 1")
+      == run_command("center.json --nearest 1")
+  })
+}
