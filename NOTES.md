@@ -45,6 +45,7 @@ None.
 - A closed class lists who could join with more childcare only if it would have a seat left. That includes a parent whose child's age no ratio covers.
 - Names that differ only in case, or in white space at either end, count as the same name. Any run of white space inside a name counts as one space. A level has to be spelled exactly as in `levels`.
 - The same name among teachers, caregivers and learners is the same person. A center is refused if a name is in two of those lists with hours that share a minute, even if no class meets then. A teacher's hours are all their shifts. Children's names aren't compared with those lists.
+- If `--nearest` is given twice, the last one counts.
 - The seats are saved before the plan is printed, so the file stays if the printing then fails.
 - An ordinary center, as README.md describes it, is planned within 10 seconds, with or without promises, and however many are urgent.
 - Without promises, each run plans from scratch, so a small change to the input can change many places.

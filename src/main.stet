@@ -9,7 +9,7 @@ import ./report
 // Decides which classes open and who gets a place.
 data Options {
   file: cli.FileOrDash,  // the center as JSON, or - for standard input
-  nearest: Count = 5,    // describe this many closed classes
+  nearest: List<Count>,  // describe this many closed classes, or else 5
   keep: cli.File?,       // keep the promised seats in this file, and list the changes
   save: cli.File?,       // also write the seats to this new file
 }
@@ -28,7 +28,8 @@ fn read_promises(keep: cli.File?) -> List<Promise> {
 }
 
 fn main() -> u8 {
-  options = cli.read<Options>("classplan") catch e { return cli.report(e) }
+  // A second --keep would otherwise drop the first file's promises.
+  options = cli.read<Options>("classplan", reject_repeats: true) catch e { return cli.report(e) }
   input = io.reader_or_stdin(options.file.path()).read_all() catch e { return stop(2, "{e}") }
 
   // The reading is strict, since a misspelled "children" would place a parent without childcare.
@@ -49,7 +50,8 @@ fn main() -> u8 {
     }
   }
 
-  text = report.text(plan, options.nearest, shows_changes: options.keep is not none)
+  nearest = options.nearest.last() else 5
+  text = report.text(plan, nearest, shows_changes: options.keep is not none)
   io.with_stdout(print => print(text)) catch e { return stop(3, "the output is incomplete: {e}") }
 
   0
