@@ -1086,3 +1086,47 @@ test "a second --nearest replaces the first" with scenarios {
       == run_command("center.json --nearest 1")
   })
 }
+
+test "an unknown field is named, wherever it is in the center" with scenarios {
+  (neighbor, place) = each(
+    (`"levels"`, ""),
+    (`"min_size"`, "classes[0]."),
+    (`"shifts"`, "teachers[0]."),
+    (`"places"`, "childcare."),
+    (`"min_age"`, "childcare.ratios[0]."),
+    (`"name": "Frau Lorenz"`, "childcare.caregivers[0]."),
+    (`"name": "Cem"`, "learners[2]."),
+    (`"age"`, "learners[0].children[0]."),
+  )
+  (typed, name) = each(("kids", "kids"), ("Größe 2", "Größe 2"), (`Gr\u00f6\u00dfe`, "Größe"))
+  with_tool(() => {
+    write_people([a1_morning], [person("Ali", children: ["Sami"]), person("Bea"), person("Cem")])
+    center = read_file("center.json") else panic("it was just written")
+    result = run_command("-", input: center.replace(neighbor, "\"{typed}\": [], {neighbor}"))
+    expect result.exit_code == 1 and result.stdout == ""
+    expect result.stderr.starts_with("classplan: \"{place}{name}\": line ")
+  })
+}
+
+test "an unknown field in the promised seats is named" with scenarios {
+  with_tool(() => {
+    write_file("promised.json", `[{"learner": "Cem", "class": "M", "phone": "1"}]`)
+    expect run_command("center.json --keep promised.json") == refusal(
+      `in the promised seats, "[0].phone": line 1: the name at column 35 isn't allowed here`
+    )
+  })
+}
+
+test "a field that's nearly right gets a suggestion" with scenarios {
+  with_tool(() => {
+    expect run_changed(`"children"`, `"childern"`).stderr
+      .ends_with(": line 26: childern isn't allowed here. Did you mean children?\n")
+  })
+}
+
+test "an unknown field can't forge a line or control the terminal" with scenarios {
+  with_tool(() => {
+    message = run_changed(`"children"`, `"X\n\u001b[2J\u202e"`).stderr
+    expect message.lines().size == 1 and message.bytes.is_ascii() and not message.contains("\u{1b}")
+  })
+}
