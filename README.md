@@ -14,7 +14,7 @@ For up to 16 possible classes and 200 learners, it gives the best of all plans: 
 
 The first run prints [examples/plan.txt](examples/plan.txt). `--nearest` says how many closed classes to describe, and is 5 by default. `--keep` and `--save` can each be given only once. The exit code is 1 for a mistake in the center or the promised seats, 2 for a wrong option or a file that can't be read, and 3 if the output or the seats couldn't be written.
 
-Start your own file from [examples/center.json](examples/center.json).
+Start your own file from [examples/center.json](examples/center.json). An unknown field is refused, with its name and where it is.
 
 | Field | What it holds |
 |-|-|

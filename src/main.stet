@@ -22,6 +22,13 @@ fn stop(exit_code: u8, message: Str) -> u8 {
   io.report(exit_code, "classplan: {system.unquoted_line(message)}")
 }
 
+// An error's own text is meant for a log, and leaves out the name of an unknown field. Its path has
+// that name, with any escapes as they are in the file.
+fn explain(error: json.Error) -> Text {
+  path = json.unquote("\"{error.path}\"") else error.path
+  json.Error { ..error, path }.public_message()
+}
+
 fn read_promises(keep: cli.File?) -> List<Promise> {
   file = keep else return []
   json.decode_strict<List<Promise>>(io.read(file.path()))
@@ -33,11 +40,11 @@ fn main() -> u8 {
   input = io.reader_or_stdin(options.file.path()).read_all() catch e { return stop(2, "{e}") }
 
   // The reading is strict, since a misspelled "children" would place a parent without childcare.
-  center = json.decode_strict<Center>(input) catch e { return stop(1, "{e}") }
+  center = json.decode_strict<Center>(input) catch e { return stop(1, explain(e)) }
   promises = read_promises(options.keep) catch e {
     return match e {
       io.Error(reason) => stop(2, "{reason}")
-      json.Error(reason) => stop(1, "in the promised seats, {reason}")
+      json.Error(reason) => stop(1, "in the promised seats, {explain(reason)}")
     }
   }
 

@@ -61,7 +61,7 @@ test "an empty center" with scenarios {
 test "a mistake is explained, and no plan is printed" with scenarios {
   with_tool(() => {
     expect run_changed(`"children"`, `"childs"`)
-      == refusal(`"learners[0]": line 26: the name at column 108 isn't allowed here`)
+      == refusal(`"learners[0].childs": line 26: the name at column 108 isn't allowed here`)
     expect run_changed("2026-03-20", "2026-02-30")
       == refusal(`"learners[1].waiting_since": must be a date, such as 2026-01-02`)
     expect run_changed("Mon-Fri 12:30-17:00", "afternoons") == refusal(
