@@ -1130,3 +1130,71 @@ test "an unknown field can't forge a line or control the terminal" with scenario
     expect message.lines().size == 1 and message.bytes.is_ascii() and not message.contains("\u{1b}")
   })
 }
+
+const only_full = "the open classes that suit them are full"
+
+const full_without_care =
+  "the open classes that suit them are full, and there isn't enough childcare"
+
+// Describes who waits, as in "Cem: the classes that suit them are closed".
+fn reasons(output: Str) -> List<Text> {
+  waiting_rows(output).map(row => {
+    cells = row.trim().split_text("  ")
+    "{cells[0]}: {cells[cells.size - 1]}"
+  })
+}
+
+// The classes take 1 to 2, and any caregiver only works in the morning.
+fn center_for(
+  people: [Text],
+  class_names: [Str] = [a1_morning],
+  caregivers: [Str] = ["Frau Lorenz"],
+  teacher: Str = "Frau Weber",
+) -> Text {
+  small_center(
+    class_names.map(name => class(name, time_of(name), 1, 2)),
+    class_names.map(name => time_of(name)),
+    people,
+    caregivers.map(name => (name, morning)),
+    places: 2,
+    teachers: [teacher],
+  )
+}
+
+test "a parent is told if childcare is lacking as well as a seat" with scenarios {
+  people = [person("Ali", children: ["Sami"]), person("Bea"), person("Cem"), person("Dua")]
+  with_tool(() => {
+    output = run_command("-", input: center_for(people, caregivers: [])).stdout
+    expect class_lists(output) == "A1 morning: Bea Cem"
+    expect reasons(output) == ["Ali: {full_without_care}", "Dua: {only_full}"]
+  })
+}
+
+test "another seat only helps a parent if all their children would have care" with scenarios {
+  people = [
+    person("Ali", children: ["Sami"]),
+    person("Bea"),
+    person("Cem", children: ["Nilo"]),
+    person("Dua", children: ["Taras", "Lina"]),
+  ]
+  with_tool(() => {
+    output = run_command("-", input: center_for(people)).stdout
+    expect class_lists(output) == "A1 morning: Ali Bea"
+    expect reasons(output) == ["Cem: {only_full}", "Dua: {full_without_care}"]
+  })
+}
+
+test "it's enough that one of the full classes would have care" with scenarios {
+  people = [
+    person("Ali"),
+    person("Bea"),
+    person("Cem", free: [morning, afternoon], children: ["Sami"]),
+    person("Dua", free: [afternoon]),
+    person("Eli", free: [afternoon]),
+  ]
+  with_tool(() => {
+    output = run_command("-", input: center_for(people, [a1_morning, a1_afternoon])).stdout
+    expect class_lists(output) == "A1 morning: Ali Bea; A1 afternoon: Dua Eli"
+    expect reasons(output) == ["Cem: {only_full}"]
+  })
+}
