@@ -19,6 +19,7 @@ None.
 13. The changes name exactly those whose seat differs from the promises, once each.
 14. Saving never replaces a file, and a refused run saves nothing.
 15. Urgency never outranks a promise, even one whose class is gone. An urgent learner without a promise comes after all who have one. To seat them anyway, staff can give them another learner's seat in the file of promises.
+16. Nobody is told only that the classes are full, if another seat wouldn't get them in.
 
 ## Other rules
 - Priority goes to the urgent learners, and then to the others. Each are in order of waiting date, and then of who was entered first. Below, an urgent learner's date counts as earlier than that of anyone who isn't urgent, and never as the same.

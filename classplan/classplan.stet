@@ -69,6 +69,7 @@ pub fn make_plan(entered: Center, to_keep: [Promise] = []) -> Plan fails Mistake
     fairness.nobody_moves_for_a_newcomer(entered, promises.match_names(entered, to_keep), result)
   }
 
+  claim if succeeds { fairness.a_seat_is_all_they_lack(entered, result) }
   claim if succeeds { rules.named_moves_can_be_made(entered, result) }
   claim if succeeds {
     rules.changes_are_exact(entered, promises.match_names(entered, to_keep), result)

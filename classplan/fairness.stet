@@ -1,7 +1,7 @@
 // The rule that nobody is passed over, and a check of it. Like the other rules, it shares nothing
 // with the search, and is stated without the check's helpers.
 import ./center { Center, Childcare, Class, Count, Learner, Name }
-import ./hours { Minute }
+import ./hours { Minute, Span }
 import ./plan { ClassList, Plan }
 import ./promises { Promised }
 
@@ -115,6 +115,18 @@ spec fn has_no_way_back(
     and every other in list.learners {
       promised.has(other.name) or not would_have_care(center, plan, learner, list, other.name)
     }
+}
+
+// Staff who are told only that the classes are full will look for one more seat, so that has to be
+// enough in one of them.
+pub spec fn a_seat_is_all_they_lack(center: Center, plan: Plan) -> Bool {
+  every each in plan.waiting {
+    if each.obstacle == :classes_full {
+      any list in plan.open {
+        list.class.suits(each.learner) and would_have_care(center, plan, each.learner, list, none)
+      }
+    }
+  }
 }
 
 // Says whether the learner's children would fit, once those of the parent who's leaving have gone.
@@ -231,6 +243,57 @@ fn check_way_back(
     and list.learners.all(other => {
       promised.has(other.name) or lacks_care(center, plan, learner, list, other.name, minutes)
     })
+}
+
+pub fn check_reasons(center: Center, plan: Plan) -> Bool {
+  claim if result { a_seat_is_all_they_lack(center, plan) }
+
+  plan.waiting.all(
+    each => each.obstacle != :classes_full or plan.open.any(list => {
+      list.class.suits(each.learner) and has_care(center, plan, each.learner, list)
+    })
+  )
+}
+
+fn has_care(center: Center, plan: Plan, learner: Learner, list: ClassList) -> Bool {
+  claim if result { would_have_care(center, plan, learner, list, none) }
+
+  learner.children.is_empty()
+    or list.class.hours.spans.all(span => has_room_during(center.childcare, plan, learner, span))
+}
+
+// Counting the children at every minute would be slow, so it's only done when something changes.
+fn has_room_during(care: Childcare, plan: Plan, parent: Learner, span: Span) -> Bool {
+  claim if result {
+    every minute in span.start..span.end { has_room(care, plan, parent, none, minute) }
+  }
+
+  for minute in span.start..span.end {
+    invariant every earlier in span.start..minute { has_room(care, plan, parent, none, earlier) }
+
+    if minute > span.start and is_as_before(care, plan, minute) {
+      proof room_stays(care, plan, parent, minute)
+    } else if not check_room(care, plan, parent, none, minute) {
+      return false
+    }
+  }
+
+  true
+}
+
+fn is_as_before(care: Childcare, plan: Plan, minute: Minute) -> Bool {
+  plan.care.all(list => list.hours.has(minute) == list.hours.has(minute - 1))
+    and care.caregivers.all(each => each.hours.has(minute) == each.hours.has(minute - 1))
+}
+
+proof fn room_stays(care: Childcare, plan: Plan, parent: Learner, minute: Minute) {
+  require is_as_before(care, plan, minute)
+  claim has_room(care, plan, parent, none, minute) == has_room(care, plan, parent, none, minute - 1)
+
+  prove plan.care.filter(list => list.hours.has(minute))
+    == plan.care.filter(list => list.hours.has(minute - 1))
+  prove care.caregivers.count(each => each.hours.has(minute))
+    == care.caregivers.count(each => each.hours.has(minute - 1))
 }
 
 fn check_first(

@@ -273,6 +273,7 @@ pub type Rule =
   | needless_move
   | named_moves
   | exact_changes
+  | misleading_reason
 
 // Returns the first rule that the plan breaks, if any.
 pub fn broken_rule(center: Center, plan: Plan, promised: Promised = Map()) -> Rule? {
@@ -291,6 +292,7 @@ pub fn broken_rule(center: Center, plan: Plan, promised: Promised = Map()) -> Ru
       and fairness.nobody_moves_for_a_newcomer(center, promised, plan)
       and named_moves_can_be_made(center, plan)
       and changes_are_exact(center, promised, plan)
+      and fairness.a_seat_is_all_they_lack(center, plan)
   }
 
   if not check_sizes(center, plan) { return :class_size }
@@ -307,6 +309,7 @@ pub fn broken_rule(center: Center, plan: Plan, promised: Promised = Map()) -> Ru
   if not fairness.check_movers(center, promised, plan) { return :needless_move }
   if not plan.closed.all(closed => check_moves(center, plan, closed)) { return :named_moves }
   if not check_changes(center, promised, plan) { return :exact_changes }
+  if not fairness.check_reasons(center, plan) { return :misleading_reason }
   none
 }
 
