@@ -38,6 +38,7 @@ None.
 - A child of two learners is listed under each, and takes two places while both are in class.
 - A child whose age no ratio covers has no childcare, so their parent waits.
 - Childcare is planned for exactly the hours of the class, with no time for drop-off. A child's caregiver may change during a class.
+- Where every open class that suits a parent is full, their reason also names childcare if none of those classes would have care for all their children, given one more seat and with everyone else staying put.
 - Closed classes are ordered by how many learners they lack, then with a free teacher first, then by how many are waiting for them. Those that nobody is waiting for come last. Every waiting learner whom a class suits counts the same, urgent or not, even if it would have no seat or childcare for them.
 - A closed class may suggest moving a promised learner. If it has enough learners and a teacher, and would place somebody new by such a move, it says that it could open if they agree. That includes a waiting learner who could take the seat or childcare that's left, who isn't named unless an open class needs them. Promised learners who are waiting are chosen for it ahead of the others, even urgent ones, since they'd get its seats first.
 - A closed class's shortfall may now and then be overstated.

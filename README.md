@@ -90,6 +90,7 @@ fn main() {
 - Nobody waits while they could take an empty seat in an open class, with care for any children. Nor do they wait if one learner who's behind them could make way, with no class closing. Those who would have their promised seat are first, then those with any other promise, and then the rest. Within each group, it goes by urgency, then waiting date, and then who was entered first.
 - An urgent learner without children only waits if every open class that suits them is full, and everyone in it is urgent or has a promise. That urgency decides which classes open is only tested.
 - Nobody is moved out of their promised class if they could go straight back. That means it's open and suits them, it has an empty seat or a learner without a promise, and their new class could spare them. For a parent, it's only proved where the childcare has room without the places that their children now have.
+- Nobody is told only that the classes are full, unless an open class that suits them would have care for all their children, with everyone else staying put. That those who are told of childcare too really lack it is only tested.
 - The changes name exactly those whose seat differs from their promise, once each, and say truly how.
 
 Where these rules ask whether a waiting or moved parent's children would fit, they group the children with the strictest ratios first. That no other grouping needs fewer caregivers is only tested.
@@ -117,7 +118,7 @@ All of these rules know people only by name, and which spellings count as the sa
 - Those who are named for a closed class could all join it at once, nobody who waits is left out for one learner behind them, and childcare is what keeps out those who are said to lack it.
 - After a closed class's moves, every child has care. Each of its other moves fills a seat that a class needs, nobody changes class who could stay if another mover went instead, and nobody who waits is left out of them for one learner behind them.
 - A closed class says that it could open if promised learners agree exactly when it has enough learners and a teacher, and its moves would seat somebody new or leave a place for them.
-- The reasons for waiting, and the order of the class lists, the waiting list and the changes.
+- The other reasons for waiting, and the order of the class lists, the waiting list and the changes.
 - Reading the input, saving the seats and printing the plan. Saving is tried with crashes, a failing disk and two runs at once. A script also checks the printed class lists, childcare lists, moves and changes for 1,000 learners.
 
 **Not guaranteed.** With more than 16 possible classes or 200 learners, the plan may not be the best one possible, as NOTES.md defines that. The search for classes stops when no small change improves them, and where families compete for childcare, a seating that it doesn't try may be better.

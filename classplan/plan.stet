@@ -34,7 +34,8 @@ pub type Obstacle =
   | no_suitable_class  // No possible class is at their level and within their hours.
   | no_care_for_age  // No ratio covers the age of one of their children.
   | no_childcare  // An open class has a seat for them, but not all their children would have care.
-  | classes_full
+  | classes_full  // One more seat in some open class would get them in.
+  | classes_full_and_no_childcare  // In none of those would all their children have care.
   | classes_closed
 
 pub data Waiting { learner: Learner, obstacle: Obstacle }

@@ -185,7 +185,8 @@ fn obstacle(roster: Roster, learner: LearnerId) -> Obstacle {
 
   open = options.filter(class => roster.is_offered[class])
   if open.any(class => not roster.is_full(class)) { return :no_childcare }
-  if open.is_empty() { :classes_closed } else { :classes_full }
+  if open.any(class => roster.would_have_care(learner, class)) { return :classes_full }
+  if open.is_empty() { :classes_closed } else { :classes_full_and_no_childcare }
 }
 
 fn changes(roster: Roster, promised: Promised) -> List<Change> {

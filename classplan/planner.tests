@@ -334,11 +334,19 @@ test "the lists are in order of priority, and each reason for waiting is true" (
   expect plan.waiting.map(each => each.learner) == learners_where(center, id => seats[id] is none)
   for each in plan.waiting {
     open = plan.open.filter(list => can_attend(each.learner, list.class))
-    reasons: [(Obstacle, Bool); 5] = [
+    id = try center.learners.find(each.learner)
+    would_have_care = open.any(list => {
+      var with_seat = copy seats
+      with_seat[id] = center.classes.find(list.class).map(at => Int(at))
+      has_care(center, with_seat)
+    })
+
+    reasons: [(Obstacle, Bool); 6] = [
       (:no_suitable_class, not center.classes.any(class => can_attend(each.learner, class))),
       (:no_care_for_age, each.learner.children.any(child => child.age > 6)),
       (:no_childcare, open.any(list => list.learners.size < list.class.max_size)),
-      (:classes_full, not open.is_empty()),
+      (:classes_full, would_have_care),
+      (:classes_full_and_no_childcare, not open.is_empty()),
       (:classes_closed, true),
     ]
 
@@ -503,7 +511,13 @@ test "varied centers often open two classes with one teacher" {
 test "in ordinary centers most learners get a place, and others wait for each reason" {
   plans = range_of(20).map(seed => propose(ordinary_center(seed)))
   expect plans.all(plan => plan.open.size >= 4 and plan.waiting.size < 100)
-  for reason in [Obstacle.no_care_for_age, :no_childcare, :classes_full, :classes_closed] {
-    expect plans.count(plan => plan.waiting.any(each => each.obstacle == reason)) >= 10
+  full: List<Obstacle> = [:classes_full, :classes_full_and_no_childcare]
+  others: List<List<Obstacle>> = [[:no_care_for_age], [:no_childcare], [:classes_closed]]
+  for reasons in others + [full] {
+    expect plans.count(plan => plan.waiting.any(each => reasons.has(each.obstacle))) >= 10
+  }
+
+  for reason in full {
+    expect plans.count(plan => plan.waiting.any(each => each.obstacle == reason)) >= 5
   }
 }

@@ -172,6 +172,18 @@ test "a seat that went to a longer wait, and not to an urgent learner, is caught
   expect broken_rule(center, plan) == :fairness
 }
 
+test "a parent who's told only of full classes is caught, if care is lacking for one minute" {
+  learners = [learner("Amal", morning, 0), parent("Bilal", morning, 1, [4])]
+  var center = center_of([class("early", morning, 1, 1)], learners)
+  center.childcare = childcare(1, [morning])
+  plan = planner.propose(center)
+  expect plan.waiting[0].obstacle == :classes_full and broken_rule(center, plan) is none
+
+  on_thursday = each("09:01-12:00", "09:00-11:59", "09:00-10:00; Thu 10:01-12:00")
+  center.childcare = childcare(1, ["Mon-Wed 09:00-12:00; Thu {on_thursday}"])
+  expect broken_rule(center, plan) == :misleading_reason
+}
+
 test "a move that's left out, or that staff couldn't make, is caught" {
   classes = [class("early", morning, 2, 2), class("late", evening, 2, 2)]
   learners = [

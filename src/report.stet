@@ -145,9 +145,10 @@ fn waiting_list(waiting: [Waiting]) -> Text {
 }
 
 table explanation(obstacle: Obstacle) -> Str {
-  :no_suitable_class => "no class at their level fits their hours"
-  :no_care_for_age   => "the childcare doesn't take a child of that age"
-  :no_childcare      => "there's a seat, but not enough childcare"
-  :classes_full      => "the open classes that suit them are full"
-  :classes_closed    => "the classes that suit them are closed"
+  :no_suitable_class             => "no class at their level fits their hours"
+  :no_care_for_age               => "the childcare doesn't take a child of that age"
+  :no_childcare                  => "there's a seat, but not enough childcare"
+  :classes_full                  => "the open classes that suit them are full"
+  :classes_full_and_no_childcare => "the open classes that suit them are full, and there isn't enough childcare"
+  :classes_closed                => "the classes that suit them are closed"
 }
