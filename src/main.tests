@@ -1198,3 +1198,70 @@ test "it's enough that one of the full classes would have care" with scenarios {
     expect reasons(output) == ["Cem: {only_full}"]
   })
 }
+
+// Gives one of these people a name, which may have any characters.
+fn called(name: Str, entry: Text) -> Text {
+  "\{\"name\": {json.quote(name)},{entry.cut(',').1 else panic("an entry has several fields")}"
+}
+
+test "a teacher can't mind a child under her name in Turkish capitals" with scenarios {
+  people = [person("Ali", children: ["Sami"]), person("Bea"), person("Cem")]
+  center = center_for(people, caregivers: ["FRAU YILMAZ"], teacher: "Frau Yılmaz")
+  with_tool(() => {
+    result = run_command("-", input: center)
+    expect result.exit_code == 1 and result.stdout == ""
+    expect result.stderr.contains(`"Frau Yılmaz" is both a teacher and a caregiver`)
+  })
+}
+
+const same_names: List<(Str, Str)> = [
+  ("Ayşe Yılmaz", "AYŞE YILMAZ"),
+  ("Demir", "DEMİR"),
+  ("İpek", "ipek"),
+  ("Sa’id", "Sa'id"),
+  ("Cem\u{200f}", "Cem"),
+]
+
+test "a promise counts however the name is spelled, and it's saved as in the center"
+    with scenarios {
+  (entered, promised) = each(same_names)
+  people = [person("Ali"), person("Bea"), called(entered, person("Cem"))]
+  with_tool(() => {
+    write_file("center.json", center_for(people))
+    output = run_keeping(promises(a1_morning, [promised]))
+    expect changes(output) == "  Ali: joins A1 morning" and waiting_names(output) == "Bea"
+
+    expect run_command("center.json --keep promised.json --save seats.json").stdout == output
+    expect saved("seats.json") == promises(a1_morning, ["Ali", entered])
+  })
+}
+
+test "two spellings of one name don't get two seats" with scenarios {
+  (first, second) = each(same_names)
+  people = [called(first, person("Ali")), called(second, person("Bea"))]
+  with_tool(() => {
+    expect run_command("-", input: center_for(people))
+      == refusal("\"{second}\" is listed twice: remove one, or add a number to the name")
+  })
+}
+
+test "other accents still count, and direction marks aren't printed" with scenarios {
+  names = ["Müller", "Muller", "Ayşe", "Ayse", "\u{202b}أمينة\u{202c}", "Cem\u{200f}"]
+  people = List.filled_by(names.size, at => called(names[at], person("ABCDEF"[at..at + 1])))
+  with_tool(() => {
+    output = run_small_center([class(a1_morning, morning, 7, 7)], [morning], people).stdout
+    expect closed_classes(output).lines()[1..] == [
+      "  1 learner short of its minimum of 7.",
+      "  Ready to join: Müller, Muller, Ayşe, Ayse, أمينة, Cem",
+    ]
+    expect not output.chars.any(char => char is '\u{fffd}' | '\u{202b}' | '\u{202c}' | '\u{200f}')
+  })
+}
+
+test "a name with nothing visible is blank" with scenarios {
+  name = each("\u{200f}", " \u{202b}\u{a0}\u{202c}", "\u{200b}\u{feff}")
+  with_tool(() => {
+    expect run_command("-", input: center_for([called(name, person("Ali"))]))
+      == refusal(`"learners[0].name": can't be blank`)
+  })
+}
