@@ -1,3 +1,5 @@
+import random
+import ./classplan { Promise, make_plan }
 import ./samples { any_time, center_of, class, evening, hours, learner, morning, parent, teacher }
 
 test "a class suits those at its level who can attend all of it" {
@@ -137,6 +139,92 @@ test "any run of white space in a name counts as one space, wherever names are c
 
   // A space still differs from none.
   for center in centers_with("Ali{first}al Hassan", "Alial{second}Hassan") { center.validate() }
+}
+
+// Each row has ways to write one letter or sign, and no two rows are the same one.
+const alphabet: List<List<Str>> = [
+  ["i", "I", "ı", "İ", "I\u{307}", "i\u{307}"],
+  ["î", "Î", "i\u{302}", "ı\u{302}", "İ\u{302}"],
+  ["ị", "Ị", "ı\u{323}", "İ\u{323}"],
+  ["'", "’"],
+  ["ss", "ß", "SS", "ẞ"],
+  ["ş", "Ş", "s\u{327}"],
+  ["u", "U"],
+  ["ü", "Ü", "U\u{308}"],
+  ["z", "Z"],
+  ["ż", "Ż", "z\u{307}"],
+  ["σ", "ς", "Σ"],
+  ["ї", "Ї"],
+  ["ا"],
+  ["أ", "ا\u{654}"],
+  ["a b", "A \u{a0}B"],
+  ["ab"],
+]
+
+// Direction marks, joiners, a soft hyphen, a byte-order mark, a variation selector and a tag.
+const invisible: Str =
+  "\u{200e}\u{200f}\u{61c}\u{202a}\u{202b}\u{202c}\u{202d}\u{202e}\u{2066}\u{2069}"
+    + "\u{200b}\u{200c}\u{200d}\u{2060}\u{ad}\u{feff}\u{fe0f}\u{e0001}"
+
+// Writes these rows of the alphabet, with invisible characters anywhere, even before an accent.
+fn random_spelling(letters: [Int], edit rng: random.Rng) -> Text {
+  written = letters.map(row => "{alphabet[row][rng.below(alphabet[row].size)]}").join("")
+  marks = invisible.char_list()
+  var spelling = ""
+  for char in " {written} ".chars {
+    while rng.chance(0.2) { spelling.push_char(marks[rng.below(marks.size)]) }
+    if char != ' ' or not spelling.is_empty() or rng.chance(0.5) { spelling.push_char(char) }
+  }
+
+  spelling
+}
+
+fn is_refused(center: Center, to_keep: [Promise] = []) -> Bool {
+  _ = make_plan(center, to_keep) catch _ { return true }
+  false
+}
+
+test "two spellings are one person exactly when they have the same letters, wherever they meet" {
+  var rng = random.new(0)
+  for _ in 0..1000 {
+    letters = List.filled_by(rng.between(1, 4), _ => rng.below(alphabet.size))
+    var others = copy letters
+    if rng.chance(0.5) { others[rng.below(others.size)] = rng.below(alphabet.size) }
+    (name, other) = (random_spelling(letters, edit rng), random_spelling(others, edit rng))
+    is_same = letters == others
+
+    for center in centers_with(name, other) { expect is_refused(center) == is_same }
+    twice = [name, other].map(each => Promise { learner: each, class: "early" })
+    expect is_refused(center_of([], []), twice) == is_same
+
+    learners = [learner("Amal", morning, 0), learner(name, morning, 1)]
+    center = center_of([class(name, morning, 1, 1)], learners)
+    for promise in [
+      Promise { learner: other, class: name },
+      Promise { learner: name, class: other },
+    ] {
+      expect make_plan(center, [promise]).changes.is_empty() == is_same
+    }
+  }
+}
+
+test "a name is the same in capitals and in small letters, in every script" {
+  for code in u32(0)..=0x10ffff {
+    char = Char.of(code) else continue
+    name = "x{char}"
+    expect name_key(unicode.upper(name)) == name_key(name)
+    expect name_key(unicode.lower(name)) == name_key(name)
+  }
+}
+
+test "a level has to be spelled exactly, even where a name would match" {
+  level = each("Fortgeschrıtten", "Fortgeschritten\u{200f}")
+  center = Center {
+    ..center_of([], [learner("Amal", morning, 0, level)]),
+    levels: ["Fortgeschritten"],
+  }
+
+  expect center.validate() fails :unknown_level("Amal", _)
 }
 
 test "a level has to be spelled exactly, spaces and all" {
