@@ -20,6 +20,7 @@ None.
 14. Saving never replaces a file, and a refused run saves nothing.
 15. Urgency never outranks a promise, even one whose class is gone. An urgent learner without a promise comes after all who have one. To seat them anyway, staff can give them another learner's seat in the file of promises.
 16. Nobody is told only that the classes are full, if another seat wouldn't get them in.
+17. Spellings that match, as README.md describes, are one person, who never has two seats or two roles at once, and whose promise counts.
 
 ## Other rules
 - Priority goes to the urgent learners, and then to the others. Each are in order of waiting date, and then of who was entered first. Below, an urgent learner's date counts as earlier than that of anyone who isn't urgent, and never as the same.
@@ -45,7 +46,9 @@ None.
 - Those who are named for a closed class could join it all at once. Those who are ready are chosen by priority, unless smaller families would bring it nearer to its minimum.
 - "Other moves needed" names everyone else who would have to take a seat in an open class or change class, to keep the classes that learners leave at their minimum. Each is named once, with the class where they end up, in order of priority. Waiting learners are chosen for it as those who are ready are, but nobody else has to change class just to let a longer wait in.
 - A closed class lists who could join with more childcare only if it would have a seat left. That includes a parent whose child's age no ratio covers.
-- Names that differ only in case, or in white space at either end, count as the same name. Any run of white space inside a name counts as one space. A level has to be spelled exactly as in `levels`.
+- Invisible characters are those that Unicode calls default-ignorable. The plan leaves out only the direction marks among them, since Persian names, for one, are written with joiners.
+- Saved seats are read by today's rule on names. An older file with a name that's now blank, or with two spellings of one learner, is refused until staff correct that entry.
+- Two entries in `levels` that would match as names are refused as listed twice.
 - The same name among teachers, caregivers and learners is the same person. A center is refused if a name is in two of those lists with hours that share a minute, even if no class meets then. A teacher's hours are all their shifts. Children's names aren't compared with those lists.
 - If `--nearest` is given twice, the last one counts.
 - The seats are saved before the plan is printed, so the file stays if the printing then fails.

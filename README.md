@@ -24,7 +24,19 @@ Start your own file from [examples/center.json](examples/center.json). An unknow
 | `childcare` | `places`, the most children at one time. `ratios`, each with `min_age`, `max_age` and `children_per_caregiver`. `caregivers`, each with a `name` and `hours`. Leave it out if there's none. |
 | `learners` | Each one's `name`, `level`, `hours` and `waiting_since`, and any `children` who need care, with a `name` and an `age` in whole years. `urgent` is `true` or `false`, and false if it's left out. |
 
-Hours repeat each week, and look like `Mon-Wed,Fri 09:00-12:15; Sat 10:00-13:00`. Names have to be unique within a list, whatever their case and spacing. The same name among teachers, caregivers and learners is the same person, whose hours in two of those lists can't overlap.
+Hours repeat each week, and look like `Mon-Wed,Fri 09:00-12:15; Sat 10:00-13:00`. Names have to be unique within a list. The same name among teachers, caregivers and learners is the same person, whose hours in two of those lists can't overlap.
+
+## Names
+
+Wherever names are matched, these differences don't count:
+- Case, so ß also matches ss. I, i, İ and ı are all one letter.
+- White space at either end. Any run of it inside a name is one space.
+- Whether an apostrophe is ' or ’.
+- Invisible formatting characters, such as direction marks. A name of nothing else is refused as blank.
+
+Everything else counts. Müller, Muller and Mueller are three people, and so are Sa'id, Sa‘id and Said. The same goes for letters of different scripts that look alike, and for the Arabic and Persian forms of a letter. So someone who's entered under two such spellings could get two seats or two roles at once, or lose a promised seat and be listed as having left. Two people whose names match, such as Weiß and Weiss, need a number or a first name to tell them apart. A level has to be spelled exactly as in `levels`.
+
+The printed plan leaves out direction marks. Saved seats have the names just as they're entered in the center.
 
 ## Urgent learners
 
@@ -44,7 +56,7 @@ The lists that go by waiting date have the urgent learners first. The class list
 
     [{"learner": "Ali", "class": "A1 morning"}]
 
-`--keep FILE` reads such a file, which staff may edit, as the seats that they've promised. Learners and classes are matched by name, whatever their case and spacing, and no learner may be in it twice. The plan keeps as many of those seats as it can. Next it finds places for the other promised learners, and only then for everyone else. Urgent learners are first within each of those groups, so one without a promise comes after all who have one. A promise never bends a rule on sizes, levels, hours, teachers or childcare. So a class that falls below its minimum is topped up with people who have no seat, or else by moving a promised learner, or else it closes.
+`--keep FILE` reads such a file, which staff may edit, as the seats that they've promised. Learners and classes are matched by name, and no learner may be in it twice. The plan keeps as many of those seats as it can. Next it finds places for the other promised learners, and only then for everyone else. Urgent learners are first within each of those groups, so one without a promise comes after all who have one. A promise never bends a rule on sizes, levels, hours, teachers or childcare. So a class that falls below its minimum is topped up with people who have no seat, or else by moving a promised learner, or else it closes.
 
 For up to 16 possible classes and 200 learners, that's the best of all plans. None keeps more promised seats, or keeps as many and places promised learners better, even with newcomers topping up its classes. So taking newcomers off the list can't improve either. A newcomer may still decide who has to move, and a promised seat may go in order to save more of them.
 
@@ -103,7 +115,7 @@ Where these rules ask whether a waiting or moved parent's children would fit, th
 
 The proofs begin at a `Center` and end at a `Plan`, so they don't cover reading the files, saving or printing.
 
-All of these rules know people only by name, and which spellings count as the same name is only tested. A spelling that isn't matched counts as another person. So someone could get two seats or two roles at once, or lose a promised seat and be listed as having left. That's known to happen with Turkish capitals, as in Yılmaz and YILMAZ, and with invisible marks in pasted names (see [REVIEWS.md](REVIEWS.md)).
+All of these rules know people only by name, and which spellings count as the same name is only tested. The tests draw random spellings, and try every character in both cases. A spelling that isn't matched counts as another person (see [Names](#names)).
 
 **Only tested.** A plan that opened nothing would pass the check, so the rest is tested. The tests use examples, and a separate model on random centers, both small ones and ordinary ones. An ordinary center has 160 learners, 16 classes (four levels at four times, most of 12 to 20), six teachers' shifts and 12 childcare places.
 - The search's plans pass the check, so `make_plan` doesn't panic.

@@ -4,14 +4,37 @@ import time
 import unicode
 import ./hours { Hours }
 
+const dot_above: Char = '\u{307}'
+
 // A name identifies a class or a person in the plan.
-pub type Name = Text where not it.is_blank(), "can't be blank"
+pub type Name = Text where not without_invisibles(it).is_blank(), "can't be blank"
 pub type Count = Int where it >= 0
 pub type PositiveCount = Int where it >= 1
 
-// Two names are the same if their keys are. Case doesn't count, and nor does white space at either
-// end. Any run of it inside a name counts as one space.
-pub fn name_key(name: Name) -> Text { unicode.name_key(unicode.words(name).join(" ")) }
+fn without_invisibles(text: Str) -> Text {
+  var visible = ""
+  for char in text.chars {
+    if not unicode.is_default_ignorable(char) { visible.push_char(char) }
+  }
+
+  visible
+}
+
+// Two names are the same if their keys are. Case doesn't count, and nor do invisible characters or
+// white space at either end. Any run of it inside a name counts as one space. I, i, İ and ı are one
+// letter, and ' and ’ are one sign.
+pub fn name_key(name: Name) -> Text {
+  folded = unicode.name_key(unicode.words(without_invisibles(name)).join(" "))
+
+  // İ is now an i with a dot as one of its accents. On other letters, as in ż, that dot counts.
+  var key = "", is_on_i = false
+  for char in unicode.nfd(folded.replace("ı", "i").replace("’", "'")).chars {
+    if unicode.category(char) is not :nonspacing_mark { is_on_i = char == 'i' }
+    if not (is_on_i and char == dot_above) { key.push_char(char) }
+  }
+
+  key
+}
 
 pub data Class {
   name: Name,

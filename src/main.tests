@@ -473,6 +473,7 @@ test "promises with a learner twice or of the wrong form are refused, and nothin
       `{"learner": "Bea", "class": "A1 morning"}`,
       `[{"learner": "Bea"}]`,
       `[{"learner": " ", "class": "A1 morning"}]`,
+      `[{"learner": "\u200f", "class": "A1 morning"}]`,
       `[{"learner": "Bea", "class": 1}]`,
       `[{"learner": "Bea", "class": "A1 morning", "level": "A1"}]`,
     ] {

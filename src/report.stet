@@ -39,10 +39,25 @@ fn section(title: Str, entries: [Text]) -> Text {
 }
 
 // A name can't break a line or control the terminal. Tables see to that themselves.
-fn line(content: Str) -> Text { "{printf.replace_control_chars(content)}\n" }
+fn line(content: Str) -> Text {
+  "{printf.replace_control_chars(without_direction_marks(content))}\n"
+}
 
 fn indented_table(rows: [List<Text>]) -> Text {
-  unicode.format_table(rows, []).lines().map(row => "  {row}\n").join("")
+  cells = rows.map(row => row.map(cell => without_direction_marks(cell)))
+  unicode.format_table(cells, []).lines().map(row => "  {row}\n").join("")
+}
+
+// Of the characters that are unsafe to print, just the direction marks are meant to be invisible.
+fn without_direction_marks(content: Str) -> Text {
+  var kept = ""
+  for char in content.chars {
+    if not (char.is_unsafe_to_print() and unicode.is_default_ignorable(char)) {
+      kept.push_char(char)
+    }
+  }
+
+  kept
 }
 
 fn change_list(changes: [Change]) -> List<Text> {
