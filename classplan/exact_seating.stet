@@ -1,5 +1,6 @@
 // Finds the best seating of a set of classes, by stating the rules as equations.
 import ./care { Period }
+import ./center { Count, Name }
 import ./equations { Part, System, Variable }
 import ./roster { Roster, Seat }
 import ./solver { Goal }
@@ -12,6 +13,9 @@ type Cohort = List<LearnerId>
 // An unknown number of a cohort's seats in a class. `learner` is any of its members, except in the
 // class that they're promised, where each has an unknown of their own.
 data Share { learner: LearnerId, class: ClassId, count: Variable }
+
+// An unknown number of childcare groups in a period, whose strictest children have this limit.
+data Groups { limit: Count, count: Variable }
 
 type Seating {
   term: read Term,
@@ -33,9 +37,10 @@ pub fn seats_that_beat(to_beat: Roster, offer: [ClassId]) -> List<Seat>? {
   }
 
   periods = tightest_periods(term, offer)
-  groups = periods.flat_map(period => seating.add_childcare(period))
+  groups = periods.map(period => seating.add_childcare(period))
   goals = seating.add_goals(offer, to_beat)
-  split_first = groups + seating.add_parent_counts(offer, periods)
+  split_first =
+    seating.add_group_counts(periods, groups) + seating.add_parent_counts(offer, periods)
   values = try solver.improve(seating.system, goals, split_first)
 
   // The first in each cohort have its seats, beginning with the promised ones.
@@ -125,7 +130,7 @@ fn tightest_periods(term: Term, offer: [ClassId]) -> List<Period> {
 // The children have places, and can be shared among the caregivers. There's an unknown for how many
 // groups have each limit, and children may be in any group whose limit is no more than their own.
 // Returns those unknowns.
-fn Seating.add_childcare(edit self, period: Period) -> List<Variable> {
+fn Seating.add_childcare(edit self, period: Period) -> List<Groups> {
   term = @term
   children = @system.total(@children_in(period, up_to_limit: Int.max_value()))
   @system.at_most(children, term.timetable.places)
@@ -133,15 +138,18 @@ fn Seating.add_childcare(edit self, period: Period) -> List<Variable> {
 
   parents = @shares.filter(share => period.classes.has(share.class))
   limits = Set.of(parents.flat_map(share => term.families[share.learner])).keys().sorted()
-  var groups = List<Variable>(), room = List<Part>()
+  var groups = List<Groups>(), room = List<Part>()
   for limit in limits {
     variable = @system.unknown(period.caregivers.size)
-    groups.push(variable)
+    groups.push(Groups { limit, count: variable })
     room.push(Part { variable, factor: -min(limit, most_children) })
     @system.at_most(@system.total(@children_in(period, up_to_limit: limit) + copy room), 0)
   }
 
-  @system.at_most(@system.total(groups.map(variable => Part { variable })), period.caregivers.size)
+  @system.at_most(
+    @system.total(groups.map(each => Part { variable: each.count })),
+    period.caregivers.size,
+  )
   groups
 }
 
@@ -179,6 +187,31 @@ fn Seating.add_goals(edit self, offer: [ClassId], to_beat: Roster) -> List<Goal>
 fn Seating.placing_goal(edit self, learners: [LearnerId], to_beat: Roster) -> Goal {
   placed = @system.total(learners.filter_map(each => Part { variable: try @placed.get(each) }))
   Goal { variable: placed, to_beat: learners.count(each => not to_beat.is_waiting(each)) }
+}
+
+// The solver should settle how many groups are for the strictest children, then how many for the
+// next strictest too, and so on. Periods with the same levels can trade families, so it first does
+// that for them together. It would otherwise try every way of dealing the groups out to them.
+fn Seating.add_group_counts(
+  edit self,
+  periods: [Period],
+  groups: [List<Groups>],
+) -> List<Variable> {
+  var alike = Map<List<Name>, List<Groups>>()
+  for at, period in periods {
+    levels = Set.of(period.classes.map(class => @term.classes[class].level)).keys().sorted()
+    alike.get_or_insert(levels, []).extend(groups[at])
+  }
+
+  var counts = List<Variable>()
+  for together in alike.values().filter(each => not groups.has(each)) + groups {
+    for limit in Set.of(together.map(each => each.limit)).keys().sorted() {
+      strict = together.filter(each => each.limit <= limit)
+      counts.push(@system.total(strict.map(each => Part { variable: each.count })))
+    }
+  }
+
+  counts
 }
 
 // Many choices of parents need the same childcare, so the solver should settle how many there are
