@@ -8,7 +8,7 @@ pub data Goal { variable: Variable, to_beat: Int }
 
 // A search that splits the wrong variables first can take very long. So it starts again after this
 // many steps, and then after more each time, with those that it has learned to blame.
-const first_allowance = 50
+const first_allowance = 200
 
 type Solver {
   system: read System,
@@ -20,6 +20,9 @@ type Solver {
   allowance: Int = 0,  // How many more steps the search may take before it starts again.
 }
 
+// A solution that beats the goal at this position, and matches those before it.
+data Lead { goal: Size, values: List<Int> }
+
 type Outcome =
   | found(values: List<Int>)
   // There's no solution, even if only these variables' ranges are split as they are now.
@@ -30,29 +33,18 @@ type Outcome =
 // no better than the values to beat. It begins by settling the variables in `split_first`, in that
 // order, which only affects the speed and which of several equal solutions is found.
 pub fn improve(system: System, goals: [Goal], split_first: [Variable]) -> List<Int>? {
-  if system.ranges.any(range => range.low > range.high) { return none }
-
   var solver = Solver.new(system, goals.map(goal => goal.variable), split_first)
-  var best: List<Int>? = none, is_ahead = false
-  for goal in goals {
-    var least = goal.to_beat
-    if best is some(values) and (is_ahead or values[goal.variable] >= least) {
-      least = values[goal.variable] + 1
-    } else {
-      best = none
-    }
-
-    while solver.solve_with(goal.variable, least) is some(values) {
-      least = values[goal.variable] + 1
+  lead = try solver.find_lead(goals)
+  var best = lead.values
+  for goal in goals[lead.goal..] {
+    while solver.solve_with(goal.variable, best[goal.variable] + 1) is :found(values) {
       best = values
     }
 
-    most = (try best)[goal.variable]
-    solver.settled[goal.variable] = Range { low: most, high: most }
-    if most > goal.to_beat { is_ahead = true }
+    solver.settle(goal, best[goal.variable])
   }
 
-  if is_ahead { best } else { none }
+  best
 }
 
 fn Solver.new(system: System, take goals: List<Variable>, split_first: [Variable]) -> Solver {
@@ -64,22 +56,43 @@ fn Solver.new(system: System, take goals: List<Variable>, split_first: [Variable
   Solver { system, goals, tableau, settled: system.ranges, ranges: system.ranges, blame }
 }
 
-// Returns a solution in which a variable is at least this, if there is one.
-fn Solver.solve_with(edit self, variable: Variable, least: Int) -> List<Int>? {
-  before = @settled[variable]
-  if least > before.high { return none }
+// Finds the first goal that can be beaten, and settles those before it at their values to beat. It
+// doesn't look for a solution that matches them, since most systems never get ahead anyway.
+fn Solver.find_lead(edit self, goals: [Goal]) -> Lead? {
+  for at, goal in goals {
+    match @solve_with(goal.variable, goal.to_beat + 1) {
+      :found(values) => return Lead { goal: at, values }
+      // The earlier goals can't even be matched.
+      :dead_end(culprits) if not culprits.has(goal.variable) => return none
+      else => @settle(goal, goal.to_beat)
+    }
+  }
 
-  @settled[variable].low = max(before.low, least)
+  none
+}
+
+// This may leave a range empty, and then there's no solution.
+fn Solver.settle(edit self, goal: Goal, value: Int) {
+  Range { low, high } = @settled[goal.variable]
+  @settled[goal.variable] = Range { low: max(low, value), high: min(high, value) }
+}
+
+// Looks for a solution in which a variable is at least this, for as many steps as that takes. The
+// condition counts as a split, so a dead end says whether it's to blame.
+fn Solver.solve_with(edit self, variable: Variable, least: Int) -> Outcome {
+  if least > @settled[variable].high { return :dead_end(Set.of([variable])) }
+  if @settled.any(range => range.low > range.high) { return :dead_end(Set()) }
+
   @ranges = @settled
+  @ranges[variable].low = max(@settled[variable].low, least)
   var outcome = Outcome.out_of_steps, allowance = first_allowance
   while outcome is :out_of_steps {
     @allowance = allowance
     outcome = @search()
-    allowance += allowance / 2
+    allowance *= 3
   }
 
-  @settled[variable] = before
-  if outcome is :found(values) { values } else { none }
+  outcome
 }
 
 fn Solver.search(edit self) -> Outcome {

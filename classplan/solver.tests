@@ -36,8 +36,9 @@ test "wrong proposals don't lead to a wrong answer" {
     solver.tableau = Tableau.new(other, [])
     solutions = every_solution(system)
     expect match solver.solve_with(0, least: 0) {
-      some(values) => solutions.has(values)
-      none => solutions.is_empty()
+      :found(values) => solutions.has(values)
+      :dead_end(_) => solutions.is_empty()
+      :out_of_steps => false
     }
   }
 }
