@@ -1,17 +1,19 @@
 // Finds the best of all plans, by seating every set of classes that has a chance exactly. It only
 // skips a set that would lose even if childcare weren't scarce, since without children the placing
-// is exact, or one that can't keep enough promises.
+// is exact, one that can't keep enough promises, or one whose shape has no chance.
 import ./choosing { lead_by_priority, might_beat }
 import ./exact_seating
 import ./keeping
 import ./placing
 import ./roster { Roster }
+import ./shapes { Shapes }
 import ./staffing { Staffing }
 import ./term { ClassId, Term }
 
 type Search {
   term: read Term,
   ample: Term,  // The same, with no family competing for childcare.
+  shapes: Shapes,
   staffing: Staffing,
   best: Roster,
 }
@@ -25,7 +27,14 @@ pub fn best_roster(
 ) -> Roster {
   from term, good
 
-  var search = Search { term, ample: term.with_ample_childcare(), staffing, best: good }
+  var search = Search {
+    term,
+    ample: term.with_ample_childcare(),
+    shapes: Shapes.new(term),
+    staffing,
+    best: good,
+  }
+
   search.visit([], classes)
   search.best
 }
@@ -63,7 +72,9 @@ fn Search.might_win_a_tie(self, offer: [ClassId], fewest: Size) -> Bool {
 // Filling by trial can miss an arrangement of the families that frees childcare, so the seating has
 // to be exact.
 fn Search.consider(edit self, offer: [ClassId]) {
-  seats = exact_seating.seats_that_beat(@best, offer) else return
+  lead = @shapes.first_lead(@best, offer) else return
+  seats = exact_seating.seats_that_beat(@best, offer, unbeatable: lead) else return
+  @shapes.forget_leads()
   @best = Roster.new(@term, offer)
   for seat in seats { @best.put_back(seat.learner, seat.class) }
 }

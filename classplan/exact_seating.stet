@@ -22,14 +22,40 @@ type Seating {
   system: System = System.new(),
   shares: List<Share> = [],
   placed: Map<LearnerId, Variable> = Map(),  // It's 1 for a learner who has any seat.
+  cohorts: List<(Cohort, List<Share>)> = [],
+  goals: List<Goal> = [],
+  split_first: List<Variable> = [],
 }
 
 // Returns the best seats for which just these classes open, if they're better than the roster's.
-pub fn seats_that_beat(to_beat: Roster, offer: [ClassId]) -> List<Seat>? {
-  term = to_beat.term
+// The caller may know that they can't get ahead on the first `unbeatable` goals.
+pub fn seats_that_beat(to_beat: Roster, offer: [ClassId], unbeatable: Size = 0) -> List<Seat>? {
+  seating = Seating.new(to_beat.term, to_beat, offer)
+  values = try solver.improve(seating.system, seating.goals, seating.split_first, unbeatable)
+
+  // The first in each cohort have its seats, beginning with the promised ones.
+  var seats = List<Seat>()
+  for (cohort, shares) in seating.cohorts {
+    classes = shares.flat_map(share => List.filled(values[share.count], share.class))
+    for place, class in classes { seats.push(Seat { learner: cohort[place], class }) }
+  }
+
+  seats
+}
+
+// Returns the position of the goal on which these classes would get ahead of the roster, if they
+// would by this term's rules. Terms with the same queue have the same goals, whatever the classes.
+pub fn first_lead(term: Term, to_beat: Roster, offer: [ClassId]) -> Size? {
+  seating = Seating.new(term, to_beat, offer)
+  solver.first_lead(seating.system, seating.goals, seating.split_first)
+}
+
+fn Seating.new(term: Term, to_beat: Roster, offer: [ClassId]) -> Seating {
+  from term
+
   var seating = Seating { term }
-  cohorts = cohorts_for(term, offer)
-  shares = cohorts.map(cohort => seating.add_cohort(cohort, offer))
+  seating.cohorts =
+    cohorts_for(term, offer).map(cohort => (cohort, seating.add_cohort(cohort, offer)))
   for class in offer {
     size = seating.count(share => share.class == class)
     seating.system.at_least(size, term.classes[class].min_size)
@@ -38,19 +64,10 @@ pub fn seats_that_beat(to_beat: Roster, offer: [ClassId]) -> List<Seat>? {
 
   periods = tightest_periods(term, offer)
   groups = periods.map(period => seating.add_childcare(period))
-  goals = seating.add_goals(offer, to_beat)
-  split_first =
+  seating.goals = seating.add_goals(offer, to_beat)
+  seating.split_first =
     seating.add_group_counts(periods, groups) + seating.add_parent_counts(offer, periods)
-  values = try solver.improve(seating.system, goals, split_first)
-
-  // The first in each cohort have its seats, beginning with the promised ones.
-  var seats = List<Seat>()
-  for at, cohort in cohorts {
-    classes = shares[at].flat_map(share => List.filled(values[share.count], share.class))
-    for place, class in classes { seats.push(Seat { learner: cohort[place], class }) }
-  }
-
-  seats
+  seating
 }
 
 // Returns the classes on offer that a learner could attend, with any promised one first.
@@ -111,7 +128,7 @@ fn Seating.parts(self, factor_of: fn(Share) -> Int) -> List<Part> {
 }
 
 // Leaves out each period whose classes also meet together with no more caregivers.
-fn tightest_periods(term: Term, offer: [ClassId]) -> List<Period> {
+pub fn tightest_periods(term: Term, offer: [ClassId]) -> List<Period> {
   periods = term.timetable.periods.map(period => {
     Period { ..period, classes: period.classes.filter(class => offer.has(class)) }
   })

@@ -146,6 +146,42 @@ pub fn crowded_center(seed: Int) -> Center {
   center
 }
 
+// A small center whose levels each have a class at the same times, and whose learners are nearly
+// all free at each of them. So many sets of classes are alike, and many differ in just one detail.
+pub fn uniform_center(seed: Int, learner_count: Int) -> Center {
+  var rng = random.new(seed)
+  times = ["Mon 08:00-10:00", "Mon 10:00-12:00", "Mon 09:00-11:00", "Mon 12:00-14:00"]
+  chosen = rng.sample(times, rng.between(2, 3))
+  levels = ordinary_levels[..rng.between(1, 2)]
+  oddity = rng.float() * 0.3
+  var classes = List<Class>()
+  for level in levels {
+    for meets in if levels.size == 1 { chosen + [chosen[0]] } else { copy chosen } {
+      min_size = 1 + learner_count / 8 + Int(rng.chance(oddity))
+      max_size = 2 + learner_count / 5 + Int(rng.chance(oddity))
+      classes.push(samples.class("class {classes.size}", meets, min_size, max_size, level))
+    }
+  }
+
+  date_count = if rng.chance(0.5) { rng.between(1, 3) } else { 300 }
+  learners = List.filled_by(
+    learner_count,
+    number => samples.parent(
+      "learner {number}",
+      if rng.chance(oddity) { "{chosen[rng.below(chosen.size)]}" } else { "{any_time}" },
+      since: rng.below(date_count),
+      ages: List.filled_by(rng.below(3), _ => rng.between(1, 6)),
+      levels[rng.below(levels.size)],
+    ),
+  )
+
+  var center = samples.center_of(classes, learners)
+  center.teachers.truncate(rng.between(2, 4))
+  shifts = [any_time, if rng.chance(0.7) { any_time } else { "Mon 08:00-11:00" }]
+  center.childcare = samples.childcare(rng.between(2, 6), shifts[..rng.between(1, 2)])
+  center
+}
+
 const ordinary_levels: List<Name> = ["A1", "A2", "B1", "B2"]
 
 const ordinary_times: List<Text> = [

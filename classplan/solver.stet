@@ -31,10 +31,16 @@ type Outcome =
 
 // Returns the solution that does best on the first goal, then on the second, and so on, unless it's
 // no better than the values to beat. It begins by settling the variables in `split_first`, in that
-// order, which only affects the speed and which of several equal solutions is found.
-pub fn improve(system: System, goals: [Goal], split_first: [Variable]) -> List<Int>? {
+// order, which only affects the speed and which of several equal solutions is found. The caller
+// may know that it can't get ahead on the first `unbeatable` goals, which saves finding that out.
+pub fn improve(
+  system: System,
+  goals: [Goal],
+  split_first: [Variable],
+  unbeatable: Size = 0,
+) -> List<Int>? {
   var solver = Solver.new(system, goals.map(goal => goal.variable), split_first)
-  lead = try solver.find_lead(goals)
+  lead = try solver.find_lead(goals, unbeatable)
   var best = lead.values
   for goal in goals[lead.goal..] {
     while solver.solve_with(goal.variable, best[goal.variable] + 1) is :found(values) {
@@ -45,6 +51,12 @@ pub fn improve(system: System, goals: [Goal], split_first: [Variable]) -> List<I
   }
 
   best
+}
+
+// Returns the position of the goal on which `improve` would get ahead, if it would.
+pub fn first_lead(system: System, goals: [Goal], split_first: [Variable]) -> Size? {
+  var solver = Solver.new(system, goals.map(goal => goal.variable), split_first)
+  solver.find_lead(goals, unbeatable: 0)?.goal
 }
 
 fn Solver.new(system: System, take goals: List<Variable>, split_first: [Variable]) -> Solver {
@@ -58,8 +70,10 @@ fn Solver.new(system: System, take goals: List<Variable>, split_first: [Variable
 
 // Finds the first goal that can be beaten, and settles those before it at their values to beat. It
 // doesn't look for a solution that matches them, since most systems never get ahead anyway.
-fn Solver.find_lead(edit self, goals: [Goal]) -> Lead? {
-  for at, goal in goals {
+fn Solver.find_lead(edit self, goals: [Goal], unbeatable: Size) -> Lead? {
+  for goal in goals[..unbeatable] { @settle(goal, goal.to_beat) }
+  for at in unbeatable..goals.size {
+    goal = goals[at]
     match @solve_with(goal.variable, goal.to_beat + 1) {
       :found(values) => return Lead { goal: at, values }
       // The earlier goals can't even be matched.

@@ -16,8 +16,14 @@ test "the best solution is found exactly when it beats the values given" {
 
     found = improve(system, goals, [variables[1]])
     expect found.map(values => variables.map(each => values[each])) == best
+    lead = first_lead(system, goals, [variables[1]])
+    expect (lead is none) == (best is none)
     if found is some(values) {
       expect solutions.has(values)
+      expect lead == goals.find_where(goal => values[goal.variable] > goal.to_beat)
+      expect improve(system, goals, [], unbeatable: try lead)
+          .map(other => variables.map(each => other[each]))
+        == best
       improved += 1
     }
   }

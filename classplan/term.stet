@@ -114,6 +114,29 @@ pub fn Term.with_ample_childcare(self) -> Term {
   }
 }
 
+// Returns a term in which anyone who can attend some class can attend all those at their level, and
+// each class may have any size that one at its level may. Any seating in this term is one in that.
+pub fn Term.with_loose_classes(self) -> Term {
+  ids = List.filled_by(@classes.size, id => ClassId(id))
+  peers = @classes.map(class => ids.filter(id => @classes[id].level == class.level))
+  var classes = copy @classes
+  for id in ids {
+    for peer in peers[id] {
+      classes[id].min_size = min(classes[id].min_size, @classes[peer].min_size)
+      classes[id].max_size = max(classes[id].max_size, @classes[peer].max_size)
+    }
+  }
+
+  candidates = peers.map(each => Set.of(each.flat_map(peer => @candidates[peer])).keys().sorted())
+  Term {
+    ..self,
+    classes,
+    options: @options.map(suitable => suitable.first_items(1).flat_map(class => peers[class])),
+    candidates,
+    smallest_families_first: candidates.map(each => each.sorted_by(id => burden(@families[id]))),
+  }
+}
+
 pub fn Term.is_parent(self, learner: LearnerId) -> Bool { not @families[learner].is_empty() }
 
 pub fn Term.has_promises(self) -> Bool { not @promised_class.is_empty() }
