@@ -12,6 +12,9 @@ const noise = 0.000_000_000_1
 // This is far more than a solution needs, so it only stops a search that's going round in circles.
 const max_pivots_per_variable = 20
 
+// How many sums are kept side by side.
+const lanes = 16
+
 // The equations, rearranged so that each basic variable is a sum of the free ones. That holds
 // whatever the ranges are, so each search can begin where the last one ended.
 pub type Tableau {
@@ -78,7 +81,7 @@ fn Tableau.worst_row(self, values: [F64], ranges: [Range]) -> Size? {
   for row, variable in @basic {
     error = excess(values[variable], ranges[variable])
     if error.abs() < tolerance { continue }
-    distance = error * error / (1.0 + @rows[row].sum(factor => factor * factor))
+    distance = error * error / (1.0 + sum_of_squares(@rows[row]))
     if distance > furthest {
       worst = row
       furthest = distance
@@ -86,6 +89,17 @@ fn Tableau.worst_row(self, values: [F64], ranges: [Range]) -> Size? {
   }
 
   worst
+}
+
+// Adding them up one after another took a third of a search's time.
+simd fn sum_of_squares(row: [F64]) -> F64 {
+  var sums = [0.0; lanes], at = 0
+  while at + lanes <= row.size {
+    for lane in 0..lanes { sums[lane] += row[at + lane] * row[at + lane] }
+    at += lanes
+  }
+
+  sums.sum() + row[at..].sum(factor => factor * factor)
 }
 
 // Takes free variables to the other ends of their ranges until a row's error is gone, or returns

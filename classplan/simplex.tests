@@ -32,3 +32,9 @@ test "the goal is the one that's raised" {
   var tableau = Tableau.new(system, [goal])
   expect tableau.solve(system.equations, system.ranges) == :point(values)
 }
+
+test "every square is added once, however long the row" {
+  size = each(0..50)
+  expect sum_of_squares(List.filled_by(size, at => -F64(at + 1)))
+    == F64(size * (size + 1) * (2 * size + 1) / 6)
+}
