@@ -1,5 +1,5 @@
 // Finds the best seating of a set of classes, by stating the rules as equations.
-import ./care { Period }
+import ./care { Period, is_as_easy }
 import ./center { Count, Name }
 import ./equations { Part, System, Variable }
 import ./roster { Roster, Seat }
@@ -20,11 +20,12 @@ data Groups { limit: Count, count: Variable }
 type Seating {
   term: read Term,
   system: System = System.new(),
-  shares: List<Share> = [],
-  placed: Map<LearnerId, Variable> = Map(),  // It's 1 for a learner who has any seat.
-  cohorts: List<(Cohort, List<Share>)> = [],
   goals: List<Goal> = [],
   split_first: List<Variable> = [],
+  shares: List<Share> = [],
+  cohorts: List<(Cohort, List<Share>)> = [],
+  placed: Map<LearnerId, Variable> = Map(),        // It's 1 for a learner who has any seat.
+  harder: Map<LearnerId, List<Variable>> = Map(),  // Those in `placed` whose seat each could take.
 }
 
 // Returns the best seats for which just these classes open, if they're better than the roster's.
@@ -56,6 +57,7 @@ fn Seating.new(term: Term, to_beat: Roster, offer: [ClassId]) -> Seating {
   var seating = Seating { term }
   seating.cohorts =
     cohorts_for(term, offer).map(cohort => (cohort, seating.add_cohort(cohort, offer)))
+  seating.find_harder_learners(offer)
   for class in offer {
     size = seating.count(share => share.class == class)
     seating.system.at_least(size, term.classes[class].min_size)
@@ -114,6 +116,31 @@ fn Seating.add_cohort(edit self, cohort: Cohort, offer: [ClassId]) -> List<Share
   @system.at_most(balance, 0)
   @shares.extend(shares)
   shares
+}
+
+// A learner could take the seat of anyone behind them who has no other classes to choose from, and
+// needs at least as much childcare. That makes a better plan, unless the seat was promised. So if
+// there's no room for the first, there's none for the second.
+fn Seating.find_harder_learners(edit self, offer: [ClassId]) {
+  term = @term
+  cohorts = @cohorts.map(each => each.0)
+  classes = cohorts.map(cohort => choices(term, cohort[0], offer))
+  for at, cohort in cohorts {
+    var harder = List<LearnerId>()
+    for other_at, other in cohorts {
+      if is_as_easy(term.families[cohort[0]], term.families[other[0]])
+          and classes[other_at].all(
+            class => classes[at].has(class) and not term.is_promised(other[0], class)
+          ) {
+        harder.extend(other)
+      }
+    }
+
+    for learner in cohort {
+      @harder[learner] =
+        harder.filter(other => other > learner).filter_map(other => @placed.get(other))
+    }
+  }
 }
 
 // Returns the variable for how many seats these shares have.
@@ -203,7 +230,11 @@ fn Seating.add_goals(edit self, offer: [ClassId], to_beat: Roster) -> List<Goal>
 // Returns the goal of placing as many of these learners as possible.
 fn Seating.placing_goal(edit self, learners: [LearnerId], to_beat: Roster) -> Goal {
   placed = @system.total(learners.filter_map(each => Part { variable: try @placed.get(each) }))
-  Goal { variable: placed, to_beat: learners.count(each => not to_beat.is_waiting(each)) }
+  Goal {
+    variable: placed,
+    to_beat: learners.count(each => not to_beat.is_waiting(each)),
+    harder: learners.flat_map(each => @harder.get(each) else []),
+  }
 }
 
 // The solver should settle how many groups are for the strictest children, then how many for the

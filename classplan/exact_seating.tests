@@ -1,6 +1,6 @@
 import ./center { Center }
 import ./model { Seats, Standing, best_standing, is_allowed, standing }
-import ./random_centers { varied_center }
+import ./random_centers { uniform_center, varied_center }
 import ./random_promises { Case, tight_case, with_promises }
 import ./samples { range_of }
 import ./staffing { Staffing }
@@ -35,5 +35,15 @@ test "the best seating of each set of classes leads to the best of all plans" {
 
     best = best_standing(case.center, case.promised, []) else panic("an empty plan is allowed")
     expect standing_found(case) == best
+  }
+}
+
+test "it does so too where many learners could take each other's seats" {
+  set_time_limit(120s)
+  has_promises = each(false, true)
+  for seed in range_of(200) {
+    var case = with_promises(uniform_center(seed, 7), :scattered, seed)
+    if not has_promises { case.promised.clear() }
+    expect standing_found(case) == best_standing(case.center, case.promised, [])
   }
 }

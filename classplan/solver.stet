@@ -4,7 +4,12 @@ import ./equations { Range, System, Variable, combine, is_solution, rules_out }
 import ./simplex { Tableau, tolerance }
 
 // A variable to make as large as possible, and the value that it has to be compared with.
-pub data Goal { variable: Variable, to_beat: Int }
+pub data Goal {
+  variable: Variable,
+  to_beat: Int,
+  // If the variable can't be above 0, then nor can these. It only saves finding that out for each.
+  harder: List<Variable> = [],
+}
 
 // A search that splits the wrong variables first can take very long. So it starts again after this
 // many steps, and then after more each time, with those that it has learned to blame.
@@ -89,6 +94,9 @@ fn Solver.find_lead(edit self, goals: [Goal], unbeatable: Size) -> Lead? {
 fn Solver.settle(edit self, goal: Goal, value: Int) {
   Range { low, high } = @settled[goal.variable]
   @settled[goal.variable] = Range { low: max(low, value), high: min(high, value) }
+  if value == 0 {
+    for variable in goal.harder { @settled[variable].high = 0 }
+  }
 }
 
 // Looks for a solution in which a variable is at least this, for as many steps as that takes. The
