@@ -181,7 +181,7 @@ spec fn ratios_are_apart(ratios: [Ratio]) -> Bool {
   }
 }
 
-spec fn roles_are_apart(center: Center) -> Bool {
+pub spec fn roles_are_apart(center: Center) -> Bool {
   caregivers = center.childcare.caregivers
   (every teacher in center.teachers {
     every shift in teacher.shifts {

@@ -87,6 +87,7 @@ pub fn make_plan(entered: Center, to_keep: [Promise] = []) -> Plan fails Mistake
     panic("the search broke the rule {rule}")
   }
 
+  proof rules.apart_roles_never_meet(entered, proposed)
   proof fairness.fairness_seats_urgent_learners(entered, promised, proposed)
   proposed
 }

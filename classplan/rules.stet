@@ -1,7 +1,7 @@
 // The rules that a plan has to keep, and a check of them. This shares nothing with the search: it
 // only compares the finished plan with what staff entered. The rules call none of the check's
 // helpers, since a slip in one would then change both.
-import ./center { Center, Child, Childcare, Class, Learner, Name, name_key }
+import ./center { Center, Child, Childcare, Class, Learner, Name, name_key, roles_are_apart }
 import ./fairness
 import ./hours { Hours }
 import ./plan { CareGroup, CareList, CarePlace, Change, ClassList, ClosedClass, Plan, Waiting }
@@ -211,6 +211,14 @@ pub spec fn nobody_has_two_roles(plan: Plan) -> Bool {
       and is_not_learning(plan, list.teacher.name, list.class.hours)
       and every learner in list.learners { is_not_minding(plan, learner.name, list.class.hours) }
   }
+}
+
+pub proof fn apart_roles_never_meet(center: Center, plan: Plan) {
+  require roles_are_apart(center)
+  require classes_suit_their_learners(center, plan)
+  require care_is_never_overfull(center.childcare, plan)
+  require every_class_has_a_teacher(center, plan)
+  claim nobody_has_two_roles(plan)
 }
 
 spec fn is_not_minding(plan: Plan, name: Name, hours: Hours) -> Bool {
