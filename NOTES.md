@@ -52,5 +52,6 @@ None.
 - The same name among teachers, caregivers and learners is the same person. A center is refused if a name is in two of those lists with hours that share a minute, even if no class meets then. A teacher's hours are all their shifts. Children's names aren't compared with those lists.
 - If `--nearest` is given twice, the last one counts.
 - The seats are saved before the plan is printed, so the file stays if the printing then fails.
-- An ordinary center, as README.md describes it, is planned within 10 seconds, with or without promises, and however many are urgent.
+- An ordinary center, as README.md describes it, is planned within 10 seconds, with or without promises, and however many are urgent or free all day.
+- A center of about 100 learners and 8 classes is planned within a minute, even if they're at one level, mostly parents and free all day.
 - Without promises, each run plans from scratch, so a small change to the input can change many places.

@@ -119,7 +119,7 @@ All of these rules know people only by name, and which spellings count as the sa
 
 **Only tested.** A plan that opened nothing would pass the check, so the rest is tested. The tests use examples, and a separate model on random centers, both small ones and ordinary ones. An ordinary center has 160 learners, 16 classes (four levels at four times, most of 12 to 20), six teachers' shifts and 12 childcare places.
 - The search's plans pass the check, so `make_plan` doesn't panic.
-- Within 16 classes and 200 learners, no plan is better, with or without promises, and a tie between learners with the same date goes to whoever was entered first. The search solves each set of classes that has a chance exactly, and checks in whole numbers each choice that it rules out there. Small centers are compared with every possible plan. Ordinary ones have too many, so the tests check that reordering the classes makes no difference. Without promises, they check that no other set of classes does better when it's filled by trial, and nor does striking a class off the list, or promising the longest wait the seat that they have anyway. With promises, they check that every promised seat is kept where newcomers are known to be able to top up its class, and that taking a level's newcomers off the list doesn't help promised learners.
+- Within 16 classes and 200 learners, no plan is better, with or without promises, and a tie between learners with the same date goes to whoever was entered first. The search solves each set of classes that has a chance exactly, and only trusts a solution or a dead end that it has checked in whole numbers. It skips sets that are like one that lost, and families that are harder to fit than one ahead of them who didn't. Small centers are compared with every possible plan, and centers of 20 with a search that skips no set. Ordinary ones have too many plans, so the tests check that reordering the classes makes no difference. Without promises, they check that no other set of classes does better when it's filled by trial, and nor does striking a class off the list, or promising the longest wait the seat that they have anyway. With promises, they check that every promised seat is kept where newcomers are known to be able to top up its class, and that taking a level's newcomers off the list doesn't help promised learners.
 - With urgent learners, small centers are also compared with every possible plan, with and without promises. Ordinary centers, and ones just past the limit, get the plan that they would if their urgent learners had come years before the others.
 - Within that size, nobody waits who could be added by rearranging the others, with nobody losing a place or a promised seat. Every arrangement is tried only for centers of up to 8.
 - At any size, promised seats that fit the rules by themselves are all kept.
@@ -131,6 +131,7 @@ All of these rules know people only by name, and which spellings count as the sa
 - After a closed class's moves, every child has care. Each of its other moves fills a seat that a class needs, nobody changes class who could stay if another mover went instead, and nobody who waits is left out of them for one learner behind them.
 - A closed class says that it could open if promised learners agree exactly when it has enough learners and a teacher, and its moves would seat somebody new or leave a place for them.
 - The other reasons for waiting, and the order of the class lists, the waiting list and the changes.
+- An ordinary center takes 10 seconds at most, and one of 100 learners and 8 classes a minute. A script times 54 of them, in which most learners are free all day.
 - Reading the input, saving the seats and printing the plan. Saving is tried with crashes, a failing disk and two runs at once. A script also checks the printed class lists, childcare lists, moves and changes for 1,000 learners.
 
 **Not guaranteed.** With more than 16 possible classes or 200 learners, the plan may not be the best one possible, as NOTES.md defines that. The search for classes stops when no small change improves them, and where families compete for childcare, a seating that it doesn't try may be better.
@@ -151,19 +152,33 @@ All of these rules know people only by name, and which spellings count as the sa
 
 Just past the limit, there's about a three in ten chance that another plan would be better, and one in fourteen that promised learners could do better. Centers far past it haven't been measured. A closed class may also be nearer to opening than its report says, since not every way of moving placed learners is tried. For the same reason, one that "would place nobody new" very rarely could. Its other moves are enough, but another choice of learners might need fewer.
 
-An ordinary center takes about 0.02 seconds, and the slowest of 1,000 took 0.5. If everyone has the same waiting date, it's about 0.08, and the slowest took 0.8. With other timetables, ratios and hours, the slowest of 2,000 took 6. Urgent learners make little difference, unless they're just the parents or just one level, which can take some seven times as long. The slowest of 27,000 with urgent learners took 1.4. Within the limit, the time depends on how many sets of classes the teachers could take, and on how many of them nearly tie. These harder centers have 16 classes and 200 learners, and no promises:
+## How long it takes
 
-| Learners | Teachers' shifts | Time |
+Within 16 classes and 200 learners there's no cut-off. The time depends on how many sets of classes the teachers could take, and on how many of them nearly tie. So it's longest where learners are free at most times.
+
+| Ordinary centers | Tried | Usual seconds | Most seconds |
+|-|-|-|-|
+| Learners are free at one to three of the times | 1,000 | 0.01 | 1.6 |
+| The same, all with one waiting date | 1,000 | 0.3 | 2.2 |
+| Everyone is free all day, and half are parents | 400 | 0.3 | 0.5 |
+| The same, planned again with `--keep` after some changes | 200 | 0.01 | 0.3 |
+| Most are free all day, with other timetables, sizes, ratios and dates | 600 | 0.4 | 4 |
+
+| 100 learners and 8 classes, mostly parents and free all day | Tried | Usual seconds | Most seconds |
+|-|-|-|-|
+| One level, with 25 childcare places and 3 caregivers | 400 | 0.05 | 0.8 |
+| One or two levels, with other timetables, sizes, ratios and dates | 600 | 0.06 | 1.5 |
+| The first kind, planned again with `--keep` after some changes | 200 | 0.3 | 8 |
+| The first kind, with seven ratios | 20 | 1 | 9 |
+| The first kind, with 70 promises made at random | 60 | 3 | 28 |
+
+**Some centers are still slow:** above all those with many classes at one level, where most learners are free all day but not everyone is. Many teachers, many ratios or many promises that don't fit add to that. These have 16 classes and 200 learners, of whom a third are parents and 70% are free all day. Four of each were tried.
+
+| Levels | Teachers' shifts | Time |
 |-|-|-|
-| Half of them parents, with only two waiting dates | Six | Up to 15 seconds |
-| Free at most times | Six | Up to 2 seconds |
-| The same | Ten | About 5 seconds, and up to 20 |
-| The same | One for every class | 20 seconds to two minutes |
-| Free at most times, and all at one level | Six | About 20 seconds, and up to 140 |
-| The same | Ten | Four minutes, for the one that was tried |
-| The same | One for every class | The one that was tried was stopped after half an hour |
-| The same, but nearly all parents, with 60 childcare places | One for every class | 3 and 18 minutes, for the two that were tried |
-
-Planning an ordinary center again, after changes to its learners, classes and staff, takes about 0.01 seconds, and the slowest of 4,000 took 0.2. With promises made at random, the slowest of 1,000 took 0.6. With ten shifts, or one for every class, it was up to 5 seconds. The slowest that was tried took 30 seconds: its learners were all at one level and free at most times, and few had promises. There's no cut-off, so some centers may take longer.
+| Four | Six | Under a second |
+| Four | Ten, or one for every class | Up to 13 seconds |
+| One | Six | Up to 5 seconds for three, and 71 for the fourth |
+| One | Ten, or one for every class | Up to 9 seconds for three, and the fourth was stopped after seven minutes |
 
 A center with 1,000 learners and 100 possible classes in five levels takes about a second with 20 teachers, and half a minute with 60. One with 3,000 learners and 200 classes, or with 100 classes all at one level, takes two to four minutes. One with 500 learners, most of them parents, and 100 childcare places takes from several seconds to over a minute. A class that needs some 60 parents to open, with 100 childcare places and seven ratios, can add minutes too. With promises, the centers of 1,000 took from two to ten times as long, and the one of 3,000 took less.
