@@ -23,7 +23,7 @@ def make_ratios(ratios):
 
 
 def make_center(seed, levels, per_level, learners, places, caregivers, percent_parents):
-    """Returns the same center as the script in REVIEWS.md."""
+    """Returns a center with six shifts, in which everyone is free all day and a tenth are urgent."""
     rng = random.Random(seed)
     levels = ["A1", "A2", "B1", "B2"][:levels]
 
