@@ -6,12 +6,13 @@ import server/scenarios { CommandResult, read_file, run_command, start_command, 
 const example: Str = embed "../examples/center.json"
 const example_plan: Str = embed "../examples/plan.txt"
 
-fn with_tool(scene: fn()) {
+// The machine starts with the example in center.json.
+pub fn with_tool(scene: fn()) {
   scenarios.run(main, autostart: false, files: [("center.json", example)], scene)
 }
 
 // Runs the example with one piece of its text replaced.
-fn run_changed(original: Str, replacement: Str) -> CommandResult {
+pub fn run_changed_example(original: Str, replacement: Str) -> CommandResult {
   run_command("-", input: example.replace(original, replacement))
 }
 
@@ -58,30 +59,10 @@ test "an empty center" with scenarios {
   })
 }
 
-test "a mistake is explained, and no plan is printed" with scenarios {
-  with_tool(() => {
-    expect run_changed(`"children"`, `"childs"`)
-      == refusal(`"learners[0].childs": line 26: the name at column 108 isn't allowed here`)
-    expect run_changed("2026-03-20", "2026-02-30")
-      == refusal(`"learners[1].waiting_since": must be a date, such as 2026-01-02`)
-    expect run_changed("Mon-Fri 12:30-17:00", "afternoons") == refusal(
-      `"learners[11].hours": must be days and times, such as Mon-Wed,Fri 09:00-12:15; Sat 10:00-13:00`
-    )
-    expect run_changed(`"min_size": 2`, `"min_size": 6`)
-      == refusal(`"classes[5]": min_size is above max_size`)
-    expect run_changed("Rojin Aslan", "Selam Berhe")
-      == refusal(`"Selam Berhe" is listed twice: remove one, or add a number to the name`)
-    expect run_command("missing.json") == CommandResult {
-      exit_code: 2,
-      stderr: "classplan: \"missing.json\": no such file or folder\n",
-    }
-  })
-}
-
 test "a name can't forge a line or control the terminal" with scenarios {
   name = each("Omar Saleh", "Amina Haddad", "Frau Weber", "Frau Lorenz", "A1 morning", "Lina")
   with_tool(() => {
-    output = run_changed(name, `X\n\u001b[2J`).stdout
+    output = run_changed_example(name, `X\n\u001b[2J`).stdout
     expect output.lines().size == example_plan.lines().size and not output.contains("\u{1b}")
   })
 }
@@ -90,7 +71,7 @@ test "the largest numbers don't overflow" with scenarios {
   field =
     each(`"places": 3`, `"max_size": 4`, `"children_per_caregiver": 8`, `"age": 1`, `"max_age": 6`)
   with_tool(() => {
-    expect run_changed(field, "{field.cut(':').0}: {Int.max_value()}").exit_code == 0
+    expect run_changed_example(field, "{field.cut(':').0}: {Int.max_value()}").exit_code == 0
   })
 }
 
@@ -450,40 +431,6 @@ test "with no promises to keep, the plan is as usual and everyone in it joins" w
     joins = ["Bea", "Cem", "Dua"].map(name => "  {name}: joins A1 morning\n").join("")
     expect run_keeping([])
       == run_command("center.json").stdout.replace("CLASS LISTS", "CHANGES\n{joins}\nCLASS LISTS")
-  })
-}
-
-test "promises with a learner twice or of the wrong form are refused, and nothing is saved"
-    with scenarios {
-  command = "center.json --keep promised.json --save seats.json"
-  with_tool(() => {
-    write_first_center()
-    expect run_command(command) == CommandResult {
-      exit_code: 2,
-      stderr: "classplan: \"promised.json\": no such file or folder\n",
-    }
-
-    write_file("promised.json", json.encode(promises("A1 morning", ["Bea", "bea"])))
-    expect run_command(command)
-      == refusal(`"Bea" is listed twice in the promised seats: remove one`)
-
-    for text in [
-      "",
-      "null",
-      `{"learner": "Bea", "class": "A1 morning"}`,
-      `[{"learner": "Bea"}]`,
-      `[{"learner": " ", "class": "A1 morning"}]`,
-      `[{"learner": "\u200f", "class": "A1 morning"}]`,
-      `[{"learner": "Bea", "class": 1}]`,
-      `[{"learner": "Bea", "class": "A1 morning", "level": "A1"}]`,
-    ] {
-      write_file("promised.json", text)
-      result = run_command(command)
-      expect result.exit_code == 1 and result.stdout == ""
-      expect result.stderr.starts_with("classplan: in the promised seats, ")
-    }
-
-    expect read_file("seats.json") is none
   })
 }
 
@@ -1052,15 +999,6 @@ test "false is the same as leaving urgent out" with scenarios {
   })
 }
 
-test "any other value for urgent is refused" with scenarios {
-  value = each(`"yes"`, `"true"`, `""`, "1", "0", "null", "[]", `{}`)
-  reason = if value == "null" { "is null" } else { "must be true or false" }
-  with_tool(() => {
-    write_people([a1_morning], [person("Ali"), person("Bea"), person("Cem", urgent: value)])
-    expect run_command("center.json") == refusal("\"learners[2].urgent\": {reason}")
-  })
-}
-
 test "a second --keep or --save is refused, and nothing is printed or saved" with scenarios {
   (options, repeated) = each(
     ("--keep cem.json --keep ali.json --save first.json", "--keep"),
@@ -1085,50 +1023,6 @@ test "a second --nearest replaces the first" with scenarios {
   with_tool(() => {
     expect run_command("center.json --nearest 3 --nearest 1")
       == run_command("center.json --nearest 1")
-  })
-}
-
-test "an unknown field is named, wherever it is in the center" with scenarios {
-  (neighbor, place) = each(
-    (`"levels"`, ""),
-    (`"min_size"`, "classes[0]."),
-    (`"shifts"`, "teachers[0]."),
-    (`"places"`, "childcare."),
-    (`"min_age"`, "childcare.ratios[0]."),
-    (`"name": "Frau Lorenz"`, "childcare.caregivers[0]."),
-    (`"name": "Cem"`, "learners[2]."),
-    (`"age"`, "learners[0].children[0]."),
-  )
-  (typed, name) = each(("kids", "kids"), ("Größe 2", "Größe 2"), (`Gr\u00f6\u00dfe`, "Größe"))
-  with_tool(() => {
-    write_people([a1_morning], [person("Ali", children: ["Sami"]), person("Bea"), person("Cem")])
-    center = read_file("center.json") else panic("it was just written")
-    result = run_command("-", input: center.replace(neighbor, "\"{typed}\": [], {neighbor}"))
-    expect result.exit_code == 1 and result.stdout == ""
-    expect result.stderr.starts_with("classplan: \"{place}{name}\": line ")
-  })
-}
-
-test "an unknown field in the promised seats is named" with scenarios {
-  with_tool(() => {
-    write_file("promised.json", `[{"learner": "Cem", "class": "M", "phone": "1"}]`)
-    expect run_command("center.json --keep promised.json") == refusal(
-      `in the promised seats, "[0].phone": line 1: the name at column 35 isn't allowed here`
-    )
-  })
-}
-
-test "a field that's nearly right gets a suggestion" with scenarios {
-  with_tool(() => {
-    expect run_changed(`"children"`, `"childern"`).stderr
-      .ends_with(": line 26: childern isn't allowed here. Did you mean children?\n")
-  })
-}
-
-test "an unknown field can't forge a line or control the terminal" with scenarios {
-  with_tool(() => {
-    message = run_changed(`"children"`, `"X\n\u001b[2J\u202e"`).stderr
-    expect message.lines().size == 1 and message.bytes.is_ascii() and not message.contains("\u{1b}")
   })
 }
 
