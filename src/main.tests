@@ -4,7 +4,7 @@ import json
 import server/scenarios { CommandResult, read_file, run_command, start_command, write_file }
 
 const example: Str = embed "../examples/center.json"
-const example_plan: Str = embed "../examples/plan.txt"
+pub const example_plan: Str = embed "../examples/plan.txt"
 
 // The machine starts with the example in center.json.
 pub fn with_tool(scene: fn()) {
@@ -56,14 +56,6 @@ test "an empty center" with scenarios {
       run_command("-", input: `{"levels":[],"classes":[],"teachers":[],"learners":[]}`).stdout
     expect output.starts_with("Classes open: 0 of 0. Learners placed: 0 of 0.\n")
     expect output.count("None.") == 4
-  })
-}
-
-test "a name can't forge a line or control the terminal" with scenarios {
-  name = each("Omar Saleh", "Amina Haddad", "Frau Weber", "Frau Lorenz", "A1 morning", "Lina")
-  with_tool(() => {
-    output = run_changed_example(name, `X\n\u001b[2J`).stdout
-    expect output.lines().size == example_plan.lines().size and not output.contains("\u{1b}")
   })
 }
 
@@ -125,48 +117,6 @@ fn small_center(
 
 fn run_small_center(classes: [Text], shifts: [Str], learners: [Text]) -> CommandResult {
   run_command("-", input: small_center(classes, shifts, learners))
-}
-
-// Ali brings a child to the one class, and Bea doesn't.
-fn run_with_caregivers(caregivers: [(Str, Str)]) -> CommandResult {
-  learners = [
-    learner("Ali", "A1", [morning], 1, children: ["Sami"]),
-    learner("Bea", "A1", [morning], 2),
-  ]
-  run_command(
-    "-",
-    input: small_center([class("A1 morning", morning)], [morning], learners, caregivers),
-  )
-}
-
-test "a caregiver who would be in class is refused" with scenarios {
-  advice = "with hours that overlap: separate the hours, or add a number to the name"
-  with_tool(() => {
-    expect run_with_caregivers([("frau weber", morning)])
-      == refusal("\"Frau Weber\" is both a teacher and a caregiver, {advice}")
-    expect run_with_caregivers([("Frau Lorenz", morning), ("Bea", "Mon 11:59-16:00")])
-      == refusal("\"Bea\" is both a learner and a caregiver, {advice}")
-  })
-}
-
-test "a learner may help in the childcare at other hours" with scenarios {
-  with_tool(() => {
-    output = run_with_caregivers([("Frau Lorenz", morning), ("Bea", "Mon 12:00-16:00")]).stdout
-    expect output.contains("  Ali  since 2026-01-01  with 1 child\n  Bea  since 2026-01-02\n")
-    expect output.contains("  Sami  age 3  child of Ali  with Frau Lorenz\n")
-  })
-}
-
-test "a doubled space doesn't get someone a second seat" with scenarios {
-  learners = [
-    learner("Ali Hassan", "A1", [morning], 1, children: ["Sami"]),
-    learner("Ali  Hassan", "A1", [morning], 2),
-  ]
-
-  with_tool(() => {
-    expect run_small_center([class("A1 morning", morning)], [morning], learners)
-      == refusal(`"Ali  Hassan" is listed twice: remove one, or add a number to the name`)
-  })
 }
 
 test "a closed class names who takes the seat that's left, by priority" with scenarios {
@@ -431,13 +381,6 @@ test "with no promises to keep, the plan is as usual and everyone in it joins" w
     joins = ["Bea", "Cem", "Dua"].map(name => "  {name}: joins A1 morning\n").join("")
     expect run_keeping([])
       == run_command("center.json").stdout.replace("CLASS LISTS", "CHANGES\n{joins}\nCLASS LISTS")
-  })
-}
-
-test "a name in the promises can't forge a line or control the terminal" with scenarios {
-  with_tool(() => {
-    output = run_keeping(promises("X\n\u{1b}[2J", ["Y\n\u{1b}[2J"]))
-    expect changes(output).lines().size == 8 and not output.contains("\u{1b}")
   })
 }
 
@@ -1091,72 +1034,5 @@ test "it's enough that one of the full classes would have care" with scenarios {
     output = run_command("-", input: center_for(people, [a1_morning, a1_afternoon])).stdout
     expect class_lists(output) == "A1 morning: Ali Bea; A1 afternoon: Dua Eli"
     expect reasons(output) == ["Cem: {only_full}"]
-  })
-}
-
-// Gives one of these people a name, which may have any characters.
-fn called(name: Str, entry: Text) -> Text {
-  "\{\"name\": {json.quote(name)},{entry.cut(',').1 else panic("an entry has several fields")}"
-}
-
-test "a teacher can't mind a child under her name in Turkish capitals" with scenarios {
-  people = [person("Ali", children: ["Sami"]), person("Bea"), person("Cem")]
-  center = center_for(people, caregivers: ["FRAU YILMAZ"], teacher: "Frau Yılmaz")
-  with_tool(() => {
-    result = run_command("-", input: center)
-    expect result.exit_code == 1 and result.stdout == ""
-    expect result.stderr.contains(`"Frau Yılmaz" is both a teacher and a caregiver`)
-  })
-}
-
-const same_names: List<(Str, Str)> = [
-  ("Ayşe Yılmaz", "AYŞE YILMAZ"),
-  ("Demir", "DEMİR"),
-  ("İpek", "ipek"),
-  ("Sa’id", "Sa'id"),
-  ("Cem\u{200f}", "Cem"),
-]
-
-test "a promise counts however the name is spelled, and it's saved as in the center"
-    with scenarios {
-  (entered, promised) = each(same_names)
-  people = [person("Ali"), person("Bea"), called(entered, person("Cem"))]
-  with_tool(() => {
-    write_file("center.json", center_for(people))
-    output = run_keeping(promises(a1_morning, [promised]))
-    expect changes(output) == "  Ali: joins A1 morning" and waiting_names(output) == "Bea"
-
-    expect run_command("center.json --keep promised.json --save seats.json").stdout == output
-    expect saved("seats.json") == promises(a1_morning, ["Ali", entered])
-  })
-}
-
-test "two spellings of one name don't get two seats" with scenarios {
-  (first, second) = each(same_names)
-  people = [called(first, person("Ali")), called(second, person("Bea"))]
-  with_tool(() => {
-    expect run_command("-", input: center_for(people))
-      == refusal("\"{second}\" is listed twice: remove one, or add a number to the name")
-  })
-}
-
-test "other accents still count, and direction marks aren't printed" with scenarios {
-  names = ["Müller", "Muller", "Ayşe", "Ayse", "\u{202b}أمينة\u{202c}", "Cem\u{200f}"]
-  people = List.filled_by(names.size, at => called(names[at], person("ABCDEF"[at..at + 1])))
-  with_tool(() => {
-    output = run_small_center([class(a1_morning, morning, 7, 7)], [morning], people).stdout
-    expect closed_classes(output).lines()[1..] == [
-      "  1 learner short of its minimum of 7.",
-      "  Ready to join: Müller, Muller, Ayşe, Ayse, أمينة, Cem",
-    ]
-    expect not output.chars.any(char => char is '\u{fffd}' | '\u{202b}' | '\u{202c}' | '\u{200f}')
-  })
-}
-
-test "a name with nothing visible is blank" with scenarios {
-  name = each("\u{200f}", " \u{202b}\u{a0}\u{202c}", "\u{200b}\u{feff}")
-  with_tool(() => {
-    expect run_command("-", input: center_for([called(name, person("Ali"))]))
-      == refusal(`"learners[0].name": can't be blank`)
   })
 }
