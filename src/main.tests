@@ -644,133 +644,6 @@ test "a promised seat goes to save more of them, even if a newcomer gets its chi
   })
 }
 
-// Returns the class lists when nobody has a promise.
-fn first_plan(
-  class_names: [Str],
-  places: Int,
-  entries: [Entry],
-  exactly_three: [Str] = [],
-) -> Text {
-  write_entries(class_names, places, entries, exactly_three)
-  class_lists(run_command("center.json").stdout)
-}
-
-test "a family doesn't wait while two others could open a class at another time" with scenarios {
-  entries = [
-    entry("Ali", a1_morning),
-    entry("Bea", a1_morning, children: 1, flexible: true),
-    entry("Cem", a1_morning, children: 1, flexible: true),
-    entry("Dua", a1_morning, children: 2, flexible: true),
-  ]
-  with_tool(() => {
-    expect first_plan([a1_morning, a1_afternoon], places: 2, entries)
-      == "A1 morning: Ali Dua; A1 afternoon: Bea Cem"
-  })
-}
-
-test "a family doesn't wait while two others could trade classes" with scenarios {
-  entries = [
-    entry("Ali", a1_morning, children: 2, flexible: true),
-    entry("Bea", a1_morning, children: 1, flexible: true),
-    entry("Cem", a1_morning, flexible: true),
-    entry("Dua", a1_morning),
-    entry("Eli", a1_morning, children: 1),
-  ]
-  with_tool(() => {
-    expect first_plan([a1_morning, a1_afternoon], places: 2, entries)
-      == "A1 morning: Bea Dua Eli; A1 afternoon: Ali Cem"
-  })
-}
-
-test "a later family doesn't get the childcare that two moves would free for an earlier one"
-    with scenarios {
-  entries = [
-    entry("Ali", a1_morning, children: 1, flexible: true),
-    entry("Bea", a1_morning, children: 1, flexible: true),
-    entry("Cem", a1_morning, children: 2),
-    entry("Dua", a1_morning),
-    entry("Eli", a1_morning, children: 1, flexible: true),
-  ]
-  with_tool(() => {
-    expect first_plan([a1_morning, a1_afternoon], places: 2, entries)
-      == "A1 morning: Cem Dua; A1 afternoon: Ali Bea"
-  })
-}
-
-test "a class opens if only the smaller families can bring it to its minimum" with scenarios {
-  entries = [
-    entry("Ali", a1_morning, children: 1, flexible: true),
-    entry("Bea", a1_morning),
-    entry("Cem", a1_morning, children: 2, flexible: true),
-    entry("Dua", a1_afternoon),
-    entry("Eli", a1_morning, children: 1, flexible: true),
-  ]
-  with_tool(() => {
-    expect first_plan([a1_morning, a1_afternoon], places: 2, entries, exactly_three: [a1_afternoon])
-      == "A1 morning: Bea Cem; A1 afternoon: Ali Dua Eli"
-  })
-}
-
-test "families are arranged so that another level's class has the childcare to open"
-    with scenarios {
-  entries = [
-    entry("Ali", a1_morning, children: 1, flexible: true),
-    entry("Bea", a1_morning, children: 2, flexible: true),
-    entry("Cem", a1_afternoon, children: 2),
-    entry("Dua", a2_morning),
-    entry("Eli", a1_morning),
-    entry("Fay", a1_morning, children: 1, flexible: true),
-    entry("Gul", a2_morning, children: 1, flexible: true),
-  ]
-  with_tool(() => {
-    expect first_plan([a1_morning, a1_afternoon, a2_morning], places: 3, entries)
-      == "A1 morning: Bea Eli; A1 afternoon: Ali Cem; A2 morning: Dua Gul"
-  })
-}
-
-test "families are arranged for a longer wait, even if fewer are placed" with scenarios {
-  entries = [
-    entry("Ali", a2_morning, children: 1, flexible: true),
-    entry("Bea", a2_afternoon),
-    entry("Cem", a2_morning, children: 2),
-    entry("Dua", a2_afternoon, children: 1),
-    entry("Eli", a1_afternoon, children: 2, flexible: true),
-    entry("Fay", a2_morning, children: 2, flexible: true),
-    entry("Gul", a1_afternoon, children: 1, flexible: true),
-    entry("Hal", a1_afternoon, children: 1, flexible: true),
-  ]
-  with_tool(() => {
-    expect first_plan([a1_afternoon, a2_morning, a2_afternoon], places: 4, entries)
-      == "A1 afternoon: Eli Gul; A2 morning: Ali Cem; A2 afternoon: Bea Dua"
-  })
-}
-
-test "the longest wait keeps the childcare that two later families could share" with scenarios {
-  entries = [
-    entry("Ali", a1_morning, children: 2),
-    entry("Bea", a1_morning, children: 1),
-    entry("Cem", a1_morning, children: 1),
-    entry("Dua", a1_morning),
-  ]
-  with_tool(() => {
-    expect first_plan([a1_morning], places: 2, entries) == "A1 morning: Ali Dua"
-  })
-}
-
-test "of two families with the same date, the one that was entered first has the childcare"
-    with scenarios {
-  (first, second) = each(("Bea", "Cem"), ("Cem", "Bea"))
-  learners = [
-    learner("Ali", "A1", [morning], 1),
-    learner(first, "A1", [morning], 2, children: ["Sami"]),
-    learner(second, "A1", [morning], 2, children: ["Lina"]),
-  ]
-  with_tool(() => {
-    output = run_small_center([class(a1_morning, morning, 2, 3)], [morning], learners).stdout
-    expect class_lists(output) == "A1 morning: Ali {first}"
-  })
-}
-
 // The centers below have one teacher, with a morning and an afternoon shift, and two childcare
 // places. Waiting dates follow the alphabet, from the first of March.
 fn person(

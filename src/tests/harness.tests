@@ -48,10 +48,33 @@ pub fn class(name: Str, hours: Str, min_size: Int, max_size: Int, level: Str = "
   Class { name, level, hours, min_size, max_size }
 }
 
+// The classes that many tests offer, each with a minimum and a maximum size.
+pub fn a1_morning(least: Int, most: Int) -> Class { class("A1 morning", morning, least, most) }
+
+pub fn a1_afternoon(least: Int, most: Int) -> Class {
+  class("A1 afternoon", afternoon, least, most)
+}
+
+pub fn a1_evening(least: Int, most: Int) -> Class { class("A1 evening", evening, least, most) }
+
+pub fn a2_morning(least: Int, most: Int) -> Class {
+  class("A2 morning", morning, least, most, "A2")
+}
+
+pub fn a2_afternoon(least: Int, most: Int) -> Class {
+  class("A2 afternoon", afternoon, least, most, "A2")
+}
+
 pub fn teacher(name: Str, take shifts: List<Text>) -> Teacher { Teacher { name, shifts } }
+
+pub const two_teachers: List<Teacher> = ["T", "U"].map(name => teacher(name, [morning, afternoon]))
 
 pub fn caregiver(name: Str, hours: [Str]) -> Caregiver {
   Caregiver { name, hours: hours.join("; ") }
+}
+
+pub fn all_day_care(places: Int) -> Childcare {
+  Childcare { places, caregivers: [caregiver("C", [morning, afternoon])] }
 }
 
 // `since` is a day in March. It otherwise follows the alphabet: the 1st for Ali, the 2nd for Bea.
