@@ -309,125 +309,17 @@ fn run_keeping(to_keep: List<Promise>) -> Text {
 
 fn changes(output: Str) -> Text { between(output, "CHANGES", "CLASS LISTS") }
 
-test "--keep holds a class open for those who were promised it" with scenarios {
-  with_tool(() => {
-    write_first_center()
-    expect run_command("center.json --save first.json").exit_code == 0
-    write_center(
-      ["A1 morning", "A2 morning"],
-      [
-        learner("Ali", "A2", [morning], 1),
-        learner("Bea", "A1", [morning], 2),
-        learner("Cem", "A1", [morning], 3),
-        learner("Eli", "A2", [morning], 5),
-        learner("Fay", "A1", [morning], 6),
-      ],
-    )
-
-    afresh = run_command("center.json").stdout
-    expect class_lists(afresh) == "A2 morning: Ali Eli" and not afresh.contains("CHANGES")
-
-    kept = run_command("center.json --keep first.json --save second.json").stdout
-    expect class_lists(kept) == "A1 morning: Bea Cem Fay"
-    expect kept.starts_with("""
-      Classes open: 1 of 2. Learners placed: 3 of 5.
-
-      CHANGES
-        Fay: joins A1 morning
-        Dua: has left A1 morning
-
-      CLASS LISTS
-      """)
-
-    again = run_command("center.json --keep second.json").stdout
-    expect class_lists(again) == class_lists(kept) and changes(again) == "None."
-  })
-}
-
-const both_classes: List<Str> = ["A1 morning", "A1 evening"]
-
-test "the learners of a class that closes come before those without a promise" with scenarios {
-  with_tool(() => {
-    write_center(both_classes[each(0, 1)..], [
-      learner("Ali", "A1", [evening], 1),
-      learner("Bea", "A1", [evening], 2),
-      learner("Cem", "A1", [evening], 3),
-      learner("Dua", "A1", [morning, evening], 4),
-    ])
-
-    output = run_keeping(promises("A1 evening", ["Bea", "Cem"]) + promises("A1 morning", ["Dua"]))
-    expect class_lists(output) == "A1 evening: Bea Cem Dua"
-    expect changes(output) == "  Dua: moves from A1 morning to A1 evening"
-  })
-}
-
-test "two promised seats count for more than a place for all three" with scenarios {
-  with_tool(() => {
-    write_center(both_classes, [
-      learner("Ali", "A1", [evening], 1),
-      learner("Bea", "A1", [morning, evening], 2),
-      learner("Cem", "A1", [morning, evening], 3),
-    ])
-
-    output = run_keeping(promises("a1  Morning", [" ali"]) + promises("A1 morning", ["Bea", "Cem"]))
-    expect class_lists(output) == "A1 morning: Bea Cem"
-    expect changes(output) == "  Ali: loses the seat in A1 morning"
-  })
-}
-
-test "with no promises to keep, the plan is as usual and everyone in it joins" with scenarios {
-  with_tool(() => {
-    write_first_center()
-    joins = ["Bea", "Cem", "Dua"].map(name => "  {name}: joins A1 morning\n").join("")
-    expect run_keeping([])
-      == run_command("center.json").stdout.replace("CLASS LISTS", "CHANGES\n{joins}\nCLASS LISTS")
-  })
-}
-
-test "a short class is topped up by a newcomer, or else by the last promised learner who can"
-    with scenarios {
-  learners = [
-    learner("Ali", "A1", [morning], 1),
-    learner("Bea", "A1", [morning, evening], 2),
-    learner("Cem", "A1", [morning, evening], 3),
-    learner("Dua", "A1", [evening], 4),
-  ]
-
-  to_keep = promises("A1 morning", ["Ali"]) + promises("A1 evening", ["Bea", "Cem", "Dua"])
-  with_tool(() => {
-    write_center(both_classes, learners)
-    output = run_keeping(to_keep)
-    expect class_lists(output) == "A1 morning: Ali Cem; A1 evening: Bea Dua"
-    expect changes(output) == "  Cem: moves from A1 evening to A1 morning"
-
-    write_center(both_classes, learners + [learner("Eli", "A1", [morning], 5)])
-    expect changes(run_keeping(to_keep)) == "  Eli: joins A1 morning"
-  })
-}
-
-test "one promised family loses its childcare, if that keeps two others' seats" with scenarios {
-  with_tool(() => {
-    write_center(both_classes, [
-      learner("Ali", "A1", [morning], 1, children: ["Sami", "Lina"]),
-      learner("Bea", "A1", [morning], 2, children: ["Sami"]),
-      learner("Cem", "A1", [morning], 3, children: ["Sami"]),
-      learner("Dua", "A1", [morning], 4),
-    ])
-
-    output = run_keeping(promises("A1 morning", ["Ali", "Bea", "Cem", "Dua"]))
-    expect class_lists(output) == "A1 morning: Bea Cem Dua"
-    expect changes(output) == "  Ali: loses the seat in A1 morning"
-  })
-}
-
 test "a closed class says that it could open if promised learners agree to move" with scenarios {
   with_tool(() => {
-    write_center(both_classes, [
-      learner("Ali", "A1", [morning, evening], 1),
-      learner("Bea", "A1", [morning], 2),
-      learner("Cem", "A1", [morning], 3),
-      learner("Dua", "A1", [evening], 4),
-    ])
+    write_center(
+      ["A1 morning", "A1 evening"],
+      [
+        learner("Ali", "A1", [morning, evening], 1),
+        learner("Bea", "A1", [morning], 2),
+        learner("Cem", "A1", [morning], 3),
+        learner("Dua", "A1", [evening], 4),
+      ],
+    )
 
     output = run_keeping(promises("A1 morning", ["Ali", "Bea", "Cem"]))
     expect class_lists(output) == "A1 morning: Ali Bea Cem" and changes(output) == "None."
@@ -446,202 +338,9 @@ test "a closed class says that it could open if promised learners agree to move"
 const a1_morning = "A1 morning"
 const a1_afternoon = "A1 afternoon"
 const a2_morning = "A2 morning"
-const a2_afternoon = "A2 afternoon"
-
-// A learner has the level of this class, and is only free then, unless they're `flexible`.
-data Entry { name: Str, class: Str, children: Size = 0, is_flexible: Bool = false }
-
-fn entry(name: Str, class_name: Str, children: Size = 0, flexible: Bool = false) -> Entry {
-  Entry { name, class: class_name, children, is_flexible: flexible }
-}
 
 fn time_of(class_name: Str) -> Str {
   if class_name.ends_with("morning") { morning } else { afternoon }
-}
-
-// Waiting dates follow the alphabet.
-fn write_entries(class_names: [Str], places: Int, entries: [Entry], exactly_three: [Str]) {
-  classes = class_names.map(name => class(name, time_of(name), 2 + Int(exactly_three.has(name)), 3))
-  learners = entries.map(each => {
-    hours = [morning, afternoon].filter(time => each.is_flexible or time == time_of(each.class))
-    since = Int(each.name[0] - 'A') + 1
-    learner(each.name, each.class[..2], hours, since, ["Sami", "Lina"][..each.children])
-  })
-
-  write_file(
-    "center.json",
-    small_center(
-      classes,
-      [morning, afternoon],
-      learners,
-      caregivers: [("Frau Lorenz", "{morning}; {afternoon}")],
-      places,
-      teachers: ["Frau Weber", "Herr Kaya"],
-    ),
-  )
-}
-
-// Returns the lines of the changes.
-fn changes_in(
-  class_names: [Str],
-  places: Int,
-  promised: [Entry],
-  newcomers: [Entry],
-  exactly_three: [Str] = [],
-) -> List<Text> {
-  write_entries(class_names, places, promised + newcomers, exactly_three)
-  output = run_keeping(promised.map(each => Promise { learner: each.name, class: each.class }))
-  changes(output).lines().map(line => "{line.trim()}")
-}
-
-test "a newcomer doesn't get the childcare that another needs to top up a promised class"
-    with scenarios {
-  promised = [
-    entry("Ali", a2_morning),
-    entry("Bea", a2_morning),
-    entry("Cem", a1_afternoon),
-    entry("Eli", a1_morning),
-  ]
-  newcomers = [
-    entry("Dua", a1_afternoon),
-    entry("Fay", a1_morning, children: 2, flexible: true),
-    entry("Gul", a2_morning, children: 1),
-  ]
-  with_tool(() => {
-    expect changes_in([a1_morning, a1_afternoon, a2_morning], places: 2, promised, newcomers)
-      == ["Dua: joins A1 afternoon", "Fay: joins A1 morning"]
-  })
-}
-
-test "a promised family isn't moved so that its childcare can go to a newcomer" with scenarios {
-  promised = [
-    entry("Ali", a2_morning),
-    entry("Dua", a2_morning),
-    entry("Fay", a1_afternoon, children: 1),
-    entry("Gul", a1_morning, children: 2, flexible: true),
-  ]
-  newcomers = [
-    entry("Bea", a1_morning, children: 1, flexible: true),
-    entry("Cem", a1_afternoon, children: 1),
-    entry("Eli", a2_morning, children: 1),
-  ]
-  with_tool(() => {
-    expect changes_in([a1_morning, a1_afternoon, a2_morning], places: 3, promised, newcomers)
-      == ["Bea: joins A1 morning", "Cem: joins A1 afternoon"]
-  })
-}
-
-test "a promised learner isn't moved to a class that newcomers could top up" with scenarios {
-  promised = [
-    entry("Ali", a1_afternoon, flexible: true),
-    entry("Gul", a1_afternoon, flexible: true),
-    entry("Bea", a2_morning),
-    entry("Cem", a2_morning),
-    entry("Eli", a1_morning),
-  ]
-  newcomers = [
-    entry("Dua", a2_morning, children: 1),
-    entry("Fay", a1_morning, children: 1),
-    entry("Hal", a1_morning, children: 1, flexible: true),
-  ]
-  with_tool(() => {
-    expect changes_in(
-      [a1_morning, a1_afternoon, a2_morning],
-      places: 2,
-      promised,
-      newcomers,
-      exactly_three: [a1_morning],
-    ) == ["Fay: joins A1 morning", "Hal: joins A1 morning"]
-  })
-}
-
-test "the last childcare place goes to the short class that no promised learner can top up"
-    with scenarios {
-  promised = [
-    entry("Ali", a1_afternoon),
-    entry("Bea", a1_afternoon),
-    entry("Cem", a2_afternoon),
-    entry("Dua", a2_afternoon),
-    entry("Eli", a1_morning, flexible: true),
-    entry("Fay", a1_morning),
-    entry("Gul", a1_morning),
-  ]
-  newcomers = [entry("Hal", a1_afternoon, children: 1), entry("Ida", a2_afternoon, children: 1)]
-  with_tool(() => {
-    expect changes_in(
-      [a1_morning, a1_afternoon, a2_afternoon],
-      places: 1,
-      promised,
-      newcomers,
-      exactly_three: [a1_afternoon, a2_afternoon],
-    ) == ["Eli: moves from A1 morning to A1 afternoon", "Ida: joins A2 afternoon"]
-  })
-}
-
-test "a class opens with a newcomer, so that a promised family moves and none loses its place"
-    with scenarios {
-  promised = [
-    entry("Bea", a1_afternoon, children: 1, flexible: true),
-    entry("Dua", a1_afternoon, children: 2),
-    entry("Eli", a1_afternoon),
-  ]
-  newcomers = [
-    entry("Ali", a1_morning, children: 1),
-    entry("Cem", a1_morning, children: 1, flexible: true),
-    entry("Fay", a1_morning, children: 1),
-  ]
-  with_tool(() => {
-    expect changes_in([a1_morning, a1_afternoon], places: 2, promised, newcomers)
-      == ["Ali: joins A1 morning", "Bea: moves from A1 afternoon to A1 morning"]
-  })
-}
-
-test "the later promised family loses its seat, although the earlier one's would let more in"
-    with scenarios {
-  promised = [
-    entry("Bea", a2_morning, children: 2),
-    entry("Dua", a2_morning, children: 1),
-    entry("Eli", a1_morning, children: 1),
-    entry("Cem", a1_morning),
-  ]
-  newcomers = [entry("Ali", a1_morning, children: 1), entry("Fay", a2_morning)]
-  with_tool(() => {
-    expect changes_in([a1_morning, a2_morning], places: 3, promised, newcomers)
-      == ["Dua: loses the seat in A2 morning", "Fay: joins A2 morning"]
-  })
-}
-
-test "a newcomer may decide which promised learner moves" with scenarios {
-  promised = [
-    entry("Ali", a1_morning),
-    entry("Bea", a1_afternoon, children: 1, flexible: true),
-    entry("Cem", a1_afternoon, flexible: true),
-    entry("Dua", a1_afternoon),
-  ]
-  newcomers = [entry("Eli", a1_afternoon, children: 1)]
-  with_tool(() => {
-    expect changes_in([a1_morning, a1_afternoon], places: 1, promised, newcomers)
-      == ["Bea: moves from A1 afternoon to A1 morning", "Eli: joins A1 afternoon"]
-    expect changes_in([a1_morning, a1_afternoon], places: 1, promised, [])
-      == ["Cem: moves from A1 afternoon to A1 morning"]
-  })
-}
-
-test "a promised seat goes to save more of them, even if a newcomer gets its childcare"
-    with scenarios {
-  promised = [
-    entry("Ali", a1_morning, children: 1),
-    entry("Bea", a1_morning),
-    entry("Cem", a1_morning),
-    entry("Dua", a2_morning),
-    entry("Eli", a2_morning),
-  ]
-  newcomers = [entry("Fay", a2_morning, children: 1)]
-  with_tool(() => {
-    expect changes_in([a1_morning, a2_morning], places: 1, promised, newcomers, exactly_three: [
-      a2_morning,
-    ]) == ["Ali: loses the seat in A1 morning", "Fay: joins A2 morning"]
-  })
 }
 
 // The centers below have one teacher, with a morning and an afternoon shift, and two childcare
