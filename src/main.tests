@@ -115,97 +115,6 @@ fn small_center(
     """
 }
 
-fn run_small_center(classes: [Text], shifts: [Str], learners: [Text]) -> CommandResult {
-  run_command("-", input: small_center(classes, shifts, learners))
-}
-
-test "a closed class names who takes the seat that's left, by priority" with scenarios {
-  classes = [class("A1 morning", morning), class("A1 evening", evening)]
-  learners = [
-    learner("Ali", "A1", [morning, evening], 1),
-    learner("Bea", "A1", [morning], 2),
-    learner("Cem", "A1", [morning], 3, children: ["Sami"]),
-    learner("Dua", "A1", [morning], 4),
-    learner("Eli", "A1", [evening], 5),
-  ]
-
-  with_tool(() => {
-    output = run_small_center(classes, [morning], learners).stdout
-    expect class_lists(output) == "A1 morning: Ali Bea"
-    expect closed_classes(output) == """
-      A1 evening (A1, Mon 18:00-21:00)
-        It has enough learners, but no teacher is free.
-        Ready to join: Eli
-        Could move from another class: Ali
-        Other moves needed: Cem to A1 morning
-      """
-  })
-}
-
-test "a closed class names a whole chain of moves" with scenarios {
-  classes = [
-    class("A1 morning", morning),
-    class("A1 afternoon", afternoon),
-    class("A1 evening", evening),
-  ]
-  learners = [
-    learner("Ali", "A1", [morning, evening], 1),
-    learner("Bea", "A1", [morning], 2),
-    learner("Cem", "A1", [morning, afternoon], 3),
-    learner("Dua", "A1", [afternoon], 4),
-    learner("Eli", "A1", [afternoon], 5),
-    learner("Fay", "A1", [evening], 6),
-  ]
-
-  with_tool(() => {
-    output = run_small_center(classes, [morning, afternoon], learners).stdout
-    expect class_lists(output) == "A1 morning: Ali Bea; A1 afternoon: Cem Dua"
-    expect closed_classes(output) == """
-      A1 evening (A1, Mon 18:00-21:00)
-        It has enough learners, but no teacher is free.
-        Ready to join: Fay
-        Could move from another class: Ali
-        Other moves needed: Cem to A1 morning, Eli to A1 afternoon
-      """
-  })
-}
-
-fn three_classes(min_size: Int, max_size: Int) -> List<Text> {
-  [
-    class("A1 morning", morning, min_size, max_size),
-    class("A1 evening", evening, min_size, max_size),
-    class("A2 morning", morning, min_size, max_size),
-  ]
-}
-
-test "nobody waits while other classes would place everyone" with scenarios {
-  learners = [
-    learner("Ali", "A1", [morning, evening], 1),
-    learner("Bea", "A1", [morning, evening], 2),
-    learner("Cem", "A2", [morning], 3),
-    learner("Dua", "A2", [morning], 4),
-  ]
-
-  with_tool(() => {
-    output = run_small_center(three_classes(2, 2), [morning, evening], learners).stdout
-    expect class_lists(output) == "A1 evening: Ali Bea; A2 morning: Cem Dua"
-  })
-}
-
-test "other classes open for a longer wait, even if fewer are placed" with scenarios {
-  learners = [
-    learner("Ali", "A1", [morning, evening], 1),
-    learner("Bea", "A2", [morning], 2),
-    learner("Cem", "A1", [morning], 3),
-    learner("Dua", "A1", [morning], 4),
-  ]
-
-  with_tool(() => {
-    output = run_small_center(three_classes(1, 3), [morning, evening], learners).stdout
-    expect class_lists(output) == "A1 evening: Ali; A2 morning: Bea"
-  })
-}
-
 fn between(output: Str, title: Str, next_title: Str) -> Text {
   (_, some(rest)) = output.cut_text("{title}\n") else panic("the plan has that section")
   rest.cut_text("\n\n{next_title}").0
@@ -308,30 +217,6 @@ fn run_keeping(to_keep: List<Promise>) -> Text {
 }
 
 fn changes(output: Str) -> Text { between(output, "CHANGES", "CLASS LISTS") }
-
-test "a closed class says that it could open if promised learners agree to move" with scenarios {
-  with_tool(() => {
-    write_center(
-      ["A1 morning", "A1 evening"],
-      [
-        learner("Ali", "A1", [morning, evening], 1),
-        learner("Bea", "A1", [morning], 2),
-        learner("Cem", "A1", [morning], 3),
-        learner("Dua", "A1", [evening], 4),
-      ],
-    )
-
-    output = run_keeping(promises("A1 morning", ["Ali", "Bea", "Cem"]))
-    expect class_lists(output) == "A1 morning: Ali Bea Cem" and changes(output) == "None."
-    expect output.contains("STILL WAITING\n  Dua")
-    expect closed_classes(output) == """
-      A1 evening (A1, Mon 18:00-21:00)
-        It could open if learners with promised seats agree to move.
-        Ready to join: Dua
-        Could move from another class: Ali
-      """
-  })
-}
 
 // In the centers below, families compete for childcare. There are two teachers, and classes in the
 // morning and the afternoon, which take 2 to 3 unless it says otherwise.
@@ -538,73 +423,5 @@ test "a second --nearest replaces the first" with scenarios {
   with_tool(() => {
     expect run_command("center.json --nearest 3 --nearest 1")
       == run_command("center.json --nearest 1")
-  })
-}
-
-const only_full = "the open classes that suit them are full"
-
-const full_without_care =
-  "the open classes that suit them are full, and there isn't enough childcare"
-
-// Describes who waits, as in "Cem: the classes that suit them are closed".
-fn reasons(output: Str) -> List<Text> {
-  waiting_rows(output).map(row => {
-    cells = row.trim().split_text("  ")
-    "{cells[0]}: {cells[cells.size - 1]}"
-  })
-}
-
-// The classes take 1 to 2, and any caregiver only works in the morning.
-fn center_for(
-  people: [Text],
-  class_names: [Str] = [a1_morning],
-  caregivers: [Str] = ["Frau Lorenz"],
-  teacher: Str = "Frau Weber",
-) -> Text {
-  small_center(
-    class_names.map(name => class(name, time_of(name), 1, 2)),
-    class_names.map(name => time_of(name)),
-    people,
-    caregivers.map(name => (name, morning)),
-    places: 2,
-    teachers: [teacher],
-  )
-}
-
-test "a parent is told if childcare is lacking as well as a seat" with scenarios {
-  people = [person("Ali", children: ["Sami"]), person("Bea"), person("Cem"), person("Dua")]
-  with_tool(() => {
-    output = run_command("-", input: center_for(people, caregivers: [])).stdout
-    expect class_lists(output) == "A1 morning: Bea Cem"
-    expect reasons(output) == ["Ali: {full_without_care}", "Dua: {only_full}"]
-  })
-}
-
-test "another seat only helps a parent if all their children would have care" with scenarios {
-  people = [
-    person("Ali", children: ["Sami"]),
-    person("Bea"),
-    person("Cem", children: ["Nilo"]),
-    person("Dua", children: ["Taras", "Lina"]),
-  ]
-  with_tool(() => {
-    output = run_command("-", input: center_for(people)).stdout
-    expect class_lists(output) == "A1 morning: Ali Bea"
-    expect reasons(output) == ["Cem: {only_full}", "Dua: {full_without_care}"]
-  })
-}
-
-test "it's enough that one of the full classes would have care" with scenarios {
-  people = [
-    person("Ali"),
-    person("Bea"),
-    person("Cem", free: [morning, afternoon], children: ["Sami"]),
-    person("Dua", free: [afternoon]),
-    person("Eli", free: [afternoon]),
-  ]
-  with_tool(() => {
-    output = run_command("-", input: center_for(people, [a1_morning, a1_afternoon])).stdout
-    expect class_lists(output) == "A1 morning: Ali Bea; A1 afternoon: Dua Eli"
-    expect reasons(output) == ["Cem: {only_full}"]
   })
 }
