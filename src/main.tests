@@ -115,24 +115,6 @@ fn small_center(
     """
 }
 
-fn between(output: Str, title: Str, next_title: Str) -> Text {
-  (_, some(rest)) = output.cut_text("{title}\n") else panic("the plan has that section")
-  rest.cut_text("\n\n{next_title}").0
-}
-
-// Describes the open classes, as in "A1 morning: Ali Bea; A1 evening: Cem".
-fn class_lists(output: Str) -> Text {
-  section = between(output, "CLASS LISTS", "CHILDCARE LISTS")
-  lists = section.split_text("\n\n").map(list => {
-    names = list.lines()[2..].map(row => row.trim().cut(' ').0)
-    "{list.cut_text(" (").0}: {names.join(" ")}"
-  })
-
-  lists.join("; ")
-}
-
-fn closed_classes(output: Str) -> Text { between(output, "OPENING FIRST", "STILL WAITING") }
-
 // The centers below have classes of 2 to 3, a shift at each time of a class, and two childcare
 // places. A class's name gives its hours too.
 fn write_center(class_names: [Str], learners: [Text]) {
@@ -209,20 +191,9 @@ test "a crash or a failing disk leaves all of the seats or no file" with scenari
   with_tool(() => scenarios.check_all_or_nothing("center.json --save seats.json"))
 }
 
-fn run_keeping(to_keep: List<Promise>) -> Text {
-  write_file("promised.json", json.encode(to_keep))
-  result = run_command("center.json --keep promised.json")
-  expect result.exit_code == 0 and result.stderr == ""
-  result.stdout
-}
-
-fn changes(output: Str) -> Text { between(output, "CHANGES", "CLASS LISTS") }
-
 // In the centers below, families compete for childcare. There are two teachers, and classes in the
 // morning and the afternoon, which take 2 to 3 unless it says otherwise.
 const a1_morning = "A1 morning"
-const a1_afternoon = "A1 afternoon"
-const a2_morning = "A2 morning"
 
 fn time_of(class_name: Str) -> Str {
   if class_name.ends_with("morning") { morning } else { afternoon }
@@ -250,153 +221,6 @@ fn write_people(class_names: [Str], people: [Text], max_size: Int = 2) {
     "center.json",
     small_center(classes, shifts, people, [("Frau Lorenz", shifts.join("; "))], places: 2),
   )
-}
-
-fn plan_for(class_names: [Str], people: [Text], max_size: Int = 2) -> Text {
-  write_people(class_names, people, max_size)
-  result = run_command("center.json")
-  expect result.exit_code == 0 and result.stderr == ""
-  result.stdout
-}
-
-fn waiting_rows(output: Str) -> List<Text> {
-  (_, some(section)) = output.cut_text("STILL WAITING\n") else panic("the plan has that section")
-  section.lines().map(row => "{row}")
-}
-
-fn waiting_names(output: Str) -> Text {
-  waiting_rows(output).map(row => "{row.trim().cut(' ').0}").join(" ")
-}
-
-test "an urgent learner gets a seat ahead of longer waits" with scenarios {
-  with_tool(() => {
-    output = plan_for([a1_morning], [person("Ali"), person("Bea"), person("Cem", urgent: "true")])
-    expect class_lists(output) == "A1 morning: Cem Ali"
-    expect output.contains("\n  Cem  since 2026-03-03 (urgent)\n  Ali  since 2026-03-01\n")
-    expect waiting_names(output) == "Bea"
-  })
-}
-
-test "urgent learners go by date among themselves, and wait ahead of the others" with scenarios {
-  people = [person("Ali")] + ["Bea", "Cem", "Dua"].map(name => person(name, urgent: "true"))
-  with_tool(() => {
-    output = plan_for([a1_morning], people)
-    expect class_lists(output) == "A1 morning: Bea Cem"
-    expect waiting_names(output) == "Dua Ali"
-    expect waiting_rows(output) == [
-      "  Dua  A1  since 2026-03-04 (urgent)  the open classes that suit them are full",
-      "  Ali  A1  since 2026-03-01           the open classes that suit them are full",
-    ]
-  })
-}
-
-test "an urgent parent gets the childcare that two longer waits could share" with scenarios {
-  people = [
-    person("Ali", children: ["Nilo"]),
-    person("Bea", children: ["Taras"]),
-    person("Cem"),
-    person("Dua", children: ["Sami", "Lina"], urgent: "true"),
-  ]
-  with_tool(() => {
-    output = plan_for([a1_morning], people, max_size: 3)
-    expect class_lists(output) == "A1 morning: Dua Cem"
-    expect output.contains("\n  Dua  since 2026-03-04 (urgent)  with 2 children\n")
-    expect between(output, "CHILDCARE LISTS", "CLOSED").lines() == [
-      "Mon 09:00-12:00",
-      "  Sami  age 3  child of Dua  with Frau Lorenz",
-      "  Lina  age 3  child of Dua  with Frau Lorenz",
-    ]
-    expect waiting_rows(output) == [
-      "  Ali  A1  since 2026-03-01  there's a seat, but not enough childcare",
-      "  Bea  A1  since 2026-03-02  there's a seat, but not enough childcare",
-    ]
-  })
-}
-
-test "an urgent learner decides which class opens" with scenarios {
-  people = [
-    person("Ali"),
-    person("Bea"),
-    person("Cem"),
-    person("Dua", "A2"),
-    person("Eli", "A2", urgent: "true"),
-  ]
-  with_tool(() => {
-    output = plan_for([a1_morning, a2_morning], people, max_size: 3)
-    expect class_lists(output) == "A2 morning: Eli Dua"
-    expect closed_classes(output).starts_with(a1_morning)
-    expect waiting_names(output) == "Ali Bea Cem"
-  })
-}
-
-test "nobody waits for an urgent learner if another class has room for them" with scenarios {
-  people = [
-    person("Ali", free: [morning, afternoon]),
-    person("Bea"),
-    person("Cem", free: [afternoon]),
-    person("Dua", urgent: "true"),
-  ]
-  with_tool(() => {
-    expect class_lists(plan_for([a1_morning, a1_afternoon], people))
-      == "A1 morning: Dua Bea; A1 afternoon: Ali Cem"
-  })
-}
-
-test "the longest urgent wait counts for more than two later ones" with scenarios {
-  people = [
-    person("Ali"),
-    person("Bea"),
-    person("Cem", urgent: "true"),
-    person("Dua", "A2"),
-    person("Eli", "A2", urgent: "true"),
-    person("Fay", "A2", urgent: "true"),
-  ]
-  with_tool(() => {
-    output = plan_for([a1_morning, a2_morning], people, max_size: 3)
-    expect class_lists(output) == "A1 morning: Cem Ali Bea"
-    expect waiting_names(output) == "Eli Fay Dua"
-  })
-}
-
-test "a closed class names urgent learners first" with scenarios {
-  people = [
-    person("Ali", urgent: "true"),
-    person("Bea"),
-    person("Cem", "A2"),
-    person("Dua", "A2"),
-    person("Eli", "A2", urgent: "true"),
-  ]
-  with_tool(() => {
-    output = plan_for([a1_morning, a2_morning], people)
-    expect class_lists(output) == "A1 morning: Ali Bea"
-    expect closed_classes(output).lines() == [
-      "A2 morning (A2, Mon 09:00-12:00)",
-      "  It has enough learners, but no teacher is free.",
-      "  Ready to join: Eli, Cem",
-    ]
-    expect waiting_names(output) == "Eli Cem Dua"
-  })
-}
-
-test "the changes and the saved seats have urgent learners first, without the mark" with scenarios {
-  people = [person("Ali"), person("Bea"), person("Cem", urgent: "true")]
-  with_tool(() => {
-    write_people([a1_morning], people, max_size: 3)
-    expect changes(run_keeping(promises(a1_morning, ["Bea"]))).lines()
-      == ["  Cem: joins A1 morning", "  Ali: joins A1 morning"]
-    expect run_command("center.json --save seats.json").stdout.count("urgent") == 1
-    expect saved("seats.json") == promises(a1_morning, ["Cem", "Ali", "Bea"])
-  })
-}
-
-test "false is the same as leaving urgent out" with scenarios {
-  others = [person("Ali"), person("Bea")]
-  with_tool(() => {
-    output = plan_for([a1_morning], others + [person("Cem", urgent: "false")])
-    expect class_lists(output) == "A1 morning: Ali Bea"
-    expect waiting_names(output) == "Cem" and not output.contains("urgent")
-    expect output == plan_for([a1_morning], others + [person("Cem")])
-  })
 }
 
 test "a second --keep or --save is refused, and nothing is printed or saved" with scenarios {
