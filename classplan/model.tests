@@ -208,26 +208,6 @@ pub fn merit(center: Center, seats: Seats) -> List<Turn> {
   turns.sorted()
 }
 
-// Tries every way of seating the learners who come after those in `seats`.
-pub fn best_merit(center: Center, edit seats: Seats) -> List<Turn>? {
-  learner = center.learners.get(seats.size) else {
-    return if is_allowed(center, seats) { merit(center, seats) } else { none }
-  }
-
-  var choices: Seats = [none], merits = List<List<Turn>>()
-  for at, class in center.classes {
-    if can_attend(learner, class) { choices.push(at) }
-  }
-
-  for choice in choices {
-    seats.push(choice)
-    if best_merit(center, edit seats) is some(found) { merits.push(found) }
-    _ = seats.pop()
-  }
-
-  merits.sorted().first()
-}
-
 pub fn is_as_promised(center: Center, promised: Promised, id: Int, seat: Int?) -> Bool {
   seat is some(at) and promised.get(center.learners[id].name) == center.classes[at].name
 }

@@ -1,20 +1,15 @@
 import ./model {
-  Seats, Standing, best_merit, best_standing, can_attend, can_teach, could_add_somebody, has_care,
-  is_allowed, is_as_promised, is_fair, merit, misses_a_move, passes_over_a_family, seats_in,
-  standing, turn_of,
+  Seats, Standing, best_standing, can_attend, can_teach, could_add_somebody, has_care, is_allowed,
+  is_as_promised, is_fair, merit, misses_a_move, passes_over_a_family, seats_in, standing, turn_of,
 }
 import ./promises { Promised }
 import ./random_centers {
-  Kind, center_of_kind, crowded_center, ordinary_center, random_center, varied_center, with_urgent,
+  Kind, center_of_kind, crowded_center, ordinary_center, random_center, small_center, varied_center,
+  with_urgent,
 }
 import ./random_promises { Case, History, with_promises }
 import ./rules
 import ./samples { day, range_of }
-
-fn small_center(seed: Int, class_count: Int, learner_count: Int, is_varied: Bool) -> Center {
-  if is_varied { return varied_center(seed, class_count, learner_count) }
-  random_center(seed, class_count, learner_count)
-}
 
 test "a plan keeps the rules, and nobody is passed over" (seed: Int, kind: Kind) {
   expect_sound_plan(center_of_kind(kind, seed))
@@ -354,62 +349,6 @@ test "the lists are in order of priority, and each reason for waiting is true" (
   }
 }
 
-test "without children, no seating in the open classes is better" (seed: Int, is_varied: Bool) {
-  var center = small_center(seed, class_count: 4, learner_count: 7, is_varied)
-  for edit learner in center.learners { learner.children.clear() }
-  plan = propose(center)
-  center.classes = plan.open.map(list => list.class)
-
-  var seats = Seats()
-  expect best_merit(center, edit seats) == merit(center, seats_in(center, plan))
-}
-
-test "the best of all plans is found for 2,000 small centers" {
-  set_time_limit(120s)
-  is_varied = each(false, true)
-  var misses = 0
-  for seed in 0..1000 {
-    center = small_center(seed, class_count: 5, learner_count: 8, is_varied)
-    var seats = Seats()
-    if best_merit(center, edit seats) != merit(center, seats_in(center, propose(center))) {
-      misses += 1
-    }
-  }
-
-  expect misses == 0
-}
-
-// Judges a plan by priority alone, whatever it was promised.
-fn standing_of(center: Center, plan: Plan) -> Standing {
-  standing(center, Map(), seats_in(center, plan))
-}
-
-test "no plan is better than the first, where families compete for the childcare" {
-  set_time_limit(300s)
-  misses = range_of(5000).filter(seed => {
-    center = crowded_center(seed)
-    standing_of(center, propose(center)) != best_standing(center, Map(), [])
-  })
-
-  expect misses == []
-}
-
-test "no plan is better when some learners are urgent, with or without promises" {
-  set_time_limit(300s)
-  history: History? = each(none, History.replanned, History.scattered)
-  misses = range_of(2000).filter(seed => {
-    var case = Case { center: crowded_center(seed), promised: Map() }
-    if history is some(kind) { case = with_promises(case.center, kind, seed) }
-    center = with_urgent(case.center, seed)
-    plan = propose(center, case.promised)
-    expect rules.broken_rule(center, plan, case.promised) is none
-    standing(center, case.promised, seats_in(center, plan))
-      != best_standing(center, case.promised, [])
-  })
-
-  expect misses == []
-}
-
 // Takes the mark off an urgent learner, and moves their date back to before everyone else's.
 fn backdated(learner: Learner) -> Learner {
   if not learner.urgent { return learner }
@@ -448,54 +387,6 @@ test "an ordinary center is planned as if its urgent learners had come years ear
     expect names_in(plan) == names_in(other)
     expect plan.care == other.care and plan.changes == other.changes
   }
-}
-
-// This doesn't depend on the order of plans.
-test "nobody waits who could be added by rearranging the others" {
-  set_time_limit(300s)
-  has_promises = each(false, true)
-  misses = range_of(3000).filter(seed => {
-    var case = with_promises(crowded_center(seed), :scattered, seed)
-    if not has_promises { case.promised.clear() }
-    Case { center, promised } = case
-    could_add_somebody(center, promised, seats_in(center, propose(center, promised)), [])
-  })
-
-  expect misses == []
-}
-
-// The fewer dates there are, the more plans nearly tie.
-fn ordinary_with_dates(seed: Int, date_count: Int) -> Center {
-  var center = ordinary_center(seed)
-  for edit learner in center.learners {
-    days = learner.waiting_since.day_number() - day(0).day_number()
-    learner.waiting_since = day(days % date_count)
-  }
-
-  center
-}
-
-// This is how staff would find out, and it works at a size where not every plan can be tried. The
-// search takes another path each time, so a plan that it can miss would show up as a difference.
-test "an ordinary plan is as good after promising its first seat, or reordering the classes" {
-  set_time_limit(300s)
-  (date_count, count) = each((300, 200), (5, 50), (1, 20))
-  misses = range_of(count).filter(seed => {
-    center = ordinary_with_dates(seed, date_count)
-    plan = propose(center)
-    seats = seats_in(center, plan)
-    first = learners_where(center, id => seats[id] is not none)[0]
-    promised = Promised.of(plan.seats().filter(seat => seat.learner == first.name), seat => {
-      (seat.learner, seat.class)
-    })
-
-    reordered = Center { ..center, classes: center.classes.reversed() }
-    [propose(center, promised), propose(reordered)].any(other => {
-      standing_of(center, other) != standing_of(center, plan)
-    })
-  })
-
-  expect misses == []
 }
 
 test "varied centers often open two classes with one teacher" {

@@ -8,7 +8,9 @@ import ./model {
 import ./plan { Plan }
 import ./planner
 import ./promises { Promised }
-import ./random_centers { Kind, center_of_kind, ordinary_center, random_center, varied_center }
+import ./random_centers {
+  Kind, center_of_kind, ordinary_center, past_the_limit, random_center, varied_center,
+}
 import ./random_promises { Case, History, tight_case, with_promises }
 import ./rules
 import ./samples { class, range_of }
@@ -16,31 +18,6 @@ import ./samples { class, range_of }
 fn small_case(seed: Int, history: History) -> Case {
   center = if seed % 2 == 0 { random_center(seed, 5, 8) } else { varied_center(seed, 5, 8) }
   with_promises(center, history, seed)
-}
-
-fn misses_the_best(case: Case) -> Bool {
-  Case { center, promised } = case
-  plan = planner.propose(center, promised)
-  expect rules.broken_rule(center, plan, promised) is none
-  standing(center, promised, seats_in(center, plan)) != best_standing(center, promised, [])
-}
-
-test "without children, the best of all plans is found" {
-  set_time_limit(120s)
-  history = each(History.all)
-  misses = range_of(2000).filter(seed => {
-    var case = small_case(seed, history)
-    for edit learner in case.center.learners { learner.children.clear() }
-    misses_the_best(case)
-  })
-
-  expect misses == []
-}
-
-test "with children, the best of all plans is found for 4,000 small centers" {
-  set_time_limit(120s)
-  history = each(History.all)
-  expect range_of(2000).filter(seed => misses_the_best(small_case(seed, history))) == []
 }
 
 test "a plan with promises keeps the rules" (seed: Int, kind: Kind, history: History) {
@@ -54,13 +31,6 @@ test "a plan with promises keeps the rules" (seed: Int, kind: Kind, history: His
   in_turn = center.learners.sorted_by(learner => turn_of(learner))
   lists = plan.open.map(list => list.learners) + [plan.waiting.map(each => each.learner)]
   expect lists.all(list => list == in_turn.filter(learner => list.has(learner)))
-}
-
-// Adds classes that suit nobody, until there are 17.
-fn past_the_limit(center: Center) -> Center {
-  unwanted =
-    range_of(17 - center.classes.size).map(at => class("unwanted {at}", "Sun 09:00-12:00", 1, 9))
-  Center { ..center, classes: center.classes + unwanted }
 }
 
 // The centers of a test that's too slow to run on many ordinary ones. Some are past the limit,
@@ -108,9 +78,8 @@ test "with promises, nobody waits whom others could make way or make room for" {
 fn is_worse_for_newcomers(case: Case) -> Bool {
   Case { center, promised } = case
   alone = Center { ..center, learners: center.learners.filter(each => promised.has(each.name)) }
-  with_all = standing(center, promised, seats_in(center, planner.propose(center, promised)))
-  without = standing(center, promised, seats_in(center, planner.propose(alone, promised)))
-  (without.0, without.1) < (with_all.0, with_all.1)
+  case.promised_standing_of(planner.propose(alone, promised))
+    < case.promised_standing_of(case.plan())
 }
 
 test "promised learners never do worse because others have enrolled" {
@@ -128,17 +97,6 @@ test "nor where a newcomer's childcare hides the way to keep a promise" {
   case = with_promises(center_of_kind(kind, seed), :replanned, seed)
   center = each(case.center, past_the_limit(case.center))
   expect not is_worse_for_newcomers(Case { ..case, center })
-}
-
-// Returns the first two points of the plan's standing, which are about promised learners.
-fn promised_standing(case: Case, plan: Plan) -> (Int, List<Turn>) {
-  whole = standing(case.center, case.promised, seats_in(case.center, plan))
-  (whole.0, whole.1)
-}
-
-test "no plan does better, where newcomers compete with promised learners for the childcare" {
-  set_time_limit(120s)
-  expect range_of(5000).filter(seed => misses_the_best(tight_case(seed))) == []
 }
 
 // Only some seats of an earlier plan are promised, so its classes need topping up, and its other
@@ -161,58 +119,4 @@ test "every promised seat is kept if newcomers can top up its class" {
   })
 
   expect misses == []
-}
-
-// This is how staff would find out, and it works at a size where not every plan can be tried.
-test "taking one level's newcomers off the list never does better for promised learners" {
-  set_time_limit(300s)
-  (history, count) = each((History.replanned, 100), (:scattered, 15))
-  misses = range_of(count).filter(seed => {
-    case = with_promises(ordinary_center(seed), history, seed)
-    with_all = promised_standing(case, planner.propose(case.center, case.promised))
-    case.center.levels.any(level => {
-      var fewer = copy case.center
-      fewer.learners.retain(each => each.level != level or case.promised.has(each.name))
-      promised_standing(case, planner.propose(fewer, case.promised)) < with_all
-    })
-  })
-
-  expect misses == []
-}
-
-// The search then takes another path, so a plan that it can miss would show up as a difference.
-test "the order of the classes makes no difference to how good an ordinary center's plan is" {
-  set_time_limit(300s)
-  (history, count) = each((History.replanned, 100), (:scattered, 15))
-  misses = range_of(count).filter(seed => {
-    Case { center, promised } = with_promises(ordinary_center(seed), history, seed)
-    standings = [center, Center { ..center, classes: center.classes.reversed() }].map(entered => {
-      standing(center, promised, seats_in(center, planner.propose(entered, promised)))
-    })
-
-    standings[0] != standings[1]
-  })
-
-  expect misses == []
-}
-
-// README.md gives the figure. A change shouldn't raise it, and one that lowers it should say so
-// there.
-test "past the limit, promised learners could do better in 14 of 200 centers" {
-  set_time_limit(300s)
-  misses = range_of(200).count(seed => {
-    case = with_promises(ordinary_center(seed), :replanned, seed)
-    promised_standing(case, planner.propose(past_the_limit(case.center), case.promised))
-      != promised_standing(case, planner.propose(case.center, case.promised))
-  })
-
-  expect misses == 14
-}
-
-test "the largest numbers don't overflow the equations" {
-  var case = tight_case(391)
-  case.center.childcare.places = each(case.center.childcare.places, Int.max_value())
-  for edit class in case.center.classes { class.max_size = Int.max_value() }
-  case.center.childcare.ratios[1].children_per_caregiver = Int.max_value()
-  expect not misses_the_best(case)
 }

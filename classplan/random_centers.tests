@@ -119,6 +119,11 @@ pub fn varied_center(seed: Int, class_count: Int, learner_count: Int) -> Center 
   center
 }
 
+pub fn small_center(seed: Int, class_count: Int, learner_count: Int, is_varied: Bool) -> Center {
+  if is_varied { return varied_center(seed, class_count, learner_count) }
+  random_center(seed, class_count, learner_count)
+}
+
 // A small center in which most learners are parents, many could come at either time, and there's
 // childcare for only some of them. In half of these, many have the same waiting date.
 pub fn crowded_center(seed: Int) -> Center {
@@ -266,4 +271,11 @@ pub fn center_of_kind(kind: Kind, seed: Int) -> Center {
     :urgent => with_urgent(center_of_kind(:varied, seed), seed)
     :ordinary => ordinary_center(seed)
   }
+}
+
+// Adds classes that suit nobody, until there are 17. Then only the search in steps is used.
+pub fn past_the_limit(center: Center) -> Center {
+  unwanted = range_of(17 - center.classes.size)
+    .map(at => samples.class("unwanted {at}", "Sun 09:00-12:00", 1, 9))
+  Center { ..center, classes: center.classes + unwanted }
 }

@@ -1,12 +1,26 @@
 // Draws promises for tests. The same seed always gives the same ones.
 import random
 import ./center { Center, Child }
-import ./model { can_attend }
+import ./model { Standing, Turn, can_attend, seats_in, standing }
+import ./plan { Plan }
 import ./planner
 import ./promises { Promised }
 import ./samples { any_time, center_of, childcare, day, evening, morning, parent }
 
-pub data Case { center: Center, promised: Promised }
+pub data Case { center: Center, promised: Promised = Map() }
+
+// Returns the model's judgment of a plan, which may have been made for fewer learners or classes.
+pub fn Case.standing_of(self, plan: Plan) -> Standing {
+  standing(@center, @promised, seats_in(@center, plan))
+}
+
+// Returns the part of that which is about the seats and places of promised learners.
+pub fn Case.promised_standing_of(self, plan: Plan) -> (Int, List<Turn>) {
+  whole = @standing_of(plan)
+  (whole.0, whole.1)
+}
+
+pub fn Case.plan(self) -> Plan { planner.propose(@center, @promised) }
 
 // Promises are either the seats of an earlier plan, or made with no regard for the rules.
 pub type History = replanned | scattered
