@@ -1,14 +1,24 @@
 // Tests that no plan is better than the one given. The model's `standing` is always the judge.
 import ./center { Center }
-import ./model { best_standing, could_add_somebody, seats_in, turn_of }
+import ./choosing
+import ./every_set
+import ./exact_seating
+import ./model {
+  Seats, Standing, best_standing, could_add_somebody, is_allowed, seats_in, standing, turn_of,
+}
+import ./placing
 import ./planner { propose }
 import ./promises { Promised }
 import ./random_centers {
-  crowded_center, ordinary_center, past_the_limit, small_center, with_urgent,
+  Kind, center_of_kind, crowded_center, ordinary_center, past_the_limit, small_center,
+  uniform_center, varied_center, with_urgent,
 }
 import ./random_promises { Case, History, tight_case, with_promises }
+import ./roster { Roster }
 import ./rules
 import ./samples { day, range_of }
+import ./staffing { Staffing }
+import ./term { ClassId, LearnerId, Term }
 
 // Small centers, compared with every possible plan
 
@@ -105,8 +115,203 @@ test "nobody waits who could be added by rearranging the others" {
   expect misses == []
 }
 
+// The exact search by itself. It usually starts from a roster that's already the best, which would
+// hide its mistakes, so here it starts from one with nobody in it.
+
+fn seats_of(center: Center, roster: Roster) -> Seats {
+  classes = Map.of(roster.seats_from(0), seat => (roster.term.queue[seat.learner].name, seat.class))
+  center.learners.map(learner => Int(try classes.get(learner.name)))
+}
+
+fn standing_of_allowed(case: Case, roster: Roster) -> Standing {
+  seats = seats_of(case.center, roster)
+  expect is_allowed(case.center, seats)
+  standing(case.center, case.promised, seats)
+}
+
+fn subsets(class_count: Size, most: Size) -> List<List<ClassId>> {
+  var found: List<List<ClassId>> = [[]]
+  for class in 0..class_count {
+    for smaller in found.filter(each => each.size < most) { found.push(smaller + [class]) }
+  }
+
+  found
+}
+
+// Seats every set of classes that can be taught, and skips none.
+fn standing_by_every_set(case: Case) -> Standing {
+  term = Term.new(case.center, case.promised)
+  staffing = Staffing.new(case.center)
+  var best = Roster.new(term, [])
+  for offer in subsets(term.classes.size, most: term.classes.size) {
+    if not staffing.can_teach(offer) { continue }
+    seats = exact_seating.seats_that_beat(best, offer) else continue
+    best = Roster.new(term, offer)
+    for seat in seats { best.put_back(seat.learner, seat.class) }
+  }
+
+  standing_of_allowed(case, best)
+}
+
+fn standing_with_skips(case: Case) -> Standing {
+  term = Term.new(case.center, case.promised)
+  classes = List.filled_by(term.classes.size, id => ClassId(id))
+  best = every_set.best_roster(term, Staffing.new(case.center), classes, Roster.new(term, []))
+  standing_of_allowed(case, best)
+}
+
+test "the best seating of each set of classes leads to the best of all plans" {
+  set_time_limit(120s)
+  is_tight = each(true, false)
+  for seed in range_of(1000) {
+    case = if is_tight {
+      tight_case(seed)
+    } else {
+      with_promises(varied_center(seed, 5, 8), :scattered, seed)
+    }
+
+    best = best_standing(case.center, case.promised, []) else panic("an empty plan is allowed")
+    expect standing_by_every_set(case) == best
+  }
+}
+
+test "it does so too where many learners could take each other's seats" {
+  set_time_limit(120s)
+  has_promises = each(false, true)
+  for seed in range_of(200) {
+    var case = with_promises(uniform_center(seed, 7), :scattered, seed)
+    if not has_promises { case.promised.clear() }
+    expect standing_by_every_set(case) == best_standing(case.center, case.promised, [])
+  }
+}
+
+// A few promises leave most classes alike.
+fn uniform_case(seed: Int, learner_count: Int, has_promises: Bool) -> Case {
+  var case = with_promises(uniform_center(seed, learner_count), :scattered, seed)
+  case.promised.retain((name, _) => has_promises and (seed % 2 == 0 or name == "learner 0"))
+  case
+}
+
+test "the best of all plans is found where many sets of classes are alike" {
+  set_time_limit(120s)
+  has_promises = each(false, true)
+  misses = range_of(1000).filter(seed => {
+    case = uniform_case(seed, learner_count: 6, has_promises)
+    standing_with_skips(case) != best_standing(case.center, case.promised, [])
+  })
+
+  expect misses == []
+}
+
+test "in larger centers like those, no set that's skipped would have been better" {
+  set_time_limit(120s)
+  has_promises = each(false, true)
+  misses = range_of(300).filter(seed => {
+    case = uniform_case(seed, learner_count: 20, has_promises)
+    standing_with_skips(case) != standing_by_every_set(case)
+  })
+
+  expect misses == []
+}
+
+// Centers with too many seatings to try them all, compared with every other set of classes
+
+// Says whether filling one of the offers by trial gives a better plan, which the model allows.
+fn can_be_bettered(case: Case, offers: [List<ClassId>]) -> Bool {
+  Case { center, promised } = case
+  term = Term.new(center, promised)
+  staffing = Staffing.new(center)
+  chosen = choosing.choose_classes(term, staffing)
+  to_beat = standing(center, promised, seats_of(center, chosen))
+  ranks = range_of(term.queue.size).group_by(learner => term.ranks[learner]).values()
+
+  for offer in offers {
+    if is_hopeless(offer, chosen, ranks) or not staffing.can_teach(offer) { continue }
+    seats = seats_of(center, placing.settle(term, offer))
+    if standing(center, promised, seats) < to_beat {
+      expect is_allowed(center, seats)
+      return true
+    }
+  }
+
+  false
+}
+
+// Says whether an offer would lose even with room for everyone whom it suits.
+fn is_hopeless(offer: [ClassId], chosen: Roster, ranks: [List<Int>]) -> Bool {
+  term = chosen.term
+  spare_promises = offer.sum(class => term.holders[class].size) - chosen.kept().size
+  if spare_promises != 0 { return spare_promises < 0 }
+
+  for rank in ranks {
+    placed = rank.count(id => not chosen.is_waiting(LearnerId(id)))
+    suited = rank.count(id => {
+      not term.families[id].has(0) and term.options[id].any(class => offer.has(class))
+    })
+
+    if suited != placed { return suited < placed }
+  }
+
+  false
+}
+
+test "no other classes give a better plan in ordinary centers, up to the largest within the limit" {
+  set_time_limit(300s)
+  (learner_count, count) = each((160, 200), (200, 20))
+  offers = subsets(class_count: 16, most: 6)
+  misses = range_of(count).filter(seed => {
+    can_be_bettered(Case { center: ordinary_center(seed, learner_count) }, offers)
+  })
+
+  expect misses == []
+}
+
+test "nor do they in thousands of small centers" {
+  set_time_limit(120s)
+  kind = each(Kind.plain, :varied)
+  offers = subsets(class_count: 6, most: 6)
+  misses = range_of(2000).filter(seed => {
+    can_be_bettered(Case { center: center_of_kind(kind, seed) }, offers)
+  })
+
+  expect misses == []
+}
+
+test "no other classes give a better plan with promises" {
+  set_time_limit(300s)
+  (kind, history, count) = each(
+    (Kind.plain, History.replanned, 500),
+    (:plain, :scattered, 500),
+    (:varied, :replanned, 500),
+    (:varied, :scattered, 500),
+    (:ordinary, :replanned, 30),
+  )
+
+  misses = range_of(count).filter(seed => {
+    case = with_promises(center_of_kind(kind, seed), history, seed)
+    can_be_bettered(case, subsets(case.center.classes.size, most: 6))
+  })
+
+  expect misses == []
+}
+
 // Ordinary centers have too many plans to try them all. So these tests change the input, as staff
 // might. The search then takes another path, and a plan that it can miss would show up.
+
+test "striking a class off the list never gives a better plan" {
+  set_time_limit(300s)
+  (kind, count) = each((Kind.plain, 1000), (:varied, 1000), (:ordinary, 40))
+  misses = range_of(count).filter(seed => {
+    case = Case { center: center_of_kind(kind, seed) }
+    with_all = case.standing_of(case.plan())
+    case.center.classes.any(struck => {
+      classes = case.center.classes.filter(each => each != struck)
+      case.standing_of(propose(Center { ..case.center, classes })) < with_all
+    })
+  })
+
+  expect misses == []
+}
 
 // The fewer dates there are, the more plans nearly tie.
 fn ordinary_with_dates(seed: Int, date_count: Int) -> Center {
@@ -171,6 +376,27 @@ test "taking one level's newcomers off the list never does better for promised l
 
 // Past the limit, the best plan is often missed. A change shouldn't raise these figures, and one
 // that lowers them should bring README.md up to date.
+
+test "past the limit, other classes would give a better plan in 53 of 200 centers" {
+  set_time_limit(300s)
+  offers = subsets(class_count: 16, most: 6)
+  misses = range_of(200).count(seed => {
+    can_be_bettered(Case { center: past_the_limit(ordinary_center(seed)) }, offers)
+  })
+
+  expect misses == 53
+}
+
+// This also counts the centers in which only another seating would be better.
+test "past the limit, a better plan exists in 62 of 200 centers" {
+  set_time_limit(300s)
+  misses = range_of(200).count(seed => {
+    case = Case { center: ordinary_center(seed) }
+    case.standing_of(case.plan()) < case.standing_of(propose(past_the_limit(case.center)))
+  })
+
+  expect misses == 62
+}
 
 test "past the limit, promised learners could do better in 14 of 200 centers" {
   set_time_limit(300s)

@@ -199,22 +199,13 @@ fn can_make_way(center: Center, seats: Seats, learners: [Int]) -> Bool {
     or can_make_way(center, seats, learners[1..])
 }
 
-// Returns the turns of those who have a seat, as a list that's smaller for a better plan.
-pub fn merit(center: Center, seats: Seats) -> List<Turn> {
-  turns = List.filled_by(seats.size, at => {
-    if seats[at] is none { after_everyone } else { turn_of(center.learners[at]) }
-  })
-
-  turns.sorted()
-}
-
 pub fn is_as_promised(center: Center, promised: Promised, id: Int, seat: Int?) -> Bool {
   seat is some(at) and promised.get(center.learners[id].name) == center.classes[at].name
 }
 
-// How many aren't in a promised seat, the merit for promised learners and for the others, how many
-// classes are open, whether each learner in order of priority is out of a promised seat, and
-// whether each waits. It's smaller for a better plan.
+// The order of plans, written from NOTES.md: how many aren't in a promised seat, the turns of the
+// promised learners and of the newcomers who are placed, how many classes are open, whether each in
+// the queue is out of a promised seat, and whether each waits. It's smaller for a better plan.
 pub type Standing = (Int, List<Turn>, List<Turn>, Int, List<Bool>, List<Bool>)
 
 pub fn standing(center: Center, promised: Promised, seats: Seats) -> Standing {
@@ -225,12 +216,21 @@ pub fn standing(center: Center, promised: Promised, seats: Seats) -> Standing {
 
   (
     is_unkept.count(each => each),
-    merit(center, ids.map(id => if has_promise[id] { seats[id] } else { none })),
-    merit(center, ids.map(id => if has_promise[id] { none } else { seats[id] })),
+    turns_placed(center, ids.map(id => if has_promise[id] { seats[id] } else { none })),
+    turns_placed(center, ids.map(id => if has_promise[id] { none } else { seats[id] })),
     range_of(center.classes.size).count(at => seats.has(at)),
     is_unkept,
     in_turn.map(id => seats[id] is none),
   )
+}
+
+// Returns the turns of those who have a seat, as a list that's smaller for a better plan.
+fn turns_placed(center: Center, seats: Seats) -> List<Turn> {
+  turns = List.filled_by(seats.size, at => {
+    if seats[at] is none { after_everyone } else { turn_of(center.learners[at]) }
+  })
+
+  turns.sorted()
 }
 
 // Tries every way of seating the learners who come after those in `seats`.

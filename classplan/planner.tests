@@ -1,15 +1,14 @@
 import ./model {
-  Seats, Standing, best_standing, can_attend, can_teach, could_add_somebody, has_care, is_allowed,
-  is_as_promised, is_fair, merit, misses_a_move, passes_over_a_family, seats_in, standing, turn_of,
+  Seats, can_attend, can_teach, has_care, is_allowed, is_as_promised, is_fair, misses_a_move,
+  passes_over_a_family, seats_in, turn_of,
 }
 import ./promises { Promised }
 import ./random_centers {
-  Kind, center_of_kind, crowded_center, ordinary_center, random_center, small_center, varied_center,
-  with_urgent,
+  Kind, center_of_kind, ordinary_center, small_center, varied_center, with_urgent,
 }
 import ./random_promises { Case, History, with_promises }
 import ./rules
-import ./samples { day, range_of }
+import ./samples { range_of }
 
 test "a plan keeps the rules, and nobody is passed over" (seed: Int, kind: Kind) {
   expect_sound_plan(center_of_kind(kind, seed))

@@ -2,18 +2,17 @@
 import random
 import ./center { Center }
 import ./model {
-  Turn, best_standing, is_allowed, is_fair, misses_a_move, passes_over_a_family, promises_fit,
-  seats_in, standing, turn_of,
+  is_allowed, is_fair, misses_a_move, passes_over_a_family, promises_fit, seats_in, turn_of,
 }
-import ./plan { Plan }
+import ./plan
 import ./planner
 import ./promises { Promised }
 import ./random_centers {
   Kind, center_of_kind, ordinary_center, past_the_limit, random_center, varied_center,
 }
-import ./random_promises { Case, History, tight_case, with_promises }
+import ./random_promises { Case, History, with_promises }
 import ./rules
-import ./samples { class, range_of }
+import ./samples { range_of }
 
 fn small_case(seed: Int, history: History) -> Case {
   center = if seed % 2 == 0 { random_center(seed, 5, 8) } else { varied_center(seed, 5, 8) }
