@@ -118,7 +118,7 @@ test "nobody waits who could be added by rearranging the others" {
 // The exact search by itself. It usually starts from a roster that's already the best, which would
 // hide its mistakes, so here it starts from one with nobody in it.
 
-fn seats_of(center: Center, roster: Roster) -> Seats {
+pub fn seats_of(center: Center, roster: Roster) -> Seats {
   classes = Map.of(roster.seats_from(0), seat => (roster.term.queue[seat.learner].name, seat.class))
   center.learners.map(learner => Int(try classes.get(learner.name)))
 }

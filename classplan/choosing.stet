@@ -1,10 +1,12 @@
 // Chooses which classes open. It improves one step at a time, until no small change is better. If
 // the center is small enough, it then compares that with every other plan.
+import ./bounds { might_beat }
 import ./every_set
+import ./order { is_better }
 import ./placing
 import ./roster { Roster, Seat }
 import ./staffing { Staffing }
-import ./term { ClassId, LearnerId, Term }
+import ./term { ClassId, Term }
 
 // The largest center that's promised the best of all plans.
 const max_classes_for_best = 16
@@ -120,58 +122,4 @@ fn splits(roster: Roster, class: ClassId) -> List<List<ClassId>> {
   }
 
   offers
-}
-
-// Says whether `fewest` or more of these classes have a chance. It rules out most offers cheaply,
-// by placing learners only until the first rank at which the two differ. Meeting the minimums would
-// seldom help an offer that's behind by then.
-pub fn might_beat(term: Term, offer: [ClassId], fewest: Size, best: Roster) -> Bool {
-  lead = lead_by_priority(term, offer, best)
-  if lead != 0 { return lead > 0 }
-  if fewest != best.offered.size { return fewest < best.offered.size }
-  offer.any(class => term.holders[class].any(learner => not best.is_kept(learner)))
-}
-
-// Returns the lead that these classes could have if they had no minimums: in promises kept, or else
-// their `first_lead`.
-pub fn lead_by_priority(term: Term, offer: [ClassId], other: Roster) -> Int {
-  most_kept = offer.sum(class => min(term.holders[class].size, term.classes[class].max_size))
-  lead = most_kept - other.kept().size
-  if lead != 0 { return lead }
-
-  // With more promises than seats, it depends on whose are kept, so the offer has a chance.
-  if offer.any(class => term.holders[class].size > term.classes[class].max_size) { return 1 }
-
-  var trial = Roster.new(term, offer), dead_ends = placing.DeadEnds()
-  placing.seat_as_promised(edit trial)
-  first_lead(other, learner => {
-    if trial.is_waiting(learner) { placing.admit(edit trial, learner, edit dead_ends) }
-    not trial.is_waiting(learner)
-  })
-}
-
-// The better roster keeps more promises. Next, it places more of those with the first rank, then
-// more of those with the next, and so on. If that's a tie, it's the one that needs fewer teachers,
-// and then the one that keeps the promises of those who are ahead in the queue.
-pub fn is_better(roster: Roster, other: Roster) -> Bool {
-  kept = roster.kept()
-  other_kept = other.kept()
-  if kept.size != other_kept.size { return kept.size > other_kept.size }
-
-  lead = first_lead(other, learner => not roster.is_waiting(learner))
-  lead > 0 or (lead == 0 and (roster.offered.size, kept) < (other.offered.size, other_kept))
-}
-
-// Returns how many more learners have a place than in `other`, at the first rank where the numbers
-// differ, or else 0. It asks about the learners in the order of the queue.
-fn first_lead(other: Roster, has_place: fn(LearnerId) -> Bool) -> Int {
-  ranks = other.term.ranks
-  var lead = 0
-  for id, rank in ranks {
-    if lead != 0 and rank != ranks[id - 1] { break }
-    if has_place(id) { lead += 1 }
-    if not other.is_waiting(id) { lead -= 1 }
-  }
-
-  lead
 }

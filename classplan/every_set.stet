@@ -1,9 +1,8 @@
 // Finds the best of all plans, by seating every set of classes that has a chance exactly. It only
 // skips a set that would lose even if childcare weren't scarce, since without children the placing
 // is exact, one that can't keep enough promises, or one whose shape has no chance.
-import ./choosing { lead_by_priority, might_beat }
+import ./bounds { might_beat, might_win_last_tie, most_kept }
 import ./exact_seating
-import ./keeping
 import ./placing
 import ./roster { Roster }
 import ./shapes { Shapes }
@@ -43,11 +42,11 @@ pub fn best_roster(
 fn Search.visit(edit self, chosen: [ClassId], undecided: [ClassId]) {
   offer = chosen + undecided
   if not might_beat(@ample, offer, chosen.size, @best)
-      and not @might_win_a_tie(offer, chosen.size) {
+      and not might_win_last_tie(@ample, offer, chosen.size, @best) {
     return
   }
 
-  if @term.has_promises() and keeping.most_kept(@term, offer) < @best.kept().size { return }
+  if @term.has_promises() and most_kept(@term, offer) < @best.kept().size { return }
 
   class = undecided.first() else return @consider(chosen.sorted())
 
@@ -57,16 +56,6 @@ fn Search.visit(edit self, chosen: [ClassId], undecided: [ClassId]) {
   }
 
   @visit(chosen, undecided[1..])
-}
-
-// Says whether these classes could match the best roster, but with a seat for someone who was
-// entered earlier than one who has it now. Without children, nothing beats going down the queue.
-fn Search.might_win_a_tie(self, offer: [ClassId], fewest: Size) -> Bool {
-  if fewest != @best.offered.size or lead_by_priority(@ample, offer, @best) != 0 { return false }
-
-  var trial = Roster.new(@ample, offer)
-  placing.seat_by_priority(edit trial)
-  trial.class_of.map(class => class is none) < @best.class_of.map(class => class is none)
 }
 
 // Filling by trial can miss an arrangement of the families that frees childcare, so the seating has

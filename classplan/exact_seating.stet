@@ -2,6 +2,7 @@
 import ./care { Period, is_as_easy }
 import ./center { Count, Name }
 import ./equations { Part, System, Variable }
+import ./order { Point }
 import ./roster { Roster, Seat }
 import ./solver { Goal }
 import ./term { ClassId, FamilyKind, LearnerId, Term }
@@ -204,27 +205,32 @@ fn Seating.children_in(self, period: Period, up_to_limit: Int) -> List<Part> {
   })
 }
 
-// The goals are the order of plans, as in `choosing.is_better`. A tie that's left goes to whoever
-// was entered first.
+// Returns the order of plans as goals, with the most important first.
 fn Seating.add_goals(edit self, offer: [ClassId], to_beat: Roster) -> List<Goal> {
+  Point.all.flat_map(point => @goals_for(point, offer, to_beat))
+}
+
+fn Seating.goals_for(edit self, point: Point, offer: [ClassId], to_beat: Roster) -> List<Goal> {
   term = @term
-  kept = @count(share => term.is_promised(share.learner, share.class))
-  var goals: List<Goal> = [Goal { variable: kept, to_beat: to_beat.kept().size }]
-
   learners = List.filled_by(term.queue.size, id => LearnerId(id))
-  for _, equals in learners.group_by(learner => term.ranks[learner]) {
-    goals.push(@placing_goal(equals, to_beat))
+  match point {
+    :promises_kept => {
+      kept = @count(share => term.is_promised(share.learner, share.class))
+      [Goal { variable: kept, to_beat: to_beat.kept().size }]
+    }
+    :places_by_rank => learners
+      .group_by(learner => term.ranks[learner])
+      .map((_, equals) => @placing_goal(equals, to_beat))
+    :fewer_classes => {
+      closed = @system.unknown(term.classes.size - offer.size)
+      [Goal { variable: closed, to_beat: term.classes.size - to_beat.offered.size }]
+    }
+    :whose_promises => learners[..term.promised_class.size].map(learner => {
+      is_kept = @count(share => share.learner == learner and term.is_promised(learner, share.class))
+      Goal { variable: is_kept, to_beat: Int(to_beat.is_kept(learner)) }
+    })
+    :whose_places => learners.map(learner => @placing_goal([learner], to_beat))
   }
-
-  closed = @system.unknown(term.classes.size - offer.size)
-  goals.push(Goal { variable: closed, to_beat: term.classes.size - to_beat.offered.size })
-  for learner, class in term.promised_class {
-    is_kept = @count(share => share.learner == learner and share.class == class)
-    goals.push(Goal { variable: is_kept, to_beat: Int(to_beat.is_kept(learner)) })
-  }
-
-  for learner in learners { goals.push(@placing_goal([learner], to_beat)) }
-  goals
 }
 
 // Returns the goal of placing as many of these learners as possible.

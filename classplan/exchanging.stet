@@ -4,32 +4,32 @@
 import ./roster { Roster }
 import ./term { ClassId, LearnerId, Term }
 
-// What some steps do for a roster, with the parts in order of importance.
+// What some steps do for a roster on each point in order.stet. An exchange never opens or closes a
+// class, so `fewer_classes` is left out.
 data Gain {
-  kept: Int = 0,
-  ranks: Int = 0,
+  promises_kept: Int = 0,
+  places_by_rank: Int = 0,
   // The precedence of each learner who gets their promised seat, or its negative for one who leaves
   // it. They're in the order of the queue.
-  keepers: List<Int> = [],
-  turns: Int = 0,  // Within a rank, a seat goes to whoever is ahead in the queue.
+  whose_promises: List<Int> = [],
+  whose_places: Int = 0,
 }
 
 fn Gain.plus(self, other: Gain) -> Gain {
   Gain {
-    kept: @kept + other.kept,
-    ranks: @ranks + other.ranks,
-    keepers: (@keepers + other.keepers).sorted_by(precedence => -precedence.abs()),
-    turns: @turns + other.turns,
+    promises_kept: @promises_kept + other.promises_kept,
+    places_by_rank: @places_by_rank + other.places_by_rank,
+    whose_promises: (@whose_promises + other.whose_promises).sorted_by(each => -each.abs()),
+    whose_places: @whose_places + other.whose_places,
   }
 }
 
 fn Gain.exceeds(self, other: Gain) -> Bool {
-  if (@kept, @ranks) != (other.kept, other.ranks) {
-    return (@kept, @ranks) > (other.kept, other.ranks)
-  }
+  if @promises_kept != other.promises_kept { return @promises_kept > other.promises_kept }
+  if @places_by_rank != other.places_by_rank { return @places_by_rank > other.places_by_rank }
 
   // The 0 puts a list that has ended above one that goes on with a loss.
-  (@keepers + [0], @turns) > (other.keepers + [0], other.turns)
+  (@whose_promises + [0], @whose_places) > (other.whose_promises + [0], other.whose_places)
 }
 
 // A class, or none for the waiting list.
@@ -112,10 +112,10 @@ fn gain_of(term: Term, learner: LearnerId, source: Place, target: Place) -> Gain
   placed = Int(source is none) - Int(target is none)
   precedence = term.queue.size - learner
   Gain {
-    kept,
-    ranks: placed * (term.queue.size - term.ranks[learner]),
-    keepers: if kept == 0 { [] } else { [kept * precedence] },
-    turns: placed * precedence,
+    promises_kept: kept,
+    places_by_rank: placed * (term.queue.size - term.ranks[learner]),
+    whose_promises: if kept == 0 { [] } else { [kept * precedence] },
+    whose_places: placed * precedence,
   }
 }
 

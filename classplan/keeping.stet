@@ -1,11 +1,11 @@
 // When promised families compete for childcare, one that's seated first may keep out several, or
 // one that has no other class to go to. This tries other choices of families.
 import ./care { burden }
-import ./choosing { is_better }
 import ./exchanging
+import ./order { is_better }
 import ./placing
 import ./roster { Roster, Seat }
-import ./term { ClassId, FamilyKind, LearnerId, Term }
+import ./term { ClassId, FamilyKind, LearnerId }
 
 // Gives a promised parent a new seat, in place of other families, if that leads to a better roster.
 // Any roster that meets every minimum is better than one that doesn't. Places may be left empty.
@@ -84,18 +84,4 @@ fn keep_smallest_families_first(edit roster: Roster, except: LearnerId) {
       _ = roster.try_seat(learner, class)
     }
   }
-}
-
-// Returns a number of promises that no seating in these classes keeps more than. It only counts
-// the competition for childcare between classes that have the same hours.
-pub fn most_kept(term: Term, classes: [ClassId]) -> Int {
-  empty = Roster.new(term, classes)
-  var most = 0
-  for _, together in classes.group_by(class => term.timetable.periods_of_class[class]) {
-    holders = together.flat_map(class => term.holders[class])
-    parents = holders.filter(each => term.is_parent(each))
-    most += holders.size - parents.size + empty.most_with_care(parents, together[0]).size
-  }
-
-  most
 }
