@@ -1,8 +1,8 @@
 // Tests that no plan is better than the one given. The model's `standing` is always the judge.
 import ./center { Center }
 import ./choosing
-import ./every_set
-import ./exact_seating
+import ./exact/every_set
+import ./exact/exact_seating
 import ./model {
   Seats, Standing, best_standing, could_add_somebody, is_allowed, seats_in, standing, turn_of,
 }

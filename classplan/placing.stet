@@ -1,9 +1,9 @@
 // Places learners in a given set of classes.
 import ./care { is_as_easy }
-import ./exchanging
-import ./keeping
 import ./moving
 import ./roster { Roster, Seat }
+import ./steps/exchanging
+import ./steps/keeping
 import ./term { ClassId, FamilyKind, LearnerId, Term }
 
 // Places the learners, and withdraws classes until each one that's left has its minimum. They're

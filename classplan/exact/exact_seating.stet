@@ -1,11 +1,11 @@
 // Finds the best seating of a set of classes, by stating the rules as equations.
-import ./care { Period, is_as_easy }
-import ./center { Count, Name }
+import ../care { Period, is_as_easy }
+import ../center { Count, Name }
+import ../order { Point }
+import ../roster { Roster, Seat }
+import ../term { ClassId, FamilyKind, LearnerId, Term }
 import ./equations { Part, System, Variable }
-import ./order { Point }
-import ./roster { Roster, Seat }
 import ./solver { Goal }
-import ./term { ClassId, FamilyKind, LearnerId, Term }
 
 // Learners who could take each other's seats, in the order of the queue. The equations only say how
 // many of them each class has, which makes them far smaller.

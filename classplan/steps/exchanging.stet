@@ -1,8 +1,8 @@
 // Keeping one promise can break another, and the choice of who moves decides who else gets a place.
 // This improves a roster by exchanges, in which each learner takes the seat that the next one
 // leaves. If nobody has children, it stops only at the best seating of these classes.
-import ./roster { Roster }
-import ./term { ClassId, LearnerId, Term }
+import ../roster { Roster }
+import ../term { ClassId, LearnerId, Term }
 
 // What some steps do for a roster on each point in order.stet. An exchange never opens or closes a
 // class, so `fewer_classes` is left out.

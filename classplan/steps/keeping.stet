@@ -1,11 +1,11 @@
 // When promised families compete for childcare, one that's seated first may keep out several, or
 // one that has no other class to go to. This tries other choices of families.
-import ./care { burden }
+import ../care { burden }
+import ../order { is_better }
+import ../placing
+import ../roster { Roster, Seat }
+import ../term { ClassId, FamilyKind, LearnerId }
 import ./exchanging
-import ./order { is_better }
-import ./placing
-import ./roster { Roster, Seat }
-import ./term { ClassId, FamilyKind, LearnerId }
 
 // Gives a promised parent a new seat, in place of other families, if that leads to a better roster.
 // Any roster that meets every minimum is better than one that doesn't. Places may be left empty.

@@ -1,4 +1,4 @@
-import ./samples { any_time, center_of, class, evening, learner, morning }
+import ../samples { any_time, center_of, class, evening, learner, morning }
 
 test "a seat that's left for a class that opens last goes to someone who waits" {
   center = center_of(

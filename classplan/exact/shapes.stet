@@ -2,9 +2,9 @@
 // have the same shape, and would be seated equally well if everyone could come at any time and each
 // level's classes had the same sizes. That's never worse than the real seating. So if it can't beat
 // the best roster, no set of that shape can.
+import ../roster { Roster }
+import ../term { ClassId, Term }
 import ./exact_seating
-import ./roster { Roster }
-import ./term { ClassId, Term }
 
 // Classes have the same kind if the loose term only tells them apart by their hours.
 type ClassKind = Size

@@ -1,13 +1,14 @@
-// Finds the best of all plans, by seating every set of classes that has a chance exactly. It only
-// skips a set that would lose even if childcare weren't scarce, since without children the placing
-// is exact, one that can't keep enough promises, or one whose shape has no chance.
-import ./bounds { might_beat, might_win_last_tie, most_kept }
+// The exact search. It finds the best of all plans, by seating every set of classes that has a
+// chance exactly. It only skips a set that would lose even if childcare weren't scarce, since
+// without children the placing is exact, one that can't keep enough promises, or one whose shape
+// has no chance.
+import ../bounds { might_beat, might_win_last_tie, most_kept }
+import ../placing
+import ../roster { Roster }
+import ../staffing { Staffing }
+import ../term { ClassId, Term }
 import ./exact_seating
-import ./placing
-import ./roster { Roster }
 import ./shapes { Shapes }
-import ./staffing { Staffing }
-import ./term { ClassId, Term }
 
 type Search {
   term: read Term,

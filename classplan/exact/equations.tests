@@ -1,5 +1,5 @@
 import random
-import ./samples { range_of }
+import ../samples { range_of }
 
 // Returns five unknowns of up to 2, and a few sums of them whose ranges are narrowed at random.
 pub fn random_system(seed: Int) -> System {
