@@ -1,7 +1,7 @@
 // Estimates how well a set of classes could do on the points in order.stet, so that both searches
 // can skip most sets without filling them.
 import ./order
-import ./placing
+import ./placing/admitting
 import ./roster { Roster }
 import ./term { ClassId, Term }
 
@@ -23,7 +23,7 @@ pub fn might_win_last_tie(term: Term, offer: [ClassId], fewest: Size, best: Rost
   if fewest != best.offered.size or margin_without_minimums(term, offer, best) != 0 { return false }
 
   var trial = Roster.new(term, offer)
-  placing.seat_by_priority(edit trial)
+  admitting.seat_by_priority(edit trial)
   order.margin(:whose_places, trial, best) > 0
 }
 
@@ -37,10 +37,10 @@ fn margin_without_minimums(term: Term, offer: [ClassId], other: Roster) -> Int {
   // With more promises than seats, it depends on whose are kept, so the offer has a chance.
   if offer.any(class => term.holders[class].size > term.classes[class].max_size) { return 1 }
 
-  var trial = Roster.new(term, offer), dead_ends = placing.DeadEnds()
-  placing.seat_as_promised(edit trial)
+  var trial = Roster.new(term, offer), dead_ends = admitting.DeadEnds()
+  admitting.seat_as_promised(edit trial)
   order.extra_places(other, learner => {
-    if trial.is_waiting(learner) { placing.admit(edit trial, learner, edit dead_ends) }
+    if trial.is_waiting(learner) { admitting.admit(edit trial, learner, edit dead_ends) }
     not trial.is_waiting(learner)
   })
 }

@@ -3,7 +3,7 @@
 // without children the placing is exact, one that can't keep enough promises, or one whose shape
 // has no chance.
 import ../bounds { might_beat, might_win_last_tie, most_kept }
-import ../placing
+import ../placing/topping_up
 import ../roster { Roster }
 import ../staffing { Staffing }
 import ../term { ClassId, Term }
@@ -52,7 +52,7 @@ fn Search.visit(edit self, chosen: [ClassId], undecided: [ClassId]) {
   class = undecided.first() else return @consider(chosen.sorted())
 
   widened = chosen + [class]
-  if @staffing.can_teach(widened) and placing.can_meet_minimums(@ample, widened) {
+  if @staffing.can_teach(widened) and topping_up.can_meet_minimums(@ample, widened) {
     @visit(widened, undecided[1..])
   }
 
