@@ -2,17 +2,15 @@
 import ./care { Period }
 import ./center { Center, Learner, Name }
 import ./choosing
-import ./moving
-import ./placing
+import ./closed_classes
 import ./plan {
-  CareGroup, CareList, CarePlace, Change, ClassList, ClosedClass, Difference, Move, Obstacle, Plan,
-  Waiting,
+  CareGroup, CareList, CarePlace, Change, ClassList, Difference, Obstacle, Plan, Waiting,
 }
 import ./promises { Promised }
 import ./roster { Roster, Seat }
 import ./rules
 import ./staffing { Staffing }
-import ./term { ClassId, LearnerId, Term }
+import ./term { LearnerId, Term }
 
 pub fn propose(center: Center, promised: Promised = Map()) -> Plan {
   claim rules.closed_classes_are_in_order(result.closed, result.waiting)
@@ -30,7 +28,7 @@ pub fn propose(center: Center, promised: Promised = Map()) -> Plan {
   Plan {
     open: class_lists(center, roster, staffing),
     care: care_lists(center, roster),
-    closed: closed_classes(roster, staffing, waiting),
+    closed: closed_classes.describe(roster, staffing, waiting),
     waiting,
     changes: changes(roster, promised),
   }
@@ -53,16 +51,8 @@ fn class_lists(center: Center, roster: Roster, staffing: Staffing) -> List<Class
   List.filled_by(classes.size, at => ClassList {
     class: center.classes[classes[at]],
     teacher: center.teachers[teachers[at]],
-    learners: learners_of(roster, roster.members[classes[at]]),
+    learners: roster.term.listed(roster.members[classes[at]]),
   })
-}
-
-fn learners_of(roster: Roster, ids: [LearnerId]) -> List<Learner> {
-  roster.term.in_list_order(ids).map(id => roster.term.queue[id])
-}
-
-fn everyone(term: Term) -> List<LearnerId> {
-  term.in_list_order(List.filled_by(term.queue.size, id => LearnerId(id)))
 }
 
 // Periods with the same groups share one list.
@@ -101,80 +91,8 @@ fn care_groups(center: Center, roster: Roster, period: Period) -> List<CareGroup
   groups
 }
 
-fn closed_classes(roster: Roster, staffing: Staffing, waiting: [Waiting]) -> List<ClosedClass> {
-  claim rules.closed_classes_are_in_order(result, waiting)
-
-  var closed = List<ClosedClass>()
-  for class in 0..roster.term.classes.size {
-    if not roster.is_offered[class] { closed.push(closed_class(roster, staffing, class)) }
-  }
-
-  closed.sorted_by(each => {
-    demand = waiting.count(other => each.class.suits(other.learner))
-    (demand == 0, each.short_by, not each.has_teacher, -demand)
-  })
-}
-
-fn closed_class(roster: Roster, staffing: Staffing, class: ClassId) -> ClosedClass {
-  has_teacher = staffing.can_teach(roster.offered_with([class]))
-  trial = with_class(roster, class, has_teacher)
-  left_out = roster.term.candidates[class].filter(id => trial.is_waiting(id))
-  moves = moving.other_moves(trial, roster.class_of, class)
-  ClosedClass {
-    class: roster.term.classes[class],
-    short_by: max(trial.shortfall(class), 0),
-    has_teacher,
-    ready: learners_of(roster, trial.members[class].filter(id => roster.is_waiting(id))),
-    movable: learners_of(roster, trial.members[class].filter(id => not roster.is_waiting(id))),
-    other_moves: moves
-      .sorted_by(seat => roster.term.list_positions[seat.learner])
-      .map(seat => Move {
-        learner: roster.term.queue[seat.learner],
-        class: roster.term.classes[seat.class],
-      }),
-    without_care: if trial.is_full(class) { [] } else { learners_of(roster, left_out) },
-    needs_agreement: has_teacher and is_worth_asking(roster, trial),
-  }
-}
-
-// Returns the seats as they would be if this class were opened too.
-fn with_class(roster: Roster, class: ClassId, has_teacher: Bool) -> Roster {
-  from roster
-
-  var usual = copy roster
-  placing.add_class(edit usual, class)
-  if not has_teacher or usual.shortfall(class) > 0 or places_somebody_new(roster, usual) {
-    return usual
-  }
-
-  // It can depend on who moves whether a place is left that somebody is waiting for.
-  for mover in roster.term.candidates[class].filter(id => roster.is_kept(id)) {
-    var trial = copy roster
-    placing.add_class(edit trial, class, mover)
-    if is_worth_asking(roster, trial) { return trial }
-  }
-
-  usual
-}
-
-fn is_worth_asking(before: Roster, after: Roster) -> Bool {
-  after.has_every_minimum()
-    and before.kept().any(id => not after.is_kept(id))
-    and places_somebody_new(before, after)
-}
-
-// That includes someone who could take a seat or childcare that the moves leave free.
-fn places_somebody_new(before: Roster, after: Roster) -> Bool {
-  everyone(before.term).any(id => {
-    before.is_waiting(id)
-      and (not after.is_waiting(id) or before.term.options[id].any(class => {
-        after.is_offered[class] and not after.is_full(class) and after.would_have_care(id, class)
-      }))
-  })
-}
-
 fn waiting_list(roster: Roster) -> List<Waiting> {
-  waiting = everyone(roster.term).filter(id => roster.is_waiting(id))
+  waiting = roster.term.everyone().filter(id => roster.is_waiting(id))
   waiting.map(id => Waiting { learner: roster.term.queue[id], obstacle: obstacle(roster, id) })
 }
 
@@ -192,7 +110,7 @@ fn obstacle(roster: Roster, learner: LearnerId) -> Obstacle {
 fn changes(roster: Roster, promised: Promised) -> List<Change> {
   term = roster.term
   var found = List<Change>()
-  for id in everyone(term) {
+  for id in term.everyone() {
     learner = term.queue[id]
     seat = roster.class_of[id].map(class => term.classes[class].name)
     if difference_between(promised.get(learner.name), seat) is some(difference) {

@@ -2,6 +2,7 @@ import ./model {
   Seats, can_attend, can_teach, has_care, is_allowed, is_as_promised, is_fair, misses_a_move,
   passes_over_a_family, seats_in, turn_of,
 }
+import ./plan { ClosedClass }
 import ./promises { Promised }
 import ./random_centers {
   Kind, center_of_kind, ordinary_center, small_center, varied_center, with_urgent,

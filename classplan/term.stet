@@ -148,3 +148,13 @@ pub fn Term.is_promised(self, learner: LearnerId, class: ClassId) -> Bool {
 pub fn Term.in_list_order(self, learners: [LearnerId]) -> List<LearnerId> {
   learners.sorted_by(learner => @list_positions[learner])
 }
+
+// Returns every learner, in the order of the plan's lists.
+pub fn Term.everyone(self) -> List<LearnerId> {
+  @in_list_order(List.filled_by(@queue.size, id => LearnerId(id)))
+}
+
+// Returns these learners as the plan lists them.
+pub fn Term.listed(self, learners: [LearnerId]) -> List<Learner> {
+  @in_list_order(learners).map(id => @queue[id])
+}
