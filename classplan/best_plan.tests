@@ -6,7 +6,6 @@ import ./exact/exact_seating
 import ./model {
   Seats, Standing, best_standing, could_add_somebody, is_allowed, seats_in, standing, turn_of,
 }
-import ./placing
 import ./planner { propose }
 import ./promises { Promised }
 import ./random_centers {
@@ -18,6 +17,7 @@ import ./roster { Roster }
 import ./rules
 import ./samples { day, range_of }
 import ./staffing { Staffing }
+import ./steps/settling
 import ./term { ClassId, LearnerId, Term }
 
 // Small centers, compared with every possible plan
@@ -227,7 +227,7 @@ fn can_be_bettered(case: Case, offers: [List<ClassId>]) -> Bool {
 
   for offer in offers {
     if is_hopeless(offer, chosen, ranks) or not staffing.can_teach(offer) { continue }
-    seats = seats_of(center, placing.settle(term, offer))
+    seats = seats_of(center, settling.settle(term, offer))
     if standing(center, promised, seats) < to_beat {
       expect is_allowed(center, seats)
       return true

@@ -2,10 +2,10 @@
 // It's quick at any size, but can miss the best plan.
 import ../bounds { might_beat }
 import ../order { is_better }
-import ../placing
 import ../roster { Roster, Seat }
 import ../staffing { Staffing }
 import ../term { ClassId, Term }
+import ./settling
 
 // Returns a roster of some of the `promising` classes that's at least as good as `fallback`.
 pub fn improve_in_steps(
@@ -24,8 +24,8 @@ pub fn improve_in_steps(
     if not staffing.can_teach(first_offer) { _ = first_offer.pop() }
   }
 
-  var best = placing.settle(term, first_offer.sorted())
-  resumed = placing.resume(term, fallback)
+  var best = settling.settle(term, first_offer.sorted())
+  resumed = settling.resume(term, fallback)
   if is_better(resumed, best) { best = resumed }
 
   // The best roster only gets better, so an offer that lost once would lose again.
@@ -38,7 +38,7 @@ pub fn improve_in_steps(
       for offer in offers {
         if not tried.add(offer) or not staffing.can_teach(offer) { continue }
         if not might_beat(term, offer, offer.size, best) { continue }
-        roster = placing.settle(term, offer)
+        roster = settling.settle(term, offer)
         if is_better(roster, best) {
           best = roster
           has_improved = true
@@ -60,7 +60,7 @@ fn open_one_more(edit roster: Roster, classes: [ClassId], staffing: Staffing) ->
   for class in classes {
     if roster.is_offered[class] or not staffing.can_teach(roster.offered_with([class])) { continue }
     var trial = copy roster
-    if placing.open_with_the_rest(edit trial, class) and is_better(trial, roster) {
+    if settling.open_with_the_rest(edit trial, class) and is_better(trial, roster) {
       roster = trial
       return true
     }

@@ -7,7 +7,7 @@ test "a seat that's left for a class that opens last goes to someone who waits" 
   )
 
   term = Term.new(center)
-  var roster = placing.settle(term, [0])
+  var roster = settling.settle(term, [0])
   expect open_one_more(edit roster, [1], Staffing.new(center))
   expect roster.class_of == [1, 0, 0]
 }

@@ -2,10 +2,10 @@
 // one that has no other class to go to. This tries other choices of families.
 import ../care { burden }
 import ../order { is_better }
-import ../placing
 import ../roster { Roster, Seat }
 import ../term { ClassId, FamilyKind, LearnerId }
 import ./exchanging
+import ./filling
 
 // Gives a promised parent a new seat, in place of other families, if that leads to a better roster.
 // Any roster that meets every minimum is better than one that doesn't. Places may be left empty.
@@ -57,7 +57,7 @@ fn try_in_place_of(edit roster: Roster, seat: Seat, leaving: [LearnerId]) -> Boo
 
   // It can also undo a minimum, so a roster that's already better is taken as it is.
   if not improves_on(trial, roster) {
-    placing.fill_the_rest(edit trial)
+    filling.fill_the_rest(edit trial)
     if trial.has_every_minimum() { _ = exchanging.make_exchanges(edit trial) }
   }
 

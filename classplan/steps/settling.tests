@@ -1,5 +1,5 @@
-import ./center { Center, Class, Learner }
-import ./samples { any_time, center_of, childcare, class, evening, learner, morning, noon, parent }
+import ../center { Center, Class, Learner }
+import ../samples { any_time, center_of, childcare, class, evening, learner, morning, noon, parent }
 
 // Offers every class, and describes the outcome, as in "early: Amal Bilal; late: Chaya".
 fn outcome(center: Center) -> Text {
