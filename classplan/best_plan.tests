@@ -147,7 +147,7 @@ fn standing_by_every_set(case: Case) -> Standing {
     if not staffing.can_teach(offer) { continue }
     seats = exact_seating.seats_that_beat(best, offer) else continue
     best = Roster.new(term, offer)
-    for seat in seats { best.put_back(seat.learner, seat.class) }
+    for seat in seats { best.seat(seat.learner, seat.class) }
   }
 
   standing_of_allowed(case, best)

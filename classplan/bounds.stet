@@ -23,7 +23,7 @@ pub fn might_win_last_tie(term: Term, offer: [ClassId], fewest: Size, best: Rost
   if fewest != best.offered.size or margin_without_minimums(term, offer, best) != 0 { return false }
 
   var trial = Roster.new(term, offer)
-  admitting.seat_by_priority(edit trial)
+  admitting.seat_by_queue(edit trial)
   order.margin(:whose_places, trial, best) > 0
 }
 

@@ -1,5 +1,6 @@
-// The rule that nobody is passed over, and a check of it. Like the other rules, it shares nothing
-// with the search, and is stated without the check's helpers.
+// The rules about who could have had a seat, and checks of them: nobody is passed over, nobody is
+// moved for a newcomer, and nobody is wrongly told that a seat is all they lack. Like those in
+// rules.stet, they share nothing with the search, and are stated without the checks' helpers.
 import ./center { Center, Childcare, Class, Count, Learner, Name }
 import ./hours { Minute, Span }
 import ./plan { ClassList, Plan }

@@ -76,14 +76,14 @@ pub fn Roster.seats_from(self, first: LearnerId) -> List<Seat> {
 }
 
 // Returns those who hold a seat or childcare that a learner would need for this class, with the
-// latest arrival first.
+// last in the queue first.
 pub fn Roster.rivals(self, learner: LearnerId, class: ClassId) -> List<LearnerId> {
   // In a full class, only a classmate's leaving can help.
   if @is_full(class) or not @term.is_parent(learner) { return @members[class].sorted().reversed() }
   @competing_parents(class)
 }
 
-// Returns the parents who use the childcare during a class, with the latest arrival first.
+// Returns the parents who use the childcare during a class, with the last in the queue first.
 pub fn Roster.competing_parents(self, class: ClassId) -> List<LearnerId> {
   overlapping = @offered.filter(other => @term.timetable.meet_together(class, other))
   parents = overlapping.flat_map(other => @members[other].filter(each => @term.is_parent(each)))
@@ -121,15 +121,15 @@ pub fn Roster.unseat(edit self, learner: LearnerId) -> ClassId {
   class
 }
 
-// Seats a learner where they're known to fit, as when `unseat` is undone.
-pub fn Roster.put_back(edit self, learner: LearnerId, class: ClassId) {
-  if not @try_seat(learner, class) { panic("the place that a learner left is still free") }
+// Seats a waiting learner where the caller knows that they fit.
+pub fn Roster.seat(edit self, learner: LearnerId, class: ClassId) {
+  if not @try_seat(learner, class) { panic("the learner is known to fit") }
 }
 
 // Moves a seated learner to another class that suits them, or returns false and changes nothing.
 pub fn Roster.try_move(edit self, learner: LearnerId, class: ClassId) -> Bool {
   left = @unseat(learner)
   if @try_seat(learner, class) { return true }
-  @put_back(learner, left)
+  @seat(learner, left)
   false
 }

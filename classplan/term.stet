@@ -4,8 +4,8 @@ import ./care { Family, Load, Timetable, burden }
 import ./center { Center, Class, Learner }
 import ./promises { Promised }
 
-// A learner's position in the queue. Those with a promise come first, and then the others, each in
-// order of priority.
+// A learner's position in the queue. Those with a promise come first, and then the newcomers, who
+// have none. Each group is in order of priority.
 pub type LearnerId = Size
 pub type ClassId = Size
 

@@ -62,9 +62,9 @@ fn Search.visit(edit self, chosen: [ClassId], undecided: [ClassId]) {
 // Filling by trial can miss an arrangement of the families that frees childcare, so the seating has
 // to be exact.
 fn Search.consider(edit self, offer: [ClassId]) {
-  lead = @shapes.first_lead(@best, offer) else return
-  seats = exact_seating.seats_that_beat(@best, offer, unbeatable: lead) else return
-  @shapes.forget_leads()
+  goal = @shapes.winning_goal(@best, offer) else return
+  seats = exact_seating.seats_that_beat(@best, offer, unbeatable: goal) else return
+  @shapes.forget_wins()
   @best = Roster.new(@term, offer)
-  for seat in seats { @best.put_back(seat.learner, seat.class) }
+  for seat in seats { @best.seat(seat.learner, seat.class) }
 }

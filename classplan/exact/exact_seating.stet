@@ -47,9 +47,9 @@ pub fn seats_that_beat(to_beat: Roster, offer: [ClassId], unbeatable: Size = 0) 
 
 // Returns the position of the goal on which these classes would get ahead of the roster, if they
 // would by this term's rules. Terms with the same queue have the same goals, whatever the classes.
-pub fn first_lead(term: Term, to_beat: Roster, offer: [ClassId]) -> Size? {
+pub fn winning_goal(term: Term, to_beat: Roster, offer: [ClassId]) -> Size? {
   seating = Seating.new(term, to_beat, offer)
-  solver.first_lead(seating.system, seating.goals, seating.split_first)
+  solver.winning_goal(seating.system, seating.goals, seating.split_first)
 }
 
 fn Seating.new(term: Term, to_beat: Roster, offer: [ClassId]) -> Seating {

@@ -18,7 +18,7 @@ data Shape { classes: List<ClassKind>, meetings: List<Meeting> }
 pub type Shapes {
   loose: Term,
   kinds: List<ClassKind>,
-  leads: Map<Shape, Size?> = Map(),  // The answers of `first_lead` so far.
+  winning_goals: Map<Shape, Size?> = Map(),  // The answers of `winning_goal` so far.
 }
 
 pub fn Shapes.new(term: Term) -> Shapes {
@@ -36,18 +36,19 @@ pub fn Shapes.new(term: Term) -> Shapes {
   Shapes { loose, kinds }
 }
 
-// Returns the first goal on which these classes might beat the best roster, or none if they can't.
-pub fn Shapes.first_lead(edit self, best: Roster, offer: [ClassId]) -> Size? {
+// Returns the position of the first goal on which these classes might beat the best roster, or none
+// if they can't.
+pub fn Shapes.winning_goal(edit self, best: Roster, offer: [ClassId]) -> Size? {
   shape = @shape_of(offer)
-  if @leads.get(shape) is some(known) { return known }
+  if @winning_goals.get(shape) is some(known) { return known }
 
-  lead = exact_seating.first_lead(@loose, best, offer)
-  @leads[shape] = lead
-  lead
+  goal = exact_seating.winning_goal(@loose, best, offer)
+  @winning_goals[shape] = goal
+  goal
 }
 
 // When there's a better roster to beat, a shape that was ahead may no longer be.
-pub fn Shapes.forget_leads(edit self) { @leads.retain((_, lead) => lead is none) }
+pub fn Shapes.forget_wins(edit self) { @winning_goals.retain((_, goal) => goal is none) }
 
 // The classes are put in an order that seldom depends on which time is which. Where it does, two
 // sets that are alike get different shapes, which only costs time.

@@ -59,7 +59,7 @@ pub fn improve(
 }
 
 // Returns the position of the goal on which `improve` would get ahead, if it would.
-pub fn first_lead(system: System, goals: [Goal], split_first: [Variable]) -> Size? {
+pub fn winning_goal(system: System, goals: [Goal], split_first: [Variable]) -> Size? {
   var solver = Solver.new(system, goals.map(goal => goal.variable), split_first)
   solver.find_lead(goals, unbeatable: 0)?.goal
 }

@@ -16,12 +16,12 @@ test "the best solution is found exactly when it beats the values given" {
 
     found = improve(system, goals, [variables[1]])
     expect found.map(values => variables.map(each => values[each])) == best
-    lead = first_lead(system, goals, [variables[1]])
-    expect (lead is none) == (best is none)
+    winning = winning_goal(system, goals, [variables[1]])
+    expect (winning is none) == (best is none)
     if found is some(values) {
       expect solutions.has(values)
-      expect lead == goals.find_where(goal => values[goal.variable] > goal.to_beat)
-      expect improve(system, goals, [], unbeatable: try lead)
+      expect winning == goals.find_where(goal => values[goal.variable] > goal.to_beat)
+      expect improve(system, goals, [], unbeatable: try winning)
           .map(other => variables.map(each => other[each]))
         == best
       improved += 1
@@ -32,7 +32,7 @@ test "the best solution is found exactly when it beats the values given" {
 }
 
 // A tableau of other equations stands in for one that rounding errors have ruined.
-test "wrong proposals don't lead to a wrong answer" {
+test "wrong proposals don't winning to a wrong answer" {
   for seed in 0..5000 {
     system = random_system(seed)
     other = random_system(seed + 1)

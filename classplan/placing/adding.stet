@@ -40,7 +40,7 @@ pub fn add_class(edit roster: Roster, class: ClassId, mover: LearnerId? = none) 
     else panic("there's always an order")
   fill_in_order(edit roster, class, best)
   while hand_on_a_seat(edit roster, class, in_turn)
-    or prefer_a_longer_wait(edit roster, before, class)
+    or prefer_earlier_in_queue(edit roster, before, class)
     or spare_a_move(edit roster, before, class) {}
 }
 
@@ -60,12 +60,12 @@ fn fill_in_order(edit roster: Roster, class: ClassId, waiting: [LearnerId]) {
   }
 }
 
-// Seats the first of these newcomers who is still waiting and fits in the class, if need be in
-// place of a later one. Those who already had a place are left alone.
-fn hand_on_a_seat(edit roster: Roster, class: ClassId, newcomers: [LearnerId]) -> Bool {
-  for at, learner in newcomers {
+// Of those who were waiting before the class was added, seats the first who still is and fits in
+// it, if need be in place of one who's behind them. Those who already had a place are left alone.
+fn hand_on_a_seat(edit roster: Roster, class: ClassId, were_waiting: [LearnerId]) -> Bool {
+  for at, learner in were_waiting {
     if not roster.is_waiting(learner) { continue }
-    later = newcomers[at..].filter(each => roster.class_of[each] == class).reversed()
+    later = were_waiting[at..].filter(each => roster.class_of[each] == class).reversed()
     if roster.try_seat(learner, class) or replace_one(edit roster, learner, class, later) {
       return true
     }
@@ -83,15 +83,16 @@ pub fn other_moves(roster: Roster, before: [ClassId?], added: ClassId) -> List<S
   roster.seats_from(0).filter(seat => seat.class != added and seat.class != before[seat.learner])
 }
 
-// Seats the first learner who waits and could be one of the movers in place of a later newcomer.
-pub fn prefer_a_longer_wait(edit roster: Roster, before: [ClassId?], added: ClassId) -> Bool {
+// Seats the first learner who waits and could be one of the movers in place of one who was waiting
+// too, and is behind them in the queue.
+pub fn prefer_earlier_in_queue(edit roster: Roster, before: [ClassId?], added: ClassId) -> Bool {
   term = roster.term
   movers = other_moves(roster, before, added).map(seat => seat.learner)
-  newcomers = movers.filter(mover => before[mover] is none)
-  last = newcomers.last() else return false
+  were_waiting = movers.filter(mover => before[mover] is none)
+  last = were_waiting.last() else return false
   for learner in 0..last {
     if not roster.is_waiting(learner) { continue }
-    for later in newcomers.filter(each => each > learner).reversed() {
+    for later in were_waiting.filter(each => each > learner).reversed() {
       if give_way(edit roster, later, learner, term.options[learner], movers) { return true }
     }
   }
@@ -123,7 +124,7 @@ fn give_way(
   vacant = roster.unseat(mover)
   var tried = Set<(ClassId, FamilyKind)>()
   if move_along(edit roster, learner, classes, vacant, movers, edit tried) { return true }
-  roster.put_back(mover, vacant)
+  roster.seat(mover, vacant)
   false
 }
 
@@ -152,7 +153,7 @@ fn move_along(
         _ = roster.unseat(learner)
       }
 
-      roster.put_back(mover, class)
+      roster.seat(mover, class)
     }
   }
 

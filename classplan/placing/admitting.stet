@@ -12,7 +12,7 @@ pub fn seat_as_promised(edit roster: Roster) {
 
 // Keeps the promises that it can, and then gives each waiting learner a place if there is one, in
 // the order of the queue.
-pub fn seat_by_priority(edit roster: Roster) {
+pub fn seat_by_queue(edit roster: Roster) {
   seat_as_promised(edit roster)
   var dead_ends = DeadEnds()
   for learner in 0..roster.term.queue.size {
@@ -64,7 +64,7 @@ fn make_room(
         _ = roster.unseat(learner)
       }
 
-      roster.put_back(rival, left)
+      roster.seat(rival, left)
     }
   }
 

@@ -20,7 +20,7 @@ pub fn replace_one(
       _ = roster.unseat(learner)
     }
 
-    roster.put_back(rival, left)
+    roster.seat(rival, left)
   }
 
   false

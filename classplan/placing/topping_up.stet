@@ -50,7 +50,7 @@ fn recruit(
     }
 
     _ = roster.unseat(learner)
-    roster.put_back(learner, source)
+    roster.seat(learner, source)
   }
 
   false

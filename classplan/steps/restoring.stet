@@ -7,10 +7,10 @@ import ../roster { Roster, Seat }
 import ../term { ClassId, LearnerId }
 import ./exchanging
 
-// Meeting minimums and moving parents can leave a place empty, or with someone who came later or
-// could go elsewhere. This hands such places on until there are none, and keeps every minimum. It
-// ends because each change makes a better roster, or else seats someone in place of one who has the
-// same rank, and is behind them in the queue.
+// Meeting minimums and moving parents can leave a place empty, or with someone who's further back
+// or could go elsewhere. This hands such places on until there are none, and keeps every minimum.
+// It ends because each change makes a better roster, or else seats someone in place of one who has
+// the same rank, and is behind them in the queue.
 pub fn restore_priority(edit roster: Roster) {
   // Looking for a move costs the most and seldom helps, so it waits until nothing else does.
   while (roster.term.has_promises() and exchanging.make_exchanges(edit roster))
@@ -63,14 +63,14 @@ fn replace_later_families(edit roster: Roster) -> Bool {
   // rank that the loop has reached.
   var ahead = Roster.new(term, roster.offered), first_later = 0
   for seat in roster.seats_from(0) {
-    if roster.is_kept(seat.learner) { ahead.put_back(seat.learner, seat.class) }
+    if roster.is_kept(seat.learner) { ahead.seat(seat.learner, seat.class) }
   }
 
   var tried = DeadEnds()  // What failed for one family would fail for a later one like it.
   for id, rank in term.ranks {
     while term.ranks.get(first_later) == rank {
       if roster.class_of[first_later] is some(class) and not roster.is_kept(first_later) {
-        ahead.put_back(first_later, class)
+        ahead.seat(first_later, class)
       }
 
       first_later += 1
@@ -101,7 +101,7 @@ fn regain_minimums(edit roster: Roster, seats: [Seat], joined: ClassId) -> Bool 
     if term.is_parent(seat.learner) and term.timetable.meet_together(joined, seat.class) {
       contested.push(seat)
     } else {
-      _ = roster.try_seat(seat.learner, seat.class)  // The newcomer may have had the last seat.
+      _ = roster.try_seat(seat.learner, seat.class)  // Whoever joined may have the last seat.
     }
   }
 

@@ -32,7 +32,7 @@ pub fn resume(term: Term, seats: [Seat]) -> Roster {
   from term
 
   var roster = Roster.new(term, Set.of(seats.map(seat => seat.class)).keys().sorted())
-  for seat in seats { roster.put_back(seat.learner, seat.class) }
+  for seat in seats { roster.seat(seat.learner, seat.class) }
   finish(edit roster)
   roster
 }
