@@ -14,6 +14,8 @@ data Options {
   save: cli.File?,       // also write the seats to this new file
 }
 
+// `nearest` is a list only so that it may be given twice, when the last one counts. main refuses a
+// repeat of any option that isn't a list.
 Options is cli.Cli {
   file as "FILE", nearest as "--nearest N", keep as "--keep FILE", save as "--save FILE"
 }

@@ -257,8 +257,10 @@ fn Seating.add_group_counts(
     alike.get_or_insert(levels, []).extend(groups[at])
   }
 
+  // A period that's like no other has only its own groups here, and would be listed twice.
+  of_several_periods = alike.values().filter(each => not groups.has(each))
   var counts = List<Variable>()
-  for together in alike.values().filter(each => not groups.has(each)) + groups {
+  for together in of_several_periods + groups {
     for limit in Set.of(together.map(each => each.limit)).keys().sorted() {
       strict = together.filter(each => each.limit <= limit)
       counts.push(@system.total(strict.map(each => Part { variable: each.count })))

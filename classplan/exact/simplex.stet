@@ -12,6 +12,17 @@ const noise = 0.000_000_000_1
 // This is far more than a solution needs, so it only stops a search that's going round in circles.
 const max_pivots_per_variable = 20
 
+// What raising the first goal gains, and the share of that which each next goal keeps. The true
+// order of goals needs more digits than a float has, so these only steer toward it, and the solver
+// settles it exactly. The 200th goal is still worth over 20, where each free variable costs 1 to 2.
+// Other values would change the speed, and which of several equally good plans is found.
+const first_goal_worth = 10_000.0
+const next_goal_share = 0.97
+
+// A conflict's weights are scaled up to this before they're rounded. That loses far less than the
+// tolerance, and leaves room in an i128 for the exact check to multiply them and add them up.
+const largest_weight = 1 << 40
+
 // How many sums are kept side by side.
 const lanes = 16
 
@@ -45,7 +56,7 @@ pub fn Tableau.new(system: System, goals: [Variable]) -> Tableau {
 
   // Equal gains would let the search go round in circles.
   var rng = random.new(0)
-  var gains = free.map(_ => -1.0 - rng.float()), worth = 10_000.0
+  var gains = free.map(_ => -1.0 - rng.float()), worth = first_goal_worth
   for goal in goals {
     if basic.find(goal) is some(row) {
       for column, factor in rows[row] { gains[column] += worth * factor }
@@ -53,7 +64,7 @@ pub fn Tableau.new(system: System, goals: [Variable]) -> Tableau {
       gains[columns[goal]] += worth
     }
 
-    worth *= 0.97
+    worth *= next_goal_share
   }
 
   Tableau { basic, free, rows, gains }
@@ -181,6 +192,6 @@ fn Tableau.weights(self, equations: [Equation], row: Size, error: F64) -> List<I
   for column, variable in @free { factors[variable] = @rows[row][column] }
 
   largest = factors.max_by(each => each.abs()) else panic("a row has a variable")
-  scale = error.sign() * F64(1 << 40) / largest.abs()
+  scale = error.sign() * F64(largest_weight) / largest.abs()
   equations.map(equation => (factors[equation.total] * scale).to_int_clamped())
 }
