@@ -2,22 +2,24 @@
 import classplan { Center, Promise }
 import json
 
-// The example has one childcare list, with one caregiver. This has all that the example lacks.
+// The example has one childcare list, with one caregiver. This has several of each.
 const busy_center: Str = embed "../test/samples/busy_center.json"
 const busy_plan: Str = embed "../test/samples/busy_plan.txt"
 
 fn printed(nearest: Int) -> Text {
-  text(classplan.make_plan(json.decode_strict<Center>(busy_center)), nearest)
+  to_keep = [Promise { learner: "Hana", class: "B2 early" }]
+  text(classplan.make_plan(json.decode_strict<Center>(busy_center), to_keep), nearest)
 }
 
 test "every childcare group, verdict and reason for waiting is printed" {
   expect printed(nearest: 9) == busy_plan
+  for obstacle in Obstacle.all { expect busy_plan.contains("  {explanation(obstacle)}\n") }
 }
 
 test "only classes that were left out are called not shown" {
-  expect printed(nearest: 3) == busy_plan
-  expect printed(nearest: 2).contains("Not shown: 1.")
-  expect printed(nearest: 0).contains("FIRST\nNot shown: 3.")
+  expect printed(nearest: 5) == busy_plan
+  expect printed(nearest: 4).contains("Not shown: 1.")
+  expect printed(nearest: 0).contains("FIRST\nNot shown: 5.")
 }
 
 // Puts a mark after a level, and after every name in the center and the promises, and prints the
