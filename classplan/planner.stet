@@ -1,6 +1,6 @@
 // Runs the search, and turns the roster that it chose into a Plan.
 import ./care { Period }
-import ./center { Center, Learner, Name }
+import ./center { Center, Name }
 import ./choosing
 import ./closed_classes
 import ./plan {

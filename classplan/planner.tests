@@ -1,3 +1,4 @@
+import ./center { Learner }
 import ./model {
   Seats, can_attend, can_teach, has_care, is_allowed, is_as_promised, is_fair, misses_a_move,
   passes_over_a_family, seats_in, turn_of,

@@ -4,20 +4,12 @@ import ./center { Center }
 import ./model {
   is_allowed, is_fair, misses_a_move, passes_over_a_family, promises_fit, seats_in, turn_of,
 }
-import ./plan
 import ./planner
 import ./promises { Promised }
-import ./random_centers {
-  Kind, center_of_kind, ordinary_center, past_the_limit, random_center, varied_center,
-}
+import ./random_centers { Kind, center_of_kind, ordinary_center, past_the_limit }
 import ./random_promises { Case, History, with_promises }
 import ./rules
 import ./samples { range_of }
-
-fn small_case(seed: Int, history: History) -> Case {
-  center = if seed % 2 == 0 { random_center(seed, 5, 8) } else { varied_center(seed, 5, 8) }
-  with_promises(center, history, seed)
-}
 
 test "a plan with promises keeps the rules" (seed: Int, kind: Kind, history: History) {
   set_time_limit(120s)

@@ -85,7 +85,7 @@ pub fn other_moves(roster: Roster, before: [ClassId?], added: ClassId) -> List<S
 
 // Seats the first learner who waits and could be one of the movers in place of one who was waiting
 // too, and is behind them in the queue.
-pub fn prefer_earlier_in_queue(edit roster: Roster, before: [ClassId?], added: ClassId) -> Bool {
+fn prefer_earlier_in_queue(edit roster: Roster, before: [ClassId?], added: ClassId) -> Bool {
   term = roster.term
   movers = other_moves(roster, before, added).map(seat => seat.learner)
   were_waiting = movers.filter(mover => before[mover] is none)
@@ -101,7 +101,7 @@ pub fn prefer_earlier_in_queue(edit roster: Roster, before: [ClassId?], added: C
 }
 
 // Sends the first mover back to their own class whose new seat the other movers can fill.
-pub fn spare_a_move(edit roster: Roster, before: [ClassId?], added: ClassId) -> Bool {
+fn spare_a_move(edit roster: Roster, before: [ClassId?], added: ClassId) -> Bool {
   movers = other_moves(roster, before, added).map(seat => seat.learner)
   for mover in movers {
     own_class = before[mover] else continue
