@@ -6,6 +6,7 @@ import ./tests/harness { class, seats }
 
 const example: Str = embed "../examples/center.json"
 pub const example_plan: Str = embed "../examples/plan.txt"
+const readme: Str = embed "../README.md"
 
 // The machine starts with the example in center.json.
 pub fn with_tool(scene: fn()) {
@@ -21,6 +22,18 @@ test "the example's plan, from a file or standard input" with scenarios {
   with_tool(() => {
     expect run_command("center.json") == CommandResult { stdout: example_plan }
     expect run_command("-", input: example) == CommandResult { stdout: example_plan }
+  })
+}
+
+fn readme_block(language: Str) -> Text {
+  rest = readme.cut_text("```{language}\n").1 else panic("README.md has such a block")
+  rest.cut_text("```").0
+}
+
+test "the center in README.md gets the plan that's shown there" with scenarios {
+  with_tool(() => {
+    write_file("center.json", readme_block("json"))
+    expect run_command("center.json") == CommandResult { stdout: readme_block("text") }
   })
 }
 
