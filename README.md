@@ -111,6 +111,6 @@ The search isn't proved. Instead, its plan is **checked on every call**, and the
 - A closed class's moves suit everyone's level and hours, and keep the open classes within their sizes.
 - The changes name exactly those whose seat differs from their promise.
 
-It's also **proved** that `make_plan` refuses just the centers and promises that contradict themselves, and that no plan has one name in two roles at once.
+It's also **proved** that `make_plan` refuses just the centers and promises that contradict themselves, as with a repeated name or an unknown level, and that no plan has one name in two roles at once.
 
 The rest is **only tested**. Above all, that includes that the plan is the best one, which is compared with every possible plan for thousands of small centers. It also includes that the search ends and passes the check, that children are grouped with the fewest caregivers, the other details of closed classes and reasons for waiting, which spellings match, the speed, and reading, saving and printing.
